@@ -13,6 +13,7 @@ import ./people
 import ./state { database }
 
 const admin_role = 1
+const max_people = 2_000
 
 fn add_routes(edit router: http.Router<Text>) {
   people.add_routes(edit router)
@@ -31,7 +32,8 @@ fn main() {
 
   // Check the settings first, since opening the data may upgrade it, and that can't be undone.
   http_config.validate(host)
-  with saved_state.Store = database.open() {
+  options = saved_state.Options { members: members.Options { max_members: max_people } }
+  with saved_state.Store = database.open(options) {
     members.add_admin_from_env_with(
       "ADMIN_NAME",
       "ADMIN_PASSWORD",

@@ -1,15 +1,26 @@
-// The routes for accounts.
+// The routes for accounts. Nobody joins without an administrator's invitation.
+import error
 import json { Json }
-import server/http { Anyone, NoLimit, Request, Response, SignedIn }
+import server/account
+import server/auth
+import server/http { Anyone, NoLimit, Request, Response, SignedIn, Staff }
 import server/members
+import server/password_reset
 import server/verbs { Verbs }
+import ./slug { Slug }
 import ./state { database }
 
 pub fn add_routes(edit router: http.Router<Text>) {
   router.read("GET /people", list)
+  router.write("POST /people", invite)
+  router.write("DELETE /people/:name", disable)
+  router.write("POST /logout", log_out)
 
   // These hash a password, so they get a longer time limit.
-  router.with(members.slow, group => { group.write("POST /login", log_in) })
+  router.with(members.slow, group => {
+    group.write("POST /join", join)
+    group.write("POST /login", log_in)
+  })
 }
 
 data People is Json { people: List<Text> }
@@ -20,7 +31,41 @@ fn list(_: SignedIn<Text>, request: Request) -> People {
   })
 }
 
-// server/members limits the guessing of passwords itself.
+data Invitee is Json { name: Slug }
+
+// Replies with a code for the administrator to hand over.
+fn invite(admin: Staff<Text>, request: Request, invitee: Invitee) -> Response {
+  code = auth.new_token()
+  database.write(request, admin, (state, tx) => {
+    permission = members.as_staff(admin)
+    member = password_reset.invite_by_hand(edit tx, invitee.name, code, permission, database)
+
+    // Someone who hasn't joined yet may be invited again, as when their code has expired.
+    if not state.people.has(member.id) { state.add_person(member.id, member.name) }
+    tx.mark_response_secret()
+    http.json_with_token(201, "code", code)
+  })
+}
+
+// Shuts out someone who has left. What they wrote stays.
+fn disable(admin: Staff<Text>, request: Request, name: Str) -> Response {
+  database.write(request, admin, (state, tx) => {
+    (account_id, _) = error.found(state.people.find(it => it.name, name.lower_ascii()))
+    members.disable(edit tx, account_id, members.as_staff(admin), database)
+    http.empty(204)
+  })
+}
+
+// The library limits the guessing of codes and passwords, here and in `log_in`.
+fn join(_: Anyone<NoLimit>, request: Request) -> Response {
+  (code, password) = (account.text_in(request, "code"), account.password_in(request))
+  password_reset.finish(request, code, password, database, (_, _) => http.empty(204))
+}
+
 fn log_in(_: Anyone<NoLimit>, request: Request) -> Response {
   members.log_in_by_name(request, database)
+}
+
+fn log_out(caller: SignedIn<Text>, request: Request) -> Response {
+  members.log_out(request, caller, database)
 }

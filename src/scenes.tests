@@ -1,4 +1,5 @@
 // Helpers for the tests that run the real server on a simulated network, disk and clock.
+import json
 import server/scenarios { TestClient, anonymous, as_user }
 import ./main
 
@@ -10,4 +11,15 @@ pub fn with_server(scene: fn()) {
 pub fn signed_in(name: Str) -> TestClient {
   as_user(name)
     .with_login(anonymous().post("/login", "name={name}&password={name}+password", :form))
+}
+
+// Returns the code that lets this person join.
+pub fn invited(boss: TestClient, name: Str) -> Text {
+  boss.post("/people", json.object().put("name", name).finish()).text_at("code")
+}
+
+pub fn joined(boss: TestClient, name: Str) -> TestClient {
+  form = "code={invited(boss, name)}&password={name}+password"
+  expect anonymous().post("/join", form, :form).status() == 204
+  signed_in(name)
 }
