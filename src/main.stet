@@ -9,14 +9,15 @@ import server/config
 import server/http
 import server/members
 import server/saved_state
+import ./channels
 import ./people
-import ./state { database }
+import ./state { admin_role, database }
 
-const admin_role = 1
 const max_people = 2_000
 
 fn add_routes(edit router: http.Router<Text>) {
   people.add_routes(edit router)
+  channels.add_routes(edit router)
   router.health("/healthz", () => true)
 }
 

@@ -50,8 +50,12 @@ fn invite(admin: Staff<Text>, request: Request, invitee: Invitee) -> Response {
 // Shuts out someone who has left. What they wrote stays.
 fn disable(admin: Staff<Text>, request: Request, name: Str) -> Response {
   database.write(request, admin, (state, tx) => {
-    (account_id, _) = error.found(state.people.find(it => it.name, name.lower_ascii()))
+    (account_id, person) = error.found(state.people.find(it => it.name, name.lower_ascii()))
     members.disable(edit tx, account_id, members.as_staff(admin), database)
+    for id in state.channels.all_by(it => it.name).keys() {
+      _ = state.channels.update(id, channel => channel.remove_member(person.id))
+    }
+
     http.empty(204)
   })
 }

@@ -23,3 +23,9 @@ pub fn joined(boss: TestClient, name: Str) -> TestClient {
   expect anonymous().post("/join", form, :form).status() == 204
   signed_in(name)
 }
+
+// Returns the channel's id.
+pub fn new_channel(boss: TestClient, name: Str, members: [Str], is_private: Bool = false) -> Text {
+  body = json.object().put("name", name).put("is_private", is_private).put("members", members)
+  boss.post("/channels", body.finish()).text_at("id")
+}

@@ -1,6 +1,10 @@
 // The stored data, and the rules that every change has to follow.
+import error
 import server/saved_state { Tx }
 import server/store
+import ./slug
+
+pub const admin_role = 1
 
 // People are numbered in the order that they were added. Each message records everyone who received
 // it, and a number takes far less room there than an account's id.
@@ -17,9 +21,42 @@ pub PersonIndexes is store.Indexes<Text, Person> {
   }
 }
 
+// Who may read a channel's threads and write in them.
+pub type Access = open | private(Set<PersonId>)
+
+pub fn Access.admits(self, person: PersonId) -> Bool {
+  match self {
+    :open => true
+    :private(members) => members.has(person)
+  }
+}
+
+pub type ChannelName = Text
+  where slug.is_slug(it, 80), "must be 1 to 80 lower-case letters, digits or hyphens"
+
+// Its subscribers receive every message.
+pub data Channel { name: ChannelName, access: Access, subscribers: Set<PersonId> }
+
+pub fn Channel.add_member(edit self, person: PersonId) {
+  if edit @access is :private(members) { members.add(person) }
+  @subscribers.add(person)
+}
+
+pub fn Channel.remove_member(edit self, person: PersonId) {
+  if edit @access is :private(members) { members.swap_remove(person) }
+  @subscribers.swap_remove(person)
+}
+
+pub data ChannelIndexes { name: store.Index<Text> }
+
+pub ChannelIndexes is store.Indexes<Text, Channel> {
+  fn add_keys(edit self, _id: Text, channel: Channel) { @name.add_unique(channel.name) }
+}
+
 pub type State {
   // By account id.
   pub people: store.Table<Text, Person, store.InMemory, PersonIndexes> = store.Table(),
+  pub channels: store.Table<Text, Channel, store.InMemory, ChannelIndexes> = store.Table(),
 }
 
 pub State is store.Tables
@@ -33,14 +70,48 @@ pub State is saved_state.Stored {
   // saved.
   fn rules(before: State, after: State, edit tx: Tx) {
     // A new table won't compile until it's listed here.
-    State { people } = after
+    State { people, channels } = after
 
     // `add_person` numbers people by counting them.
     people_stay = people.all_old_rows(before.people, _ => false)
     tx.guard_rule("a person is never edited or removed", people_stay)
+
+    is_admin = tx.role >= admin_role
+    access_is_kept =
+      channels.all_changes(before.channels, (_, was, now) => was?.access == now?.access)
+    tx.guard_rule(
+      "only an administrator decides who may read a channel",
+      is_admin or access_is_kept,
+    )
   }
 }
 
 pub fn State.add_person(edit self, account: Str, name: Str) {
   @people.insert(account, Person { id: PersonId(@people.size()), name })
+}
+
+pub fn State.person_of(self, account: Str) -> PersonId {
+  @people.get(account)?.id else panic("a person is added along with each account")
+}
+
+pub fn State.person_named(self, name: Str) -> PersonId? {
+  (_, person) = try @people.find(it => it.name, name.lower_ascii())
+  person.id
+}
+
+pub fn State.name_of(self, id: PersonId) -> Text {
+  (_, person) = @people.find(it => it.id, Int(id)) else panic("a person is never removed")
+  person.name
+}
+
+pub fn State.names_of(self, ids: Set<PersonId>) -> List<Text> {
+  ids.map(id => @name_of(id)).sorted()
+}
+
+pub fn State.add_channel(edit self, id: Str, take channel: Channel) {
+  if @channels.has_conflict(id, channel) {
+    fail error.conflict("another channel has that name", code: "name_taken")
+  }
+
+  @channels.insert(id, channel)
 }

@@ -1,0 +1,42 @@
+// Who may see what. Handlers find a channel only through these functions.
+import error
+import server/http
+import server/saved_state { Tx }
+import ./state { Channel, PersonId, State, admin_role }
+
+// Who is asking. Only this module can make one, so a handler can't ask as someone else.
+pub check Viewer { pub readonly id: PersonId, is_admin: Bool }
+
+pub fn viewer_for(state: State, caller: http.SignedIn<Text>) -> Viewer {
+  Viewer { id: state.person_of(caller.id), is_admin: caller.role >= admin_role }
+}
+
+// Who a change is for. Use this inside a change, so that a proof of the rules knows it too.
+pub fn writer_for(state: State, tx: Tx) -> Viewer {
+  claim state.people.row(tx.user_id)?.id == result.id
+
+  Viewer { id: state.person_of(tx.user_id), is_admin: tx.role >= admin_role }
+}
+
+// Administrators manage private channels, so they see those that they aren't in, but not their
+// threads.
+pub fn Viewer.knows_of(self, channel: Channel) -> Bool { @is_admin or channel.access.admits(@id) }
+
+// A private channel gets 404 from an outsider, as if it didn't exist.
+pub fn known_channel(state: State, viewer: Viewer, id: Str) -> Channel {
+  channel = error.found(state.channels.get(id))
+  if not viewer.knows_of(channel) { fail error.not_found() }
+  channel
+}
+
+pub fn readable_channel(state: State, viewer: Viewer, id: Str) -> Channel {
+  claim if succeeds {
+    state.channels.row(id) is some(stored) and identical(result, stored)
+  }
+
+  claim if succeeds and result.access is :private(members) { members.has(viewer.id) }
+
+  channel = known_channel(state, viewer, id)
+  if not channel.access.admits(viewer.id) { fail error.forbidden(code: "not_a_member") }
+  channel
+}
