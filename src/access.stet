@@ -1,8 +1,8 @@
-// Who may see what. Handlers find a channel only through these functions.
+// Who may see what. Handlers find a channel or a thread only through these functions.
 import error
 import server/http
 import server/saved_state { Tx }
-import ./state { Channel, PersonId, State, admin_role }
+import ./state { Channel, PersonId, State, Thread, admin_role }
 
 // Who is asking. Only this module can make one, so a handler can't ask as someone else.
 pub check Viewer { pub readonly id: PersonId, is_admin: Bool }
@@ -39,4 +39,28 @@ pub fn readable_channel(state: State, viewer: Viewer, id: Str) -> Channel {
   channel = known_channel(state, viewer, id)
   if not channel.access.admits(viewer.id) { fail error.forbidden(code: "not_a_member") }
   channel
+}
+
+// A thread that the viewer may read.
+pub check ReadableThread {
+  pub readonly id: Text,
+  pub readonly channel_id: Text,
+  pub readonly thread: Thread,
+}
+
+// Returns none if there's no such thread, or the viewer may not read it.
+pub fn find_thread(state: State, viewer: Viewer, id: Str) -> ReadableThread? {
+  claim if result is not none {
+    state.placements.row(id) is some(place)
+      and state.channels.row(place.channel) is some(home)
+      and (home.access is :open or (home.access is :private(members) and members.has(viewer.id)))
+  }
+
+  thread = try state.threads.get(id)
+  (channel_id, channel) = state.home_of(id)
+  if channel.access.admits(viewer.id) { ReadableThread { id, channel_id, thread } } else { none }
+}
+
+pub fn thread(state: State, viewer: Viewer, id: Str) -> ReadableThread {
+  error.found(find_thread(state, viewer, id))
 }

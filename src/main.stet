@@ -9,15 +9,18 @@ import server/config
 import server/http
 import server/members
 import server/saved_state
+import server/saved_state_disk
 import ./channels
 import ./people
 import ./state { admin_role, database }
+import ./threads
 
 const max_people = 2_000
 
 fn add_routes(edit router: http.Router<Text>) {
   people.add_routes(edit router)
   channels.add_routes(edit router)
+  threads.add_routes(edit router)
   router.health("/healthz", () => true)
 }
 
@@ -34,7 +37,7 @@ fn main() {
   // Check the settings first, since opening the data may upgrade it, and that can't be undone.
   http_config.validate(host)
   options = saved_state.Options { members: members.Options { max_members: max_people } }
-  with saved_state.Store = database.open(options) {
+  with saved_state.Store = saved_state_disk.open(database, options) {
     members.add_admin_from_env_with(
       "ADMIN_NAME",
       "ADMIN_PASSWORD",

@@ -29,3 +29,13 @@ pub fn new_channel(boss: TestClient, name: Str, members: [Str], is_private: Bool
   body = json.object().put("name", name).put("is_private", is_private).put("members", members)
   boss.post("/channels", body.finish()).text_at("id")
 }
+
+// Starts a thread that has one label, and returns its id.
+pub fn new_thread(author: TestClient, channel: Str, topic: Str) -> Text {
+  body = json.object().put("title", "About {topic}").put("topics", [topic]).put("text", "Hello")
+  author.post("/channels/{channel}/threads", body.finish()).text_at("id")
+}
+
+pub fn write_in(author: TestClient, thread: Str) {
+  expect author.post("/threads/{thread}/replies", `{"text":"Noted"}`).status() == 201
+}

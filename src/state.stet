@@ -2,7 +2,7 @@
 import error
 import server/saved_state { Tx }
 import server/store
-import ./slug
+import ./slug { Slug }
 
 pub const admin_role = 1
 
@@ -53,10 +53,40 @@ pub ChannelIndexes is store.Indexes<Text, Channel> {
   fn add_keys(edit self, _id: Text, channel: Channel) { @name.add_unique(channel.name) }
 }
 
+pub type Title = Text
+  where not it.is_blank() and it.char_count() <= 200, "must be 1 to 200 characters"
+
+pub type MessageText = Text
+  where not it.is_blank() and it.char_count() <= 8_000, "must be 1 to 8,000 characters"
+
+// The first is the thread's main topic.
+pub type Topics = List<Slug>
+  where 1 <= it.size <= 5 and Set.of(it).size == it.size, "must be 1 to 5 different labels"
+
+pub data Thread { title: Title, topics: Topics, last_post_at: Moment, message_count: Size = 0 }
+
+// Which channel a thread is in. Nothing else about a thread names its channel, so this small row is
+// all that has to be read or written to move it.
+pub data Placement { channel: Text, main_topic: Slug }
+
+pub data PlacementIndexes { channel: store.Index<Text> }
+
+pub PlacementIndexes is store.Indexes<Text, Placement> {
+  fn add_keys(edit self, _thread: Text, placement: Placement) { @channel.add(placement.channel) }
+}
+
+pub data Message { author: PersonId, posted_at: Moment }
+
 pub type State {
   // By account id.
   pub people: store.Table<Text, Person, store.InMemory, PersonIndexes> = store.Table(),
   pub channels: store.Table<Text, Channel, store.InMemory, ChannelIndexes> = store.Table(),
+  pub threads: store.Table<Text, Thread> = store.Table(),
+  // By thread.
+  pub placements: store.Table<Text, Placement, store.InMemory, PlacementIndexes> = store.Table(),
+  // These two are by thread and number.
+  pub messages: store.Table<(Text, Int), Message, store.OnDisk> = store.Table(),
+  pub texts: store.Table<(Text, Int), MessageText, store.OnDisk> = store.Table(),
 }
 
 pub State is store.Tables
@@ -70,7 +100,7 @@ pub State is saved_state.Stored {
   // saved.
   fn rules(before: State, after: State, edit tx: Tx) {
     // A new table won't compile until it's listed here.
-    State { people, channels } = after
+    State { people, channels, threads, placements, messages: _, texts: _ } = after
 
     // `add_person` numbers people by counting them.
     people_stay = people.all_old_rows(before.people, _ => false)
@@ -83,6 +113,17 @@ pub State is saved_state.Stored {
       "only an administrator decides who may read a channel",
       is_admin or access_is_kept,
     )
+
+    // A table has one row for each key, so a thread can't be in two channels.
+    is_placed = threads.all_changes(
+      before.threads,
+      (id, _, now) => now is not none and placements.has(id),
+    )
+      and placements.all_changes(
+        before.placements,
+        (_, _, now) => now is some(place) and channels.has(place.channel),
+      )
+    tx.guard_rule("every thread is in a channel", is_placed)
   }
 }
 
@@ -114,4 +155,11 @@ pub fn State.add_channel(edit self, id: Str, take channel: Channel) {
   }
 
   @channels.insert(id, channel)
+}
+
+// Returns the channel that a thread is in, with its id.
+pub fn State.home_of(self, thread_id: Str) -> (Text, Channel) {
+  id = @placements.get(thread_id)?.channel else panic("every thread is in a channel")
+  channel = @channels.get(id) else panic("a channel is never removed")
+  (id, channel)
 }
