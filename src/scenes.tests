@@ -39,3 +39,7 @@ pub fn new_thread(author: TestClient, channel: Str, topic: Str) -> Text {
 pub fn write_in(author: TestClient, thread: Str) {
   expect author.post("/threads/{thread}/replies", `{"text":"Noted"}`).status() == 201
 }
+
+pub fn unread_in(reader: TestClient, thread: Str) -> Int {
+  reader.get("/threads/{thread}").int_at("unread")
+}

@@ -63,7 +63,15 @@ pub type MessageText = Text
 pub type Topics = List<Slug>
   where 1 <= it.size <= 5 and Set.of(it).size == it.size, "must be 1 to 5 different labels"
 
-pub data Thread { title: Title, topics: Topics, last_post_at: Moment, message_count: Size = 0 }
+// Its writers and followers are "involved" in it, and receive it in whichever channel it is.
+pub data Thread {
+  title: Title,
+  topics: Topics,
+  last_post_at: Moment,
+  message_count: Size = 0,
+  writers: Set<PersonId> = Set(),
+  followers: Set<PersonId> = Set(),
+}
 
 // Which channel a thread is in. Nothing else about a thread names its channel, so this small row is
 // all that has to be read or written to move it.
@@ -75,7 +83,20 @@ pub PlacementIndexes is store.Indexes<Text, Placement> {
   fn add_keys(edit self, _thread: Text, placement: Placement) { @channel.add(placement.channel) }
 }
 
-pub data Message { author: PersonId, posted_at: Moment }
+// Someone who was both involved in the thread and subscribed to its channel counts as involved.
+pub type Reason = subscribed | involved
+
+pub data Delivery { person: PersonId, reason: Reason, is_opened: Bool = false }
+pub data Message { author: PersonId, posted_at: Moment, deliveries: List<Delivery> }
+
+// How many of a thread's deliveries one person hasn't opened, and when the last one came.
+pub data Unread { count: Int, latest_at: Moment } where count >= 1
+
+pub data UnreadIndexes { inbox: store.Index<(Int, Moment)> }
+
+pub UnreadIndexes is store.Indexes<(Int, Text), Unread> {
+  fn add_keys(edit self, key: (Int, Text), unread: Unread) { @inbox.add((key.0, unread.latest_at)) }
+}
 
 pub type State {
   // By account id.
@@ -87,6 +108,8 @@ pub type State {
   // These two are by thread and number.
   pub messages: store.Table<(Text, Int), Message, store.OnDisk> = store.Table(),
   pub texts: store.Table<(Text, Int), MessageText, store.OnDisk> = store.Table(),
+  // By person and thread.
+  pub unread: store.Table<(Int, Text), Unread, store.OnDisk, UnreadIndexes> = store.Table(),
 }
 
 pub State is store.Tables
@@ -100,7 +123,7 @@ pub State is saved_state.Stored {
   // saved.
   fn rules(before: State, after: State, edit tx: Tx) {
     // A new table won't compile until it's listed here.
-    State { people, channels, threads, placements, messages: _, texts: _ } = after
+    State { people, channels, threads, placements, messages: _, texts: _, unread: _ } = after
 
     // `add_person` numbers people by counting them.
     people_stay = people.all_old_rows(before.people, _ => false)
@@ -124,6 +147,19 @@ pub State is saved_state.Stored {
         (_, _, now) => now is some(place) and channels.has(place.channel),
       )
     tx.guard_rule("every thread is in a channel", is_placed)
+
+    caller = before.people.get(tx.user_id)?.id
+    stays_involved = threads.all_changes(before.threads, (_, was, now) => {
+      earlier = was else return true
+      now is some(later)
+        and later.writers.has_all(earlier.writers)
+        and earlier.followers.all(person => later.followers.has(person) or person == caller)
+    })
+
+    tx.guard_rule(
+      "a writer stays in their thread, and a follower until they leave it",
+      stays_involved,
+    )
   }
 }
 
@@ -162,4 +198,8 @@ pub fn State.home_of(self, thread_id: Str) -> (Text, Channel) {
   id = @placements.get(thread_id)?.channel else panic("every thread is in a channel")
   channel = @channels.get(id) else panic("a channel is never removed")
   (id, channel)
+}
+
+pub fn State.unread_count(self, person: PersonId, thread_id: Str) -> Int {
+  @unread.get((Int(person), thread_id))?.count else 0
 }
