@@ -1,0 +1,41 @@
+// Helpers for the tests that work on a State, with no server. People are given by their numbers.
+import ./history { History, Period }
+import ./messaging
+import ./state { Channel, PersonId, State }
+
+pub const all_time = Period { from: Moment.epoch(), until: Moment.epoch() + 10_000h }
+
+pub fn people(numbers: [Int]) -> Set<PersonId> { Set.of(numbers.map(number => PersonId(number))) }
+
+// The channel's name is also its id.
+pub fn add_open_channel(edit state: State, name: Str, subscribers: [Int]) {
+  state.channels.insert(name, Channel { name, access: :open, subscribers: people(subscribers) })
+}
+
+// Starts a thread, and returns its id.
+pub fn start_thread(
+  edit state: State,
+  channel: Str,
+  topic: Str,
+  author: Int,
+  at: Moment = Moment.epoch(),
+) -> Text {
+  id = "t{state.threads.size()}"
+  messaging.add_thread(edit state, id, channel, "A title", [topic], at)
+  add_message(edit state, id, author, at)
+  id
+}
+
+pub fn add_message(edit state: State, thread: Str, author: Int, at: Moment = Moment.epoch()) {
+  _ = messaging.post(edit state, thread, PersonId(author), "A text", at)
+}
+
+pub fn open_thread(edit state: State, thread: Str, reader: Int) {
+  for (_, number) in state.messages.all().under(thread).keys() {
+    _ = messaging.open(edit state, thread, number, PersonId(reader))
+  }
+}
+
+pub fn history_of(state: State, id: Str, period: Period = all_time) -> History {
+  history.of_channel(state, id, state.channels.get(id) else panic("no such channel"), period)
+}
