@@ -1,0 +1,22 @@
+// A new division of some channels.
+import ./slug { Slug }
+import ./state { ChannelName, PersonId }
+
+// One of the new channels. Everyone who subscribes to a channel that's replaced is subscribed to
+// it, apart from those who are `dropped`.
+pub data Part { name: ChannelName, topics: Set<Slug>, dropped: Set<PersonId> = Set() }
+
+pub type Parts = List<Part> where it.size >= 1
+
+// Returns the position of the part that takes a thread. The first part also takes every topic that
+// no part lists.
+pub fn part_for(parts: Parts, main_topic: Slug) -> Size {
+  claim result < parts.size
+  claim if parts.any(part => part.topics.has(main_topic)) {
+    parts[result].topics.has(main_topic)
+  } else {
+    result == 0
+  }
+
+  parts.find_where(part => part.topics.has(main_topic)) else 0
+}

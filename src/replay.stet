@@ -1,0 +1,86 @@
+// Measures a new division by replaying past messages through it. What people wrote, followed and
+// opened is taken as it happened.
+import ./history { History, PastDelivery, PastMessage }
+import ./plan { Part, Parts, part_for }
+import ./state { PersonId }
+
+pub data Counts {
+  messages: Int = 0,
+  deliveries: Int = 0,  // that were really made
+  useful: Int = 0,      // of those
+  saved: Int = 0,       // unwanted deliveries that wouldn't have been made
+  lost: Int = 0,        // useful deliveries that wouldn't have been made
+  added: Int = 0,       // deliveries that weren't made, but would have been
+}
+
+// How many of these messages' deliveries the new division would withhold, among those that were
+// useful or those that weren't.
+spec fn withheld(messages: [PastMessage], parts: Parts, useful: Bool) -> Int {
+  messages.sum(message => message.deliveries.count(sent => {
+    sent.was_useful == useful
+      and sent.reason is not :involved
+      and parts[part_for(parts, message.main_topic)].dropped.has(sent.person)
+  }))
+}
+
+// It never takes credit for more unwanted deliveries than there were.
+spec fn Counts.is_possible(self) -> Bool {
+  0 <= @saved <= @deliveries - @useful and 0 <= @lost <= @useful
+}
+
+pub fn measure(sources: [History], parts: Parts) -> Counts {
+  claim result.saved == sources.sum(source => withheld(source.messages, parts, false))
+  claim result.lost == sources.sum(source => withheld(source.messages, parts, true))
+  claim result.is_possible()
+
+  everyone = subscribers_of(sources)
+  var counts = Counts {}
+  for at, source in sources {
+    invariant counts.saved == sources[..at].sum(done => withheld(done.messages, parts, false))
+    invariant counts.lost == sources[..at].sum(done => withheld(done.messages, parts, true))
+    invariant counts.is_possible()
+
+    counts.add_channel(source.messages, parts, everyone.difference(source.channel.subscribers))
+  }
+
+  counts
+}
+
+// `newcomers` subscribe to another of the merged channels, but not to this one.
+fn Counts.add_channel(edit self, messages: [PastMessage], parts: Parts, newcomers: Set<PersonId>) {
+  claim @saved == old @saved + withheld(messages, parts, false)
+  claim @lost == old @lost + withheld(messages, parts, true)
+  claim if (old self).is_possible() { @is_possible() }
+
+  for at, message in messages {
+    invariant @saved == old @saved + withheld(messages[..at], parts, false)
+    invariant @lost == old @lost + withheld(messages[..at], parts, true)
+    invariant if (old self).is_possible() { @is_possible() }
+
+    part = parts[part_for(parts, message.main_topic)]
+    @messages += 1
+    @deliveries += message.deliveries.size
+    @useful += message.deliveries.count(sent => sent.was_useful)
+    @saved += message.deliveries.count(sent => not sent.was_useful and is_withheld(sent, part))
+    @lost += message.deliveries.count(sent => sent.was_useful and is_withheld(sent, part))
+    @added += added(message, part, newcomers)
+  }
+}
+
+fn is_withheld(sent: PastDelivery, part: Part) -> Bool {
+  sent.reason is :subscribed and part.dropped.has(sent.person)
+}
+
+fn added(message: PastMessage, part: Part, newcomers: Set<PersonId>) -> Int {
+  if newcomers.is_empty() { return 0 }
+  reached = Set.of(message.deliveries.map(sent => sent.person))
+  newcomers.count(
+    person => person != message.author and not reached.has(person) and not part.dropped.has(person)
+  )
+}
+
+pub fn subscribers_of(sources: [History]) -> Set<PersonId> {
+  var everyone = Set<PersonId>()
+  for source in sources { everyone.add_all(source.channel.subscribers) }
+  everyone
+}

@@ -1,0 +1,120 @@
+import ./messaging
+import ./samples { add_message, add_open_channel, history_of, open_thread, people, start_thread }
+import ./state { State }
+
+type Who = Int where 0 <= it <= 3
+type Topic = tax | fraud | unlisted
+type Action = write | open | follow | unfollow
+
+// `thread` counts round the threads that there are.
+type Step = start(author: Who, topic: Topic) | act(person: Who, thread: u8, action: Action)
+
+// Takes the steps for real, with each topic's threads in the channel that `channel_for` gives.
+fn live_through(edit state: State, steps: [Step], channel_for: fn(Topic) -> Str) {
+  var threads = List<Text>()
+  for step in steps {
+    match step {
+      :start(author, topic) =>
+        threads.push(start_thread(edit state, channel_for(topic), topic.name, author))
+      :act(person, pick, action) => {
+        if threads.is_empty() { continue }
+        thread = threads[Int(pick) % threads.size]
+        match action {
+          :write => add_message(edit state, thread, person)
+          :open => open_thread(edit state, thread, person)
+          :follow => messaging.set_following(edit state, thread, PersonId(person), true)
+          :unfollow => messaging.set_following(edit state, thread, PersonId(person), false)
+        }
+      }
+    }
+  }
+}
+
+// Every delivery by thread, number and recipient, and whether it was opened or answered.
+fn deliveries_in(state: State) -> Map<(Text, Int, PersonId), Bool> {
+  var found = Map<(Text, Int, PersonId), Bool>()
+  for ((thread, number), message) in state.messages.all().to_list() {
+    later = state.messages.all().under(thread).after((thread, number)).values()
+    for sent in message.deliveries {
+      found[(thread, number, sent.person)] =
+        sent.is_opened or later.any(reply => reply.author == sent.person)
+    }
+  }
+
+  found
+}
+
+// The counts have to be the difference between what two real services delivered.
+fn expect_difference(counts: Counts, as_it_was: State, divided: State) {
+  (made, would_be) = (deliveries_in(as_it_was), deliveries_in(divided))
+  expect counts == Counts {
+    messages: as_it_was.messages.size(),
+    deliveries: made.size,
+    useful: made.count((_, was_useful) => was_useful),
+    saved: made.count((key, was_useful) => not was_useful and not would_be.has(key)),
+    lost: made.count((key, was_useful) => was_useful and not would_be.has(key)),
+    added: would_be.count((key, _) => not made.has(key)),
+  }
+}
+
+test "a split's counts match a service that was split all along" (
+  steps: List<Step>,
+  off_tax: List<Who>,
+  off_fraud: List<Who>,
+) {
+  subscribers: List<Int> = [0, 1, 2]
+  var as_it_was = State {}, divided = State {}
+  add_open_channel(edit as_it_was, "billing", subscribers)
+  live_through(edit as_it_was, steps, _ => "billing")
+
+  add_open_channel(
+    edit divided,
+    "tax",
+    subscribers.filter(person => not off_tax.any(off => off == person)),
+  )
+  add_open_channel(
+    edit divided,
+    "fraud",
+    subscribers.filter(person => not off_fraud.any(off => off == person)),
+  )
+  live_through(edit divided, steps, topic => if topic is :fraud { "fraud" } else { "tax" })
+
+  parts: Parts = [
+    Part { name: "tax", topics: Set.of(["tax"]), dropped: people(off_tax.map(off => Int(off))) },
+    Part {
+      name: "fraud",
+      topics: Set.of(["fraud"]),
+      dropped: people(off_fraud.map(off => Int(off))),
+    },
+  ]
+
+  expect_difference(measure([history_of(as_it_was, "billing")], parts), as_it_was, divided)
+}
+
+test "a merger's counts match a service that was merged all along" (steps: List<Step>) {
+  var as_it_was = State {}, merged = State {}
+  add_open_channel(edit as_it_was, "tax", [0, 1])
+  add_open_channel(edit as_it_was, "fraud", [1, 2])
+  live_through(edit as_it_was, steps, topic => if topic is :fraud { "fraud" } else { "tax" })
+
+  add_open_channel(edit merged, "billing", [0, 1, 2])
+  live_through(edit merged, steps, _ => "billing")
+
+  sources = [history_of(as_it_was, "tax"), history_of(as_it_was, "fraud")]
+  expect_difference(measure(sources, [Part { name: "billing", topics: Set() }]), as_it_was, merged)
+}
+
+test "a reply's author loses the message that they answered, but not those after it" {
+  var state = State {}
+  add_open_channel(edit state, "billing", [1, 2])
+  thread = start_thread(edit state, "billing", "fraud", 0)
+  add_message(edit state, thread, 1)
+  add_message(edit state, thread, 0)
+
+  parts: Parts = [
+    Part { name: "tax", topics: Set.of(["tax"]) },
+    Part { name: "fraud", topics: Set.of(["fraud"]), dropped: people([1, 2]) },
+  ]
+  expect measure([history_of(state, "billing")], parts)
+    == Counts { messages: 3, deliveries: 6, useful: 2, saved: 3, lost: 1 }
+}
