@@ -39,3 +39,11 @@ pub fn open_thread(edit state: State, thread: Str, reader: Int) {
 pub fn history_of(state: State, id: Str, period: Period = all_time) -> History {
   history.of_channel(state, id, state.channels.get(id) else panic("no such channel"), period)
 }
+
+// Person 0 starts `count` threads, and each of `readers` opens them all.
+pub fn add_traffic(edit state: State, channel: Str, topic: Str, count: Int, readers: [Int]) {
+  for _ in 0..count {
+    thread = start_thread(edit state, channel, topic, 0)
+    for reader in readers { open_thread(edit state, thread, reader) }
+  }
+}

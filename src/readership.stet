@@ -1,0 +1,78 @@
+// Who reads which topics, and which topics share their readers.
+import ./history { PastMessage }
+import ./slug { Slug }
+import ./state { PersonId }
+
+// Fewer messages than this say too little about a topic, or about one person's interest in it.
+pub const min_evidence = 5
+
+pub const max_groups = 12
+
+// How many messages someone received or wrote, and how many of those were useful to them.
+pub data Interest { offered: Size = 0, used: Size = 0 }
+
+pub fn Interest.add(edit self, other: Interest) {
+  @offered += other.offered
+  @used += other.used
+}
+
+// A reader has a use for at least a third of the messages.
+pub fn Interest.is_reader(self) -> Bool { @used > 0 and @used * 3 >= @offered }
+
+pub data Topic { name: Slug, message_count: Size = 0, interest: Map<PersonId, Interest> = Map() }
+
+fn Topic.count_for(edit self, person: PersonId, was_useful: Bool) {
+  @interest.get_or_insert(person, Interest {})
+    .add(Interest { offered: 1, used: if was_useful { 1 } else { 0 } })
+}
+
+pub fn Topic.readers(self) -> Set<PersonId> {
+  Set.of(@interest.filter_map((person, interest) => if interest.is_reader() {
+    some(person)
+  } else {
+    none
+  }))
+}
+
+// Returns each main topic, with the busiest first.
+pub fn topics_in(messages: [PastMessage]) -> List<Topic> {
+  var topics = Map<Slug, Topic>()
+  for message in messages {
+    edit topic =
+      topics.get_or_insert_by(message.main_topic, () => Topic { name: message.main_topic })
+    topic.message_count += 1
+    topic.count_for(message.author, true)
+    for sent in message.deliveries { topic.count_for(sent.person, sent.was_useful) }
+  }
+
+  topics.values().sorted_by(topic => (-topic.message_count, topic.name[..]))
+}
+
+// The percentage of the people in either set who are in both. Two empty sets are alike, so that
+// topics which nobody reads go together.
+pub fn overlap(a: Set<PersonId>, b: Set<PersonId>) -> Int {
+  both = a.count(person => b.has(person))
+  either = a.size + b.size - both
+  if either == 0 { 100 } else { both * 100 / either }
+}
+
+// Topics with one audience. `readers` are those of its first topic, which is its busiest.
+pub data Group { topics: List<Slug>, readers: Set<PersonId> }
+
+// Takes the topics from the busiest down. Each joins the group whose readers are most like its own,
+// or starts a new one if it shares under half of them with every group.
+pub fn group(topics: [Topic]) -> List<Group> {
+  var groups = List<Group>()
+  for topic in topics {
+    readers = topic.readers()
+    may_start_group = topic.message_count >= min_evidence and groups.size < max_groups
+    if groups.find_min_by(other => -overlap(other.readers, readers)) is some(nearest)
+        and (overlap(groups[nearest].readers, readers) >= 50 or not may_start_group) {
+      groups[nearest].topics.push(topic.name)
+    } else {
+      groups.push(Group { topics: [topic.name], readers })
+    }
+  }
+
+  groups
+}
