@@ -1,0 +1,61 @@
+// Suggests who should subscribe to each part of a split channel. In doubt, people stay.
+import ./plan { Parts, part_for }
+import ./readership { Interest, Topic, min_evidence }
+import ./state { PersonId }
+
+// One person's use of one part. `reads_a_topic` protects a small topic in a busy part.
+data Usage { interest: Interest = Interest {}, reads_a_topic: Bool = false }
+
+// Fills in each part's `dropped`.
+pub fn suggest(edit parts: Parts, subscribers: Set<PersonId>, topics: [Topic]) {
+  var usages = Map.of(subscribers.keys(), person => (person, List.filled(parts.size, Usage {})))
+  for topic in topics {
+    at = part_for(parts, topic.name)
+    for person, interest in topic.interest {
+      edit usage = usages.get(person) else continue
+      usage[at].interest.add(interest)
+      if interest.offered >= min_evidence and interest.is_reader() {
+        usage[at].reads_a_topic = true
+      }
+    }
+  }
+
+  for person, usage in usages {
+    for at, is_kept in parts_to_keep(usage) {
+      if not is_kept { parts[at].dropped.add(person) }
+    }
+  }
+}
+
+// Someone is dropped only from a part that they plainly ignore, and that they use less than half as
+// much as their favorite. So whoever was away, and opened nothing, keeps every part.
+fn parts_to_keep(usages: [Usage]) -> List<Bool> {
+  claim result.size == usages.size
+
+  // Nobody is left with nothing.
+  claim usages.is_empty() or result.has(true)
+
+  // Nobody is dropped from what they read.
+  claim every at, usage in usages {
+    if usage.reads_a_topic or usage.interest.is_reader() { result[at] }
+  }
+
+  favorite = usages.find_max_by(usage => per_thousand(usage.interest)) else return []
+  best = per_thousand(usages[favorite].interest)
+  List.filled_by(
+    usages.size,
+    at => at == favorite
+      or not is_ignored(usages[at])
+      or per_thousand(usages[at].interest) * 2 >= best,
+  )
+}
+
+fn is_ignored(usage: Usage) -> Bool {
+  usage.interest.offered >= min_evidence
+    and not usage.interest.is_reader()
+    and not usage.reads_a_topic
+}
+
+fn per_thousand(interest: Interest) -> Int {
+  if interest.offered == 0 { 0 } else { interest.used * 1_000 / interest.offered }
+}

@@ -1,0 +1,52 @@
+import ./plan { Part }
+import ./readership
+import ./samples { add_open_channel, add_traffic, history_of, people }
+import ./state { State }
+
+// Splits tax and vat from fraud, and returns who is dropped from each half.
+fn dropped_after(traffic: [(Str, Int, List<Int>)]) -> List<Set<PersonId>> {
+  var state = State {}
+  add_open_channel(edit state, "billing", [1, 2, 3])
+  for (topic, count, readers) in traffic {
+    add_traffic(edit state, "billing", topic, count, readers)
+  }
+
+  var parts: Parts = [
+    Part { name: "tax", topics: Set.of(["tax", "vat"]) },
+    Part { name: "fraud", topics: Set.of(["fraud"]) },
+  ]
+
+  suggest(
+    edit parts,
+    people([1, 2, 3]),
+    readership.topics_in(history_of(state, "billing").messages),
+  )
+  parts.map(part => part.dropped)
+}
+
+test "each reader is dropped from the other half, and someone who was away from neither" {
+  expect dropped_after([("tax", 5, [1]), ("fraud", 5, [2])]) == [people([2]), people([1])]
+}
+
+test "four ignored messages aren't enough to drop someone" {
+  expect dropped_after([("tax", 5, [1]), ("fraud", 4, [2])]) == [people([2]), people([])]
+}
+
+test "a reader of one small topic keeps the busy part that it's in" {
+  traffic: List<(Str, Int, List<Int>)> = [
+    ("tax", 50, [1]),
+    ("vat", 5, [1, 2]),
+    ("fraud", 5, [2, 3]),
+  ]
+  expect dropped_after(traffic) == [people([3]), people([1])]
+}
+
+test "someone who skims both halves alike keeps both" {
+  traffic: List<(Str, Int, List<Int>)> = [
+    ("tax", 2, [1]),
+    ("tax", 8, []),
+    ("fraud", 1, [1]),
+    ("fraud", 9, []),
+  ]
+  expect dropped_after(traffic) == [people([]), people([])]
+}
