@@ -8,6 +8,10 @@ pub data Part { name: ChannelName, topics: Set<Slug>, dropped: Set<PersonId> = S
 
 pub type Parts = List<Part> where it.size >= 1
 
+// `sources` are the ids of the channels that the parts replace. A split has one source, and a
+// merger has one part.
+pub data Plan { sources: List<Text>, parts: Parts }
+
 // Returns the position of the part that takes a thread. The first part also takes every topic that
 // no part lists.
 pub fn part_for(parts: Parts, main_topic: Slug) -> Size {

@@ -1,0 +1,89 @@
+import ./samples { add_open_channel, add_traffic, all_time, people }
+import ./state { Access }
+
+fn billing(traffic: [(Str, Int, List<Int>)]) -> State {
+  var state = State {}
+  add_open_channel(edit state, "billing", [1, 2, 3, 4, 5, 6])
+  for (topic, count, readers) in traffic {
+    add_traffic(edit state, "billing", topic, count, readers)
+  }
+
+  state
+}
+
+test "a channel with two audiences is split" {
+  state = billing([("tax", 10, [1, 2, 3]), ("fraud", 8, [4, 5, 6]), ("fraud", 1, [1, 4, 5, 6])])
+  [advice] = review(state, all_time) else panic("there's one piece of advice")
+  expect advice.plan == Plan {
+    sources: ["billing"],
+    parts: [
+      Part { name: "billing-tax", topics: Set.of(["tax"]), dropped: people([4, 5, 6]) },
+      Part { name: "billing-fraud", topics: Set.of(["fraud"]), dropped: people([1, 2, 3]) },
+    ],
+  }
+
+  expect advice.counts == Counts { messages: 19, deliveries: 114, useful: 58, saved: 56, lost: 1 }
+}
+
+test "a topic that nobody reads is split off" {
+  [advice] = review(billing([("tax", 10, [1, 2, 3, 4, 5, 6]), ("alerts", 9, [])]), all_time)
+    else panic("there's one piece of advice")
+  expect advice.counts.saved == 54 and advice.counts.lost == 0
+}
+
+test "a channel is left alone if it's quiet, unread, has one audience or would gain little" {
+  expect review(billing([]), all_time).is_empty()
+  expect review(billing([("tax", 2, [1]), ("fraud", 2, [2])]), all_time).is_empty()
+  expect review(billing([("tax", 9, []), ("fraud", 9, [])]), all_time).is_empty()
+  expect review(billing([("tax", 9, [1, 2]), ("fraud", 9, [1, 2])]), all_time).is_empty()
+  expect review(billing([("tax", 90, [1, 2, 3, 4, 5, 6]), ("fraud", 5, [1])]), all_time).is_empty()
+}
+
+test "a split has to save a fifth of the deliveries, and lose at most a quarter of the useful ones" {
+  counts = Counts { deliveries: 100, useful: 40, saved: 20, lost: 10 }
+  expect is_worth_splitting(counts)
+  expect not is_worth_splitting(Counts { ..counts, saved: 19 })
+  expect not is_worth_splitting(Counts { ..counts, lost: 11 })
+}
+
+expect part_name("c".repeat(80), "t".repeat(32)) == "c".repeat(47) + "-" + "t".repeat(32)
+
+// Returns the advice for two channels that persons 1 to 3 subscribe to and read.
+fn twins(tax: Access, vat: Access, vat_also: [Int] = []) -> List<Advice> {
+  var state = State {}
+  state.channels.insert("tax", Channel { name: "tax", access: tax, subscribers: people([1, 2, 3]) })
+  state.channels.insert("vat", Channel {
+    name: "vat",
+    access: vat,
+    subscribers: people([1, 2, 3] + vat_also),
+  })
+
+  add_traffic(edit state, "tax", "tax", 5, [1, 2, 3])
+  add_traffic(edit state, "vat", "vat", 20, [1, 2, 3])
+  review(state, all_time)
+}
+
+test "channels with the same readers are merged, unless that adds too many deliveries" {
+  [advice] = twins(:open, :open, vat_also: [4]) else panic("there's one piece of advice")
+  expect advice.plan == Plan {
+    sources: ["tax", "vat"],
+    parts: [Part { name: "tax", topics: Set.of(["tax", "vat"]) }],
+  }
+
+  expect advice.counts == Counts { messages: 25, deliveries: 95, useful: 75, added: 5 }
+  expect twins(:open, :open, vat_also: [4, 5, 6]).is_empty()
+}
+
+test "a private channel is only merged with one that has the same members" {
+  team = Access.private(people([0, 1, 2, 3]))
+  expect twins(team, :private(people([3, 2, 1, 0]))).size == 1
+  expect twins(team, :open).is_empty() and twins(:open, team).is_empty()
+  expect twins(team, :private(people([0, 1, 2, 3, 4]))).is_empty()
+}
+
+test "channels with different readers aren't merged" {
+  var state = billing([("tax", 9, [1, 2, 3])])
+  add_open_channel(edit state, "fraud", [1, 2, 3, 4, 5, 6])
+  add_traffic(edit state, "fraud", "fraud", 9, [3, 4, 5])
+  expect review(state, all_time).is_empty()
+}
