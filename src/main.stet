@@ -12,6 +12,7 @@ import server/saved_state
 import server/saved_state_disk
 import ./channels
 import ./people
+import ./proposals
 import ./state { admin_role, database }
 import ./threads
 
@@ -21,6 +22,7 @@ fn add_routes(edit router: http.Router<Text>) {
   people.add_routes(edit router)
   channels.add_routes(edit router)
   threads.add_routes(edit router)
+  proposals.add_routes(edit router)
   router.health("/healthz", () => true)
 }
 

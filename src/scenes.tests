@@ -43,3 +43,36 @@ pub fn write_in(author: TestClient, thread: Str) {
 pub fn unread_in(reader: TestClient, thread: Str) -> Int {
   reader.get("/threads/{thread}").int_at("unread")
 }
+
+pub fn read_thread(reader: TestClient, thread: Str) {
+  expect reader.post("/threads/{thread}/open", "").status() == 200
+}
+
+// A channel in which the boss has started five threads on tax, which Ann read, and five on fraud,
+// which Bo read.
+pub data Billing {
+  boss: TestClient,
+  ann: TestClient,
+  bo: TestClient,
+  channel: Text,
+  tax: List<Text>,
+  fraud: List<Text>,
+}
+
+pub fn billing(is_private: Bool = false) -> Billing {
+  boss = signed_in("boss")
+  (ann, bo) = (joined(boss, "ann"), joined(boss, "bo"))
+  channel = new_channel(boss, "billing", ["ann", "bo", "boss"], is_private)
+  fraud = List.filled_by(5, _ => new_thread(boss, channel, "fraud"))
+  tax = List.filled_by(5, _ => new_thread(boss, channel, "tax"))
+  for thread in tax { read_thread(ann, thread) }
+  for thread in fraud { read_thread(bo, thread) }
+  Billing { boss, ann, bo, channel, tax, fraud }
+}
+
+// Runs a review, and returns the path of the one proposal that it makes.
+pub fn proposed(boss: TestClient) -> Text {
+  reply = boss.post("/reviews", `{}`)
+  expect reply.int_at("proposals.size") == 1
+  "/proposals/{reply.text_at("proposals.0.id")}"
+}

@@ -2,6 +2,7 @@
 import error
 import server/saved_state { Tx }
 import server/store
+import ./proposal { Proposal }
 import ./slug { Slug }
 
 pub const admin_role = 1
@@ -110,6 +111,7 @@ pub type State {
   pub texts: store.Table<(Text, Int), MessageText, store.OnDisk> = store.Table(),
   // By person and thread.
   pub unread: store.Table<(Int, Text), Unread, store.OnDisk, UnreadIndexes> = store.Table(),
+  pub proposals: store.Table<Text, Proposal> = store.Table(),
 }
 
 pub State is store.Tables
@@ -123,7 +125,8 @@ pub State is saved_state.Stored {
   // saved.
   fn rules(before: State, after: State, edit tx: Tx) {
     // A new table won't compile until it's listed here.
-    State { people, channels, threads, placements, messages: _, texts: _, unread: _ } = after
+    State { people, channels, threads, placements, messages: _, texts: _, unread: _, proposals } =
+      after
 
     // `add_person` numbers people by counting them.
     people_stay = people.all_old_rows(before.people, _ => false)
@@ -160,6 +163,13 @@ pub State is saved_state.Stored {
       "a writer stays in their thread, and a follower until they leave it",
       stays_involved,
     )
+
+    counts_stand = proposals.all_changes(before.proposals, (_, was, now) => {
+      earlier = was else return true
+      earlier.decision is none and now?.advice == earlier.advice
+    })
+
+    tx.guard_rule("a proposal's plan and counts never change, and it's decided once", counts_stand)
   }
 }
 
@@ -193,11 +203,15 @@ pub fn State.add_channel(edit self, id: Str, take channel: Channel) {
   @channels.insert(id, channel)
 }
 
+// This is for an id that was saved, and not one that a caller sent.
+pub fn State.channel(self, id: Str) -> Channel {
+  @channels.get(id) else panic("a channel is never removed")
+}
+
 // Returns the channel that a thread is in, with its id.
 pub fn State.home_of(self, thread_id: Str) -> (Text, Channel) {
   id = @placements.get(thread_id)?.channel else panic("every thread is in a channel")
-  channel = @channels.get(id) else panic("a channel is never removed")
-  (id, channel)
+  (id, @channel(id))
 }
 
 pub fn State.unread_count(self, person: PersonId, thread_id: Str) -> Int {

@@ -1,0 +1,32 @@
+// A proposal: advice that's saved for an administrator to decide on.
+import error
+import ./advice { Advice }
+import ./state { PersonId, State }
+
+pub const week = 24h * 7
+
+// Habits change, so old counts aren't acted on.
+pub const shelf_life = week * 4
+
+pub data Decision { is_accepted: Bool, by: PersonId, at: Moment }
+pub data Proposal { advice: Advice, made_at: Moment, decision: Decision? = none }
+
+pub type Status = pending | accepted | rejected | outdated
+
+pub fn Proposal.status(self, now: Moment) -> Status {
+  if @decision is some(decision) {
+    return if decision.is_accepted { :accepted } else { :rejected }
+  }
+
+  if now >= @made_at + shelf_life { :outdated } else { :pending }
+}
+
+// Returns a proposal that can still be decided on.
+pub fn pending(state: State, id: Str, now: Moment) -> Proposal {
+  proposal = error.found(state.proposals.get(id))
+  match proposal.status(now) {
+    :pending => proposal
+    :accepted | :rejected => fail error.conflict("it's already decided", code: "decided")
+    :outdated => fail error.conflict("it's out of date", code: "outdated")
+  }
+}

@@ -1,0 +1,120 @@
+// The administrators' routes for proposals.
+import error
+import json { Json }
+import server/http { Created, Reply, Request, Response, Staff }
+import server/verbs { Verbs }
+import ./access
+import ./advice
+import ./history { Period }
+import ./paging { Wanted }
+import ./proposal { Decision, Proposal, Status, week }
+import ./replay { Counts }
+import ./state { State, database }
+
+pub fn add_routes(edit router: http.Router<Text>) {
+  router.read("GET /proposals", list)
+  router.read("GET /proposals/:id", show)
+  router.write("POST /proposals/:id/reject", reject)
+
+  // This replays weeks of messages. Other requests are served meanwhile.
+  router.with(http.Options { time_limit: 120s, cpu: 60s, memory: 1 << 30 }, group => {
+    group.write("POST /reviews", review)
+  })
+}
+
+data SourceView { id: Text, name: Text }
+data PartView { name: Text, topics: List<Text>, dropped: List<Text> }
+data DecisionView { by: Text, at: Moment }
+
+data ProposalView is Json {
+  id: Text,
+  status: Status,
+  made_at: Moment,
+  period: Period,
+  counts: Counts,
+  sources: List<SourceView>,
+  parts: List<PartView>,
+  decided: DecisionView?,
+}
+
+fn view(state: State, id: Str, saved: Proposal, now: Moment) -> ProposalView {
+  plan = saved.advice.plan
+  ProposalView {
+    id,
+    status: saved.status(now),
+    made_at: saved.made_at,
+    period: saved.advice.period,
+    counts: saved.advice.counts,
+    sources: plan.sources.map(source => SourceView {
+      id: source,
+      name: state.channel(source).name,
+    }),
+    parts: plan.parts.map(part => PartView {
+      name: part.name,
+      topics: part.topics.map(topic => Text(topic)),
+      dropped: state.names_of(part.dropped),
+    }),
+    decided: saved.decision.map(made => DecisionView { by: state.name_of(made.by), at: made.at }),
+  }
+}
+
+data Proposals { proposals: List<ProposalView>, next: Text? }
+Proposals is Json { writes_null = true }
+
+fn list(_: Staff<Text>, request: Request, wanted: Wanted) -> Proposals {
+  now = Clock.now()
+  database.read(request, state => {
+    page = state.proposals.all()
+      .reversed()
+      .page(wanted.from, wanted.limit, (id, saved) => view(state, id, saved, now))
+    Proposals { proposals: page.items, next: page.next }
+  })
+}
+
+fn show(_: Staff<Text>, request: Request, id: Str) -> ProposalView {
+  now = Clock.now()
+  database.read(request, state => view(state, id, error.found(state.proposals.get(id)), now))
+}
+
+type Weeks = Int where 1 <= it <= 12
+
+// The weeks to replay. They end now, unless `until` is given.
+data Span is Json { weeks: Weeks = 4, until: Moment? = none }
+
+fn period_of(span: Span, admin: Staff<Text>) -> Period {
+  // A change waits for those before it, so every message from before this time has been saved. With
+  // the clock's own time, the replay could miss one that was still being written.
+  now: Moment = database.change(admin, (_, tx) => tx.now)
+  until = span.until else now
+  error.check(Moment.epoch() <= until <= now, "until must be between 1970 and now")
+  Period { from: until - week * span.weeks, until }
+}
+
+fn review(admin: Staff<Text>, request: Request, span: Span) -> Response {
+  period = period_of(span, admin)
+  found = database.read(request, state => advice.review(state, period))
+  database.write(request, admin, (state, tx) => {
+    var proposals = List<ProposalView>()
+    for advice in found {
+      (id, saved) = (tx.new_id(), Proposal { advice, made_at: tx.now })
+      state.proposals.insert(id, saved)
+      proposals.push(view(state, id, saved, tx.now))
+    }
+
+    http.json_of(200, Proposals { proposals, next: none })
+  })
+}
+
+fn reject(admin: Staff<Text>, request: Request, id: Str) -> Response {
+  database.write(request, admin, (state, tx) => {
+    var saved = proposal.pending(state, id, tx.now)
+    saved.decision = Decision {
+      is_accepted: false,
+      by: access.writer_for(state, tx).id,
+      at: tx.now,
+    }
+
+    state.proposals.put(id, saved)
+    http.json_of(200, view(state, id, saved, tx.now))
+  })
+}

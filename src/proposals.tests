@@ -1,0 +1,54 @@
+import server/scenarios { day, kill, move_clock, start }
+import ./scenes { Billing, billing, proposed, read_thread, with_server, write_in }
+
+with scenarios
+
+test "a review proposes a split, with its counts, and only administrators see it" {
+  with_server(() => {
+    Billing { boss, ann, fraud, .. } = billing()
+    read_thread(ann, fraud[0])
+    expect ann.put("/threads/{fraud[1]}/follow", "").status() == 204
+    write_in(boss, fraud[1])
+    path = proposed(boss)
+    kill()
+    start([])
+
+    shown = boss.get(path)
+    expect shown.text_at("status") == "pending" and shown.text_at("sources.0.name") == "billing"
+    expect shown.json_at("parts.0")
+      == `{"name":"billing-fraud","topics":["fraud"],"dropped":["ann"]}`
+    expect shown.json_at("parts.1") == `{"name":"billing-tax","topics":["tax"],"dropped":["bo"]}`
+    expect shown.json_at("counts")
+      == `{"messages":11,"deliveries":22,"useful":11,"saved":9,"lost":1,"added":0}`
+    expect ann.get(path).status() == 403 and ann.get("/proposals").status() == 403
+    expect ann.post("/reviews", `{}`).status() == 403
+  })
+}
+
+test "a review replays just the weeks that are asked for" {
+  with_server(() => {
+    boss = billing().boss
+    move_clock(day * 8)
+    expect boss.post("/reviews", `{"weeks":1}`).int_at("proposals.size") == 0
+    expect boss.post("/reviews", `{"weeks":2}`).int_at("proposals.size") == 1
+
+    earlier = boss.post("/reviews", `{"weeks":1,"until":"2027-03-02T00:00:00Z"}`)
+    expect earlier.text_at("proposals.0.period.from").starts_with("2027-02-23T00:00:00")
+    expect boss.post("/reviews", `{"until":"2030-01-01T00:00:00Z"}`).status() == 400
+    expect boss.post("/reviews", `{"weeks":0}`).status() == 400
+  })
+}
+
+test "a proposal is decided once, within four weeks" {
+  with_server(() => {
+    boss = billing().boss
+    (first, second) = (proposed(boss), proposed(boss))
+    expect boss.post("{first}/reject", "").text_at("decided.by") == "boss"
+    expect boss.post("{first}/reject", "").text_at("error") == "decided"
+
+    move_clock(day * 28)
+    expect boss.post("{second}/reject", "").text_at("error") == "outdated"
+    expect boss.get("/proposals").text_at("proposals.0.status") == "outdated"
+    expect boss.get("/proposals").text_at("proposals.1.status") == "rejected"
+  })
+}
