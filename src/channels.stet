@@ -5,6 +5,7 @@ import json { Json }
 import server/http { Created, Reply, Request, Response, SignedIn, Staff }
 import server/verbs { Verbs }
 import ./access { Viewer }
+import ./slug { Slug }
 import ./state { Channel, ChannelName, PersonId, State, database }
 
 pub fn add_routes(edit router: http.Router<Text>) {
@@ -48,6 +49,8 @@ data Details is Json {
   summary: format.Flat<Summary>,
   members: List<Text>?,
   subscribers: List<Text>,
+  topics: List<Slug>,
+  replaced_by: List<Text>,
 }
 
 fn details(state: State, viewer: Viewer, id: Str) -> Details {
@@ -56,6 +59,8 @@ fn details(state: State, viewer: Viewer, id: Str) -> Details {
     summary: format.Flat(summary(viewer, id, channel)),
     members: if channel.access is :private(members) { state.names_of(members) } else { none },
     subscribers: state.names_of(channel.subscribers),
+    topics: channel.topics,
+    replaced_by: channel.replaced_by,
   }
 }
 
@@ -86,6 +91,7 @@ fn create(admin: Staff<Text>, request: Request, new: NewChannel) -> Response {
 fn add_member(admin: Staff<Text>, request: Request, id: Str, name: Str) -> Response {
   database.write(request, admin, (state, _) => {
     var channel = error.found(state.channels.get(id))
+    channel.check_in_use()
     channel.add_member(error.found(state.person_named(name)))
     state.channels.put(id, channel)
     http.empty(204)
@@ -95,6 +101,7 @@ fn add_member(admin: Staff<Text>, request: Request, id: Str, name: Str) -> Respo
 fn remove_member(admin: Staff<Text>, request: Request, id: Str, name: Str) -> Response {
   database.write(request, admin, (state, _) => {
     var channel = error.found(state.channels.get(id))
+    channel.check_in_use()
     channel.remove_member(error.found(state.person_named(name)))
     state.channels.put(id, channel)
     http.empty(204)
@@ -118,6 +125,7 @@ fn set_subscription(
   database.write(request, caller, (state, tx) => {
     viewer = access.writer_for(state, tx)
     var channel = access.readable_channel(state, viewer, id)
+    channel.check_in_use()
     if is_wanted {
       channel.subscribers.add(viewer.id)
     } else {

@@ -8,23 +8,26 @@ pub const week = 24h * 7
 // Habits change, so old counts aren't acted on.
 pub const shelf_life = week * 4
 
-pub data Decision { is_accepted: Bool, by: PersonId, at: Moment }
+// `channels` are the ids that the parts of an accepted plan were given.
+pub data Decision { is_accepted: Bool, by: PersonId, at: Moment, channels: List<Text> = [] }
+
 pub data Proposal { advice: Advice, made_at: Moment, decision: Decision? = none }
 
 pub type Status = pending | accepted | rejected | outdated
 
-pub fn Proposal.status(self, now: Moment) -> Status {
+pub fn Proposal.status(self, state: State, now: Moment) -> Status {
   if @decision is some(decision) {
     return if decision.is_accepted { :accepted } else { :rejected }
   }
 
-  if now >= @made_at + shelf_life { :outdated } else { :pending }
+  is_current = now < @made_at + shelf_life and @advice.plan.sources.all(id => state.is_in_use(id))
+  if is_current { :pending } else { :outdated }
 }
 
 // Returns a proposal that can still be decided on.
 pub fn pending(state: State, id: Str, now: Moment) -> Proposal {
   proposal = error.found(state.proposals.get(id))
-  match proposal.status(now) {
+  match proposal.status(state, now) {
     :pending => proposal
     :accepted | :rejected => fail error.conflict("it's already decided", code: "decided")
     :outdated => fail error.conflict("it's out of date", code: "outdated")

@@ -8,13 +8,18 @@ import ./advice
 import ./history { Period }
 import ./paging { Wanted }
 import ./proposal { Decision, Proposal, Status, week }
+import ./reorganize
 import ./replay { Counts }
-import ./state { State, database }
+import ./slug { Slug }
+import ./state { ChannelName, State, database }
 
 pub fn add_routes(edit router: http.Router<Text>) {
   router.read("GET /proposals", list)
   router.read("GET /proposals/:id", show)
   router.write("POST /proposals/:id/reject", reject)
+
+  // This moves every thread of a channel.
+  router.with(http.Options { cpu: 1s }, group => group.write("POST /proposals/:id/accept", accept))
 
   // This replays weeks of messages. Other requests are served meanwhile.
   router.with(http.Options { time_limit: 120s, cpu: 60s, memory: 1 << 30 }, group => {
@@ -23,7 +28,7 @@ pub fn add_routes(edit router: http.Router<Text>) {
 }
 
 data SourceView { id: Text, name: Text }
-data PartView { name: Text, topics: List<Text>, dropped: List<Text> }
+data PartView { name: Text, topics: List<Slug>, dropped: List<Text>, channel: Text? }
 data DecisionView { by: Text, at: Moment }
 
 data ProposalView is Json {
@@ -41,7 +46,7 @@ fn view(state: State, id: Str, saved: Proposal, now: Moment) -> ProposalView {
   plan = saved.advice.plan
   ProposalView {
     id,
-    status: saved.status(now),
+    status: saved.status(state, now),
     made_at: saved.made_at,
     period: saved.advice.period,
     counts: saved.advice.counts,
@@ -49,10 +54,11 @@ fn view(state: State, id: Str, saved: Proposal, now: Moment) -> ProposalView {
       id: source,
       name: state.channel(source).name,
     }),
-    parts: plan.parts.map(part => PartView {
-      name: part.name,
-      topics: part.topics.map(topic => Text(topic)),
-      dropped: state.names_of(part.dropped),
+    parts: List.filled_by(plan.parts.size, at => PartView {
+      name: plan.parts[at].name,
+      topics: plan.parts[at].topics.keys(),
+      dropped: state.names_of(plan.parts[at].dropped),
+      channel: saved.decision?.channels.get(at),
     }),
     decided: saved.decision.map(made => DecisionView { by: state.name_of(made.by), at: made.at }),
   }
@@ -112,6 +118,31 @@ fn reject(admin: Staff<Text>, request: Request, id: Str) -> Response {
       is_accepted: false,
       by: access.writer_for(state, tx).id,
       at: tx.now,
+    }
+
+    state.proposals.put(id, saved)
+    http.json_of(200, view(state, id, saved, tx.now))
+  })
+}
+
+// `names` replaces the names that were proposed for the new channels.
+data Acceptance is Json { names: List<ChannelName>? = none }
+
+fn accept(admin: Staff<Text>, request: Request, id: Str, acceptance: Acceptance) -> Response {
+  database.write(request, admin, (state, tx) => {
+    var saved = proposal.pending(state, id, tx.now), plan = copy saved.advice.plan
+    if acceptance.names is some(names) {
+      error.check(names.size == plan.parts.size, "names must have one name for each part")
+      for at, name in names { plan.parts[at].name = name }
+    }
+
+    channels = plan.parts.map(_ => tx.new_id())
+    reorganize.carry_out(edit state, plan, channels)
+    saved.decision = Decision {
+      is_accepted: true,
+      by: access.writer_for(state, tx).id,
+      at: tx.now,
+      channels,
     }
 
     state.proposals.put(id, saved)

@@ -35,8 +35,21 @@ pub fn Access.admits(self, person: PersonId) -> Bool {
 pub type ChannelName = Text
   where slug.is_slug(it, 80), "must be 1 to 80 lower-case letters, digits or hyphens"
 
-// Its subscribers receive every message.
-pub data Channel { name: ChannelName, access: Access, subscribers: Set<PersonId> }
+pub data Channel {
+  name: ChannelName,
+  access: Access,
+  subscribers: Set<PersonId>,  // who receive every message
+  topics: List<Slug> = [],     // that a split or a merger gave it, as a guide to where to post
+  replaced_by: List<Text> = [],
+}
+
+pub fn Channel.is_in_use(self) -> Bool { @replaced_by.is_empty() }
+
+pub fn Channel.check_in_use(self) {
+  if not @is_in_use() {
+    fail error.conflict("this channel has been split or merged", code: "replaced")
+  }
+}
 
 pub fn Channel.add_member(edit self, person: PersonId) {
   if edit @access is :private(members) { members.add(person) }
@@ -48,10 +61,13 @@ pub fn Channel.remove_member(edit self, person: PersonId) {
   @subscribers.swap_remove(person)
 }
 
+// A channel that has been replaced gives up its name, so a walk by name leaves it out.
 pub data ChannelIndexes { name: store.Index<Text> }
 
 pub ChannelIndexes is store.Indexes<Text, Channel> {
-  fn add_keys(edit self, _id: Text, channel: Channel) { @name.add_unique(channel.name) }
+  fn add_keys(edit self, _id: Text, channel: Channel) {
+    if channel.is_in_use() { @name.add_unique(channel.name) }
+  }
 }
 
 pub type Title = Text
@@ -147,9 +163,31 @@ pub State is saved_state.Stored {
     )
       and placements.all_changes(
         before.placements,
-        (_, _, now) => now is some(place) and channels.has(place.channel),
+        (_, _, now) => now is some(place) and after.is_in_use(place.channel),
       )
-    tx.guard_rule("every thread is in a channel", is_placed)
+    tx.guard_rule("every thread is in a channel that's in use", is_placed)
+
+    none_stranded = channels.all_changes(before.channels, (id, _, now) => {
+      now is some(channel)
+        and (channel.is_in_use() or placements.count_by(it => it.channel, id) == 0)
+    })
+
+    tx.guard_rule("a channel is never removed, and is replaced only once it's empty", none_stranded)
+
+    same_readers = placements.all_changes(before.placements, (_, was, now) => {
+      from = was else return true
+      now is some(to) and before.access_to(from.channel) == after.access_to(to.channel)
+    })
+
+    tx.guard_rule("moving a thread never changes who may read it", same_readers)
+
+    nothing_moves = placements.all_old_rows(before.placements, _ => false)
+    nothing_accepted =
+      proposals.all_changes(before.proposals, (_, _, now) => now?.decision?.is_accepted != true)
+    tx.guard_rule(
+      "threads move only when an administrator accepts a proposal",
+      nothing_moves or (is_admin and not nothing_accepted),
+    )
 
     caller = before.people.get(tx.user_id)?.id
     stays_involved = threads.all_changes(before.threads, (_, was, now) => {
@@ -206,6 +244,14 @@ pub fn State.add_channel(edit self, id: Str, take channel: Channel) {
 // This is for an id that was saved, and not one that a caller sent.
 pub fn State.channel(self, id: Str) -> Channel {
   @channels.get(id) else panic("a channel is never removed")
+}
+
+pub fn State.is_in_use(self, channel_id: Str) -> Bool {
+  @channels.read(channel_id, channel => channel.is_in_use()) == true
+}
+
+fn State.access_to(self, channel_id: Str) -> Access? {
+  @channels.read(channel_id, channel => channel.access)
 }
 
 // Returns the channel that a thread is in, with its id.

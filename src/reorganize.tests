@@ -1,0 +1,152 @@
+import tasks
+import server/scenarios { Reply, TestClient }
+import ./scenes {
+  Billing, billing, joined, new_channel, new_thread, proposed, read_thread, signed_in, unread_in,
+  with_server, write_in,
+}
+
+with scenarios
+
+fn channel_of(reader: TestClient, thread: Str) -> Text {
+  reader.get("/threads/{thread}").text_at("channel")
+}
+
+fn thread_count(reader: TestClient, channel: Str) -> Int {
+  reader.get("/channels/{channel}/threads").int_at("threads.size")
+}
+
+// Returns the ids of the new channels for fraud and for tax.
+fn halves(accepted: Reply) -> (Text, Text) {
+  (accepted.text_at("parts.0.channel"), accepted.text_at("parts.1.channel"))
+}
+
+test "a split moves each thread with its unread marks, and retires the old channel" {
+  with_server(() => {
+    Billing { boss, ann, bo, channel, tax, fraud } = billing()
+    path = proposed(boss)
+    unlisted = new_thread(boss, channel, "lunch")
+    inboxes = [ann, bo].map(reader => reader.get("/inbox").body)
+    expect ann.post("{path}/accept", `{}`).status() == 403
+    (for_fraud, for_tax) = halves(boss.post("{path}/accept", `{}`))
+
+    expect tax.all(thread => channel_of(ann, thread) == for_tax)
+    expect (fraud + [unlisted]).all(thread => channel_of(ann, thread) == for_fraud)
+    expect [channel, for_fraud, for_tax].map(id => thread_count(ann, id)) == [0, 6, 5]
+    for at, reader in [ann, bo] {
+      expect reader.get("/inbox").body.replace(for_fraud, channel).replace(for_tax, channel)
+        == inboxes[at]
+    }
+
+    old = "/channels/{channel}"
+    expect ann.get("/channels").int_at("channels.size") == 2
+    expect ann.get(old).text_at("replaced_by.1") == for_tax
+    expect ann.post("{old}/threads", `{"title":"t","topics":["tax"],"text":"t"}`).text_at("error")
+      == "replaced"
+    expect ann.put("{old}/subscription", "").text_at("error") == "replaced"
+    expect boss.put("{old}/members/ann", "").text_at("error") == "replaced"
+  })
+}
+
+test "someone who is dropped still receives the threads that they wrote in or follow" {
+  with_server(() => {
+    Billing { boss, ann, fraud, .. } = billing()
+    path = proposed(boss)
+    write_in(ann, fraud[0])
+    expect ann.put("/threads/{fraud[1]}/follow", "").status() == 204
+    (for_fraud, _) = halves(boss.post("{path}/accept", `{}`))
+
+    for thread in fraud { write_in(boss, thread) }
+    expect fraud.map(thread => unread_in(ann, thread)) == [2, 2, 1, 1, 1]
+    expect unread_in(ann, new_thread(boss, for_fraud, "fraud")) == 0
+  })
+}
+
+test "a split goes by the members and subscribers at the time that it's accepted" {
+  with_server(() => {
+    Billing { boss, bo, channel, fraud, .. } = billing(is_private: true)
+    path = proposed(boss)
+    _ = joined(boss, "cy")
+    expect boss.put("/channels/{channel}/members/cy", "").status() == 204
+    expect boss.delete("/channels/{channel}/members/bo").status() == 204
+    expect boss.delete("/channels/{channel}/subscription").status() == 204
+    (for_fraud, for_tax) = halves(boss.post("{path}/accept", `{}`))
+
+    expect boss.get("/channels/{for_fraud}").json_at("members") == `["ann","boss","cy"]`
+    expect boss.get("/channels/{for_fraud}").json_at("subscribers") == `["cy"]`
+    expect boss.get("/channels/{for_tax}").json_at("subscribers") == `["ann","cy"]`
+    expect bo.get("/threads/{fraud[0]}").status() == 404
+  })
+}
+
+test "a merger is refused while one private channel has a member that the other lacks" {
+  with_server(() => {
+    boss = signed_in("boss")
+    (ann, _) = (joined(boss, "ann"), joined(boss, "bo"))
+    pair = ["tax", "vat"].map(name => new_channel(boss, name, ["ann", "boss"], is_private: true))
+    for channel in pair {
+      for _ in 0..5 { read_thread(ann, new_thread(boss, channel, "rates")) }
+    }
+
+    path = proposed(boss)
+
+    expect boss.put("/channels/{pair[1]}/members/bo", "").status() == 204
+    expect boss.post("{path}/accept", `{}`).text_at("error") == "different_access"
+    expect boss.put("/channels/{pair[0]}/members/bo", "").status() == 204
+    merged = boss.post("{path}/accept", `{}`).text_at("parts.0.channel")
+    expect thread_count(ann, merged) == 10
+    expect ann.get("/channels/{merged}").json_at("members") == `["ann","bo","boss"]`
+  })
+}
+
+test "if a new channel's name is taken, nothing changes until other names are given" {
+  with_server(() => {
+    Billing { boss, channel, .. } = billing()
+    path = proposed(boss)
+    _ = new_channel(boss, "billing-tax", [])
+    expect boss.post("{path}/accept", `{}`).text_at("error") == "name_taken"
+    expect boss.post("{path}/accept", `{"names":["same","same"]}`).text_at("error") == "name_taken"
+    expect boss.post("{path}/accept", `{"names":["one"]}`).status() == 400
+    expect thread_count(boss, channel) == 10
+
+    (_, for_tax) = halves(boss.post("{path}/accept", `{"names":["fraud","billing"]}`))
+    expect boss.get("/channels/{for_tax}").text_at("name") == "billing"
+  })
+}
+
+test "of two proposals that are accepted together one wins, and a racing thread isn't stranded" {
+  with_server(() => {
+    Billing { boss, ann, channel, .. } = billing()
+    paths = [proposed(boss), proposed(boss)]
+    (decisions, posted) = simulate(
+      only: [],
+      () => tasks.all(
+        () => tasks.map_index(2, at => boss.post("{paths[at]}/accept", `{}`)),
+        () => ann.post("/channels/{channel}/threads", `{"title":"t","topics":["tax"],"text":"t"}`),
+      ),
+    )
+
+    won = decisions.find_where(reply => reply.status() == 200) else panic("one is accepted")
+    expect decisions[1 - won].text_at("error") == "outdated"
+    expect posted.status() == 201 or posted.text_at("error") == "replaced"
+    expect thread_count(ann, channel) == 0
+    expect thread_count(ann, halves(decisions[won]).1) == if posted.status() == 201 { 6 } else { 5 }
+  })
+}
+
+test "whatever fails, a split is made whole or not at all, and a retry completes it" {
+  set_time_limit(5m)
+  with_server(() => {
+    Billing { boss, ann, channel, .. } = billing()
+    path = proposed(boss)
+    retrying = boss.with_header("idempotency-key", "split")
+    first = simulate(() => retrying.post("{path}/accept", `{}`))
+
+    is_accepted = boss.get(path).text_at("status") == "accepted"
+    if first.end is :status(200) { expect is_accepted }
+    expect thread_count(ann, channel) == if is_accepted { 0 } else { 10 }
+
+    (for_fraud, for_tax) = halves(retrying.post("{path}/accept", `{}`))
+    expect [channel, for_fraud, for_tax].map(id => thread_count(ann, id)) == [0, 5, 5]
+    expect ann.get("/inbox").int_at("threads.size") == 5
+  })
+}
