@@ -3,7 +3,7 @@
 ## Open questions
 - **Does a suggested subscription take effect before its member answers?** Here it does, as soon as
   an administrator accepts, since the counts describe that outcome. The member is shown the
-  suggestion with its evidence, and can subscribe or unsubscribe as they like.
+  suggestion, and can subscribe or unsubscribe as they like.
 - **What if someone is taken off a private channel in which they wrote or followed a thread?** Two
   rules meet, and privacy wins: they stop receiving it. They receive it again if they're put back.
 - **Which of a thread's labels decides where it goes?** The first, which is its main topic. Only

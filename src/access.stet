@@ -41,6 +41,12 @@ pub fn readable_channel(state: State, viewer: Viewer, id: Str) -> Channel {
   channel
 }
 
+// For a list, which leaves out what the viewer may not read.
+pub fn find_readable_channel(state: State, viewer: Viewer, id: Str) -> Channel? {
+  channel = try state.channels.get(id)
+  if channel.access.admits(viewer.id) { channel } else { none }
+}
+
 // A thread that the viewer may read.
 pub check ReadableThread {
   pub readonly id: Text,

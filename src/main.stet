@@ -14,6 +14,7 @@ import ./channels
 import ./people
 import ./proposals
 import ./state { admin_role, database }
+import ./suggestions
 import ./threads
 
 const max_people = 2_000
@@ -23,6 +24,7 @@ fn add_routes(edit router: http.Router<Text>) {
   channels.add_routes(edit router)
   threads.add_routes(edit router)
   proposals.add_routes(edit router)
+  suggestions.add_routes(edit router)
   router.health("/healthz", () => true)
 }
 

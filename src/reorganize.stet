@@ -12,6 +12,7 @@ pub fn carry_out(edit state: State, plan: Plan, ids: [Text]) {
     ..old state,
     channels: state.channels,
     placements: state.placements,
+    suggestions: state.suggestions,
   })
 
   // Members and subscribers may have changed since the plan was made, so take them as they are now.
@@ -35,6 +36,13 @@ pub fn carry_out(edit state: State, plan: Plan, ids: [Text]) {
       subscribers: subscribers.difference(part.dropped),
       topics: part.topics.keys(),
     })
+
+    for person in subscribers {
+      state.suggestions.put(
+        (Int(person), ids[at]),
+        if part.dropped.has(person) { :skip } else { :subscribe },
+      )
+    }
   }
 
   for id in plan.sources { move_threads(edit state, id, plan.parts, ids) }

@@ -115,6 +115,9 @@ pub UnreadIndexes is store.Indexes<(Int, Text), Unread> {
   fn add_keys(edit self, key: (Int, Text), unread: Unread) { @inbox.add((key.0, unread.latest_at)) }
 }
 
+// What a split or a merger did for one person in one new channel. It's kept until they dismiss it.
+pub type Suggestion = subscribe | skip
+
 pub type State {
   // By account id.
   pub people: store.Table<Text, Person, store.InMemory, PersonIndexes> = store.Table(),
@@ -128,6 +131,8 @@ pub type State {
   // By person and thread.
   pub unread: store.Table<(Int, Text), Unread, store.OnDisk, UnreadIndexes> = store.Table(),
   pub proposals: store.Table<Text, Proposal> = store.Table(),
+  // By person and channel.
+  pub suggestions: store.Table<(Int, Text), Suggestion> = store.Table(),
 }
 
 pub State is store.Tables
@@ -141,8 +146,17 @@ pub State is saved_state.Stored {
   // saved.
   fn rules(before: State, after: State, edit tx: Tx) {
     // A new table won't compile until it's listed here.
-    State { people, channels, threads, placements, messages: _, texts: _, unread: _, proposals } =
-      after
+    State {
+      people,
+      channels,
+      threads,
+      placements,
+      messages: _,
+      texts: _,
+      unread: _,
+      proposals,
+      suggestions: _,
+    } = after
 
     // `add_person` numbers people by counting them.
     people_stay = people.all_old_rows(before.people, _ => false)
