@@ -1,10 +1,13 @@
 // The administrators' routes for proposals.
 import error
+import format
 import json { Json }
 import server/http { Created, Reply, Request, Response, Staff }
+import server/saved_state { Tx }
 import server/verbs { Verbs }
 import ./access
-import ./advice
+import ./advice { Advice }
+import ./drafts { Draft }
 import ./history { Period }
 import ./paging { Wanted }
 import ./proposal { Decision, Proposal, Status, week }
@@ -21,9 +24,10 @@ pub fn add_routes(edit router: http.Router<Text>) {
   // This moves every thread of a channel.
   router.with(http.Options { cpu: 1s }, group => group.write("POST /proposals/:id/accept", accept))
 
-  // This replays weeks of messages. Other requests are served meanwhile.
+  // These replay weeks of messages. Other requests are served meanwhile.
   router.with(http.Options { time_limit: 120s, cpu: 60s, memory: 1 << 30 }, group => {
     group.write("POST /reviews", review)
+    group.write("POST /proposals", create)
   })
 }
 
@@ -100,15 +104,27 @@ fn review(admin: Staff<Text>, request: Request, span: Span) -> Response {
   period = period_of(span, admin)
   found = database.read(request, state => advice.review(state, period))
   database.write(request, admin, (state, tx) => {
-    var proposals = List<ProposalView>()
-    for advice in found {
-      (id, saved) = (tx.new_id(), Proposal { advice, made_at: tx.now })
-      state.proposals.insert(id, saved)
-      proposals.push(view(state, id, saved, tx.now))
-    }
-
+    proposals = found.map(made => save(edit state, edit tx, made))
     http.json_of(200, Proposals { proposals, next: none })
   })
+}
+
+data NewProposal is Json { plan: Draft, span: format.Flat<Span> }
+
+fn create(admin: Staff<Text>, request: Request, new: NewProposal) -> Response {
+  period = period_of(new.span.value, admin)
+  measured = database.read(request, state => drafts.measure(state, new.plan, period))
+  database.write(
+    request,
+    admin,
+    (state, tx) => Created(save(edit state, edit tx, measured)).respond(),
+  )
+}
+
+fn save(edit state: State, edit tx: Tx, advice: Advice) -> ProposalView {
+  (id, saved) = (tx.new_id(), Proposal { advice, made_at: tx.now })
+  state.proposals.insert(id, saved)
+  view(state, id, saved, tx.now)
 }
 
 fn reject(admin: Staff<Text>, request: Request, id: Str) -> Response {
