@@ -11,6 +11,7 @@ import server/members
 import server/saved_state
 import server/saved_state_disk
 import ./channels
+import ./nightly
 import ./people
 import ./proposals
 import ./state { admin_role, database }
@@ -25,6 +26,7 @@ fn add_routes(edit router: http.Router<Text>) {
   threads.add_routes(edit router)
   proposals.add_routes(edit router)
   suggestions.add_routes(edit router)
+  nightly.start(edit router)
   router.health("/healthz", () => true)
 }
 

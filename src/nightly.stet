@@ -1,0 +1,49 @@
+// Reviews the channels each night, so that nobody has to ask.
+import tasks
+import server/http
+import server/jobs
+import server/saved_state { Tx }
+import server/store
+import ./advice { Advice }
+import ./history { Period }
+import ./proposal { Proposal, shelf_life, week }
+import ./state { State, database }
+
+// A review is too long for a change, which other writers would wait for. So the timer only adds a
+// job.
+data Reviews {}
+Reviews is jobs.Queue { name = "reviews" }
+
+pub fn start(edit router: http.Router<Text>) {
+  router.background(() => jobs.every(database, "nightly review", 24h, ask_for_review))
+  router.background(() => {
+    limits = tasks.Limits { cpu: :total(5m) }
+    Reviews {}.run(database, :one_peer, review, save, jobs.Options { try_timeout: 10m, limits })
+  })
+}
+
+fn ask_for_review(edit _state: State, edit tx: Tx) {
+  if Reviews {}.count_for(tx, "nightly") == 0 { Reviews {}.add(edit tx, "nightly", "") }
+}
+
+fn review(_job: jobs.Job<Text>) -> List<Advice> {
+  // The last day is left out, since people may not have got to its messages yet.
+  until = Clock.now() - 24h
+  period = Period { from: until - week * 4, until }
+  store.read_state(database.state(), state => advice.review(state, period))
+}
+
+fn save(edit state: State, edit tx: Tx, _job: Text, found: List<Advice>) {
+  recent = state.proposals.all().values().filter(saved => is_recent(saved, tx.now))
+  for advice in found {
+    sources = Set.of(advice.plan.sources)
+    if not recent.any(saved => Set.of(saved.advice.plan.sources) == sources) {
+      state.proposals.insert(tx.new_id(), Proposal { advice, made_at: tx.now })
+    }
+  }
+}
+
+// Administrators aren't asked again while a proposal is pending, or soon after rejecting it.
+fn is_recent(saved: Proposal, now: Moment) -> Bool {
+  now < (saved.decision?.at else saved.made_at) + shelf_life
+}

@@ -1,0 +1,42 @@
+import server/scenarios { TestClient, day, move_clock, wait }
+import ./scenes { Billing, billing, new_thread, read_thread, signed_in, with_server }
+
+with scenarios
+
+// Returns how many proposals there are after that many days.
+fn after_days(days: Int) -> Int {
+  move_clock(day * days)
+  wait(10s)
+  signed_in("boss").get("/proposals").int_at("proposals.size")
+}
+
+test "a split is proposed unasked, once its messages are a day old, and only once" {
+  with_server(() => {
+    boss = billing().boss
+    move_clock(15h)
+    expect after_days(0) == 0
+    expect after_days(1) == 1
+    expect after_days(1) == 1
+    expect boss.get("/proposals").int_at("proposals.0.counts.saved") == 10
+    expect boss.get("/channels").int_at("channels.size") == 1
+  })
+}
+
+test "a rejected split isn't proposed again for four weeks" {
+  with_server(() => {
+    Billing { boss, ann, bo, channel, .. } = billing()
+    expect after_days(2) == 1
+    expect after_days(20) == 1
+    path = "/proposals/{boss.get("/proposals").text_at("proposals.0.id")}"
+    expect boss.post("{path}/reject", "").status() == 200
+
+    expect after_days(5) == 1
+    for _ in 0..5 {
+      read_thread(ann, new_thread(boss, channel, "tax"))
+      read_thread(bo, new_thread(boss, channel, "fraud"))
+    }
+
+    expect after_days(22) == 1
+    expect after_days(1) == 2
+  })
+}
