@@ -50,3 +50,12 @@ test "someone who has left is shut out" {
     expect anonymous().post("/login", "name=ann&password=ann+password", :form).status() == 403
   })
 }
+
+test "an invitation ends when its invitee is shut out" {
+  with_server(() => {
+    boss = signed_in("boss")
+    code = invited(boss, "ann")
+    expect boss.delete("/people/ann").status() == 204
+    expect join_status(code) == 403
+  })
+}

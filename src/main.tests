@@ -1,0 +1,91 @@
+// These tests find each route by themselves, including any that's added later.
+import json
+import server/access_test { Customer }
+import server/request_search
+import server/scenarios { TestClient, anonymous }
+import server/two_worlds
+import ./drafts { Draft, DraftPart, Merger, Split }
+import ./scenes { joined, new_channel, read_thread, signed_in, with_server }
+
+with scenarios
+
+fn post_as(name: Str) -> Text {
+  json.object()
+    .put("title", "{name} title")
+    .put("topics", ["{name}-topic"])
+    .put("text", "{name} text")
+    .finish()
+}
+
+// Proposes a plan, and returns the proposal's path.
+fn drafted(boss: TestClient, plan: Draft) -> Text {
+  body = json.object().put("plan", plan).put("weeks", 2).put("until", "2027-03-01T09:00:00Z")
+  "/proposals/{boss.post("/proposals", body.finish()).text_at("id")}"
+}
+
+// Here a "customer" is one person with a private channel of their own, which is split in two.
+// Proposals to merge the halves again are left waiting.
+fn set_up(name: Str) -> Customer {
+  boss = signed_in("boss")
+  (person, spare) = (joined(boss, name), joined(boss, "{name}-spare"))
+  channel = new_channel(boss, name, [name, "{name}-spare"], is_private: true)
+  thread = person.post("/channels/{channel}/threads", post_as(name)).text_at("id")
+  read_thread(spare, thread)
+  _ = spare.post("/threads/{thread}/replies", json.object().put("text", "{name} reply").finish())
+
+  parts = ["a", "b"].map(half => DraftPart { name: half, topics: ["{half}1", "{half}2"] })
+  names = json.object().put("names", ["{name}-a", "{name}-b"]).finish()
+  accepted = boss.post("{drafted(boss, :split(Split { channel, parts }))}/accept", names)
+  halves: List<Text> = [accepted.text_at("parts.0.channel"), accepted.text_at("parts.1.channel")]
+
+  for at in 0..10 {
+    _ = person.post("/channels/{halves[at % 2]}/threads", post_as(name))
+  }
+
+  expect boss.post("/reviews", `{}`).int_at("proposals.size") > 0
+  _ = drafted(boss, :merge(Merger { channels: halves, name }))
+  _ = person.get("/channels/{halves[0]}/threads")
+
+  Customer {
+    people: [person],
+    staff: [boss],
+    staff_only: [
+      "POST /people",
+      "DELETE /people/:name",
+      "POST /channels",
+      "/channels/:id/members/*",
+      "/proposals/*",
+      "/reviews",
+    ],
+    leavers: [(spare, boss.new_request("DELETE", "/people/{name}-spare", ""))],
+  }
+}
+
+test "each route keeps private channels from outsiders" {
+  set_time_limit(10m)
+  access_test.run(with_server, set_up, [
+    :shared_reply("GET /people"),
+
+    // A new invitation's code works for whoever is handed it. people.tests covers old ones.
+    :shared_input("POST /join", "code"),
+    :outlives_removal("POST /join"),
+  ])
+}
+
+test "no sequence of requests breaks a rule, panics or gets a 500" (seed: request_search.Seed) {
+  set_time_limit(10m)
+  request_search.run(with_server, seed, set_up)
+}
+
+test "outsiders can't tell that a private channel has a thread" {
+  two_worlds.run(with_server, worlds => {
+    boss = signed_in("boss")
+    (ann, bo) = (joined(boss, "ann"), joined(boss, "bo"))
+    channel = new_channel(boss, "audit", ["ann"], is_private: true)
+    _ = worlds.secretly(
+      owner: ann,
+      outsiders: [bo, anonymous()],
+      () => ann.post("/channels/{channel}/threads", post_as("ann")),
+    )
+  })
+}
