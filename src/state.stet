@@ -152,7 +152,7 @@ pub State is saved_state.Stored {
       channels,
       threads,
       placements,
-      messages: _,
+      messages,
       texts: _,
       unread: _,
       proposals,
@@ -217,6 +217,13 @@ pub State is saved_state.Stored {
       stays_involved,
     )
 
+    reaches_involved = messages.all_changes(before.messages, ((thread_id, _), was, now) => {
+      was is not none
+        or (now is some(message) and after.reaches_everyone_involved(thread_id, message))
+    })
+
+    tx.guard_rule("a new message reaches its thread's writers and followers", reaches_involved)
+
     counts_stand = proposals.all_changes(before.proposals, (_, was, now) => {
       earlier = was else return true
       earlier.decision is none and now?.advice == earlier.advice
@@ -273,6 +280,15 @@ fn State.access_to(self, channel_id: Str) -> Access? {
 pub fn State.home_of(self, thread_id: Str) -> (Text, Channel) {
   id = @placements.get(thread_id)?.channel else panic("every thread is in a channel")
   (id, @channel(id))
+}
+
+fn State.reaches_everyone_involved(self, thread_id: Str, message: Message) -> Bool {
+  thread = @threads.get(thread_id) else return false
+  (_, channel) = @home_of(thread_id)
+  reached = Set.of(message.deliveries.map(sent => sent.person))
+  thread.writers.union(thread.followers).all(person => {
+    reached.has(person) or person == message.author or not channel.access.admits(person)
+  })
 }
 
 pub fn State.unread_count(self, person: PersonId, thread_id: Str) -> Int {

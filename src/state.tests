@@ -1,0 +1,114 @@
+// These tests break each rule in `State.rules` on purpose. The routes never do, so nothing else
+// would notice if a rule were weakened.
+import ./advice
+import ./messaging
+import ./proposal { Decision }
+import ./samples { add_message, add_open_channel, all_time, history_of, people, start_thread }
+
+// Ann (0) has written the thread "t0" in "billing", and Bo (1) follows it. Proposal "p" is pending.
+fn sample() -> State {
+  var state = State {}
+  for name in ["ann", "bo"] { state.add_person(name, name) }
+  for name in ["billing", "tax"] { add_open_channel(edit state, name, []) }
+  state.add_channel("audit", Channel {
+    name: "audit",
+    access: :private(people([0])),
+    subscribers: Set(),
+  })
+
+  messaging.set_following(
+    edit state,
+    start_thread(edit state, "billing", "tax", 0),
+    PersonId(1),
+    true,
+  )
+  merger = advice.merge([history_of(state, "billing"), history_of(state, "tax")], "both", all_time)
+  state.proposals.insert("p", Proposal { advice: merger, made_at: Moment.epoch() })
+  state
+}
+
+// Returns the name of the first rule that the edit breaks, or "".
+fn broken_by(user_id: Str, role: Int, make_edit: fn(edit State)) -> Text {
+  before = sample()
+  var after = copy before, tx = saved_state.fake_tx(user_id, Moment.epoch(), role: role)
+  make_edit(edit after)
+  saved_state.run_rules(before, after, edit tx)
+  tx.broken_rule.map(broken => "{broken.text()}") else ""
+}
+
+fn decide(edit state: State, is_accepted: Bool) {
+  _ = state.proposals.update("p", saved => saved.decision = Decision {
+    is_accepted,
+    by: PersonId(0),
+    at: Moment.epoch(),
+  })
+}
+
+fn move_to(edit state: State, channel: Str, is_accepted: Bool = true) {
+  decide(edit state, is_accepted)
+  _ = state.placements.update("t0", place => place.channel = channel)
+}
+
+fn replace_channel(edit state: State, id: Str) {
+  _ = state.channels.update(id, channel => channel.replaced_by = ["audit"])
+}
+
+test "people stay, and only an administrator changes a channel's members" {
+  expect broken_by("ann", 1, state => state.people.remove("bo")).contains("never edited")
+  for role in [0, 1] {
+    broken = broken_by("bo", role, state => {
+      _ = state.channels.update("audit", channel => channel.add_member(PersonId(1)))
+    })
+
+    expect broken.contains("who may read a channel") == (role == 0)
+  }
+}
+
+test "a thread can't be left without a channel that's in use" {
+  expect broken_by("ann", 1, state => state.placements.remove("t0")).contains("every thread")
+  expect broken_by("ann", 1, state => move_to(edit state, "nowhere")).contains("every thread")
+  expect broken_by("ann", 1, state => state.channels.remove("tax")).contains("never removed")
+  expect broken_by("ann", 1, state => replace_channel(edit state, "billing")).contains("empty")
+  expect broken_by("ann", 1, state => replace_channel(edit state, "tax")) == ""
+  expect broken_by("ann", 1, state => {
+    replace_channel(edit state, "tax")
+    move_to(edit state, "tax")
+  }).contains("every thread")
+}
+
+test "a thread moves only by an administrator's acceptance, and among the same readers" {
+  expect broken_by("ann", 1, state => move_to(edit state, "tax")) == ""
+  expect broken_by("ann", 0, state => move_to(edit state, "tax")).contains("accepts")
+  expect broken_by("ann", 1, state => move_to(edit state, "tax", is_accepted: false))
+    .contains("accepts")
+  expect broken_by("ann", 1, state => move_to(edit state, "audit")).contains("who may read it")
+}
+
+test "writers stay, and only a follower ends their following" {
+  expect broken_by("ann", 1, state => {
+    _ = state.threads.update("t0", thread => thread.writers.clear())
+  }).contains("a writer stays")
+
+  for user in ["ann", "bo"] {
+    broken =
+      broken_by(user, 1, state => messaging.set_following(edit state, "t0", PersonId(1), false))
+    expect broken.contains("a follower") == (user == "ann")
+  }
+}
+
+test "a message can't skip a writer or a follower" {
+  expect broken_by("ann", 0, state => add_message(edit state, "t0", 0)) == ""
+  for author in [0, 1] {
+    unsent = Message { author: PersonId(author), posted_at: Moment.epoch(), deliveries: [] }
+    expect broken_by("ann", 0, state => state.messages.insert(("t0", 2), unsent))
+      .contains("reaches")
+  }
+}
+
+test "a proposal's counts can't be edited" {
+  broken = broken_by("ann", 1, state => {
+    _ = state.proposals.update("p", saved => saved.advice.counts.saved += 1)
+  })
+
+  expect broken.contains("never change")
+}
