@@ -48,9 +48,12 @@ pub fn split(past: History, take parts: Parts, period: Period) -> Advice {
   Advice { counts: replay.measure([past], parts), plan: Plan { sources: [past.id], parts }, period }
 }
 
-// It has to save a fifth of the deliveries, and lose at most a quarter of the useful ones.
+// The saving is set against the useful deliveries and not against them all, or a crowd of
+// subscribers who open nothing, and so keep every part, would hide a good split.
 fn is_worth_splitting(counts: Counts) -> Bool {
-  counts.saved > 0 and counts.saved * 5 >= counts.deliveries and counts.lost * 4 <= counts.useful
+  counts.saved > 0
+    and counts.saved * 4 >= counts.useful
+    and counts.lost * 4 <= min(counts.useful, counts.saved)
 }
 
 // Pairs each channel with the one whose readers are most like its own.

@@ -39,11 +39,20 @@ test "a channel is left alone if it's quiet, unread, has one audience or would g
   expect review(billing([("tax", 90, [1, 2, 3, 4, 5, 6]), ("fraud", 5, [1])]), all_time).is_empty()
 }
 
-test "a split has to save a fifth of the deliveries, and lose at most a quarter of the useful ones" {
-  counts = Counts { deliveries: 100, useful: 40, saved: 20, lost: 10 }
-  expect is_worth_splitting(counts)
-  expect not is_worth_splitting(Counts { ..counts, saved: 19 })
-  expect not is_worth_splitting(Counts { ..counts, lost: 11 })
+test "a split has to save enough, and lose little" {
+  expect is_worth_splitting(Counts { useful: 40, saved: 10 })
+  expect not is_worth_splitting(Counts { useful: 40, saved: 9 })
+  expect is_worth_splitting(Counts { useful: 40, saved: 40, lost: 10 })
+  expect not is_worth_splitting(Counts { useful: 39, saved: 40, lost: 10 })
+  expect not is_worth_splitting(Counts { useful: 40, saved: 39, lost: 10 })
+}
+
+test "subscribers who open nothing don't hide a split" {
+  var state = State {}
+  add_open_channel(edit state, "billing", List.filled_by(40, person => person))
+  add_traffic(edit state, "billing", "tax", 5, [1, 2])
+  add_traffic(edit state, "billing", "fraud", 5, [3, 4])
+  expect review(state, all_time).size == 1
 }
 
 expect part_name("c".repeat(80), "t".repeat(32)) == "c".repeat(47) + "-" + "t".repeat(32)
