@@ -4,14 +4,14 @@ import ./plan { Part, Parts, Plan }
 import ./readership { min_evidence }
 import ./replay { Counts }
 import ./slug { Slug }
-import ./state { Channel, ChannelName, PersonId, State }
+import ./state { Channel, ChannelName, PersonId, State, max_threads_per_channel }
 import ./subscriptions
 
 // A plan, with what it would have done in a period.
 pub data Advice { plan: Plan, period: Period, counts: Counts }
 
 // A channel whose topics all have the same readers.
-data Undivided { id: Text, channel: Channel, readers: Set<PersonId> }
+data Undivided { id: Text, channel: Channel, readers: Set<PersonId>, thread_count: Int }
 
 // No channel is in more than one piece of advice. Histories are large, so this holds at most two.
 pub fn review(state: State, period: Period) -> List<Advice> {
@@ -22,7 +22,12 @@ pub fn review(state: State, period: Period) -> List<Advice> {
     topics = readership.topics_in(past.messages)
     groups = readership.group(topics)
     if groups is [only] {
-      undivided.push(Undivided { id, channel, readers: only.readers })
+      undivided.push(Undivided {
+        id,
+        channel,
+        readers: only.readers,
+        thread_count: state.thread_count(id),
+      })
     } else {
       parts = groups.map(group => Part {
         name: part_name(channel.name, group.topics[0]),
@@ -75,7 +80,9 @@ fn mergers(state: State, take unpaired: List<Undivided>, period: Period) -> List
 }
 
 fn likeness(a: Undivided, b: Undivided) -> Int {
-  if a.channel.access == b.channel.access { readership.overlap(a.readers, b.readers) } else { 0 }
+  can_merge = a.channel.access == b.channel.access
+    and a.thread_count + b.thread_count <= max_threads_per_channel
+  if can_merge { readership.overlap(a.readers, b.readers) } else { 0 }
 }
 
 // Nobody is dropped from a merged channel, since they'd be left with nothing.

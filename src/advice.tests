@@ -96,3 +96,10 @@ test "channels with different readers aren't merged" {
   add_traffic(edit state, "fraud", "fraud", 9, [3, 4, 5])
   expect review(state, all_time).is_empty()
 }
+
+test "channels aren't merged if one couldn't hold their threads" {
+  channel = Channel { name: "tax", access: :open, subscribers: Set() }
+  half = Undivided { id: "tax", channel, readers: people([1]), thread_count: 25_000 }
+  expect likeness(half, half) == 100
+    and likeness(half, Undivided { ..half, thread_count: 25_001 }) == 0
+}

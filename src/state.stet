@@ -7,6 +7,9 @@ import ./slug { Slug }
 
 pub const admin_role = 1
 
+// A split moves all of a channel's threads in one change, which gets about a second.
+pub const max_threads_per_channel = 50_000
+
 // People are numbered in the order that they were added. Each message records everyone who received
 // it, and a number takes far less room there than an account's id.
 pub type PersonId = distinct Int
@@ -183,8 +186,7 @@ pub State is saved_state.Stored {
     tx.guard_rule("every thread is in a channel that's in use", is_placed)
 
     none_stranded = channels.all_changes(before.channels, (id, _, now) => {
-      now is some(channel)
-        and (channel.is_in_use() or placements.count_by(it => it.channel, id) == 0)
+      now is some(channel) and (channel.is_in_use() or after.thread_count(id) == 0)
     })
 
     tx.guard_rule("a channel is never removed, and is replaced only once it's empty", none_stranded)
@@ -230,6 +232,18 @@ pub State is saved_state.Stored {
     })
 
     tx.guard_rule("a proposal's plan and counts never change, and it's decided once", counts_stand)
+
+    // A request may break this one, and gets 409 with the message.
+    has_room = placements.all_new_values(
+      before.placements,
+      place => place.channel,
+      id => after.thread_count(id) <= max_threads_per_channel,
+    )
+    tx.guard_rule(
+      "a channel has room for its threads",
+      has_room,
+      message: "A channel holds at most 50,000 threads.",
+    )
   }
 }
 
@@ -270,6 +284,10 @@ pub fn State.channel(self, id: Str) -> Channel {
 
 pub fn State.is_in_use(self, channel_id: Str) -> Bool {
   @channels.read(channel_id, channel => channel.is_in_use()) == true
+}
+
+pub fn State.thread_count(self, channel_id: Str) -> Int {
+  @placements.count_by(it => it.channel, channel_id)
 }
 
 fn State.access_to(self, channel_id: Str) -> Access? {
