@@ -1,6 +1,6 @@
 // Carries out an accepted plan. It all happens in one change, so nobody sees it half done.
 import error
-import ./plan { Parts, Plan, part_for }
+import ./plan { Part, Parts, Plan, part_for }
 import ./state { Access, Channel, PersonId, Placement, State }
 
 // `ids` are for the new channels, one for each part.
@@ -15,37 +15,49 @@ pub fn carry_out(edit state: State, plan: Plan, ids: [Text]) {
     suggestions: state.suggestions,
   })
 
+  // A thread that moves lands in a channel that's in use, and has the same readers there.
+  claim if succeeds {
+    every id: Text {
+      if state.placements.row(id) != (old state).placements.row(id) {
+        (old state).placements.row(id) is some(was)
+          and state.placements.row(id) is some(now)
+          and state.is_in_use(now.channel)
+          and state.access_to(now.channel) == (old state).access_to(was.channel)
+      }
+    }
+  }
+
+  // The sources are left empty, and other channels are left alone.
+  claim if succeeds {
+    every id: Text {
+      if plan.sources.has(id) {
+        state.channels.row(id) is not none and state.thread_count(id) == 0
+      } else if ids.has(id) {
+        state.is_in_use(id)
+      } else {
+        identical(state.channels.row(id), (old state).channels.row(id))
+      }
+    }
+  }
+
   // Members and subscribers may have changed since the plan was made, so take them as they are now.
   sources = plan.sources.map(id => state.channel(id))
   access = shared_access(sources)
+  prove every id in plan.sources { state.access_to(id) == access }
   var subscribers = Set<PersonId>()
   for source in sources { subscribers.add_all(source.subscribers) }
 
   // This comes first, so that a part can have its source's name.
-  for id in plan.sources {
-    _ = state.channels.update(id, source => {
-      source.replaced_by = copy ids
-      source.subscribers.clear()
-    })
+  retire(edit state, plan.sources, ids)
+  add_parts(edit state, plan.parts, ids, access, subscribers)
+  move_threads(edit state, plan, ids)
+  prove every id in plan.sources { not ids.has(id) }
+  prove every id: Text {
+    if state.placements.row(id) is some(place) { not plan.sources.has(place.channel) }
   }
 
-  for at, part in plan.parts {
-    state.add_channel(ids[at], Channel {
-      name: part.name,
-      access,
-      subscribers: subscribers.difference(part.dropped),
-      topics: part.topics.keys(),
-    })
-
-    for person in subscribers {
-      state.suggestions.put(
-        (Int(person), ids[at]),
-        if part.dropped.has(person) { :skip } else { :subscribe },
-      )
-    }
-  }
-
-  for id in plan.sources { move_threads(edit state, id, plan.parts, ids) }
+  prove every id in plan.sources { state.thread_count(id) == 0 }
+  for at, part in plan.parts { notify(edit state, subscribers, part, ids[at]) }
 }
 
 // Returns who may read the channels that replace these. It fails unless that's the same for all.
@@ -70,9 +82,135 @@ pub fn shared_access(sources: [Channel]) -> Access {
   sources[0].access
 }
 
-fn move_threads(edit state: State, source: Str, parts: Parts, ids: [Text]) {
-  for (thread_id, place) in state.placements.all_with_key(it => it.channel, source).to_list() {
-    channel = ids[part_for(parts, place.main_topic)]
+fn retire(edit state: State, sources: [Text], successors: [Text]) {
+  claim identical(state, State { ..old state, channels: state.channels })
+  claim every id: Text {
+    state.access_to(id) == (old state).access_to(id)
+      and (sources.has(id) or identical(state.channels.row(id), (old state).channels.row(id)))
+  }
+
+  for id in sources {
+    _ = state.channels.update(id, source => {
+      source.replaced_by = copy successors
+      source.subscribers.clear()
+    })
+  }
+}
+
+fn add_parts(
+  edit state: State,
+  parts: Parts,
+  ids: [Text],
+  access: Access,
+  subscribers: Set<PersonId>,
+) {
+  require ids.size == parts.size
+  claim identical(state, State { ..old state, channels: state.channels })
+  claim if succeeds {
+    every id: Text {
+      if ids.has(id) {
+        (old state).channels.row(id) is none
+          and state.channels.row(id) is some(new)
+          and new.is_in_use()
+          and new.access == access
+      } else {
+        identical(state.channels.row(id), (old state).channels.row(id))
+      }
+    }
+  }
+
+  for at, part in parts {
+    invariant identical(state, State { ..old state, channels: state.channels })
+    invariant every id: Text {
+      if ids[..at].has(id) {
+        (old state).channels.row(id) is none
+          and state.channels.row(id) is some(new)
+          and new.is_in_use()
+          and new.access == access
+      } else {
+        identical(state.channels.row(id), (old state).channels.row(id))
+      }
+    }
+
+    state.add_channel(ids[at], Channel {
+      name: part.name,
+      access,
+      subscribers: subscribers.difference(part.dropped),
+      topics: part.topics.keys(),
+    })
+  }
+}
+
+fn move_threads(edit state: State, plan: Plan, ids: [Text]) {
+  require ids.size == plan.parts.size
+  claim identical(state, State { ..old state, placements: state.placements })
+
+  // Each thread of a source goes to the part for its main topic, and no other thread moves.
+  claim every id: Text {
+    if (old state).placements.row(id) is some(was) and plan.sources.has(was.channel) {
+      state.placements.row(id)
+        == Placement { ..was, channel: ids[part_for(plan.parts, was.main_topic)] }
+    } else {
+      state.placements.row(id) == (old state).placements.row(id)
+    }
+  }
+
+  moving = placements_in(state, plan.sources)
+  for thread_id, place in moving {
+    invariant identical(state, State { ..old state, placements: state.placements })
+    invariant every id: Text {
+      if moving.get(id) is some(was) and not _rest.has(id) {
+        state.placements.row(id)
+          == Placement { ..was, channel: ids[part_for(plan.parts, was.main_topic)] }
+      } else {
+        state.placements.row(id) == (old state).placements.row(id)
+      }
+    }
+
+    channel = ids[part_for(plan.parts, place.main_topic)]
     state.placements.put(thread_id, Placement { ..place, channel })
+  }
+}
+
+fn placements_in(state: State, channels: [Text]) -> Map<Text, Placement> {
+  claim every id: Text {
+    if state.placements.row(id) is some(place) and channels.has(place.channel) {
+      result.get(id) == place
+    } else {
+      not result.has(id)
+    }
+  }
+
+  var found = Map<Text, Placement>()
+  for done, channel in channels {
+    invariant every id: Text {
+      if state.placements.row(id) is some(place) and channels[..done].has(place.channel) {
+        found.get(id) == place
+      } else {
+        not found.has(id)
+      }
+    }
+
+    here = state.placements.all_with_key(it => it.channel, channel).to_map()
+    spec earlier = found
+    for thread_id, place in here {
+      invariant every id: Text {
+        found.get(id)
+          == if here.has(id) and not _rest.has(id) { here.get(id) } else { earlier.get(id) }
+      }
+
+      found[thread_id] = place
+    }
+  }
+
+  found
+}
+
+fn notify(edit state: State, subscribers: Set<PersonId>, part: Part, channel_id: Str) {
+  for person in subscribers {
+    state.suggestions.put(
+      (Int(person), channel_id),
+      if part.dropped.has(person) { :skip } else { :subscribe },
+    )
   }
 }

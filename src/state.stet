@@ -29,6 +29,9 @@ pub PersonIndexes is store.Indexes<Text, Person> {
 pub type Access = open | private(Set<PersonId>)
 
 pub fn Access.admits(self, person: PersonId) -> Bool {
+  // The code and the other claims both call this, so only this claim would notice a mistake in it.
+  claim result == (self is :open or (self is :private(members) and members.has(person)))
+
   match self {
     :open => true
     :private(members) => members.has(person)
@@ -147,7 +150,7 @@ pub State is saved_state.Stored {
   keeps_jobs = true
 
   // This runs after every change, whichever route or job made it. If a rule is broken, nothing is
-  // saved.
+  // saved. Those with `keeps_rule` are also proved, for every route and job.
   fn rules(before: State, after: State, edit tx: Tx) {
     // A new table won't compile until it's listed here.
     State {
@@ -183,28 +186,35 @@ pub State is saved_state.Stored {
         before.placements,
         (_, _, now) => now is some(place) and after.is_in_use(place.channel),
       )
-    tx.guard_rule("every thread is in a channel that's in use", is_placed)
+    kept_is_placed = tx.keeps_rule("every thread is in a channel that's in use", is_placed)
+    proved require kept_is_placed
 
     none_stranded = channels.all_changes(before.channels, (id, _, now) => {
       now is some(channel) and (channel.is_in_use() or after.thread_count(id) == 0)
     })
 
-    tx.guard_rule("a channel is never removed, and is replaced only once it's empty", none_stranded)
+    kept_none_stranded = tx.keeps_rule(
+      "a channel is never removed, and is replaced only once it's empty",
+      none_stranded,
+    )
+    proved require kept_none_stranded
 
     same_readers = placements.all_changes(before.placements, (_, was, now) => {
       from = was else return true
       now is some(to) and before.access_to(from.channel) == after.access_to(to.channel)
     })
 
-    tx.guard_rule("moving a thread never changes who may read it", same_readers)
+    kept_same_readers = tx.keeps_rule("moving a thread never changes who may read it", same_readers)
+    proved require kept_same_readers
 
     nothing_moves = placements.all_old_rows(before.placements, _ => false)
     nothing_accepted =
       proposals.all_changes(before.proposals, (_, _, now) => now?.decision?.is_accepted != true)
-    tx.guard_rule(
+    kept_is_accepted = tx.keeps_rule(
       "threads move only when an administrator accepts a proposal",
       nothing_moves or (is_admin and not nothing_accepted),
     )
+    proved require kept_is_accepted
 
     caller = before.people.get(tx.user_id)?.id
     stays_involved = threads.all_changes(before.threads, (_, was, now) => {
@@ -214,10 +224,11 @@ pub State is saved_state.Stored {
         and earlier.followers.all(person => later.followers.has(person) or person == caller)
     })
 
-    tx.guard_rule(
+    kept_stays_involved = tx.keeps_rule(
       "a writer stays in their thread, and a follower until they leave it",
       stays_involved,
     )
+    proved require kept_stays_involved
 
     reaches_involved = messages.all_changes(before.messages, ((thread_id, _), was, now) => {
       was is not none
@@ -231,7 +242,11 @@ pub State is saved_state.Stored {
       earlier.decision is none and now?.advice == earlier.advice
     })
 
-    tx.guard_rule("a proposal's plan and counts never change, and it's decided once", counts_stand)
+    kept_counts_stand = tx.keeps_rule(
+      "a proposal's plan and counts never change, and it's decided once",
+      counts_stand,
+    )
+    proved require kept_counts_stand
 
     // A request may break this one, and gets 409 with the message.
     has_room = placements.all_new_values(
@@ -290,7 +305,7 @@ pub fn State.thread_count(self, channel_id: Str) -> Int {
   @placements.count_by(it => it.channel, channel_id)
 }
 
-fn State.access_to(self, channel_id: Str) -> Access? {
+pub fn State.access_to(self, channel_id: Str) -> Access? {
   @channels.read(channel_id, channel => channel.access)
 }
 
