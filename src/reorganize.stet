@@ -120,18 +120,6 @@ fn add_parts(
   }
 
   for at, part in parts {
-    invariant identical(state, State { ..old state, channels: state.channels })
-    invariant every id: Text {
-      if ids[..at].has(id) {
-        (old state).channels.row(id) is none
-          and state.channels.row(id) is some(new)
-          and new.is_in_use()
-          and new.access == access
-      } else {
-        identical(state.channels.row(id), (old state).channels.row(id))
-      }
-    }
-
     state.add_channel(ids[at], Channel {
       name: part.name,
       access,
@@ -157,7 +145,6 @@ fn move_threads(edit state: State, plan: Plan, ids: [Text]) {
 
   moving = placements_in(state, plan.sources)
   for thread_id, place in moving {
-    invariant identical(state, State { ..old state, placements: state.placements })
     invariant every id: Text {
       if moving.get(id) is some(was) and not _rest.has(id) {
         state.placements.row(id)

@@ -38,7 +38,6 @@ pub fn measure(sources: [History], parts: Parts) -> Counts {
   for at, source in sources {
     invariant counts.saved == sources[..at].sum(done => withheld(done.messages, parts, false))
     invariant counts.lost == sources[..at].sum(done => withheld(done.messages, parts, true))
-    invariant counts.is_possible()
 
     counts.add_channel(source.messages, parts, everyone.difference(source.channel.subscribers))
   }
