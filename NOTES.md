@@ -19,3 +19,32 @@
 5. A thread that moves keeps its messages and everyone's unread marks.
 6. Only a private channel's members can read its threads.
 7. Channels are only split or merged when an administrator accepts a proposal.
+
+## Other rules
+- A topic's readers are those who wrote, opened or answered at least a third of the messages in it
+  that they wrote or received. Opening a message that wasn't delivered to you isn't recorded.
+- A topic with five or more messages starts a new group if it shares under half of its readers with
+  every busier group. Other topics join the nearest. A split has at most 12 parts.
+- A split's first part also takes the threads whose main topic no part lists.
+- Someone is dropped from a part only if they got at least five of its messages, read neither it nor
+  any topic of which they got five, and use it less than half as much as their favorite part. So
+  someone who opened nothing keeps every part, as does anyone who subscribed after the proposal.
+- A split is proposed if it saves at least one delivery for every four useful ones, and loses at most
+  a quarter of the useful ones and a quarter as many as it saves.
+- A merger is proposed for two channels that each have one audience, if they share two thirds of
+  their readers and it adds at most a tenth to their deliveries. It drops nobody, so it saves and
+  loses nothing.
+- A replay takes what people wrote, followed and opened as it happened, up to when it's run. It
+  credits a plan with nothing for people who have already unsubscribed.
+- The nightly review runs at midnight UTC, over the four weeks that ended a day before. It doesn't
+  repeat a proposal for the same channels within four weeks of its making or its rejection.
+- A proposal is outdated after four weeks, or once one of its channels has been replaced.
+- A replaced channel takes no posts or subscribers, and names its successors in `replaced_by`. Posts
+  aren't rerouted by label: a new channel's `topics` are only a guide.
+- Nobody is sent their own message. Replying doesn't clear unread marks, and a writer can't leave a
+  thread.
+- Administrators manage private channels and see their proposals, but read their threads only as
+  members. They come from `ADMIN_NAME`, so restart with a new name to add another.
+- The limits are 2,000 people, 50,000 threads in a channel, and for a thread a title of 200
+  characters and five labels. A message has up to 8,000 characters. A replay that an administrator
+  asks for gets a minute and 1 GiB, and fails if it needs more.
