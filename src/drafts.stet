@@ -11,8 +11,11 @@ import ./state { ChannelName, State }
 
 pub data DraftPart { name: ChannelName, topics: List<Slug> }
 
-pub data Split { channel: Text, parts: List<DraftPart> }
-pub data Merger { channels: List<Text>, name: ChannelName }
+pub type DraftParts = List<DraftPart> where 2 <= it.size <= max_groups
+pub type ChannelIds = List<Text> where 2 <= it.size <= max_groups
+
+pub data Split { channel: Text, parts: DraftParts }
+pub data Merger { channels: ChannelIds, name: ChannelName }
 pub type Draft = split(Split) | merge(Merger)
 pub Draft is Json { tag = :member("kind") }
 
@@ -20,10 +23,7 @@ pub fn measure(state: State, draft: Draft, period: Period) -> Advice {
   match draft {
     :split(split) => advice.split(history_of(state, split.channel, period), parts_of(split), period)
     :merge(merger) => {
-      error.check(
-        2 <= merger.channels.size <= max_groups and is_distinct(merger.channels),
-        "a merger takes 2 to 12 different channels",
-      )
+      error.check(is_distinct(merger.channels), "a channel can be listed only once")
       sources = merger.channels.map(id => history_of(state, id, period))
       _ = reorganize.shared_access(sources.map(source => source.channel))
       advice.merge(sources, merger.name, period)
@@ -32,7 +32,6 @@ pub fn measure(state: State, draft: Draft, period: Period) -> Advice {
 }
 
 fn parts_of(split: Split) -> Parts {
-  error.check(2 <= split.parts.size <= max_groups, "a split takes 2 to 12 parts")
   error.check(is_distinct(split.parts.map(part => part.name)), "each part needs its own name")
   error.check(
     is_distinct(split.parts.flat_map(part => part.topics)),

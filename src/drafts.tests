@@ -1,5 +1,5 @@
 import server/scenarios { Reply, TestClient }
-import ./scenes { Billing, billing, new_channel, with_server }
+import ./scenes { Billing, billing, new_channel, signed_in, with_server }
 
 with scenarios
 
@@ -54,8 +54,21 @@ test "a merger needs different channels that the same people may read" {
       expect draft_merger(boss, [other, same, channel]).text_at("error") == "different_access"
     }
 
+    expect draft_merger(boss, [channel]).status() == 400
     expect draft_merger(boss, [channel, channel]).status() == 400
     expect draft_merger(boss, [channel, "unknown"]).status() == 404
     expect draft_merger(boss, [channel, same]).int_at("counts.deliveries") == 20
+  })
+}
+
+test "a split or a merger takes up to twelve channels" {
+  with_server(() => {
+    boss = signed_in("boss")
+    channels = List.filled_by(13, at => new_channel(boss, "channel-{at}", []))
+    for (size, status) in [(12, 201), (13, 400)] {
+      parts = List.filled_by(size, at => `{"topics":[],"name":` + json.quote("part-{at}") + "}")
+      expect draft_split(boss, channels[0], "[{parts.join(",")}]").status() == status
+      expect draft_merger(boss, channels[..size]).status() == status
+    }
   })
 }

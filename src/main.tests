@@ -5,7 +5,7 @@ import server/request_search
 import server/scenarios { TestClient, anonymous }
 import server/two_worlds
 import ./drafts { Draft, DraftPart, Merger, Split }
-import ./scenes { joined, new_channel, read_thread, signed_in, with_server }
+import ./scenes { drafted, joined, new_channel, read_thread, signed_in, with_server }
 
 with scenarios
 
@@ -17,14 +17,8 @@ fn post_as(name: Str) -> Text {
     .finish()
 }
 
-// Proposes a plan, and returns the proposal's path.
-fn drafted(boss: TestClient, plan: Draft) -> Text {
-  body = json.object().put("plan", plan).put("weeks", 2).put("until", "2027-03-01T09:00:00Z")
-  "/proposals/{boss.post("/proposals", body.finish()).text_at("id")}"
-}
-
 // Here a "customer" is one person with a private channel of their own, which is split in two.
-// Proposals to merge the halves again are left waiting.
+// Proposals to merge the halves, and to split one further, are left waiting.
 fn set_up(name: Str) -> Customer {
   boss = signed_in("boss")
   (person, spare) = (joined(boss, name), joined(boss, "{name}-spare"))
@@ -33,7 +27,9 @@ fn set_up(name: Str) -> Customer {
   read_thread(spare, thread)
   _ = spare.post("/threads/{thread}/replies", json.object().put("text", "{name} reply").finish())
 
-  parts = ["a", "b"].map(half => DraftPart { name: half, topics: ["{half}1", "{half}2"] })
+  // The test varies the texts that have a customer's name in them, so its own parts all differ.
+  parts =
+    ["{name}-a", "{name}-b"].map(half => DraftPart { name: half, topics: ["{half}1", "{half}2"] })
   names = json.object().put("names", ["{name}-a", "{name}-b"]).finish()
   accepted = boss.post("{drafted(boss, :split(Split { channel, parts }))}/accept", names)
   halves: List<Text> = [accepted.text_at("parts.0.channel"), accepted.text_at("parts.1.channel")]
@@ -43,7 +39,9 @@ fn set_up(name: Str) -> Customer {
   }
 
   expect boss.post("/reviews", `{}`).int_at("proposals.size") > 0
-  _ = drafted(boss, :merge(Merger { channels: halves, name }))
+  other = new_channel(boss, "{name}-other", [name, "{name}-spare"], is_private: true)
+  _ = drafted(boss, :merge(Merger { channels: halves + [other], name }))
+  _ = drafted(boss, :split(Split { channel: halves[1], parts }))
   _ = person.get("/channels/{halves[0]}/threads")
 
   Customer {

@@ -1,8 +1,8 @@
 import tasks
 import server/scenarios { Reply, TestClient }
 import ./scenes {
-  Billing, billing, joined, new_channel, new_thread, proposed, read_thread, signed_in, unread_in,
-  with_server, write_in,
+  Billing, billing, drafted, fraud_and_tax, joined, new_channel, new_thread, proposed, read_thread,
+  signed_in, unread_in, with_server, write_in,
 }
 
 with scenarios
@@ -113,23 +113,84 @@ test "if a new channel's name is taken, nothing changes until other names are gi
   })
 }
 
+// The races have as little set-up as they can, since a shorter run is tried in more orders.
 test "of two proposals that are accepted together one wins, and a racing thread isn't stranded" {
   with_server(() => {
-    Billing { boss, ann, channel, .. } = billing()
-    paths = [proposed(boss), proposed(boss)]
+    boss = signed_in("boss")
+    channel = new_channel(boss, "billing", [])
+    _ = new_thread(boss, channel, "tax")
+    paths = List.filled_by(2, _ => drafted(boss, fraud_and_tax(channel)))
     (decisions, posted) = simulate(
       only: [],
       () => tasks.all(
         () => tasks.map_index(2, at => boss.post("{paths[at]}/accept", `{}`)),
-        () => ann.post("/channels/{channel}/threads", `{"title":"t","topics":["tax"],"text":"t"}`),
+        () => boss.post("/channels/{channel}/threads", `{"title":"t","topics":["tax"],"text":"t"}`),
       ),
     )
 
     won = decisions.find_where(reply => reply.status() == 200) else panic("one is accepted")
     expect decisions[1 - won].text_at("error") == "outdated"
     expect posted.status() == 201 or posted.text_at("error") == "replaced"
-    expect thread_count(ann, channel) == 0
-    expect thread_count(ann, halves(decisions[won]).1) == if posted.status() == 201 { 6 } else { 5 }
+    expect thread_count(boss, channel) == 0
+    expect thread_count(boss, halves(decisions[won]).1)
+      == if posted.status() == 201 { 2 } else { 1 }
+  })
+}
+
+test "of an acceptance and a rejection that are sent together, only one counts" {
+  with_server(() => {
+    boss = signed_in("boss")
+    channel = new_channel(boss, "billing", [])
+    thread = new_thread(boss, channel, "tax")
+    path = drafted(boss, fraud_and_tax(channel))
+    (accepted, rejected) = simulate(only: [], () => {
+      tasks.all(() => boss.post("{path}/accept", `{}`), () => boss.post("{path}/reject", ""))
+    })
+
+    is_split = accepted.status() == 200
+    expect (if is_split { rejected } else { accepted }).text_at("error") == "decided"
+    expect boss.get(path).text_at("status") == if is_split { "accepted" } else { "rejected" }
+    expect channel_of(boss, thread) == if is_split { halves(accepted).1 } else { channel }
+  })
+}
+
+test "taking someone off a channel as it's split either shuts them out, or is refused" {
+  with_server(() => {
+    boss = signed_in("boss")
+    channel = new_channel(boss, "billing", ["boss"], is_private: true)
+    thread = new_thread(boss, channel, "tax")
+    path = drafted(boss, fraud_and_tax(channel))
+    (accepted, removed) = simulate(
+      only: [],
+      () => tasks.all(
+        () => boss.post("{path}/accept", `{}`),
+        () => boss.delete("/channels/{channel}/members/boss"),
+      ),
+    )
+
+    expect accepted.status() == 200
+    expect removed.status() == 204 or removed.text_at("error") == "replaced"
+    expect boss.get("/threads/{thread}").status() == if removed.status() == 204 { 404 } else { 200 }
+  })
+}
+
+test "a reply and an opening that race with a split both keep their unread marks" {
+  with_server(() => {
+    boss = signed_in("boss")
+    ann = joined(boss, "ann")
+    channel = new_channel(boss, "billing", ["ann"])
+    thread = new_thread(boss, channel, "tax")
+    path = drafted(boss, fraud_and_tax(channel))
+    (accepted, (opened, _)) = simulate(
+      only: [],
+      () => tasks.all(
+        () => boss.post("{path}/accept", `{}`),
+        () => tasks.all(() => ann.post("/threads/{thread}/open", ""), () => write_in(boss, thread)),
+      ),
+    )
+
+    expect channel_of(ann, thread) == halves(accepted).1
+    expect opened.int_at("messages.size") + unread_in(ann, thread) == 2
   })
 }
 

@@ -1,6 +1,7 @@
 // Helpers for the tests that run the real server on a simulated network, disk and clock.
 import json
 import server/scenarios { TestClient, anonymous, as_user }
+import ./drafts { Draft, DraftPart, Split }
 import ./main
 
 // Runs a scene on a new server whose administrator is "boss".
@@ -75,4 +76,16 @@ pub fn proposed(boss: TestClient) -> Text {
   reply = boss.post("/reviews", `{}`)
   expect reply.int_at("proposals.size") == 1
   "/proposals/{reply.text_at("proposals.0.id")}"
+}
+
+// Proposes a plan, and returns the proposal's path.
+pub fn drafted(boss: TestClient, plan: Draft) -> Text {
+  body = json.object().put("plan", plan).put("weeks", 2).put("until", "2027-03-01T09:00:00Z")
+  "/proposals/{boss.post("/proposals", body.finish()).text_at("id")}"
+}
+
+// A plan with a part for fraud, and then one for tax.
+pub fn fraud_and_tax(channel: Str) -> Draft {
+  parts = ["fraud", "tax"].map(topic => DraftPart { name: topic, topics: [topic] })
+  :split(Split { channel, parts })
 }
