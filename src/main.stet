@@ -1,5 +1,5 @@
 // A team messaging service that proposes splitting and merging its channels. NOTES.md lists the
-// rules that must always hold, and state.stet enforces those that are about stored data.
+// rules that must always hold, and rules.stet enforces those that are about stored data.
 
 import cores
 import settings

@@ -1,0 +1,128 @@
+// The rules that every change to the stored data has to follow.
+part of state
+
+pub State is saved_state.Stored {
+  keeps_members = true
+  keeps_jobs = true
+
+  // This runs after every change, whichever route or job made it. If a rule is broken, nothing is
+  // saved. Those with `keeps_rule` are also proved, for every route and job.
+  fn rules(before: State, after: State, edit tx: Tx) {
+    // A new table won't compile until it's listed here.
+    State {
+      people,
+      channels,
+      threads,
+      placements,
+      messages,
+      texts: _,
+      unread: _,
+      proposals,
+      suggestions: _,
+    } = after
+
+    // `add_person` numbers people by counting them.
+    people_stay = people.all_old_rows(before.people, _ => false)
+    tx.guard_rule("a person is never edited or removed", people_stay)
+
+    is_admin = tx.role >= admin_role
+    access_is_kept =
+      channels.all_changes(before.channels, (_, was, now) => was?.access == now?.access)
+    tx.guard_rule(
+      "only an administrator decides who may read a channel",
+      is_admin or access_is_kept,
+    )
+
+    // A table has one row for each key, so a thread can't be in two channels.
+    is_placed = threads.all_changes(
+      before.threads,
+      (id, _, now) => now is not none and placements.has(id),
+    )
+      and placements.all_changes(
+        before.placements,
+        (_, _, now) => now is some(place) and after.is_in_use(place.channel),
+      )
+    kept_is_placed = tx.keeps_rule("every thread is in a channel that's in use", is_placed)
+    proved require kept_is_placed
+
+    none_stranded = channels.all_changes(before.channels, (id, _, now) => {
+      now is some(channel) and (channel.is_in_use() or after.thread_count(id) == 0)
+    })
+
+    kept_none_stranded = tx.keeps_rule(
+      "a channel is never removed, and is replaced only once it's empty",
+      none_stranded,
+    )
+    proved require kept_none_stranded
+
+    same_readers = placements.all_changes(before.placements, (_, was, now) => {
+      from = was else return true
+      now is some(to) and before.access_to(from.channel) == after.access_to(to.channel)
+    })
+
+    kept_same_readers = tx.keeps_rule("moving a thread never changes who may read it", same_readers)
+    proved require kept_same_readers
+
+    nothing_moves = placements.all_old_rows(before.placements, _ => false)
+    nothing_accepted =
+      proposals.all_changes(before.proposals, (_, _, now) => now?.decision?.is_accepted != true)
+    kept_is_accepted = tx.keeps_rule(
+      "threads move only when an administrator accepts a proposal",
+      nothing_moves or (is_admin and not nothing_accepted),
+    )
+    proved require kept_is_accepted
+
+    caller = before.people.get(tx.user_id)?.id
+    stays_involved = threads.all_changes(before.threads, (_, was, now) => {
+      earlier = was else return true
+      now is some(later)
+        and later.writers.has_all(earlier.writers)
+        and earlier.followers.all(person => later.followers.has(person) or person == caller)
+    })
+
+    kept_stays_involved = tx.keeps_rule(
+      "a writer stays in their thread, and a follower until they leave it",
+      stays_involved,
+    )
+    proved require kept_stays_involved
+
+    reaches_involved = messages.all_changes(before.messages, ((thread_id, _), was, now) => {
+      was is not none
+        or (now is some(message) and after.reaches_everyone_involved(thread_id, message))
+    })
+
+    tx.guard_rule("a new message reaches its thread's writers and followers", reaches_involved)
+
+    counts_stand = proposals.all_changes(before.proposals, (_, was, now) => {
+      earlier = was else return true
+      earlier.decision is none and now?.advice == earlier.advice
+    })
+
+    kept_counts_stand = tx.keeps_rule(
+      "a proposal's plan and counts never change, and it's decided once",
+      counts_stand,
+    )
+    proved require kept_counts_stand
+
+    // A request may break this one, and gets 409 with the message.
+    has_room = placements.all_new_values(
+      before.placements,
+      place => place.channel,
+      id => after.thread_count(id) <= max_threads_per_channel,
+    )
+    tx.guard_rule(
+      "a channel has room for its threads",
+      has_room,
+      message: "A channel holds at most 50,000 threads.",
+    )
+  }
+}
+
+fn State.reaches_everyone_involved(self, thread_id: Str, message: Message) -> Bool {
+  thread = @threads.get(thread_id) else return false
+  (_, channel) = @home_of(thread_id)
+  reached = Set.of(message.deliveries.map(sent => sent.person))
+  thread.writers.union(thread.followers).all(person => {
+    reached.has(person) or person == message.author or not channel.access.admits(person)
+  })
+}
