@@ -33,6 +33,15 @@ pub State is saved_state.Stored {
       is_admin or access_is_kept,
     )
 
+    privacy_stands = channels.all_changes(before.channels, (_, was, now) => {
+      earlier = was else return true
+      later = now else return true
+      (earlier.access is :open) == (later.access is :open)
+    })
+
+    kept_privacy_stands = tx.keeps_rule("a channel stays private, or stays open", privacy_stands)
+    proved require kept_privacy_stands
+
     // A table has one row for each key, so a thread can't be in two channels.
     is_placed = threads.all_changes(
       before.threads,
@@ -44,6 +53,21 @@ pub State is saved_state.Stored {
       )
     kept_is_placed = tx.keeps_rule("every thread is in a channel that's in use", is_placed)
     proved require kept_is_placed
+
+    // Counts and moves both go by the main topic in a thread's placement.
+    placed_by_label = placements.all_changes(before.placements, (id, was, now) => {
+      now?.main_topic == (was?.main_topic else threads.read(id, thread => thread.topics[0]))
+    })
+
+    labels_stand = threads.all_changes(
+      before.threads,
+      (_, was, now) => was is none or was?.topics == now?.topics,
+    )
+    kept_main_topic = tx.keeps_rule(
+      "a thread's main topic is its first label, and its labels never change",
+      placed_by_label and labels_stand,
+    )
+    proved require kept_main_topic
 
     none_stranded = channels.all_changes(before.channels, (id, _, now) => {
       now is some(channel) and (channel.is_in_use() or after.thread_count(id) == 0)

@@ -64,6 +64,35 @@ test "people stay, and only an administrator changes a channel's members" {
   }
 }
 
+test "not even an administrator opens a private channel, or closes an open one" {
+  expect broken_by("ann", 1, state => {
+    _ = state.channels.update("audit", channel => channel.access = :open)
+  }).contains("stays private")
+
+  expect broken_by("ann", 1, state => {
+    _ = state.channels.update("billing", channel => channel.access = :private(people([0, 1])))
+  }).contains("stays open")
+}
+
+test "a thread is placed by its first label, which never changes" {
+  for topic in ["tax", "vat"] {
+    broken = broken_by("ann", 0, state => {
+      messaging.add_thread(edit state, "t1", "billing", "A title", ["tax", "vat"], Moment.epoch())
+      _ = state.placements.update("t1", place => place.main_topic = topic)
+    })
+
+    expect broken.contains("first label") == (topic == "vat")
+  }
+
+  expect broken_by("ann", 1, state => {
+    _ = state.placements.update("t0", place => place.main_topic = "vat")
+  }).contains("first label")
+
+  expect broken_by("ann", 1, state => {
+    _ = state.threads.update("t0", thread => thread.topics = ["vat", "tax"])
+  }).contains("first label")
+}
+
 test "a thread can't be left without a channel that's in use" {
   expect broken_by("ann", 1, state => state.placements.remove("t0")).contains("every thread")
   expect broken_by("ann", 1, state => move_to(edit state, "nowhere")).contains("every thread")
