@@ -146,14 +146,13 @@ data Acceptance is Json { names: List<ChannelName>? = none }
 
 fn accept(admin: Staff<Text>, request: Request, id: Str, acceptance: Acceptance) -> Response {
   database.write(request, admin, (state, tx) => {
-    var saved = proposal.pending(state, id, tx.now), plan = copy saved.advice.plan
-    if acceptance.names is some(names) {
-      error.check(names.size == plan.parts.size, "names must have one name for each part")
-      for at, name in names { plan.parts[at].name = name }
-    }
+    var saved = proposal.pending(state, id, tx.now)
+    plan = saved.advice.plan
+    names = acceptance.names else plan.parts.map(part => part.name)
+    error.check(names.size == plan.parts.size, "names must have one name for each part")
 
     channels = plan.parts.map(_ => tx.new_id())
-    reorganize.carry_out(edit state, plan, channels)
+    reorganize.carry_out(edit state, plan, channels, names)
     saved.decision = Decision {
       is_accepted: true,
       by: access.writer_for(state, tx).id,

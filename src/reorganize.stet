@@ -1,11 +1,11 @@
 // Carries out an accepted plan. It all happens in one change, so nobody sees it half done.
 import error
 import ./plan { Part, Parts, Plan, part_for }
-import ./state { Access, Channel, PersonId, Placement, State }
+import ./state { Access, Channel, ChannelName, PersonId, Placement, State }
 
-// `ids` are for the new channels, one for each part.
-pub fn carry_out(edit state: State, plan: Plan, ids: [Text]) {
-  require ids.size == plan.parts.size
+// `ids` and `names` are for the new channels, one for each part.
+pub fn carry_out(edit state: State, plan: Plan, ids: [Text], names: [ChannelName]) {
+  require ids.size == plan.parts.size and names.size == ids.size
 
   // Threads keep their writers, followers, messages and unread marks.
   claim identical(state, State {
@@ -27,11 +27,35 @@ pub fn carry_out(edit state: State, plan: Plan, ids: [Text]) {
     }
   }
 
-  // The sources are left empty, and other channels are left alone.
+  // Each thread of a source goes to the part for its main topic, and no other thread moves.
+  claim if succeeds {
+    every id: Text {
+      if (old state).placements.row(id) is some(was) and plan.sources.has(was.channel) {
+        state.placements.row(id)
+          == Placement { ..was, channel: ids[part_for(plan.parts, was.main_topic)] }
+      } else {
+        state.placements.row(id) == (old state).placements.row(id)
+      }
+    }
+  }
+
+  // Each part is a new channel, whose subscribers are the sources' less its `dropped`.
+  claim if succeeds {
+    every at, part in plan.parts {
+      (old state).channels.row(ids[at]) is none
+        and state.channels.row(ids[at]) is some(new)
+        and (old state).gives_subscribers(plan.sources, part.dropped, new.subscribers)
+    }
+  }
+
+  // The sources are replaced and left empty, and other channels are left alone.
   claim if succeeds {
     every id: Text {
       if plan.sources.has(id) {
-        state.channels.row(id) is not none and state.thread_count(id) == 0
+        state.channels.row(id) is some(source)
+          and source.replaced_by == ids
+          and state.access_to(id) == (old state).access_to(id)
+          and state.thread_count(id) == 0
       } else if ids.has(id) {
         state.is_in_use(id)
       } else {
@@ -44,12 +68,11 @@ pub fn carry_out(edit state: State, plan: Plan, ids: [Text]) {
   sources = plan.sources.map(id => state.channel(id))
   access = shared_access(sources)
   prove every id in plan.sources { state.access_to(id) == access }
-  var subscribers = Set<PersonId>()
-  for source in sources { subscribers.add_all(source.subscribers) }
+  subscribers = subscribers_of(state, plan.sources)
 
   // This comes first, so that a part can have its source's name.
   retire(edit state, plan.sources, ids)
-  add_parts(edit state, plan.parts, ids, access, subscribers)
+  add_parts(edit state, plan.parts, ids, names, access, subscribers)
   move_threads(edit state, plan, ids)
   prove every id in plan.sources { not ids.has(id) }
   prove every id: Text {
@@ -58,6 +81,24 @@ pub fn carry_out(edit state: State, plan: Plan, ids: [Text]) {
 
   prove every id in plan.sources { state.thread_count(id) == 0 }
   for at, part in plan.parts { notify(edit state, subscribers, part, ids[at]) }
+}
+
+fn subscribers_of(state: State, channels: [Text]) -> Set<PersonId> {
+  claim every person: PersonId {
+    result.has(person) == channels.any(id => state.is_subscribed(person, id))
+  }
+
+  var subscribers = Set<PersonId>()
+  for done, id in channels {
+    invariant every person: PersonId {
+      subscribers.has(person)
+        == channels[..done].any(earlier => state.is_subscribed(person, earlier))
+    }
+
+    subscribers.add_all(state.channel(id).subscribers)
+  }
+
+  subscribers
 }
 
 // Returns who may read the channels that replace these. It fails unless that's the same for all.
@@ -89,6 +130,10 @@ fn retire(edit state: State, sources: [Text], successors: [Text]) {
       and (sources.has(id) or identical(state.channels.row(id), (old state).channels.row(id)))
   }
 
+  claim every id in sources {
+    if state.channels.row(id) is some(source) { source.replaced_by == successors }
+  }
+
   for id in sources {
     _ = state.channels.update(id, source => {
       source.replaced_by = copy successors
@@ -101,10 +146,11 @@ fn add_parts(
   edit state: State,
   parts: Parts,
   ids: [Text],
+  names: [ChannelName],
   access: Access,
   subscribers: Set<PersonId>,
 ) {
-  require ids.size == parts.size
+  require ids.size == parts.size and names.size == ids.size
   claim identical(state, State { ..old state, channels: state.channels })
   claim if succeeds {
     every id: Text {
@@ -119,9 +165,17 @@ fn add_parts(
     }
   }
 
+  claim if succeeds {
+    every at, part in parts {
+      state.channels.row(ids[at]) is some(new) and every person: PersonId {
+        new.subscribers.has(person) == (subscribers.has(person) and not part.dropped.has(person))
+      }
+    }
+  }
+
   for at, part in parts {
     state.add_channel(ids[at], Channel {
-      name: part.name,
+      name: names[at],
       access,
       subscribers: subscribers.difference(part.dropped),
       topics: part.topics.keys(),

@@ -88,13 +88,28 @@ pub State is saved_state.Stored {
     proved require kept_same_readers
 
     nothing_moves = placements.all_old_rows(before.placements, _ => false)
+    nothing_replaced = channels.all_changes(before.channels, (_, was, now) => {
+      later = now else return true
+      later.replaced_by == (was?.replaced_by else [])
+    })
+
     nothing_accepted =
       proposals.all_changes(before.proposals, (_, _, now) => now?.decision?.is_accepted != true)
     kept_is_accepted = tx.keeps_rule(
-      "threads move only when an administrator accepts a proposal",
-      nothing_moves or (is_admin and not nothing_accepted),
+      "threads move and channels are replaced only when an administrator accepts a proposal",
+      if nothing_accepted { nothing_moves and nothing_replaced } else { is_admin },
     )
     proved require kept_is_accepted
+
+    follows_plan = proposals.all_changes(before.proposals, (_, was, now) => {
+      decision = now?.decision else return true
+      not decision.is_accepted
+        or (was is some(saved) and after.carries_out(before, saved.advice.plan, decision.channels))
+    })
+
+    kept_follows_plan =
+      tx.keeps_rule("an acceptance carries out its own plan, and does nothing else", follows_plan)
+    proved require kept_follows_plan
 
     caller = before.people.get(tx.user_id)?.id
     stays_involved = threads.all_changes(before.threads, (_, was, now) => {
@@ -140,6 +155,55 @@ pub State is saved_state.Stored {
       message: "A channel holds at most 50,000 threads.",
     )
   }
+}
+
+// Whether the change since `before` is this plan and no more. `ids` are its parts' channels.
+inline fn State.carries_out(self, before: State, plan: Plan, ids: List<Text>) -> Bool {
+  if ids.size != plan.parts.size { return false }
+
+  // Another rule has a replaced channel left empty, so none of its threads can stay behind.
+  replaces_sources = plan.sources.all(id => {
+    before.is_in_use(id) and @channels.read(id, source => source.replaced_by == ids) == true
+  })
+
+  adds_parts = every at in 0..ids.size {
+    not before.channels.has(ids[at])
+      and @channels.get(ids[at]) is some(new)
+      and before.gives_subscribers(plan.sources, plan.parts[at].dropped, new.subscribers)
+  }
+
+  moves_by_topic = @placements.all_changes(before.placements, (_, was, now) => {
+    was is some(from)
+      and plan.sources.has(from.channel)
+      and now?.channel == ids[part_for(plan.parts, from.main_topic)]
+  })
+
+  leaves_the_rest = @channels.all_changes(
+    before.channels,
+    (id, _, _) => plan.sources.has(id) or ids.has(id),
+  )
+    and @threads.all_changes(before.threads, (_, _, _) => false)
+    and @messages.all_changes(before.messages, (_, _, _) => false)
+    and @texts.all_changes(before.texts, (_, _, _) => false)
+    and @unread.all_changes(before.unread, (_, _, _) => false)
+
+  replaces_sources and adds_parts and moves_by_topic and leaves_the_rest
+}
+
+// Whether `subscribers` are just those of the sources, less `dropped`.
+pub fn State.gives_subscribers(
+  self,
+  sources: [Text],
+  dropped: Set<PersonId>,
+  subscribers: Set<PersonId>,
+) -> Bool {
+  subscribers.all(
+    person => not dropped.has(person) and sources.any(id => @is_subscribed(person, id))
+  )
+    and sources.all(
+      id => @channels.get(id) is some(source)
+        and source.subscribers.all(person => subscribers.has(person) or dropped.has(person))
+    )
 }
 
 fn State.reaches_everyone_involved(self, thread_id: Str, message: Message) -> Bool {

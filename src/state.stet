@@ -4,6 +4,7 @@ part rules
 import error
 import server/saved_state { Tx }
 import server/store
+import ./plan { Plan, part_for }
 import ./proposal { Proposal }
 import ./slug { Slug }
 
@@ -184,6 +185,10 @@ pub fn State.channel(self, id: Str) -> Channel {
 
 pub fn State.is_in_use(self, channel_id: Str) -> Bool {
   @channels.read(channel_id, channel => channel.is_in_use()) == true
+}
+
+pub fn State.is_subscribed(self, person: PersonId, channel_id: Str) -> Bool {
+  @channels.read(channel_id, channel => channel.subscribers.has(person)) == true
 }
 
 pub fn State.thread_count(self, channel_id: Str) -> Int {

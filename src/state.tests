@@ -2,14 +2,20 @@
 // would notice if a rule were weakened.
 import ./advice
 import ./messaging
+import ./plan { Part, Parts }
 import ./proposal { Decision }
-import ./samples { add_message, add_open_channel, all_time, history_of, people, start_thread }
+import ./reorganize
+import ./samples {
+  add_message, add_open_channel, add_traffic, all_time, history_of, people, start_thread,
+}
 
-// Ann (0) has written the thread "t0" in "billing", and Bo (1) follows it. Proposal "p" is pending.
+// Ann (0) has written the thread "t0" in "billing", and Bo (1) follows it. Bo subscribes there, and
+// reads only its threads on fraud. The pending proposal "p" splits it, and drops him from tax.
 fn sample() -> State {
   var state = State {}
-  for name in ["ann", "bo"] { state.add_person(name, name) }
-  for name in ["billing", "tax"] { add_open_channel(edit state, name, []) }
+  for name in ["ann", "bo", "cy"] { state.add_person(name, name) }
+  add_open_channel(edit state, "billing", [1])
+  add_open_channel(edit state, "tax", [])
   state.add_channel("audit", Channel {
     name: "audit",
     access: :private(people([0])),
@@ -22,8 +28,13 @@ fn sample() -> State {
     PersonId(1),
     true,
   )
-  merger = advice.merge([history_of(state, "billing"), history_of(state, "tax")], "both", all_time)
-  state.proposals.insert("p", Proposal { advice: merger, made_at: Moment.epoch() })
+  add_traffic(edit state, "billing", "tax", 4, [])
+  add_traffic(edit state, "billing", "fraud", 1, [1])
+  _ = start_thread(edit state, "tax", "tax", 0)
+
+  parts: Parts = ["tax", "fraud"].map(topic => Part { name: "on-{topic}", topics: Set.of([topic]) })
+  split = advice.split(history_of(state, "billing"), parts, all_time)
+  state.proposals.insert("p", Proposal { advice: split, made_at: Moment.epoch() })
   state
 }
 
@@ -36,17 +47,33 @@ fn broken_by(user_id: Str, role: Int, make_edit: fn(edit State)) -> Text {
   tx.broken_rule.map(broken => "{broken.text()}") else ""
 }
 
+const halves: List<Text> = ["on-tax", "on-fraud"]
+
 fn decide(edit state: State, is_accepted: Bool) {
   _ = state.proposals.update("p", saved => saved.decision = Decision {
     is_accepted,
     by: PersonId(0),
     at: Moment.epoch(),
+    channels: halves,
   })
 }
 
-fn move_to(edit state: State, channel: Str, is_accepted: Bool = true) {
-  decide(edit state, is_accepted)
-  _ = state.placements.update("t0", place => place.channel = channel)
+fn accept(edit state: State) {
+  plan = state.proposals.get("p")?.advice.plan else panic("the sample has it")
+  reorganize.carry_out(edit state, plan, halves, plan.parts.map(part => part.name))
+  decide(edit state, true)
+}
+
+fn move_to(edit state: State, channel: Str, thread: Str = "t0") {
+  _ = state.placements.update(thread, place => place.channel = channel)
+}
+
+// Returns the rule that's broken by an acceptance that also makes this edit.
+fn broken_on_accepting(make_edit: fn(edit State)) -> Text {
+  broken_by("ann", 1, state => {
+    accept(edit state)
+    make_edit(edit state)
+  })
 }
 
 fn replace_channel(edit state: State, id: Str) {
@@ -77,8 +104,8 @@ test "not even an administrator opens a private channel, or closes an open one" 
 test "a thread is placed by its first label, which never changes" {
   for topic in ["tax", "vat"] {
     broken = broken_by("ann", 0, state => {
-      messaging.add_thread(edit state, "t1", "billing", "A title", ["tax", "vat"], Moment.epoch())
-      _ = state.placements.update("t1", place => place.main_topic = topic)
+      messaging.add_thread(edit state, "new", "billing", "A title", ["tax", "vat"], Moment.epoch())
+      _ = state.placements.update("new", place => place.main_topic = topic)
     })
 
     expect broken.contains("first label") == (topic == "vat")
@@ -98,7 +125,6 @@ test "a thread can't be left without a channel that's in use" {
   expect broken_by("ann", 1, state => move_to(edit state, "nowhere")).contains("every thread")
   expect broken_by("ann", 1, state => state.channels.remove("tax")).contains("never removed")
   expect broken_by("ann", 1, state => replace_channel(edit state, "billing")).contains("empty")
-  expect broken_by("ann", 1, state => replace_channel(edit state, "tax")) == ""
   expect broken_by("ann", 1, state => {
     replace_channel(edit state, "tax")
     move_to(edit state, "tax")
@@ -106,11 +132,47 @@ test "a thread can't be left without a channel that's in use" {
 }
 
 test "a thread moves only by an administrator's acceptance, and among the same readers" {
-  expect broken_by("ann", 1, state => move_to(edit state, "tax")) == ""
-  expect broken_by("ann", 0, state => move_to(edit state, "tax")).contains("accepts")
-  expect broken_by("ann", 1, state => move_to(edit state, "tax", is_accepted: false))
-    .contains("accepts")
-  expect broken_by("ann", 1, state => move_to(edit state, "audit")).contains("who may read it")
+  expect broken_by("ann", 1, state => accept(edit state)) == ""
+  expect broken_by("ann", 0, state => {
+    decide(edit state, true)
+    move_to(edit state, "tax")
+  }).contains("accepts")
+
+  expect broken_by("ann", 1, state => move_to(edit state, "tax")).contains("accepts")
+  expect broken_on_accepting(state => decide(edit state, false)).contains("accepts")
+  expect broken_on_accepting(state => move_to(edit state, "audit")).contains("who may read it")
+}
+
+test "not even an empty channel is replaced without an acceptance" {
+  expect broken_by("ann", 1, state => replace_channel(edit state, "audit")).contains("accepts")
+}
+
+test "an acceptance has to put threads and subscribers where its plan does" {
+  expect broken_by("ann", 1, state => decide(edit state, true)).contains("own plan")
+  expect broken_on_accepting(state => move_to(edit state, "on-fraud")).contains("own plan")
+  expect broken_on_accepting(state => replace_channel(edit state, "billing")).contains("own plan")
+
+  // Bo is dropped from tax but not from fraud, and Cy never subscribed.
+  for (channel, subscribers) in [
+    ("on-tax", people([1])),
+    ("on-fraud", Set()),
+    ("on-fraud", people([1, 2])),
+  ] {
+    expect broken_on_accepting(state => {
+      _ = state.channels.update(channel, part => part.subscribers = subscribers)
+    }).contains("own plan")
+  }
+}
+
+test "an acceptance can't touch other channels, or any message or unread mark" {
+  expect broken_on_accepting(state => move_to(edit state, "on-tax", "t6")).contains("own plan")
+  expect broken_on_accepting(state => replace_channel(edit state, "audit")).contains("own plan")
+  expect broken_on_accepting(state => state.unread.remove((1, "t0"))).contains("own plan")
+  expect broken_on_accepting(state => state.messages.remove(("t0", 1))).contains("own plan")
+  expect broken_on_accepting(state => state.texts.remove(("t0", 1))).contains("own plan")
+  expect broken_on_accepting(state => {
+    messaging.set_following(edit state, "t0", PersonId(0), true)
+  }).contains("own plan")
 }
 
 test "writers stay, and only a follower ends their following" {
