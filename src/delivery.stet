@@ -22,9 +22,27 @@ pub fn deliveries_for(channel: Channel, thread: Thread, author: PersonId) -> Lis
     every sent in result { members.has(sent.person) }
   }
 
+  // Nobody else receives it, and a replay can trust the reasons.
+  claim every sent in result {
+    sent.person != author
+      and not sent.is_opened
+      and if thread.writers.has(sent.person) or thread.followers.has(sent.person) {
+        sent.reason is :involved
+      } else {
+        sent.reason is :subscribed and channel.subscribers.has(sent.person)
+      }
+  }
+
+  // Nobody receives it twice.
+  claim result.all_distinct(sent => sent.person)
+
   involved = thread.writers.union(thread.followers)
   var deliveries = List<Delivery>()
-  for person in channel.subscribers.union(involved) {
+  audience = channel.subscribers.union(involved)
+  for person in audience {
+    invariant every sent in deliveries { not _rest.has(sent.person) }
+    invariant deliveries.all_distinct(sent => sent.person)
+
     if person != author and channel.access.admits(person) {
       deliveries.push(Delivery {
         person,

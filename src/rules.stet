@@ -15,7 +15,7 @@ pub State is saved_state.Stored {
       threads,
       placements,
       messages,
-      texts: _,
+      texts,
       unread: _,
       proposals,
       suggestions: _,
@@ -125,12 +125,53 @@ pub State is saved_state.Stored {
     )
     proved require kept_stays_involved
 
-    reaches_involved = messages.all_changes(before.messages, ((thread_id, _), was, now) => {
-      was is not none
-        or (now is some(message) and after.reaches_everyone_involved(thread_id, message))
+    only_readers_act = threads.all_changes(before.threads, (id, _, _) => after.may_read(caller, id))
+      and messages.all_changes(before.messages, ((id, _), _, _) => after.may_read(caller, id))
+    kept_only_readers_act = tx.keeps_rule(
+      "only someone who may read a thread writes in it, follows it or opens it",
+      only_readers_act,
+    )
+    proved require kept_only_readers_act
+
+    is_delivered = messages.all_changes(before.messages, ((thread_id, _), was, now) => {
+      if was is not none { return true }
+      message = now else return true
+      thread = threads.get(thread_id) else return false
+      channel = channels.get(placements.get(thread_id)?.channel else return false) else return false
+      reaches_just_its_audience(message, channel, thread)
     })
 
-    tx.guard_rule("a new message reaches its thread's writers and followers", reaches_involved)
+    kept_is_delivered = tx.keeps_rule(
+      "a new message reaches just the subscribers, writers and followers who may read it",
+      is_delivered,
+    )
+    proved require kept_is_delivered
+
+    is_signed = messages.all_changes(before.messages, ((thread_id, _), was, now) => {
+      if was is not none { return true }
+      message = now else return true
+      message.author == caller
+        and message.posted_at == tx.now
+        and threads.read(thread_id, thread => thread.writers.has(message.author)) == true
+    })
+
+    kept_is_signed = tx.keeps_rule(
+      "a new message has its true author and time, and makes them a writer",
+      is_signed,
+    )
+    proved require kept_is_signed
+
+    record_stands = texts.all_old_rows(before.texts, _ => false)
+      and messages.all_changes(before.messages, (_, was, now) => {
+        earlier = was else return true
+        now is some(later) and is_same_but_opened(earlier, later, caller)
+      })
+
+    kept_record_stands = tx.keeps_rule(
+      "a message is never edited or removed, and only its recipient marks a delivery as opened",
+      record_stands,
+    )
+    proved require kept_record_stands
 
     counts_stand = proposals.all_changes(before.proposals, (_, was, now) => {
       earlier = was else return true
@@ -206,11 +247,35 @@ pub fn State.gives_subscribers(
     )
 }
 
-fn State.reaches_everyone_involved(self, thread_id: Str, message: Message) -> Bool {
-  thread = @threads.get(thread_id) else return false
-  (_, channel) = @home_of(thread_id)
+fn State.may_read(self, person: PersonId?, thread_id: Str) -> Bool {
+  reader = person else return false
+  place = @placements.get(thread_id) else return false
+  @channels.read(place.channel, channel => channel.access.admits(reader)) == true
+}
+
+// Replays trust each delivery's reason, since a split never withholds one from someone involved.
+fn reaches_just_its_audience(message: Message, channel: Channel, thread: Thread) -> Bool {
   reached = Set.of(message.deliveries.map(sent => sent.person))
-  thread.writers.union(thread.followers).all(person => {
+  reaches_all = channel.subscribers.union(thread.writers).union(thread.followers).all(person => {
     reached.has(person) or person == message.author or not channel.access.admits(person)
   })
+
+  reaches_all and reached.size == message.deliveries.size and message.deliveries.all(sent => {
+    is_involved = thread.writers.has(sent.person) or thread.followers.has(sent.person)
+    (is_involved or channel.subscribers.has(sent.person))
+      and sent.person != message.author
+      and channel.access.admits(sent.person)
+      and is_involved == (sent.reason is :involved)
+      and not sent.is_opened
+  })
+}
+
+fn is_same_but_opened(earlier: Message, later: Message, reader: PersonId?) -> Bool {
+  later.author == earlier.author
+    and later.posted_at == earlier.posted_at
+    and later.deliveries.size == earlier.deliveries.size
+    and every at, sent in earlier.deliveries {
+      later.deliveries[at] == sent
+        or (sent.person == reader and later.deliveries[at] == Delivery { ..sent, is_opened: true })
+    }
 }

@@ -6,20 +6,24 @@ import ./plan { Part, Parts }
 import ./proposal { Decision }
 import ./reorganize
 import ./samples {
-  add_message, add_open_channel, add_traffic, all_time, history_of, people, start_thread,
+  add_message, add_open_channel, add_traffic, all_time, history_of, open_thread, people,
+  start_thread,
 }
 
-// Ann (0) has written the thread "t0" in "billing", and Bo (1) follows it. Bo subscribes there, and
-// reads only its threads on fraud. The pending proposal "p" splits it, and drops him from tax.
+// Ann is person 0, Bo is 1 and Cy is 2.
+// - In "billing", Ann has started t0 to t4 on tax, and t5 on fraud. Bo subscribes, follows t0 and
+//   has opened t5. The pending proposal "p" splits it, and drops him from tax.
+// - In "tax", Ann has started t6, and "spare" is empty.
+// - In the private "audit", Bo started t7 and was sent t8. He has since been taken off it.
 fn sample() -> State {
   var state = State {}
   for name in ["ann", "bo", "cy"] { state.add_person(name, name) }
   add_open_channel(edit state, "billing", [1])
-  add_open_channel(edit state, "tax", [])
+  for name in ["tax", "spare"] { add_open_channel(edit state, name, []) }
   state.add_channel("audit", Channel {
     name: "audit",
-    access: :private(people([0])),
-    subscribers: Set(),
+    access: :private(people([0, 1])),
+    subscribers: people([1]),
   })
 
   messaging.set_following(
@@ -31,6 +35,8 @@ fn sample() -> State {
   add_traffic(edit state, "billing", "tax", 4, [])
   add_traffic(edit state, "billing", "fraud", 1, [1])
   _ = start_thread(edit state, "tax", "tax", 0)
+  for author in [1, 0] { _ = start_thread(edit state, "audit", "tax", author) }
+  _ = state.channels.update("audit", channel => channel.remove_member(PersonId(1)))
 
   parts: Parts = ["tax", "fraud"].map(topic => Part { name: "on-{topic}", topics: Set.of([topic]) })
   split = advice.split(history_of(state, "billing"), parts, all_time)
@@ -144,7 +150,7 @@ test "a thread moves only by an administrator's acceptance, and among the same r
 }
 
 test "not even an empty channel is replaced without an acceptance" {
-  expect broken_by("ann", 1, state => replace_channel(edit state, "audit")).contains("accepts")
+  expect broken_by("ann", 1, state => replace_channel(edit state, "spare")).contains("accepts")
 }
 
 test "an acceptance has to put threads and subscribers where its plan does" {
@@ -166,7 +172,7 @@ test "an acceptance has to put threads and subscribers where its plan does" {
 
 test "an acceptance can't touch other channels, or any message or unread mark" {
   expect broken_on_accepting(state => move_to(edit state, "on-tax", "t6")).contains("own plan")
-  expect broken_on_accepting(state => replace_channel(edit state, "audit")).contains("own plan")
+  expect broken_on_accepting(state => replace_channel(edit state, "spare")).contains("own plan")
   expect broken_on_accepting(state => state.unread.remove((1, "t0"))).contains("own plan")
   expect broken_on_accepting(state => state.messages.remove(("t0", 1))).contains("own plan")
   expect broken_on_accepting(state => state.texts.remove(("t0", 1))).contains("own plan")
@@ -187,12 +193,99 @@ test "writers stay, and only a follower ends their following" {
   }
 }
 
-test "a message can't skip a writer or a follower" {
+fn edit_message(edit state: State, number: Int, make_edit: fn(edit Message)) {
+  expect state.messages.update(("t0", number), make_edit)
+}
+
+// Returns the rule that's broken if Cy's reply in "t0" is edited before it's saved.
+fn broken_on_replying(make_edit: fn(edit Message)) -> Text {
+  broken_by("cy", 0, state => {
+    add_message(edit state, "t0", 2)
+    edit_message(edit state, 2, make_edit)
+  })
+}
+
+test "a message can't skip a writer, a follower or a subscriber" {
   expect broken_by("ann", 0, state => add_message(edit state, "t0", 0)) == ""
-  for author in [0, 1] {
-    unsent = Message { author: PersonId(author), posted_at: Moment.epoch(), deliveries: [] }
-    expect broken_by("ann", 0, state => state.messages.insert(("t0", 2), unsent))
-      .contains("reaches")
+  expect broken_on_replying(_ => {}) == ""
+  for skipped in [0, 1] {
+    expect broken_on_replying(message => {
+      message.deliveries.retain(sent => Int(sent.person) != skipped)
+    }).contains("reaches")
+  }
+
+  expect broken_by("ann", 0, state => {
+    add_message(edit state, "t1", 0)
+    _ = state.messages.update(("t1", 2), message => message.deliveries.clear())
+  }).contains("reaches")
+}
+
+test "a message reaches nobody else and nobody twice, and its deliveries start out true" {
+  for person in [2, 3] {
+    expect broken_on_replying(message => {
+      message.deliveries.push(Delivery {
+        person: PersonId(person),
+        reason: if person == 2 { :involved } else { :subscribed },
+      })
+    }).contains("reaches")
+  }
+
+  expect broken_on_replying(message => message.deliveries[0].reason = :subscribed)
+    .contains("reaches")
+  expect broken_on_replying(message => message.deliveries.push(message.deliveries[0]))
+    .contains("reaches")
+  expect broken_on_replying(message => message.deliveries[0].is_opened = true).contains("reaches")
+
+  // Bo has been taken off "audit", in which he wrote.
+  expect broken_by("ann", 0, state => {
+    add_message(edit state, "t7", 0)
+    _ = state.messages.update(("t7", 2), message => {
+      message.deliveries.push(Delivery { person: PersonId(1), reason: :involved })
+    })
+  }).contains("reaches")
+}
+
+test "a message is the caller's, is dated now, and makes them a writer" {
+  expect broken_by("cy", 1, state => add_message(edit state, "t0", 0)).contains("true author")
+  expect broken_on_replying(message => message.posted_at += 1s).contains("true author")
+  expect broken_by("cy", 0, state => {
+    add_message(edit state, "t0", 2)
+    _ = state.threads.update("t0", thread => thread.writers = people([0]))
+  }).contains("a writer")
+}
+
+test "an outsider can't write in a private thread, follow it or open it" {
+  for role in [0, 1] {
+    expect broken_by("bo", role, state => add_message(edit state, "t7", 1))
+      .contains("may read a thread")
+    expect broken_by("bo", role, state => {
+      messaging.set_following(edit state, "t7", PersonId(1), true)
+    }).contains("may read a thread")
+
+    expect broken_by("bo", role, state => open_thread(edit state, "t8", 1))
+      .contains("may read a thread")
+  }
+}
+
+test "the record of a message stands, and only its recipient opens a delivery" {
+  expect broken_by("bo", 0, state => open_thread(edit state, "t0", 1)) == ""
+  expect broken_by("ann", 1, state => open_thread(edit state, "t0", 1))
+    .contains("only its recipient")
+
+  for change in 0..8 {
+    broken = broken_by("bo", 1, state => match change {
+      0 => state.messages.remove(("t0", 1))
+      1 => state.texts.remove(("t0", 1))
+      2 => state.texts.put(("t0", 1), "Another text")
+      3 => edit_message(edit state, 1, message => message.author = PersonId(2))
+      4 => edit_message(edit state, 1, message => message.posted_at += 1s)
+      5 => edit_message(edit state, 1, message => message.deliveries.clear())
+      6 => edit_message(edit state, 1, message => message.deliveries[0].reason = :involved)
+      else =>
+        _ = state.messages.update(("t5", 1), message => message.deliveries[0].is_opened = false)
+    })
+
+    expect broken.contains("never edited")
   }
 }
 
