@@ -1,7 +1,11 @@
 // Writing in threads and opening them. Callers have checked that the person may read the channel.
 import error
 import ./delivery
-import ./state { Message, MessageText, PersonId, Placement, State, Thread, Title, Topics, Unread }
+import ./state {
+  Delivery, Message, MessageText, PersonId, Placement, State, Thread, Title, Topics, Unread,
+  UnreadMarks, marks, unopened_after_saving, unopened_among, unopened_delivery_is_marked,
+  unopened_in,
+}
 
 pub fn add_thread(
   edit state: State,
@@ -11,6 +15,8 @@ pub fn add_thread(
   topics: Topics,
   now: Moment,
 ) {
+  claim if (old state).is_consistent() { state.is_consistent() }
+
   state.threads.insert(id, Thread { title, topics, last_post_at: now })
   state.placements.insert(id, Placement { channel: channel_id, main_topic: topics[0] })
 }
@@ -23,13 +29,12 @@ pub fn post(
   text: MessageText,
   now: Moment,
 ) -> Int {
+  claim if succeeds and (old state).is_consistent() { state.is_consistent() }
+
   var thread = error.found(state.threads.get(thread_id))
   (_, channel) = state.home_of(thread_id)
   deliveries = delivery.deliveries_for(channel, thread, author)
-  for sent in deliveries {
-    count = state.unread_count(sent.person, thread_id) + 1
-    state.unread.put((Int(sent.person), thread_id), Unread { count, latest_at: now })
-  }
+  mark_unread(edit state.unread, thread_id, deliveries, now)
 
   thread.writers.add(author)
   thread.message_count += 1
@@ -38,18 +43,57 @@ pub fn post(
   state.threads.put(thread_id, thread)
   state.messages.insert((thread_id, number), Message { author, posted_at: now, deliveries })
   state.texts.insert((thread_id, number), text)
+  proof unopened_after_saving((old state).messages, state.messages, (thread_id, number))
   number
+}
+
+fn mark_unread(edit unread: UnreadMarks, thread_id: Str, deliveries: [Delivery], now: Moment) {
+  proved require every sent in deliveries { not sent.is_opened }
+  claim every id: Text {
+    every person: PersonId {
+      marks(unread, person, id)
+        == marks(old unread, person, id)
+          + if id == thread_id { unopened_among(deliveries, person) } else { 0 }
+    }
+  }
+
+  for done, sent in deliveries {
+    invariant every id: Text {
+      every person: PersonId {
+        marks(unread, person, id)
+          == marks(old unread, person, id)
+            + if id == thread_id { unopened_among(deliveries[..done], person) } else { 0 }
+      }
+    }
+
+    key = (Int(sent.person), thread_id)
+    unread.put(key, Unread { count: (unread.get(key)?.count else 0) + 1, latest_at: now })
+  }
 }
 
 // Records that someone has been shown a message, and returns whether it was unread for them.
 pub fn open(edit state: State, thread_id: Str, number: Int, reader: PersonId) -> Bool {
+  claim if (old state).is_consistent() { state.is_consistent() }
+  claim if succeeds {
+    result == (unopened_in((old state).messages.row((thread_id, number)), reader) > 0)
+      and marks(state.unread, reader, thread_id)
+        == marks((old state).unread, reader, thread_id) - Int(result)
+  }
+
   var message = error.found(state.messages.get((thread_id, number)))
   at = message.deliveries.find_where(sent => sent.person == reader and not sent.is_opened)
     else return false
   message.deliveries[at].is_opened = true
   state.messages.put((thread_id, number), message)
+  proof unopened_after_saving((old state).messages, state.messages, (thread_id, number))
 
   key = (Int(reader), thread_id)
+
+  // So the panic below can't happen.
+  prove if (old state).is_consistent() { state.unread.row(key) is not none } by {
+    unopened_delivery_is_marked(old state, thread_id, number, reader)
+  }
+
   unread = state.unread.get(key) else panic("a delivery counts as unread until it's opened")
   if unread.count == 1 {
     state.unread.remove(key)

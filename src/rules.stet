@@ -195,6 +195,11 @@ pub State is saved_state.Stored {
       has_room,
       message: "A channel holds at most 50,000 threads.",
     )
+
+    // Only the tests that break a rule on purpose skip this, and package.stet lets nothing else.
+    if not tx.skips_proof {
+      proved require if before.is_consistent() { after.is_consistent() }
+    }
   }
 }
 
