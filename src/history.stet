@@ -1,6 +1,6 @@
 // What happened in a channel during a period, as plain values that a replay can work on.
 import ./slug { Slug }
-import ./state { Channel, PersonId, Reason, State }
+import ./state { Channel, Message, PersonId, Placement, Reason, State, message_count }
 
 // It includes `from`, but not `until`.
 pub data Period { from: Moment, until: Moment }
@@ -15,24 +15,123 @@ pub data PastMessage { main_topic: Slug, author: PersonId, deliveries: List<Past
 // A channel as it is now, with the messages that were posted in its threads during a period.
 pub data History { id: Text, channel: Channel, messages: List<PastMessage> }
 
+// What a history has to hold: each stored message of the period, in each of the channel's threads.
+pub spec fn stored_messages(state: State, channel_id: Text, period: Period) -> [PastMessage] {
+  threads_in(state, channel_id)
+    .flat_map(((id, place)) => stored_since(state, id, place.main_topic, period, 1))
+}
+
+spec fn threads_in(state: State, channel_id: Text) -> [(Text, Placement)] {
+  state.placements.entries().filter(((_, place)) => place.channel == channel_id)
+}
+
+// A thread's messages of the period, from its last one back to the one with this number.
+spec fn stored_since(
+  state: State,
+  id: Text,
+  main_topic: Slug,
+  period: Period,
+  number: Int,
+) -> [PastMessage] {
+  decreases message_count(state.threads, id) + 1 - number
+
+  if not (1 <= number <= message_count(state.threads, id)) { return [] }
+  later = stored_since(state, id, main_topic, period, number + 1)
+  message = state.messages.row((id, number)) else return later
+  if not (period.from <= message.posted_at < period.until) { return later }
+  later + [
+    PastMessage {
+      main_topic,
+      author: message.author,
+      deliveries: message.deliveries.map(sent => PastDelivery {
+        person: sent.person,
+        reason: sent.reason,
+        was_useful: sent.is_opened or wrote_after(state, id, number, sent.person),
+      }),
+    },
+  ]
+}
+
+spec fn wrote_after(state: State, id: Text, number: Int, person: PersonId) -> Bool {
+  any later in 1..=message_count(state.threads, id) {
+    later > number and state.messages.row((id, later))?.author == person
+  }
+}
+
 pub fn of_channel(state: State, id: Str, take channel: Channel, period: Period) -> History {
+  claim result.id == id
+  claim if state.is_consistent() { result.messages == stored_messages(state, id, period) }
+
   var messages = List<PastMessage>()
-  for row in state.placements.all_with_key(it => it.channel, id) {
-    thread_id = row.key()
-    last_post_at = state.threads.read(thread_id, thread => thread.last_post_at)
-      else panic("only a thread is placed")
-    if last_post_at >= period.from {
-      messages.append(of_thread(state, thread_id, row.value().main_topic, period))
+  threads = placed_in(state, id)
+  for done, (thread_id, place) in threads {
+    invariant if state.is_consistent() {
+      messages == threads[..done].flat_map(
+        ((each, where_it_is)) => stored_since(state, each, where_it_is.main_topic, period, 1)
+      )
     }
+
+    messages.append(of_thread(state, thread_id, place.main_topic, period))
   }
 
   History { id, channel, messages }
 }
 
+fn placed_in(state: State, channel_id: Str) -> List<(Text, Placement)> {
+  claim result == threads_in(state, channel_id)
+
+  found = state.placements.all_with_key(it => it.channel, channel_id).to_list()
+  proof same_members_sorted(found, threads_in(state, channel_id), (a, b) => a.0 < b.0)
+  found
+}
+
+proof fn none_since_last_post(
+  state: State,
+  id: Text,
+  main_topic: Slug,
+  period: Period,
+  number: Int,
+) {
+  require state.is_consistent()
+  require state.threads.row(id) is some(thread) and thread.last_post_at < period.from
+  decreases message_count(state.threads, id) + 1 - number
+  claim stored_since(state, id, main_topic, period, number) == []
+
+  if 1 <= number <= message_count(state.threads, id) {
+    none_since_last_post(state, id, main_topic, period, number + 1)
+  }
+}
+
 fn of_thread(state: State, id: Str, main_topic: Slug, period: Period) -> List<PastMessage> {
+  claim if state.is_consistent() { result == stored_since(state, id, main_topic, period, 1) }
+
+  last_post_at =
+    state.threads.read(id, thread => thread.last_post_at) else panic("only a thread is placed")
+  if last_post_at < period.from {
+    proof if state.is_consistent() { none_since_last_post(state, id, main_topic, period, 1) }
+    return []
+  }
+
   var messages = List<PastMessage>(), later_writers = Set<PersonId>()
+  spec var number = message_count(state.threads, id)
   for row in state.messages.all().under(id).reversed() {
+    invariant if state.is_consistent() {
+      0 <= number <= message_count(state.threads, id)
+        and every other: Int { _rest.rows_left().has((id, other)) == (1 <= other <= number) }
+    }
+
+    invariant if state.is_consistent() {
+      every person: PersonId {
+        later_writers.has(person) == wrote_after(state, id, number, person)
+      }
+    }
+
+    invariant if state.is_consistent() {
+      messages == stored_since(state, id, main_topic, period, number + 1)
+    }
+
     message = row.value()
+    prove if state.is_consistent() { identical(state.messages.row((id, number)), some(message)) }
     if period.has(message.posted_at) {
       deliveries = message.deliveries.map(sent => PastDelivery {
         person: sent.person,
@@ -44,6 +143,7 @@ fn of_thread(state: State, id: Str, main_topic: Slug, period: Period) -> List<Pa
     }
 
     later_writers.add(message.author)
+    spec number -= 1
   }
 
   messages
