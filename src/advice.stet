@@ -1,20 +1,54 @@
 // Looks through every channel for splits and mergers that are worth proposing.
-import ./history { History, Period }
+import server/store
+import ./history { History, Period, stored_messages }
 import ./plan { Part, Parts, Plan }
 import ./readership { min_evidence }
-import ./replay { Counts }
+import ./replay { Counts, withheld }
 import ./slug { Slug }
 import ./state { Channel, ChannelName, PersonId, State, max_threads_per_channel }
 import ./subscriptions
 
-// A plan, with what it would have done in a period.
-pub data Advice { plan: Plan, period: Period, counts: Counts }
+// A plan, with what it would have done in a period. Only `measured` makes one, and no other module
+// can edit it, so the counts that are saved stay with the plan and the period that they're for.
+pub type Advice {
+  pub readonly plan: Plan,
+  pub readonly period: Period,
+  pub readonly counts: Counts,
+}
+
+pub Advice is store.Row
+
+// Whether `saved` and `lost` are the stored deliveries of the period that the plan would withhold.
+pub spec fn Advice.is_exact(self, state: State) -> Bool {
+  @counts.saved
+      == @plan.sources.sum(id => withheld(stored_messages(state, id, @period), @plan.parts, false))
+    and @counts.lost
+      == @plan.sources.sum(id => withheld(stored_messages(state, id, @period), @plan.parts, true))
+}
+
+fn measured(sources: [History], take parts: Parts) -> Advice {
+  require not sources.is_empty() and sources.all(source => source.period == sources[0].period)
+  claim result.period == sources[0].period
+  claim every state: State {
+    if every source in sources { source.is_from(state) } { result.is_exact(state) }
+  }
+
+  Advice {
+    counts: replay.measure(sources, parts),
+    plan: Plan { sources: sources.map(source => source.id), parts },
+    period: sources[0].period,
+  }
+}
 
 // A channel whose topics all have the same readers.
 data Undivided { id: Text, channel: Channel, readers: Set<PersonId>, thread_count: Int }
 
 // No channel is in more than one piece of advice. Histories are large, so this holds at most two.
 pub fn review(state: State, period: Period) -> List<Advice> {
+  claim if state.is_consistent() {
+    every advice in result { advice.period == period and advice.is_exact(state) }
+  }
+
   var found = List<Advice>(), undivided = List<Undivided>()
   for (id, channel) in state.channels.all_by(it => it.name).to_list() {
     past = history.of_channel(state, id, channel, period)
@@ -34,7 +68,7 @@ pub fn review(state: State, period: Period) -> List<Advice> {
         topics: Set.of(group.topics),
       })
 
-      advice = split(past, parts, period)
+      advice = split(past, parts)
       if is_worth_splitting(advice.counts) { found.push(advice) }
     }
   }
@@ -48,9 +82,14 @@ fn part_name(channel: ChannelName, topic: Slug) -> ChannelName {
 }
 
 // Suggests the parts' subscribers, and measures the result.
-pub fn split(past: History, take parts: Parts, period: Period) -> Advice {
+pub fn split(past: History, take parts: Parts) -> Advice {
+  claim result.period == past.period
+  claim every state: State {
+    if past.is_from(state) { result.is_exact(state) }
+  }
+
   subscriptions.suggest(edit parts, past.channel.subscribers, readership.topics_in(past.messages))
-  Advice { counts: replay.measure([past], parts), plan: Plan { sources: [past.id], parts }, period }
+  measured([past], parts)
 }
 
 // The saving is set against the useful deliveries and not against them all, or a crowd of
@@ -63,13 +102,17 @@ fn is_worth_splitting(counts: Counts) -> Bool {
 
 // Pairs each channel with the one whose readers are most like its own.
 fn mergers(state: State, take unpaired: List<Undivided>, period: Period) -> List<Advice> {
+  claim if state.is_consistent() {
+    every advice in result { advice.period == period and advice.is_exact(state) }
+  }
+
   var found = List<Advice>()
   while unpaired.pop() is some(one) {
     nearest = unpaired.find_max_by(other => likeness(one, other)) else break
     if likeness(one, unpaired[nearest]) < 66 { continue }
     pair =
       [unpaired[nearest], one].map(each => history.of_channel(state, each.id, each.channel, period))
-    advice = merge(pair, pair[0].channel.name, period)
+    advice = merge(pair, pair[0].channel.name)
     if is_worth_merging(advice.counts) {
       found.push(advice)
       _ = unpaired.remove(nearest)
@@ -86,18 +129,19 @@ fn likeness(a: Undivided, b: Undivided) -> Int {
 }
 
 // Nobody is dropped from a merged channel, since they'd be left with nothing.
-pub fn merge(sources: [History], name: ChannelName, period: Period) -> Advice {
+pub fn merge(sources: [History], name: ChannelName) -> Advice {
+  require not sources.is_empty() and sources.all(source => source.period == sources[0].period)
+  claim result.period == sources[0].period
+  claim every state: State {
+    if every source in sources { source.is_from(state) } { result.is_exact(state) }
+  }
+
   var topics = Set<Slug>()
   for source in sources {
     topics.extend(source.messages.map(message => message.main_topic))
   }
 
-  parts: Parts = [Part { name, topics }]
-  Advice {
-    counts: replay.measure(sources, parts),
-    plan: Plan { sources: sources.map(source => source.id), parts },
-    period,
-  }
+  measured(sources, [Part { name, topics }])
 }
 
 // It may add at most a tenth to the deliveries.

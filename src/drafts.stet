@@ -20,13 +20,15 @@ pub type Draft = split(Split) | merge(Merger)
 pub Draft is Json { tag = :member("kind") }
 
 pub fn measure(state: State, draft: Draft, period: Period) -> Advice {
+  claim if succeeds and state.is_consistent() { result.period == period and result.is_exact(state) }
+
   match draft {
-    :split(split) => advice.split(history_of(state, split.channel, period), parts_of(split), period)
+    :split(split) => advice.split(history_of(state, split.channel, period), parts_of(split))
     :merge(merger) => {
       error.check(is_distinct(merger.channels), "a channel can be listed only once")
       sources = merger.channels.map(id => history_of(state, id, period))
       _ = reorganize.shared_access(sources.map(source => source.channel))
-      advice.merge(sources, merger.name, period)
+      advice.merge(sources, merger.name)
     }
   }
 }

@@ -13,7 +13,17 @@ pub data PastDelivery { person: PersonId, reason: Reason, was_useful: Bool }
 pub data PastMessage { main_topic: Slug, author: PersonId, deliveries: List<PastDelivery> }
 
 // A channel as it is now, with the messages that were posted in its threads during a period.
-pub data History { id: Text, channel: Channel, messages: List<PastMessage> }
+// Only `of_channel` can make one.
+pub type History {
+  pub readonly id: Text,
+  pub readonly channel: Channel,
+  pub readonly period: Period,
+  pub readonly messages: List<PastMessage>,
+}
+
+pub spec fn History.is_from(self, state: State) -> Bool {
+  @messages == stored_messages(state, @id, @period)
+}
 
 // What a history has to hold: each stored message of the period, in each of the channel's threads.
 pub spec fn stored_messages(state: State, channel_id: Text, period: Period) -> [PastMessage] {
@@ -59,8 +69,8 @@ spec fn wrote_after(state: State, id: Text, number: Int, person: PersonId) -> Bo
 }
 
 pub fn of_channel(state: State, id: Str, take channel: Channel, period: Period) -> History {
-  claim result.id == id
-  claim if state.is_consistent() { result.messages == stored_messages(state, id, period) }
+  claim result.id == id and result.period == period
+  claim if state.is_consistent() { result.is_from(state) }
 
   var messages = List<PastMessage>()
   threads = placed_in(state, id)
@@ -74,7 +84,7 @@ pub fn of_channel(state: State, id: Str, take channel: Channel, period: Period) 
     messages.append(of_thread(state, thread_id, place.main_topic, period))
   }
 
-  History { id, channel, messages }
+  History { id, channel, period, messages }
 }
 
 fn placed_in(state: State, channel_id: Str) -> List<(Text, Placement)> {

@@ -15,7 +15,7 @@ pub data Counts {
 
 // How many of these messages' deliveries the new division would withhold, among those that were
 // useful or those that weren't.
-spec fn withheld(messages: [PastMessage], parts: Parts, useful: Bool) -> Int {
+pub spec fn withheld(messages: [PastMessage], parts: Parts, useful: Bool) -> Int {
   messages.sum(message => message.deliveries.count(sent => {
     sent.was_useful == useful
       and sent.reason is not :involved

@@ -1,13 +1,13 @@
 // These tests break each rule in `State.rules` on purpose. The routes never do, so nothing else
 // would notice if a rule were weakened.
 import ./advice
+import ./history { Period }
 import ./messaging
 import ./plan { Part, Parts }
 import ./proposal { Decision }
 import ./reorganize
 import ./samples {
-  add_message, add_open_channel, add_traffic, all_time, history_of, open_thread, people,
-  start_thread,
+  add_message, add_open_channel, add_traffic, history_of, open_thread, people, start_thread,
 }
 
 // Ann is person 0, Bo is 1 and Cy is 2.
@@ -39,7 +39,7 @@ fn sample() -> State {
   _ = state.channels.update("audit", channel => channel.remove_member(PersonId(1)))
 
   parts: Parts = ["tax", "fraud"].map(topic => Part { name: "on-{topic}", topics: Set.of([topic]) })
-  split = advice.split(history_of(state, "billing"), parts, all_time)
+  split = advice.split(history_of(state, "billing"), parts)
   state.proposals.insert("p", Proposal { advice: split, made_at: Moment.epoch() })
   state
 }
@@ -291,7 +291,12 @@ test "the record of a message stands, and only its recipient opens a delivery" {
 
 test "a proposal's counts can't be edited" {
   broken = broken_by("ann", 1, state => {
-    _ = state.proposals.update("p", saved => saved.advice.counts.saved += 1)
+    plan = state.proposals.get("p")?.advice.plan else panic("the sample has it")
+    recounted = advice.split(
+      history_of(state, "billing", Period { from: Moment.epoch(), until: Moment.epoch() }),
+      plan.parts,
+    )
+    _ = state.proposals.update("p", saved => saved.advice = recounted)
   })
 
   expect broken.contains("never change")
