@@ -3,12 +3,7 @@
 // whole threads.
 part of state
 
-// The terms below take tables and not the State, so a change to any other table plainly keeps them.
-pub type Threads = store.Table<Text, Thread>
-pub type Texts = store.Table<(Text, Int), MessageText, store.OnDisk>
-pub type Messages = store.Table<(Text, Int), Message, store.OnDisk>
-pub type UnreadMarks = store.Table<(Int, Text), Unread, store.OnDisk, UnreadIndexes>
-
+// Its terms take tables and not the State, so a change to any other table plainly keeps them.
 pub spec fn State.is_consistent(self) -> Bool {
   messages_match_threads(@threads, @messages, @texts)
     and unread_matches_messages(@threads, @messages, @unread)

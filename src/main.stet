@@ -13,6 +13,7 @@ import server/saved_state_disk
 import ./channels
 import ./nightly
 import ./people
+import ./privacy
 import ./proposals
 import ./state { admin_role, database }
 import ./suggestions

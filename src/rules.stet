@@ -253,9 +253,7 @@ pub fn State.gives_subscribers(
 }
 
 fn State.may_read(self, person: PersonId?, thread_id: Str) -> Bool {
-  reader = person else return false
-  place = @placements.get(thread_id) else return false
-  @channels.read(place.channel, channel => channel.access.admits(reader)) == true
+  person is some(reader) and may_read(@placements, @channels, reader, thread_id)
 }
 
 // Replays trust each delivery's reason, since a split never withholds one from someone involved.

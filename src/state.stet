@@ -146,6 +146,14 @@ pub type State {
 
 pub State is store.Tables
 
+// For a function that takes only some of the tables, so that a proof knows it ignores the rest.
+pub type Channels = store.Table<Text, Channel, store.InMemory, ChannelIndexes>
+pub type Threads = store.Table<Text, Thread>
+pub type Placements = store.Table<Text, Placement, store.InMemory, PlacementIndexes>
+pub type Messages = store.Table<(Text, Int), Message, store.OnDisk>
+pub type Texts = store.Table<(Text, Int), MessageText, store.OnDisk>
+pub type UnreadMarks = store.Table<(Int, Text), Unread, store.OnDisk, UnreadIndexes>
+
 pub const database = saved_state.Database<State>.new()
 
 pub fn State.add_person(edit self, account: Str, name: Str) {
@@ -203,6 +211,16 @@ pub fn State.access_to(self, channel_id: Str) -> Access? {
 pub fn State.home_of(self, thread_id: Str) -> (Text, Channel) {
   id = @placements.get(thread_id)?.channel else panic("every thread is in a channel")
   (id, @channel(id))
+}
+
+pub fn may_read(
+  placements: Placements,
+  channels: Channels,
+  person: PersonId,
+  thread_id: Str,
+) -> Bool {
+  place = placements.get(thread_id) else return false
+  channels.read(place.channel, channel => channel.access.admits(person)) == true
 }
 
 pub fn State.unread_count(self, person: PersonId, thread_id: Str) -> Int {
