@@ -1,0 +1,279 @@
+// Runs generated steps on the server and on a plain model, and compares them after each. This
+// covers what the proofs leave to the handlers, and that every valid request is accepted.
+import json
+import server/scenarios { Reply, TestClient, kill, start, wait }
+import ./drafts { Draft, DraftPart, Merger, Split }
+import ./scenes { joined, new_channel, signed_in, with_server }
+
+with scenarios
+
+type Who = ann | bo | cy
+type Topic = fraud | tax
+type InThread = reply | open | follow | unfollow
+type InChannel = subscribe | unsubscribe | add | remove
+
+// A `u8` counts round the threads or the channels that there are. A habit is five threads that one
+// person reads, which is enough for a split to drop people.
+type Step =
+  | post(Who, Topic, u8)
+  | habit(Who, Topic, u8)
+  | in_thread(Who, InThread, u8)
+  | in_channel(Who, InChannel, u8)
+  | split(u8)
+  | merge(u8)
+  | restart
+
+type Steps = List<Step> where it.size <= 14
+
+data Sent { number: Int, to: Who, is_involved: Bool, is_opened: Bool = false }
+
+data ModelThread {
+  id: Text,
+  channel: Text,
+  topic: Topic,
+  authors: List<Who> = [],
+  followers: Set<Who> = Set(),
+  sent: List<Sent> = [],
+}
+
+data ModelChannel { id: Text, members: Set<Who>, subscribers: Set<Who> }
+
+data Model {
+  boss: TestClient,
+  clients: List<TestClient>,
+  channels: List<ModelChannel>,  // that are in use, which are all private
+  threads: List<ModelThread> = [],
+  names_used: Int = 0,
+}
+
+fn Model.home_of(self, thread: ModelThread) -> ModelChannel {
+  @channels.first_where(channel => channel.id == thread.channel) else panic("it's always in one")
+}
+
+fn Model.deliver(edit self, at: Int, author: Who) {
+  home = copy @home_of(@threads[at])
+  edit thread = @threads[at]
+  for to in Who.all {
+    is_involved = thread.authors.has(to) or thread.followers.has(to)
+    if to != author and home.members.has(to) and (is_involved or home.subscribers.has(to)) {
+      thread.sent.push(Sent { number: thread.authors.size, to, is_involved })
+    }
+  }
+
+  thread.authors.push(author)
+}
+
+fn Model.post(edit self, author: Who, topic: Topic, at: Int) -> Bool {
+  channel = copy @channels[at].id
+  body = json.object().put("title", "t").put("topics", [topic.name, "other"]).put("text", "t")
+  reply = @clients[Int(author)].post("/channels/{channel}/threads", body.finish())
+  is_member = @channels[at].members.has(author)
+  expect reply.status() == if is_member { 201 } else { 404 }
+  if is_member {
+    @threads.push(ModelThread { id: reply.text_at("id"), channel, topic })
+    @deliver(@threads.size - 1, author)
+  }
+
+  is_member
+}
+
+fn Model.in_thread(edit self, who: Who, action: InThread, at: Int) {
+  (client, path) = (@clients[Int(who)], "/threads/{@threads[at].id}")
+  (reply, status) = match action {
+    :reply => (client.post("{path}/replies", `{"text":"t"}`), 201)
+    :open => (client.post("{path}/open", ""), 200)
+    :follow => (client.put("{path}/follow", ""), 204)
+    :unfollow => (client.delete("{path}/follow"), 204)
+  }
+
+  is_member = @home_of(@threads[at]).members.has(who)
+  expect reply.status() == if is_member { status } else { 404 }
+  if not is_member { return }
+  match action {
+    :reply => @deliver(at, who)
+    :open => for edit sent in @threads[at].sent {
+      if sent.to == who { sent.is_opened = true }
+    }
+    :follow => @threads[at].followers.add(who)
+    :unfollow => @threads[at].followers.swap_remove(who)
+  }
+}
+
+fn Model.in_channel(edit self, who: Who, action: InChannel, at: Int) {
+  (client, path) = (@clients[Int(who)], "/channels/{@channels[at].id}")
+  reply = match action {
+    :subscribe => client.put("{path}/subscription", "")
+    :unsubscribe => client.delete("{path}/subscription")
+    :add => @boss.put("{path}/members/{who.name}", "")
+    :remove => @boss.delete("{path}/members/{who.name}")
+  }
+
+  edit channel = @channels[at]
+  is_allowed = channel.members.has(who) or action is :add | :remove
+  expect reply.status() == if is_allowed { 204 } else { 404 }
+  if not is_allowed { return }
+  if action is :add { channel.members.add(who) }
+  if action is :remove { channel.members.swap_remove(who) }
+  if action is :add | :subscribe {
+    channel.subscribers.add(who)
+  } else {
+    channel.subscribers.swap_remove(who)
+  }
+}
+
+fn Model.new_name(edit self) -> Text {
+  @names_used += 1
+  "part-{@names_used}"
+}
+
+fn Model.propose(self, plan: Draft) -> Reply {
+  wait(1s)  // A period ends before the current millisecond.
+  @boss.post("/proposals", json.object().put("plan", plan).finish())
+}
+
+// Checks a proposal's counts, and then accepts it. Who is dropped is the server's choice.
+fn Model.accept(edit self, proposal: Reply, sources: [ModelChannel], part_for: fn(Topic) -> Int) {
+  var saved = 0, lost = 0, subscribers = Set<Who>()
+  for source in sources { subscribers.add_all(source.subscribers) }
+  dropped = List.filled_by(proposal.int_at("parts.size"), at => {
+    Set.of(Who.all.filter(who => proposal.json_at("parts.{at}.dropped").contains(who.name)))
+  })
+
+  accepted = @boss.post("/proposals/{proposal.text_at("id")}/accept", `{}`)
+  @channels.retain(channel => not sources.has(channel))
+  for at, left_out in dropped {
+    @channels.push(ModelChannel {
+      id: accepted.text_at("parts.{at}.channel"),
+      members: sources[0].members,
+      subscribers: subscribers.difference(left_out),
+    })
+  }
+
+  for edit thread in @threads {
+    if not sources.any(source => source.id == thread.channel) { continue }
+    thread.channel = accepted.text_at("parts.{part_for(thread.topic)}.channel")
+    for sent in thread.sent {
+      if sent.is_involved or not dropped[part_for(thread.topic)].has(sent.to) { continue }
+      if sent.is_opened or thread.authors[sent.number..].has(sent.to) {
+        lost += 1
+      } else {
+        saved += 1
+      }
+    }
+  }
+
+  expect (accepted.int_at("counts.saved"), accepted.int_at("counts.lost")) == (saved, lost)
+}
+
+fn Model.take_step(edit self, step: Step) {
+  match step {
+    :post(who, topic, pick) => _ = @post(who, topic, Int(pick) % @channels.size)
+    :habit(who, topic, pick) => for _ in 0..5 {
+      author = if who is :ann { Who.bo } else { :ann }
+      if @post(author, topic, Int(pick) % @channels.size) {
+        @in_thread(who, :open, @threads.size - 1)
+      }
+    }
+    :in_thread(who, action, pick) => @in_thread(who, action, Int(pick) % @threads.size)
+    :in_channel(who, action, pick) => @in_channel(who, action, Int(pick) % @channels.size)
+    :split(pick) => {
+      source = copy @channels[Int(pick) % @channels.size]
+      parts = Topic.all.map(topic => DraftPart { name: @new_name(), topics: [topic.name] })
+      @accept(@propose(:split(Split { channel: source.id, parts })), [source], topic => Int(topic))
+    }
+    :merge(pick) => if @channels.size >= 2 {
+      pair = [0, 1].map(next => copy @channels[(Int(pick) + next) % @channels.size])
+      name = @new_name()
+      proposal = @propose(:merge(Merger { channels: pair.map(source => source.id), name }))
+      if pair[0].members == pair[1].members {
+        @accept(proposal, pair, _ => 0)
+      } else {
+        expect proposal.text_at("error") == "different_access"
+      }
+    }
+    :restart => {
+      kill()
+      start([])
+    }
+  }
+}
+
+// Each thread in a list, with its channel and the reader's unread count.
+fn listed(reader: TestClient, path: Str) -> List<(Text, Text, Int)> {
+  reply = reader.get("{path}?limit=200")
+  threads = json.parse(reply.body).at("threads").items().list()
+  threads.map(it => (it.at("id").text(), it.at("channel").text(), it.at("unread").int())).sorted()
+}
+
+fn Model.expect_same(self, who: Who) {
+  client = @clients[Int(who)]
+  readable = @threads
+    .filter(thread => @home_of(thread).members.has(who))
+    .map(thread => {
+      (
+        copy thread.id,
+        copy thread.channel,
+        thread.sent.count(sent => sent.to == who and not sent.is_opened),
+      )
+    })
+    .sorted()
+
+  expect listed(client, "/inbox") == readable.filter(((_, _, unread)) => unread > 0)
+
+  joined_channels = @channels.filter(channel => channel.members.has(who))
+  expect client.get("/channels").int_at("channels.size") == joined_channels.size
+  expect joined_channels
+      .flat_map(channel => listed(client, "/channels/{channel.id}/threads"))
+      .sorted()
+    == readable
+}
+
+// It starts with two audiences, so that the first split has someone to drop.
+fn play(steps: [Step]) {
+  with_server(() => {
+    boss = signed_in("boss")
+    clients = Who.all.map(who => joined(boss, who.name))
+    id = new_channel(boss, "billing", ["ann", "bo", "cy"], is_private: true)
+    everyone = Set.of(Who.all)
+    var model = Model {
+      boss,
+      clients,
+      channels: [ModelChannel { id, members: everyone, subscribers: everyone }],
+    }
+
+    model.take_step(:habit(:cy, :tax, 0))
+    model.take_step(:habit(:bo, :fraud, 0))
+    for step in steps {
+      model.take_step(step)
+      for who in Who.all { model.expect_same(who) }
+    }
+  })
+}
+
+test "the server agrees with a plain model" (steps: Steps) {
+  set_time_limit(5m)
+  play(steps)
+}
+
+test "it agrees through a split, a removal, a merger and a second split" {
+  play([
+    :in_thread(:cy, :follow, 5),
+    :in_thread(:cy, :reply, 6),
+    :in_thread(:bo, :open, 0),
+    :in_thread(:ann, :reply, 5),
+    :split(0),
+    :in_thread(:ann, :reply, 5),
+    :in_thread(:ann, :reply, 6),
+    :post(:ann, :fraud, 0),
+    :in_channel(:cy, :remove, 0),
+    :in_thread(:bo, :reply, 6),
+    :merge(0),
+    :in_channel(:cy, :add, 0),
+    :merge(0),
+    :restart,
+    :habit(:ann, :tax, 0),
+    :split(0),
+    :in_thread(:cy, :unfollow, 5),
+    :in_thread(:bo, :reply, 5),
+  ])
+}
