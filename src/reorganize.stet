@@ -48,6 +48,13 @@ pub fn carry_out(edit state: State, plan: Plan, ids: [Text], names: [ChannelName
     }
   }
 
+  // Each part has the same readers as each source.
+  claim if succeeds {
+    every source in plan.sources {
+      every id in ids { state.access_to(id) == (old state).access_to(source) }
+    }
+  }
+
   // The sources are replaced and left empty, and other channels are left alone.
   claim if succeeds {
     every id: Text {

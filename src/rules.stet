@@ -79,12 +79,17 @@ pub State is saved_state.Stored {
     )
     proved require kept_none_stranded
 
-    same_readers = placements.all_changes(before.placements, (_, was, now) => {
-      from = was else return true
-      now is some(to) and before.access_to(from.channel) == after.access_to(to.channel)
+    // Threads only move to the channels that replace theirs. Comparing the members for each thread
+    // would take too long in a large private channel, so that form of the rule is a proof, below.
+    same_readers = channels.all_changes(before.channels, (_, was, now) => {
+      source = was else return true
+      later = now else return true
+      later.replaced_by == source.replaced_by
+        or later.replaced_by.all(id => after.access_to(id) == source.access)
     })
 
-    kept_same_readers = tx.keeps_rule("moving a thread never changes who may read it", same_readers)
+    kept_same_readers =
+      tx.keeps_rule("replacing a channel never changes who may read it", same_readers)
     proved require kept_same_readers
 
     nothing_moves = placements.all_old_rows(before.placements, _ => false)
@@ -196,9 +201,18 @@ pub State is saved_state.Stored {
       message: "A channel holds at most 50,000 threads.",
     )
 
-    // Only the tests that break a rule on purpose skip this, and package.stet lets nothing else.
+    // Only the tests that break a rule on purpose skip these, and package.stet lets nothing else.
     if not tx.skips_proof {
       proved require if before.is_consistent() { after.is_consistent() }
+
+      // Moving a thread never changes who may read it.
+      proved require every id: Text {
+        if before.placements.row(id) is some(from)
+            and placements.row(id) is some(to)
+            and from.channel != to.channel {
+          before.access_to(from.channel) == after.access_to(to.channel)
+        }
+      }
     }
   }
 }

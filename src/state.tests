@@ -13,13 +13,13 @@ import ./samples {
 // Ann is person 0, Bo is 1 and Cy is 2.
 // - In "billing", Ann has started t0 to t4 on tax, and t5 on fraud. Bo subscribes, follows t0 and
 //   has opened t5. The pending proposal "p" splits it, and drops him from tax.
-// - In "tax", Ann has started t6, and "spare" is empty.
+// - In "tax", Ann has started t6. "spare" and "unused" are empty.
 // - In the private "audit", Bo started t7 and was sent t8. He has since been taken off it.
 fn sample() -> State {
   var state = State {}
   for name in ["ann", "bo", "cy"] { state.add_person(name, name) }
   add_open_channel(edit state, "billing", [1])
-  for name in ["tax", "spare"] { add_open_channel(edit state, name, []) }
+  for name in ["tax", "spare", "unused"] { add_open_channel(edit state, name, []) }
   state.add_channel("audit", Channel {
     name: "audit",
     access: :private(people([0, 1])),
@@ -83,7 +83,7 @@ fn broken_on_accepting(make_edit: fn(edit State)) -> Text {
 }
 
 fn replace_channel(edit state: State, id: Str) {
-  _ = state.channels.update(id, channel => channel.replaced_by = ["audit"])
+  _ = state.channels.update(id, channel => channel.replaced_by = ["spare"])
 }
 
 test "people stay, and only an administrator changes a channel's members" {
@@ -146,11 +146,25 @@ test "a thread moves only by an administrator's acceptance, and among the same r
 
   expect broken_by("ann", 1, state => move_to(edit state, "tax")).contains("accepts")
   expect broken_on_accepting(state => decide(edit state, false)).contains("accepts")
-  expect broken_on_accepting(state => move_to(edit state, "audit")).contains("who may read it")
+  expect broken_on_accepting(state => move_to(edit state, "audit")).contains("own plan")
+  expect broken_on_accepting(state => {
+    _ = state.channels.update("on-tax", part => part.access = :private(people([0, 1])))
+  }).contains("who may read it")
+}
+
+test "a private channel can't be replaced by a wider one" {
+  for access in [Access.open, :private(people([0, 1]))] {
+    expect broken_by("ann", 1, state => {
+      state.add_channel("wider", Channel { name: "wider", access, subscribers: Set() })
+      _ = state.channels.update("audit", channel => channel.replaced_by = ["wider"])
+      for thread in ["t7", "t8"] { move_to(edit state, "wider", thread) }
+      decide(edit state, true)
+    }).contains("who may read it")
+  }
 }
 
 test "not even an empty channel is replaced without an acceptance" {
-  expect broken_by("ann", 1, state => replace_channel(edit state, "spare")).contains("accepts")
+  expect broken_by("ann", 1, state => replace_channel(edit state, "unused")).contains("accepts")
 }
 
 test "an acceptance has to put threads and subscribers where its plan does" {
@@ -172,7 +186,7 @@ test "an acceptance has to put threads and subscribers where its plan does" {
 
 test "an acceptance can't touch other channels, or any message or unread mark" {
   expect broken_on_accepting(state => move_to(edit state, "on-tax", "t6")).contains("own plan")
-  expect broken_on_accepting(state => replace_channel(edit state, "spare")).contains("own plan")
+  expect broken_on_accepting(state => replace_channel(edit state, "unused")).contains("own plan")
   expect broken_on_accepting(state => state.unread.remove((1, "t0"))).contains("own plan")
   expect broken_on_accepting(state => state.messages.remove(("t0", 1))).contains("own plan")
   expect broken_on_accepting(state => state.texts.remove(("t0", 1))).contains("own plan")

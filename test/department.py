@@ -3,11 +3,12 @@
 
 Three teams share one channel. Each opens most of its own topics, and a little of the others'. The
 arguments are the number of threads, and how many subscribers who never log in are there from the
-start and come later.
+start and come later. With PRIVATE=1 the channel is private.
 """
 import collections, concurrent.futures, http.client, json, os, random, subprocess, sys, threading, time
 
 THREADS, ABSENT, LATE = map(int, sys.argv[1:] or [600, 30, 200])
+IS_PRIVATE = os.environ.get("PRIVATE") == "1"
 MAX_THREADS = 50_000
 TEAMS = [["fraud", "theft"], ["tax", "vat"], ["refunds", "disputes"]]
 PASSWORD = "a long password"
@@ -132,8 +133,9 @@ try:
     absent = [f"absent-{number}" for number in range(ABSENT)]
     for name in absent:
         call(boss, "POST", "/people", {"name": name})
-    members = list(team_of) + absent
-    channel = call(boss, "POST", "/channels", {"name": "billing", "is_private": False, "members": members})["id"]
+    members = list(team_of) + absent + ["boss"]
+    channel = call(boss, "POST", "/channels", {"name": "billing", "is_private": IS_PRIVATE, "members": members})["id"]
+    call(boss, "DELETE", f"/channels/{channel}/subscription")
 
     posted = timed("posting and opening", post_all)
     time.sleep(0.01)  # A period ends before the current millisecond.
