@@ -42,32 +42,29 @@ pub State is saved_state.Stored {
     kept_privacy_stands = tx.keeps_rule("a channel stays private, or stays open", privacy_stands)
     proved require kept_privacy_stands
 
-    // A table has one row for each key, so a thread can't be in two channels.
+    // A table has one row for each key, so a thread can't be in two channels. Counts and moves both
+    // go by its placement's main topic. This is one pass, since a split edits up to 50,000 rows.
     is_placed = threads.all_changes(
       before.threads,
       (id, _, now) => now is not none and placements.has(id),
     )
-      and placements.all_changes(
-        before.placements,
-        (_, _, now) => now is some(place) and after.is_in_use(place.channel),
-      )
-    kept_is_placed = tx.keeps_rule("every thread is in a channel that's in use", is_placed)
-    proved require kept_is_placed
+      and placements.all_changes(before.placements, (id, was, now) => {
+        place = now else return false
+        after.is_in_use(place.channel)
+          and place.main_topic
+            == (was?.main_topic else threads.read(id, thread => thread.topics[0]))
+      })
 
-    // Counts and moves both go by the main topic in a thread's placement.
-    placed_by_label = placements.all_changes(before.placements, (id, was, now) => {
-      now?.main_topic == (was?.main_topic else threads.read(id, thread => thread.topics[0]))
-    })
+    kept_is_placed =
+      tx.keeps_rule("every thread is in a channel that's in use, under its first label", is_placed)
+    proved require kept_is_placed
 
     labels_stand = threads.all_changes(
       before.threads,
       (_, was, now) => was is none or was?.topics == now?.topics,
     )
-    kept_main_topic = tx.keeps_rule(
-      "a thread's main topic is its first label, and its labels never change",
-      placed_by_label and labels_stand,
-    )
-    proved require kept_main_topic
+    kept_labels_stand = tx.keeps_rule("a thread's labels never change", labels_stand)
+    proved require kept_labels_stand
 
     none_stranded = channels.all_changes(before.channels, (id, _, now) => {
       now is some(channel) and (channel.is_in_use() or after.thread_count(id) == 0)

@@ -123,7 +123,7 @@ test "a thread is placed by its first label, which never changes" {
 
   expect broken_by("ann", 1, state => {
     _ = state.threads.update("t0", thread => thread.topics = ["vat", "tax"])
-  }).contains("first label")
+  }).contains("labels never change")
 }
 
 test "a thread can't be left without a channel that's in use" {
