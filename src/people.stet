@@ -8,7 +8,7 @@ import server/members
 import server/password_reset
 import server/verbs { Verbs }
 import ./slug { Slug }
-import ./state { database }
+import ./state { Channel, Channels, PersonId, database }
 
 pub fn add_routes(edit router: http.Router<Text>) {
   router.read("GET /people", list)
@@ -52,12 +52,30 @@ fn disable(admin: Staff<Text>, request: Request, name: Str) -> Response {
   database.write(request, admin, (state, tx) => {
     (account_id, person) = error.found(state.people.find(it => it.name, name.lower_ascii()))
     members.disable(edit tx, account_id, members.as_staff(admin), database)
-    for id in state.channels.all_by(it => it.name).keys() {
-      _ = state.channels.update(id, channel => channel.remove_member(person.id))
-    }
-
+    take_off_all(edit state.channels, person.id)
     http.empty(204)
   })
+}
+
+fn take_off_all(edit channels: Channels, person: PersonId) {
+  claim every id: Text { is_same_channel((old channels).row(id), channels.row(id)) }
+
+  for id in channels.all_by(it => it.name).keys() {
+    invariant every each: Text {
+      is_same_channel((old channels).row(each), channels.row(each))
+    }
+
+    _ = channels.update(id, channel => channel.remove_member(person))
+  }
+}
+
+// Its members and subscribers may differ, unless it has been replaced.
+spec fn is_same_channel(was: Channel?, now: Channel?) -> Bool {
+  earlier = was else return now is none
+  now is some(later)
+    and later.replaced_by == earlier.replaced_by
+    and (later.access is :open) == (earlier.access is :open)
+    and (earlier.is_in_use() or identical(later, earlier))
 }
 
 // The library limits the guessing of codes and passwords, here and in `log_in`.
