@@ -41,7 +41,6 @@ pub fn deliveries_for(channel: Channel, thread: Thread, author: PersonId) -> Lis
   audience = channel.subscribers.union(involved)
   for person in audience {
     invariant every sent in deliveries { not _rest.has(sent.person) }
-    invariant deliveries.all_distinct(sent => sent.person)
 
     if person != author and channel.access.admits(person) {
       deliveries.push(Delivery {

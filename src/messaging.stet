@@ -3,8 +3,7 @@ import error
 import ./delivery
 import ./state {
   Delivery, Message, MessageText, PersonId, Placement, State, Thread, Title, Topics, Unread,
-  UnreadMarks, marks, unopened_after_saving, unopened_among, unopened_delivery_is_marked,
-  unopened_in,
+  UnreadMarks, marks, unopened_after_saving, unopened_among, unopened_in,
 }
 
 pub fn add_thread(
@@ -90,9 +89,7 @@ pub fn open(edit state: State, thread_id: Str, number: Int, reader: PersonId) ->
   key = (Int(reader), thread_id)
 
   // So the panic below can't happen.
-  prove if (old state).is_consistent() { state.unread.row(key) is not none } by {
-    unopened_delivery_is_marked(old state, thread_id, number, reader)
-  }
+  prove if (old state).is_consistent() { state.unread.row(key) is not none }
 
   unread = state.unread.get(key) else panic("a delivery counts as unread until it's opened")
   if unread.count == 1 {

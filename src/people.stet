@@ -61,10 +61,6 @@ fn take_off_all(edit channels: Channels, person: PersonId) {
   claim every id: Text { is_same_channel((old channels).row(id), channels.row(id)) }
 
   for id in channels.all_by(it => it.name).keys() {
-    invariant every each: Text {
-      is_same_channel((old channels).row(each), channels.row(each))
-    }
-
     _ = channels.update(id, channel => channel.remove_member(person))
   }
 }

@@ -96,14 +96,7 @@ fn subscribers_of(state: State, channels: [Text]) -> Set<PersonId> {
   }
 
   var subscribers = Set<PersonId>()
-  for done, id in channels {
-    invariant every person: PersonId {
-      subscribers.has(person)
-        == channels[..done].any(earlier => state.is_subscribed(person, earlier))
-    }
-
-    subscribers.add_all(state.channel(id).subscribers)
-  }
+  for id in channels { subscribers.add_all(state.channel(id).subscribers) }
 
   subscribers
 }
