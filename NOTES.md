@@ -10,15 +10,21 @@
   main topics are grouped. The other labels describe the thread.
 - **When is a channel "wider"?** Whenever it has a reader that the private one lacks. A narrower one
   would cut writers off from their threads, so channels merge only if the same people may read them.
+- **May an administrator who isn't in a private channel see its proposals?** Here they may. A
+  proposal shows the channel's main topics, its counts of messages and openings, and who ignores
+  which part, but no title or text.
 
 ## Rules that must always hold
 1. A proposal's counts of saved and lost deliveries are exact for the period that it replayed.
 2. Nobody stops receiving a thread that they wrote in or chose to follow, while they may read it.
 3. Every thread is in exactly one channel, and that channel is in use.
-4. A private channel is never merged into a wider one: moving a thread never changes who may read it.
+4. A private channel is never merged into a wider one: it stays private, and moving a thread never
+   changes who may read it.
 5. A thread that moves keeps its messages and everyone's unread marks.
 6. Only a private channel's members can read its threads.
-7. Channels are only split or merged when an administrator accepts a proposal.
+7. Channels are only split or merged when an administrator accepts a proposal, and just as it says.
+8. A message and the record of its deliveries never change, except that a recipient opens theirs.
+9. Someone's unread count for a thread is the number of its deliveries that they haven't opened.
 
 ## Other rules
 - A topic's readers are those who wrote, opened or answered at least a third of the messages in it
@@ -43,8 +49,8 @@
   aren't rerouted by label: a new channel's `topics` are only a guide.
 - Nobody is sent their own message. Replying doesn't clear unread marks, and a writer can't leave a
   thread.
-- Administrators manage private channels and see their proposals, but read their threads only as
-  members. They come from `ADMIN_NAME`, so restart with a new name to add another.
+- Administrators manage private channels, but read their threads only as members. They come from
+  `ADMIN_NAME`, so restart with a new name to add another.
 - The limits are 2,000 people, 50,000 threads in a channel, and for a thread a title of 200
   characters and five labels. A message has up to 8,000 characters. A replay that an administrator
   asks for gets a minute and 1 GiB, and fails if it needs more.

@@ -82,23 +82,47 @@ NOTES.md has the thresholds and limits.
 
 ## What's proved
 
-- Whatever route or job runs, every thread stays in exactly one channel that's in use. Threads move
-  only when an administrator accepts a proposal, and a move never changes who may read a thread. So
-  a private channel is never merged into a wider one.
-- Carrying out a plan leaves all messages, unread marks, writers and followers as they were.
-- No route or job takes a writer off a thread, or a follower other than at their own request. A
-  message's list of recipients has every other writer and follower who may read the channel, and
-  no outsider to a private one. That the saved message has those writers and followers is checked
-  on every write, and their unread marks are only tested.
-- `saved` and `lost` are exactly the deliveries that the plan withholds from the history it's given,
-  and a saved proposal's counts never change. Gathering that history, and the other counts, are only
-  tested, in part by comparing them with a service that was divided that way all along.
-- Given someone's use of each part of a split, they keep at least one part, and each one that they
-  read. Adding up that use, and subscribing them accordingly, are only tested.
-- Looking up a thread in a private channel fails for anyone but its members. That every route makes
-  that lookup, and that the channel itself is hidden, are only tested.
+These hold whatever route or job runs (src/rules.stet):
 
-Grouping topics, choosing what to propose, the nightly review, races and recovery from crashes are
-only tested. test/department.py checks the built server's counts against its own tally, and
-slow/largest.sh does so at the limits. There, splitting 50,000 threads took under half a second, as
-did replaying 4 million deliveries, and a message to 2,000 people took 20 to 40 ms.
+- Every thread is in exactly one channel that's in use, and its main topic is its first label.
+- Threads move, and channels are replaced, only when an administrator accepts a proposal. That
+  replaces just the proposal's channels, sends each of their threads to the part for its main topic,
+  and gives each part their subscribers less those it lists as `dropped`. It changes no message,
+  unread mark, writer or follower.
+- A private channel stays private, and a move never changes who may read a thread. So a private
+  channel is never merged into a wider one.
+- Whoever posts becomes a writer and stays one, and a follower stays until they leave. A message is
+  delivered once to each other subscriber, writer and follower who may read it, and to nobody else.
+- Only someone who may read a thread can write in it, follow it or open it. A message is never
+  edited or removed, and only its recipient can mark a delivery as opened.
+- Everyone's unread count for a thread is the number of its deliveries that they haven't opened.
+  That their inbox then lists the thread is only tested.
+- A saved proposal's plan, period and counts never change, and it's decided once.
+
+These are about the functions that the routes call. That a handler passes them the right caller and
+inputs, and sends what they return, is only tested.
+
+- A proposal's `saved` and `lost` are exactly the stored deliveries of its own period that its own
+  plan withholds, as they stood when it was measured. No other module can build or edit that result.
+  The other four counts, and turning `weeks` and `until` into a period, are only tested.
+- Changing a private thread's title, labels, writers, followers or messages makes no difference to
+  what an outsider gets from `GET /threads/:id` or `GET /channels/:id/threads`, even as a refusal.
+  The inbox shows only threads that its owner may read, and opening shows only such a thread's texts.
+  That outsiders can't tell from anything else, such as the inbox's order, that a private channel or
+  thread exists or has changed is only tested. Nothing checks how long a reply takes.
+- Given someone's use of each part of a split, they keep at least one part, and each one that they
+  read. Adding up that use, and listing them as `dropped` accordingly, are only tested.
+
+The proofs take the store's word for how its tables work. Those of the unread counts and of `saved`
+and `lost` also rest on src/consistency.stet, which is proved of a new server and kept by every
+change. Nothing checks it of data that was saved some other way.
+
+These are checked on every write, and not proved: a person is never edited or removed, only an
+administrator changes a private channel's members, and a channel has at most 50,000 threads.
+
+Signing in, grouping topics, choosing what to propose, the notices of suggested subscriptions, the
+nightly review, races and recovery from crashes are only tested. So is that valid requests are
+accepted: src/model.tests compares the server with a plain model. test/department.py checks the built
+server's counts against its own tally, and slow/largest.sh does so at the limits. There, splitting
+50,000 threads took about half a second, open or private, as did replaying 4 million deliveries, and a
+message to 2,000 people took about 45 ms.
