@@ -1,5 +1,5 @@
 import server/scenarios { anonymous, day, kill, move_clock, start }
-import ./scenes { invited, joined, signed_in, with_server }
+import ./scenes { invited, joined, new_channel, signed_in, with_server }
 
 with scenarios
 
@@ -57,5 +57,23 @@ test "an invitation ends when its invitee is shut out" {
     code = invited(boss, "ann")
     expect boss.delete("/people/ann").status() == 204
     expect join_status(code) == 403
+  })
+}
+
+fn restart_with_admin(name: Str) {
+  kill()
+  start(["ADMIN_NAME={name}", "ADMIN_PASSWORD={name} password"])
+}
+
+test "an administrator who has left is shut out, and so is whoever holds their unused codes" {
+  with_server(() => {
+    restart_with_admin("chief")
+    (boss, chief) = (signed_in("boss"), signed_in("chief"))
+    code = invited(boss, "ann")
+    audit = new_channel(chief, "audit", ["ann"], is_private: true)
+    expect chief.delete("/people/boss").status() == 204
+    expect boss.put("/channels/{audit}/members/boss", "").status() == 401
+    expect join_status(code) == 403
+    expect join_status(invited(chief, "ann")) == 204
   })
 }
