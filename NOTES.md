@@ -50,7 +50,9 @@
 - Nobody is sent their own message. Replying doesn't clear unread marks, and a writer can't leave a
   thread.
 - Administrators manage private channels, but read their threads only as members. They come from
-  `ADMIN_NAME`, so restart with a new name to add another.
+  `ADMIN_NAME`, so restart with a name that nobody has to add another.
+- An administrator can shut out anyone but themselves. That also ends the unused invitations that
+  were made for that person, or by them.
 - The limits are 2,000 people, 50,000 threads in a channel, and for a thread a title of 200
   characters and five labels. A message has up to 8,000 characters. A replay that an administrator
   asks for gets a minute and 1 GiB, and fails if it needs more.

@@ -42,6 +42,7 @@ fn invite(admin: Staff<Text>, request: Request, invitee: Invitee) -> Response {
 
     // Someone who hasn't joined yet may be invited again, as when their code has expired.
     if not state.people.has(member.id) { state.add_person(member.id, member.name) }
+    state.inviters.put(member.id, admin.id)
     tx.mark_response_secret()
     http.json_with_token(201, "code", code)
   })
@@ -51,7 +52,10 @@ fn invite(admin: Staff<Text>, request: Request, invitee: Invitee) -> Response {
 fn disable(admin: Staff<Text>, request: Request, name: Str) -> Response {
   database.write(request, admin, (state, tx) => {
     (account_id, person) = error.found(state.people.find(it => it.name, name.lower_ascii()))
-    members.disable(edit tx, account_id, members.as_staff(admin), database)
+
+    // `as_staff` wouldn't cover another administrator. The caller stays, so one is always left.
+    if account_id == admin.id { fail error.forbidden("you can't shut yourself out") }
+    members.disable(edit tx, account_id, members.allowed_by_app(), database)
     take_off_all(edit state.channels, person.id)
     http.empty(204)
   })
@@ -77,7 +81,15 @@ spec fn is_same_channel(was: Channel?, now: Channel?) -> Bool {
 // The library limits the guessing of codes and passwords, here and in `log_in`.
 fn join(_: Anyone<NoLimit>, request: Request) -> Response {
   (code, password) = (account.text_in(request, "code"), account.password_in(request))
-  password_reset.finish(request, code, password, database, (_, _) => http.empty(204))
+  password_reset.finish(request, code, password, database, (draft, member) => {
+    // Whoever made a code can use it, so it mustn't outlast them.
+    if draft.state.inviters.get(member.id) is some(inviter) {
+      if draft.tx.members.get(inviter)?.disabled != false { fail error.forbidden(code: "bad_code") }
+      draft.state.inviters.remove(member.id)
+    }
+
+    http.empty(204)
+  })
 }
 
 fn log_in(_: Anyone<NoLimit>, request: Request) -> Response {

@@ -11,6 +11,7 @@ pub State is saved_state.Stored {
     // A new table won't compile until it's listed here.
     State {
       people,
+      inviters: _,
       channels,
       threads,
       placements,

@@ -130,6 +130,8 @@ pub type Suggestion = subscribe | skip
 pub type State {
   // By account id.
   pub people: store.Table<Text, Person, store.InMemory, PersonIndexes> = store.Table(),
+  // From an invitee's account id to that of the administrator who made their unused code.
+  pub inviters: store.Table<Text, Text> = store.Table(),
   pub channels: store.Table<Text, Channel, store.InMemory, ChannelIndexes> = store.Table(),
   pub threads: store.Table<Text, Thread> = store.Table(),
   // By thread.
