@@ -1,4 +1,4 @@
-import ./samples { add_open_channel, add_traffic, all_time, people }
+import ./samples { add_open_channel, add_traffic, all_time, people, start_thread }
 import ./state { Access }
 
 fn billing(traffic: [(Str, Int, List<Int>)]) -> State {
@@ -102,4 +102,48 @@ test "channels aren't merged if one couldn't hold their threads" {
   half = Undivided { id: "tax", channel, readers: people([1]), thread_count: 25_000 }
   expect likeness(half, half) == 100
     and likeness(half, Undivided { ..half, thread_count: 25_001 }) == 0
+}
+
+// Two open channels that persons 1 to `size` all subscribe to.
+fn tax_and_fraud(size: Int) -> State {
+  var state = State {}
+  for name in ["tax", "fraud"] {
+    add_open_channel(edit state, name, List.filled_by(size, at => at + 1))
+  }
+
+  state
+}
+
+test "channels that have no readers aren't merged" {
+  var state = tax_and_fraud(10)
+  for author in 1..=5 {
+    _ = start_thread(edit state, "tax", "tax", author)
+    _ = start_thread(edit state, "fraud", "fraud", author + 5)
+  }
+
+  expect review(state, all_time).is_empty()
+}
+
+test "channels aren't merged just because their busiest topics share readers" {
+  var state = tax_and_fraud(6)
+  for name in ["tax", "fraud"] {
+    add_traffic(edit state, name, "notices", 4, [1, 2, 3, 4, 5, 6])
+  }
+
+  for number in 0..10 {
+    add_traffic(edit state, "tax", "return-{number}", 3, [1, 2, 3])
+    add_traffic(edit state, "fraud", "case-{number}", 3, [4, 5, 6])
+  }
+
+  expect review(state, all_time).is_empty()
+}
+
+test "a merger takes two thirds of the readers, and 33 of 50 are too few" {
+  for (shared, size, mergers_found) in [(33, 50, 0), (34, 51, 1)] {
+    // The author is a reader of both.
+    var state = tax_and_fraud(size - 1)
+    add_traffic(edit state, "tax", "tax", 5, List.filled_by(size - 1, at => at + 1))
+    add_traffic(edit state, "fraud", "fraud", 5, List.filled_by(shared - 1, at => at + 1))
+    expect review(state, all_time).size == mergers_found
+  }
 }
