@@ -1,4 +1,4 @@
-import ./samples { add_open_channel, add_traffic, all_time, people, start_thread }
+import ./samples { add_open_channel, add_traffic, all_time, open_thread, people, start_thread }
 import ./state { Access }
 
 fn billing(traffic: [(Str, Int, List<Int>)]) -> State {
@@ -145,5 +145,50 @@ test "a merger takes two thirds of the readers, and 33 of 50 are too few" {
     add_traffic(edit state, "tax", "tax", 5, List.filled_by(size - 1, at => at + 1))
     add_traffic(edit state, "fraud", "fraud", 5, List.filled_by(shared - 1, at => at + 1))
     expect review(state, all_time).size == mergers_found
+  }
+}
+
+type Who = Int where 1 <= it <= 4
+type Label = news | work
+type Repeats = Int where 1 <= it <= 6
+
+// Threads on one topic, whose authors take turns if there's no `author`.
+data Burst { label: Label, count: Repeats, author: Who?, opened_by: [Bool; 4] }
+data Drawn { is_subscribed: [Bool; 4], bursts: [Burst; 2] }
+
+// Adds an open channel, and returns those who had a use for a third of what they wrote or got.
+fn Drawn.add_to(self, edit state: State, name: Str) -> Set<Int> {
+  everyone: List<Int> = [1, 2, 3, 4]
+  add_open_channel(edit state, name, everyone.filter(person => @is_subscribed[person - 1]))
+  var offered = [0; 4], used = [0; 4]
+  for burst in @bursts {
+    for turn in 0..burst.count {
+      author = burst.author else (turn % 4 + 1)
+      thread = start_thread(edit state, name, burst.label.name, author)
+      for at, person in everyone {
+        if burst.opened_by[at] { open_thread(edit state, thread, person) }
+        if person != author and not @is_subscribed[at] { continue }
+        offered[at] += 1
+        if person == author or burst.opened_by[at] { used[at] += 1 }
+      }
+    }
+  }
+
+  Set.of(everyone.filter(person => used[person - 1] * 3 >= max(offered[person - 1], 1)))
+}
+
+fn share_two_thirds(a: Set<Int>, b: Set<Int>) -> Bool {
+  a.intersection(b).size * 3 >= max(a.union(b).size, 1) * 2
+}
+
+test "a merger's channels share two thirds of their readers" (channels: [Drawn; 6]) {
+  var state = State {}, readers = Map<Text, Set<Int>>()
+  for at, channel in channels { readers["c{at}"] = channel.add_to(edit state, "c{at}") }
+
+  found = review(state, all_time)
+  for advice in found {
+    if advice.plan.sources.filter_map(id => readers.get(id)) is [a, b] {
+      expect share_two_thirds(a, b)
+    }
   }
 }
