@@ -27,8 +27,9 @@
 9. Someone's unread count for a thread is the number of its deliveries that they haven't opened.
 
 ## Other rules
-- A topic's readers are those who wrote, opened or answered at least a third of the messages in it
-  that they wrote or received. Opening a message that wasn't delivered to you isn't recorded.
+- A topic's or a channel's readers are those who wrote, opened or answered at least a third of the
+  messages in it that they wrote or received. Opening a message that wasn't delivered to you isn't
+  recorded.
 - A topic with five or more messages starts a new group if it shares under half of its readers with
   every busier group. Other topics join the nearest. A split has at most 12 parts.
 - A split's first part also takes the threads whose main topic no part lists.
@@ -39,7 +40,7 @@
   a quarter of the useful ones and a quarter as many as it saves.
 - A merger is proposed for two channels that each have one audience, if they share two thirds of
   their readers and it adds at most a tenth to their deliveries. It drops nobody, so it saves and
-  loses nothing.
+  loses nothing. A channel with no readers is never proposed for one.
 - A replay takes what people wrote, followed and opened as it happened, up to when it's run. It
   credits a plan with nothing for people who have already unsubscribed.
 - The nightly review runs at midnight UTC, over the four weeks that ended a day before. It doesn't

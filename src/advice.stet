@@ -55,11 +55,11 @@ pub fn review(state: State, period: Period) -> List<Advice> {
     if past.messages.size < min_evidence { continue }
     topics = readership.topics_in(past.messages)
     groups = readership.group(topics)
-    if groups is [only] {
+    if groups.size == 1 {
       undivided.push(Undivided {
         id,
         channel,
-        readers: only.readers,
+        readers: readership.readers_among(readership.total_interest(topics)),
         thread_count: state.thread_count(id),
       })
     } else {
@@ -109,7 +109,7 @@ fn mergers(state: State, take unpaired: List<Undivided>, period: Period) -> List
   var found = List<Advice>()
   while unpaired.pop() is some(one) {
     nearest = unpaired.find_max_by(other => likeness(one, other)) else break
-    if likeness(one, unpaired[nearest]) < 66 { continue }
+    if likeness(one, unpaired[nearest]) == 0 { continue }
     pair =
       [unpaired[nearest], one].map(each => history.of_channel(state, each.id, each.channel, period))
     advice = merge(pair, pair[0].channel.name)
@@ -122,9 +122,11 @@ fn mergers(state: State, take unpaired: List<Undivided>, period: Period) -> List
   found
 }
 
+// This is 0 for channels that shouldn't merge.
 fn likeness(a: Undivided, b: Undivided) -> Int {
   can_merge = a.channel.access == b.channel.access
     and a.thread_count + b.thread_count <= max_threads_per_channel
+    and readership.are_mostly_shared(a.readers, b.readers)
   if can_merge { readership.overlap(a.readers, b.readers) } else { 0 }
 }
 

@@ -26,12 +26,24 @@ fn Topic.count_for(edit self, person: PersonId, was_useful: Bool) {
     .add(Interest { offered: 1, used: if was_useful { 1 } else { 0 } })
 }
 
-pub fn Topic.readers(self) -> Set<PersonId> {
-  Set.of(@interest.filter_map((person, interest) => if interest.is_reader() {
+pub fn readers_among(interests: Map<PersonId, Interest>) -> Set<PersonId> {
+  Set.of(interests.filter_map((person, interest) => if interest.is_reader() {
     some(person)
   } else {
     none
   }))
+}
+
+// Each person's interest in these topics as a whole.
+pub fn total_interest(topics: [Topic]) -> Map<PersonId, Interest> {
+  var totals = Map<PersonId, Interest>()
+  for topic in topics {
+    for person, interest in topic.interest {
+      totals.get_or_insert(person, Interest {}).add(interest)
+    }
+  }
+
+  totals
 }
 
 // Returns each main topic, with the busiest first.
@@ -56,6 +68,12 @@ pub fn overlap(a: Set<PersonId>, b: Set<PersonId>) -> Int {
   if either == 0 { 100 } else { both * 100 / either }
 }
 
+// Whether two thirds of the people in either set are in both. Empty sets share nobody.
+pub fn are_mostly_shared(a: Set<PersonId>, b: Set<PersonId>) -> Bool {
+  both = a.count(person => b.has(person))
+  both > 0 and both * 3 >= (a.size + b.size - both) * 2
+}
+
 // Topics with one audience. `readers` are those of its first topic, which is its busiest.
 pub data Group { topics: List<Slug>, readers: Set<PersonId> }
 
@@ -64,7 +82,7 @@ pub data Group { topics: List<Slug>, readers: Set<PersonId> }
 pub fn group(topics: [Topic]) -> List<Group> {
   var groups = List<Group>()
   for topic in topics {
-    readers = topic.readers()
+    readers = readers_among(topic.interest)
     may_start_group = topic.message_count >= min_evidence and groups.size < max_groups
     if groups.find_min_by(other => -overlap(other.readers, readers)) is some(nearest)
         and (overlap(groups[nearest].readers, readers) >= 50 or not may_start_group) {
