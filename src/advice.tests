@@ -148,6 +148,22 @@ test "a merger takes two thirds of the readers, and 33 of 50 are too few" {
   }
 }
 
+test "a crowded channel with the same readers doesn't hide a merger of two others" {
+  crowded = each("a", "b", "c")
+  var state = State {}
+  for name in ["a", "b", "c"] {
+    add_open_channel(
+      edit state,
+      name,
+      List.filled_by(if name == crowded { 9 } else { 4 }, at => at),
+    )
+    add_traffic(edit state, name, "tax", 5, [1, 2, 3])
+  }
+
+  found = review(state, all_time)
+  expect found.size == 1 and not found[0].plan.sources.has(crowded)
+}
+
 type Who = Int where 1 <= it <= 4
 type Label = news | work
 type Repeats = Int where 1 <= it <= 6
