@@ -1,4 +1,6 @@
-import ./samples { add_open_channel, add_traffic, all_time, open_thread, people, start_thread }
+import ./samples {
+  add_open_channel, add_traffic, all_time, history_of, open_thread, people, start_thread,
+}
 import ./state { Access }
 
 fn billing(traffic: [(Str, Int, List<Int>)]) -> State {
@@ -197,7 +199,9 @@ fn share_two_thirds(a: Set<Int>, b: Set<Int>) -> Bool {
   a.intersection(b).size * 3 >= max(a.union(b).size, 1) * 2
 }
 
-test "a merger's channels share two thirds of their readers" (channels: [Drawn; 6]) {
+test "channels are merged just when they share their readers and it adds little" (
+  channels: [Drawn; 10],
+) {
   var state = State {}, readers = Map<Text, Set<Int>>()
   for at, channel in channels { readers["c{at}"] = channel.add_to(edit state, "c{at}") }
 
@@ -205,6 +209,22 @@ test "a merger's channels share two thirds of their readers" (channels: [Drawn; 
   for advice in found {
     if advice.plan.sources.filter_map(id => readers.get(id)) is [a, b] {
       expect share_two_thirds(a, b)
+      expect advice.counts.added * 10 <= advice.counts.deliveries
+    }
+  }
+
+  left_alone = readers.keys().map(id => history_of(state, id)).filter(past => {
+    past.messages.size >= 5
+      and readership.group(readership.topics_in(past.messages)).size == 1
+      and not found.any(advice => advice.plan.sources.has(past.id))
+  })
+
+  for at, one in left_alone {
+    for other in left_alone[..at] {
+      if [one.id, other.id].filter_map(id => readers.get(id)) is [a, b] and share_two_thirds(a, b) {
+        counts = merge([one, other], "both").counts
+        expect counts.added * 10 > counts.deliveries
+      }
     }
   }
 }
