@@ -2,7 +2,7 @@
 import server/store
 import ./history { History, Period, stored_messages }
 import ./plan { Part, Parts, Plan }
-import ./readership { min_evidence }
+import ./readership { Interest, min_evidence }
 import ./replay { Counts, withheld }
 import ./slug { Slug }
 import ./state { Channel, ChannelName, PersonId, State, max_threads_per_channel }
@@ -41,7 +41,15 @@ fn measured(sources: [History], take parts: Parts) -> Advice {
 }
 
 // A channel whose topics all have the same readers.
-data Undivided { id: Text, channel: Channel, readers: Set<PersonId>, thread_count: Int }
+data Undivided {
+  id: Text,
+  channel: Channel,
+  readers: Set<PersonId>,
+  interest: Map<PersonId, Interest>,
+  thread_count: Int,
+  message_count: Int,
+  delivery_count: Int,
+}
 
 // No channel is in more than one piece of advice. Histories are large, so this holds at most two.
 pub fn review(state: State, period: Period) -> List<Advice> {
@@ -56,11 +64,15 @@ pub fn review(state: State, period: Period) -> List<Advice> {
     topics = readership.topics_in(past.messages)
     groups = readership.group(topics)
     if groups.size == 1 {
+      interest = readership.total_interest(topics)
       undivided.push(Undivided {
         id,
         channel,
-        readers: readership.readers_among(readership.total_interest(topics)),
+        readers: readership.readers_among(interest),
+        interest,
         thread_count: state.thread_count(id),
+        message_count: past.messages.size,
+        delivery_count: past.messages.sum(message => message.deliveries.size),
       })
     } else {
       parts = groups.map(group => Part {
@@ -112,11 +124,8 @@ fn mergers(state: State, take unpaired: List<Undivided>, period: Period) -> List
     if likeness(one, unpaired[nearest]) == 0 { continue }
     pair =
       [unpaired[nearest], one].map(each => history.of_channel(state, each.id, each.channel, period))
-    advice = merge(pair, pair[0].channel.name)
-    if is_worth_merging(advice.counts) {
-      found.push(advice)
-      _ = unpaired.remove(nearest)
-    }
+    found.push(merge(pair, pair[0].channel.name))
+    _ = unpaired.remove(nearest)
   }
 
   found
@@ -127,7 +136,15 @@ fn likeness(a: Undivided, b: Undivided) -> Int {
   can_merge = a.channel.access == b.channel.access
     and a.thread_count + b.thread_count <= max_threads_per_channel
     and readership.are_mostly_shared(a.readers, b.readers)
+    and (a.added_by(b) + b.added_by(a)) * 10 <= a.delivery_count + b.delivery_count
   if can_merge { readership.overlap(a.readers, b.readers) } else { 0 }
+}
+
+// How many more deliveries its messages would have had with the other's subscribers. This goes by
+// totals, since replaying every pair of channels would take too long.
+fn Undivided.added_by(self, other: Undivided) -> Int {
+  newcomers = other.channel.subscribers.difference(@channel.subscribers)
+  newcomers.keys().sum(person => @message_count - (@interest.get(person)?.offered else 0))
 }
 
 // Nobody is dropped from a merged channel, since they'd be left with nothing.
@@ -145,6 +162,3 @@ pub fn merge(sources: [History], name: ChannelName) -> Advice {
 
   measured(sources, [Part { name, topics }])
 }
-
-// It may add at most a tenth to the deliveries.
-fn is_worth_merging(counts: Counts) -> Bool { counts.added * 10 <= counts.deliveries }

@@ -101,7 +101,16 @@ test "channels with different readers aren't merged" {
 
 test "channels aren't merged if one couldn't hold their threads" {
   channel = Channel { name: "tax", access: :open, subscribers: Set() }
-  half = Undivided { id: "tax", channel, readers: people([1]), thread_count: 25_000 }
+  half = Undivided {
+    id: "tax",
+    channel,
+    readers: people([1]),
+    interest: Map(),
+    thread_count: 25_000,
+    message_count: 0,
+    delivery_count: 0,
+  }
+
   expect likeness(half, half) == 100
     and likeness(half, Undivided { ..half, thread_count: 25_001 }) == 0
 }
