@@ -50,3 +50,14 @@ test "someone who skims both halves alike keeps both" {
   ]
   expect dropped_after(traffic) == [people([]), people([])]
 }
+
+test "someone who uses a part just half as much as their favorite keeps it" {
+  traffic: List<(Str, Int, List<Int>)> = [
+    ("tax", 2, [1]),
+    ("tax", 4, []),
+    ("fraud", 1, [1]),
+    ("fraud", 5, []),
+  ]
+  expect dropped_after(traffic) == [people([]), people([])]
+  expect dropped_after(traffic + [("fraud", 1, [])]) == [people([]), people([1])]
+}
