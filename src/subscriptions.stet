@@ -40,6 +40,14 @@ fn parts_to_keep(usages: [Usage]) -> List<Bool> {
     if usage.reads_a_topic or usage.interest.is_reader() { result[at] }
   }
 
+  // Nobody is dropped from a part unless they use another more than twice as much.
+  claim every at, usage in usages {
+    result[at] or any other in usages {
+      other.interest.used * usage.interest.offered
+        > 2 * usage.interest.used * other.interest.offered
+    }
+  }
+
   favorite = usages.find_max_by(usage => per_thousand(usage.interest)) else return []
   best = per_thousand(usages[favorite].interest)
   List.filled_by(
