@@ -48,13 +48,12 @@ fn parts_to_keep(usages: [Usage]) -> List<Bool> {
     }
   }
 
-  favorite = usages.find_max_by(usage => per_thousand(usage.interest)) else return []
-  best = per_thousand(usages[favorite].interest)
+  favorite = usages.find_max_by(usage => share_used(usage.interest)) else return []
   List.filled_by(
     usages.size,
     at => at == favorite
       or not is_ignored(usages[at])
-      or per_thousand(usages[at].interest) * 2 >= best,
+      or not is_under_half(usages[at].interest, usages[favorite].interest),
   )
 }
 
@@ -64,6 +63,10 @@ fn is_ignored(usage: Usage) -> Bool {
     and not usage.reads_a_topic
 }
 
-fn per_thousand(interest: Interest) -> Int {
-  if interest.offered == 0 { 0 } else { interest.used * 1_000 / interest.offered }
+fn share_used(interest: Interest) -> F64 {
+  if interest.offered == 0 { 0.0 } else { F64(interest.used) / F64(interest.offered) }
+}
+
+fn is_under_half(interest: Interest, favorite: Interest) -> Bool {
+  2 * interest.used * favorite.offered < favorite.used * interest.offered
 }
