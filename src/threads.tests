@@ -134,3 +134,12 @@ test "a reply that races with an opening is either shown or left unread" {
     expect opened.int_at("messages.size") + unread_in(ann, thread) == 2
   })
 }
+
+test "the longest message is accepted from a client that escapes it" {
+  with_server(() => {
+    boss = signed_in("boss")
+    thread = new_thread(boss, new_channel(boss, "billing", []), "tax")
+    body = `{"text":"` + `\ud83d\ude00`.repeat(8_000) + `"}`
+    expect boss.post("/threads/{thread}/replies", body).status() == 201
+  })
+}
