@@ -87,3 +87,37 @@ test "outsiders can't tell that a private channel has a thread" {
     )
   })
 }
+
+test "each route reads a body whose fields are all at their limits" {
+  with_server(() => {
+    boss = signed_in("boss")
+    channel = new_channel(boss, "billing", [])
+    slugs = List.filled_by(5, at => at.zero_pad(32))
+    names = List.filled_by(12, at => at.zero_pad(80))
+    plan = Draft.split(Split { channel, parts: names.map(name => DraftPart { name, topics: [] }) })
+    everyone = List.filled(2_000, slugs[0])
+    (title, text) = ("😀".repeat(200), "😀".repeat(8_000))
+
+    for (path, body, status) in [
+      ("/people", json.object().put("name", slugs[0]).finish(), 201),
+      (
+        "/channels",
+        json.object()
+          .put("name", "c".repeat(80))
+          .put("is_private", true)
+          .put("members", everyone)
+          .finish(),
+        201,
+      ),
+      (
+        "/channels/{channel}/threads",
+        json.object().put("title", title).put("topics", slugs).put("text", text).finish(),
+        201,
+      ),
+      ("/proposals", json.object().put("plan", plan).finish(), 201),
+      ("{drafted(boss, plan)}/accept", json.object().put("names", names).finish(), 200),
+    ] {
+      expect boss.post(path, body.replace("😀", `\ud83d\ude00`)).status() == status
+    }
+  })
+}
