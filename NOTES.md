@@ -55,5 +55,5 @@
 - An administrator can shut out anyone but themselves. That also ends the unused invitations that
   were made for that person, or by them.
 - The limits are 2,000 people, 50,000 threads in a channel, and for a thread a title of 200
-  characters and five labels. A message has up to 8,000 characters. A replay that an administrator
-  asks for gets a minute and 1 GiB, and fails if it needs more.
+  characters and five labels. A message has up to 8,000 characters, and a request's body 128 KiB. A
+  replay that an administrator asks for gets a minute and 1 GiB, and fails if it needs more.

@@ -21,6 +21,9 @@ import ./threads
 
 const max_people = 2_000
 
+// A message has up to 8,000 characters, and JSON may escape each as twelve bytes.
+const max_body = 128 << 10
+
 fn add_routes(edit router: http.Router<Text>) {
   people.add_routes(edit router)
   channels.add_routes(edit router)
@@ -39,7 +42,7 @@ fn main() {
   system.private_file_modes()  // so that this machine's other users can't read what it saves
   host = settings.host("HOST") else "127.0.0.1"
   port = settings.port("PORT") else 8080
-  http_config = http.Config { max_body: 65_536, staff_role: admin_role, logged_params: ["id"] }
+  http_config = http.Config { max_body, staff_role: admin_role, logged_params: ["id"] }
 
   // Check the settings first, since opening the data may upgrade it, and that can't be undone.
   http_config.validate(host)
