@@ -57,6 +57,19 @@ test "subscribers who open nothing don't hide a split" {
   expect review(state, all_time).size == 1
 }
 
+// Returns the names of the parts, for a channel whose topics each have their own reader.
+fn part_names(channel: Str, topics: [Text]) -> List<ChannelName> {
+  var state = State {}
+  add_open_channel(edit state, channel, List.filled_by(topics.size, at => at + 1))
+  for at, topic in topics { add_traffic(edit state, channel, topic, 5, [at + 1]) }
+  review(state, all_time)[0].plan.parts.map(part => part.name)
+}
+
+test "shortening a long name doesn't give two parts the same one" {
+  names = part_names("a".repeat(71) + "-late-pay", ["late-fee", "fee"])
+  expect names[0] != names[1]
+}
+
 expect part_name("c".repeat(80), "t".repeat(32)) == "c".repeat(47) + "-" + "t".repeat(32)
 
 // Returns the advice for two channels that persons 1 to 3 subscribe to and read.
