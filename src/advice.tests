@@ -70,6 +70,17 @@ test "shortening a long name doesn't give two parts the same one" {
   expect names[0] != names[1]
 }
 
+type NameSize = Int where 1 <= it <= 80
+type TopicSize = Int where 1 <= it <= 32
+
+// Names that repeat themselves are the likeliest to run together.
+test "each part has its own name" (size: NameSize, topic_sizes: [TopicSize; 4]) {
+  pattern = "a-".repeat(40)
+  var topics: Set<Text> = Set.of(["a", "b"])
+  for topic_size in topic_sizes { topics.add(pattern.first_bytes(topic_size)) }
+  expect Set.of(part_names(pattern.first_bytes(size), topics.keys())).size == topics.size
+}
+
 expect part_name("c".repeat(80), "t".repeat(32)) == "c".repeat(47) + "-" + "t".repeat(32)
 
 // Returns the advice for two channels that persons 1 to 3 subscribe to and read.
