@@ -33,6 +33,7 @@
 - A topic with five or more messages starts a new group if it shares under half of its readers with
   every busier group. Other topics join the nearest. A split has at most 12 parts.
 - A split's first part also takes the threads whose main topic no part lists.
+- A review names each part by the first 47 characters of the channel's name, and its busiest topic.
 - Someone is dropped from a part only if they got at least five of its messages, read neither it nor
   any topic of which they got five, and use it less than half as much as their favorite part. So
   someone who opened nothing keeps every part, as does anyone who subscribed after the proposal.

@@ -88,9 +88,9 @@ pub fn review(state: State, period: Period) -> List<Advice> {
   found + mergers(state, undivided, period)
 }
 
-// The topic is kept whole, so that no two parts get the same name.
+// Every part starts alike and has room for the longest topic, so no two get the same name.
 fn part_name(channel: ChannelName, topic: Slug) -> ChannelName {
-  "{channel.first_bytes(79 - topic.size)}-{topic}"
+  "{channel.first_bytes(47)}-{topic}"
 }
 
 // Suggests the parts' subscribers, and measures the result.
