@@ -12,7 +12,18 @@
   would cut writers off from their threads, so channels merge only if the same people may read them.
 - **May an administrator who isn't in a private channel see its proposals?** Here they may. A
   proposal shows the channel's main topics, its counts of messages and openings, and who ignores
-  which part, but no title or text.
+  which part, but no title or text. They can also add themselves as a member, and nobody is told.
+- **May one administrator shut out another?** Here they may, or one who left would keep their access.
+- **What else should happen to someone who is shut out?** Here it can't be undone. They stay in
+  `GET /people`, can be added to channels and take up one of the 2,000 places. Replies in open
+  threads that they wrote in or followed still count as deliveries to them.
+- **Is a merger measured against past deliveries, or against today's subscriptions?** Here, past
+  deliveries. So undoing yesterday's split shows `added: 0`, though it brings back all that was saved.
+- **Should a review skip a channel that's too large to replay?** Here the whole review fails, and no
+  channel gets a proposal. A replay holds about 20 bytes for each delivery. The nightly review only
+  logs its failure.
+- **Who may see a private channel that has been replaced?** Here, its members at that time, even if
+  they're later taken off every part. They see its name, topics, members and successors' ids.
 
 ## Rules that must always hold
 1. A proposal's counts of saved and lost deliveries are exact for the period that it replayed.
@@ -36,7 +47,8 @@
 - A review names each part by the first 47 characters of the channel's name, and its busiest topic.
 - Someone is dropped from a part only if they got at least five of its messages, read neither it nor
   any topic of which they got five, and use it less than half as much as their favorite part. So
-  someone who opened nothing keeps every part, as does anyone who subscribed after the proposal.
+  someone who opened nothing keeps every part, as does anyone who wasn't a subscriber when it was
+  proposed.
 - A split is proposed if it saves at least one delivery for every four useful ones, and loses at most
   a quarter of the useful ones and a quarter as many as it saves.
 - A merger is proposed for two channels that each have one audience, if they share two thirds of

@@ -41,7 +41,8 @@ The reply has the parts `billing-fraud` and `billing-tax`, and these counts:
 
 Bodies are JSON, and a `?` marks an optional field. Send the login's token as a bearer token. An
 error is `{"error": code, "message": text}`. Routes marked *paged* take `?limit=` and `?from=`, which
-is the last reply's `next`. A write can be retried safely with an `idempotency-key` header.
+is the last reply's `next`. A write can be retried safely with an `idempotency-key` header. A
+repeated opening or invitation then gets 409 `already_done`, so send it with a new key to see a reply.
 
 | Staff | Body | |
 |-|-|-|
@@ -62,7 +63,7 @@ is the last reply's `next`. A write can be retried safely with an `idempotency-k
 | Administrators | Body | |
 |-|-|-|
 | `POST /people` | `name` | Returns an invitation's `code`, good for a week |
-| `DELETE /people/:name` | | Shuts out someone who has left |
+| `DELETE /people/:name` | | Shuts out someone who has left, even another administrator |
 | `POST /channels` | `name`, `is_private`, `members?` | Members start as subscribers |
 | `PUT`, `DELETE /channels/:id/members/:name` | | |
 | `POST /reviews` | `weeks?`, `until?` | Looks for splits and mergers now, over 1 to 12 weeks (4) |
@@ -110,8 +111,9 @@ inputs, and sends what they return, is only tested.
   The inbox shows only threads that its owner may read, and opening shows only such a thread's texts.
   That outsiders can't tell from anything else, such as the inbox's order, that a private channel or
   thread exists or has changed is only tested. Nothing checks how long a reply takes.
-- Given someone's use of each part of a split, they keep at least one part, and each one that they
-  read. Adding up that use, and listing them as `dropped` accordingly, are only tested.
+- Given someone's use of each part of a split, they keep at least one part, each one that they
+  read, and each that they use at least half as much as their favorite. Adding up that use, and
+  listing them as `dropped` accordingly, are only tested.
 
 The proofs take the store's word for how its tables work. Those of the unread counts and of `saved`
 and `lost` also rest on src/consistency.stet, which is proved of a new server and kept by every
@@ -120,9 +122,22 @@ change. Nothing checks it of data that was saved some other way.
 These are checked on every write, and not proved: a person is never edited or removed, only an
 administrator changes a private channel's members, and a channel has at most 50,000 threads.
 
-Signing in, grouping topics, choosing what to propose, the notices of suggested subscriptions, the
-nightly review, races and recovery from crashes are only tested. So is that valid requests are
-accepted: src/model.tests compares the server with a plain model. test/department.py checks the built
-server's counts against its own tally, and slow/largest.sh does so at the limits. There, splitting
-50,000 threads took about half a second, open or private, as did replaying 4 million deliveries, and a
-message to 2,000 people took about 45 ms.
+These are only tested:
+
+- Signing in, shutting people out, and who may change a subscription or add a follower.
+- That a post saves the text that was sent, and that opening marks just the messages that it shows.
+- Grouping topics, choosing what to propose, the nightly review and the notices of suggested
+  subscriptions.
+- Races, recovery from crashes, and that valid requests are accepted.
+
+src/model.tests compares the server with a plain model. test/department.py checks the built server's
+counts against its own tally, and slow/largest.sh does so at the limits.
+
+## Speed
+
+In slow/largest.sh, splitting 50,000 threads takes up to about half a second, open or private, as does
+replaying 4 million deliveries. A message to 2,000 people takes 25 to 45 ms.
+
+Posting slows down as unread marks are replaced, if the recipients have no older ones. After 2,700
+replies in one thread to 2,000 such people, each took a second and some got 422. It recovers when the
+store rewrites its files, which it does every eight hours.
