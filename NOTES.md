@@ -1,19 +1,6 @@
 # Notes
 
 ## Open questions
-- **Does a suggested subscription take effect before its member answers?** Here it does, as soon as
-  an administrator accepts, since the counts describe that outcome. The member is shown the
-  suggestion, and can subscribe or unsubscribe as they like.
-- **What if someone is taken off a private channel in which they wrote or followed a thread?** Two
-  rules meet, and privacy wins: they stop receiving it. They receive it again if they're put back.
-- **Which of a thread's labels decides where it goes?** The first, which is its main topic. Only
-  main topics are grouped. The other labels describe the thread.
-- **When is a channel "wider"?** Whenever it has a reader that the private one lacks. A narrower one
-  would cut writers off from their threads, so channels merge only if the same people may read them.
-- **May an administrator who isn't in a private channel see its proposals?** Here they may. A
-  proposal shows the channel's main topics, its counts of messages and openings, and who ignores
-  which part, but no title or text. They can also add themselves as a member, and nobody is told.
-- **May one administrator shut out another?** Here they may, or one who left would keep their access.
 - **What else should happen to someone who is shut out?** Here it can't be undone. They stay in
   `GET /people`, can be added to channels and take up one of the 2,000 places. Replies in open
   threads that they wrote in or followed still count as deliveries to them.
@@ -22,8 +9,6 @@
 - **Should a review skip a channel that's too large to replay?** Here the whole review fails, and no
   channel gets a proposal. A replay holds about 20 bytes for each delivery. The nightly review only
   logs its failure.
-- **Who may see a private channel that has been replaced?** Here, its members at that time, even if
-  they're later taken off every part. They see its name, topics, members and successors' ids.
 
 ## Rules that must always hold
 1. A proposal's counts of saved and lost deliveries are exact for the period that it replayed.
@@ -38,6 +23,8 @@
 9. Someone's unread count for a thread is the number of its deliveries that they haven't opened.
 
 ## Other rules
+- A thread's first label is its main topic, and decides where it goes. Only main topics are grouped.
+  The other labels describe the thread.
 - A topic's or a channel's readers are those who wrote, opened or answered at least a third of the
   messages in it that they wrote or received. Opening a message that wasn't delivered to you isn't
   recorded.
@@ -54,19 +41,31 @@
 - A merger is proposed for two channels that each have one audience, if they share two thirds of
   their readers and it adds at most a tenth to their deliveries. It drops nobody, so it saves and
   loses nothing. A channel with no readers is never proposed for one.
+- A channel is "wider" than a private one if it has a reader that the private one lacks. A narrower
+  one would cut writers off from their threads, so channels merge only if the same people may read
+  them.
 - A replay takes what people wrote, followed and opened as it happened, up to when it's run. It
   credits a plan with nothing for people who have already unsubscribed.
 - The nightly review runs at midnight UTC, over the four weeks that ended a day before. It doesn't
   repeat a proposal for the same channels within four weeks of its making or its rejection.
 - A proposal is outdated after four weeks, or once one of its channels has been replaced.
+- A suggested subscription takes effect as soon as an administrator accepts, since the counts
+  describe that outcome. The member is shown it, and can subscribe or unsubscribe as they like.
 - A replaced channel takes no posts or subscribers, and names its successors in `replaced_by`. Posts
   aren't rerouted by label: a new channel's `topics` are only a guide.
+- A private channel that has been replaced can be seen by its members at that time, even if they're
+  later taken off every part. They see its name, topics, members and successors' ids.
+- Someone who is taken off a private channel stops receiving its threads, even those that they wrote
+  in or followed. They receive those again if they're put back.
 - Nobody is sent their own message. Replying doesn't clear unread marks, and a writer can't leave a
   thread.
 - Administrators manage private channels, but read their threads only as members. They come from
   `ADMIN_NAME`, so restart with a name that nobody has to add another.
-- An administrator can shut out anyone but themselves. That also ends the unused invitations that
-  were made for that person, or by them.
+- An administrator may see the proposals for a private channel that they aren't in. A proposal shows
+  its main topics, its counts of messages and openings, and who ignores which part, but no title or
+  text. They can also add themselves as a member, and nobody is told.
+- An administrator can shut out anyone but themselves, even another administrator. That also ends
+  the unused invitations that were made for that person, or by them.
 - The limits are 2,000 people, 50,000 threads in a channel, and for a thread a title of 200
   characters and five labels. A message has up to 8,000 characters, and a request's body 128 KiB. A
   replay that an administrator asks for gets a minute and 1 GiB, and fails if it needs more.
