@@ -1,9 +1,9 @@
 // Runs generated steps on the server and on a plain model, and compares them after each. This
 // covers what the proofs leave to the handlers, and that every valid request is accepted.
 import json
-import server/scenarios { Reply, TestClient, kill, start, wait }
+import server/scenarios { Reply, TestClient, kill, start }
 import ./drafts { Draft, DraftPart, Merger, Split }
-import ./scenes { joined, new_channel, signed_in, with_server }
+import ./scenes { joined, measured_now, new_channel, signed_in, with_server }
 
 with scenarios
 
@@ -126,11 +126,6 @@ fn Model.new_name(edit self) -> Text {
   "part-{@names_used}"
 }
 
-fn Model.propose(self, plan: Draft) -> Reply {
-  wait(1s)  // A period ends before the current millisecond.
-  @boss.post("/proposals", json.object().put("plan", plan).finish())
-}
-
 // Checks a proposal's counts, and then accepts it. Who is dropped is the server's choice.
 fn Model.accept(edit self, proposal: Reply, sources: [ModelChannel], part_for: fn(Topic) -> Int) {
   var saved = 0, lost = 0, subscribers = Set<Who>()
@@ -179,12 +174,17 @@ fn Model.take_step(edit self, step: Step) {
     :split(pick) => {
       source = copy @channels[Int(pick) % @channels.size]
       parts = Topic.all.map(topic => DraftPart { name: @new_name(), topics: [topic.name] })
-      @accept(@propose(:split(Split { channel: source.id, parts })), [source], topic => Int(topic))
+      @accept(
+        measured_now(@boss, :split(Split { channel: source.id, parts })),
+        [source],
+        topic => Int(topic),
+      )
     }
     :merge(pick) => if @channels.size >= 2 {
       pair = [0, 1].map(next => copy @channels[(Int(pick) + next) % @channels.size])
       name = @new_name()
-      proposal = @propose(:merge(Merger { channels: pair.map(source => source.id), name }))
+      proposal =
+        measured_now(@boss, :merge(Merger { channels: pair.map(source => source.id), name }))
       if pair[0].members == pair[1].members {
         @accept(proposal, pair, _ => 0)
       } else {

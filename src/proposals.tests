@@ -1,5 +1,9 @@
-import server/scenarios { day, kill, move_clock, start }
-import ./scenes { Billing, billing, proposed, read_thread, with_server, write_in }
+import server/scenarios { TestClient, day, kill, move_clock, start }
+import ./drafts { Merger }
+import ./scenes {
+  Billing, billing, measured_now, new_channel, new_thread, proposed, read_thread, with_server,
+  write_in,
+}
 
 with scenarios
 
@@ -50,5 +54,42 @@ test "a proposal is decided once, within four weeks" {
     expect boss.post("{second}/reject", "").text_at("error") == "outdated"
     expect boss.get("/proposals").text_at("proposals.0.status") == "outdated"
     expect boss.get("/proposals").text_at("proposals.1.status") == "rejected"
+  })
+}
+
+// Accepts the split that takes Ann off fraud and Bo off tax, and returns those parts' ids.
+fn split_billing(boss: TestClient) -> (Text, Text) {
+  accepted = boss.post("{proposed(boss)}/accept", `{}`)
+  (accepted.text_at("parts.0.channel"), accepted.text_at("parts.1.channel"))
+}
+
+fn merger_counts(boss: TestClient, one: Str, other: Str) -> Text {
+  measured_now(boss, :merge(Merger { channels: [one, other], name: "both" })).json_at("counts")
+}
+
+test "a merger that would put someone back on what a split took them off isn't proposed" {
+  with_server(() => {
+    Billing { boss, ann, .. } = billing()
+    (_, tax) = split_billing(boss)
+    vat = new_channel(boss, "vat", ["ann", "bo"])
+    for _ in 0..5 { read_thread(ann, new_thread(boss, vat, "vat")) }
+
+    expect merger_counts(boss, tax, vat)
+      == `{"messages":10,"deliveries":20,"useful":10,"saved":0,"lost":0,"added":5}`
+    expect boss.post("/reviews", `{}`).json_at("proposals") == "[]"
+  })
+}
+
+test "undoing a split adds back what it saved, but not what a follower got anyway" {
+  with_server(() => {
+    Billing { boss, bo, tax: threads, .. } = billing()
+    (fraud, tax) = split_billing(boss)
+    expect merger_counts(boss, tax, fraud)
+      == `{"messages":10,"deliveries":20,"useful":10,"saved":0,"lost":0,"added":10}`
+
+    expect bo.put("/threads/{threads[0]}/follow", "").status() == 204
+    write_in(boss, threads[0])
+    expect merger_counts(boss, tax, fraud)
+      == `{"messages":11,"deliveries":22,"useful":10,"saved":0,"lost":0,"added":10}`
   })
 }

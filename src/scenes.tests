@@ -1,6 +1,6 @@
 // Helpers for the tests that run the real server on a simulated network, disk and clock.
 import json
-import server/scenarios { TestClient, anonymous, as_user }
+import server/scenarios { Reply, TestClient, anonymous, as_user, wait }
 import ./drafts { Draft, DraftPart, Split }
 import ./main
 
@@ -88,4 +88,10 @@ pub fn drafted(boss: TestClient, plan: Draft) -> Text {
 pub fn fraud_and_tax(channel: Str) -> Draft {
   parts = ["fraud", "tax"].map(topic => DraftPart { name: topic, topics: [topic] })
   :split(Split { channel, parts })
+}
+
+// Proposes a plan, measured over the four weeks up to now.
+pub fn measured_now(boss: TestClient, plan: Draft) -> Reply {
+  wait(1s)  // A period ends before the current millisecond.
+  boss.post("/proposals", json.object().put("plan", plan).finish())
 }
