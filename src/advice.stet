@@ -57,6 +57,11 @@ pub fn review(state: State, period: Period) -> List<Advice> {
     every advice in result { advice.period == period and advice.is_exact(state) }
   }
 
+  // No merger adds over a tenth to its channels' deliveries.
+  claim every advice in result {
+    if advice.plan.sources.size > 1 { advice.counts.added * 10 <= advice.counts.deliveries }
+  }
+
   var found = List<Advice>(), undivided = List<Undivided>()
   for (id, channel) in state.channels.all_by(it => it.name).to_list() {
     past = history.of_channel(state, id, channel, period)

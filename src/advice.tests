@@ -1,5 +1,7 @@
+import ./messaging
 import ./samples {
-  add_open_channel, add_traffic, all_time, history_of, open_thread, people, start_thread,
+  add_message, add_open_channel, add_traffic, all_time, history_of, open_thread, people,
+  set_subscribers, start_thread,
 }
 import ./state { Access }
 
@@ -199,13 +201,34 @@ test "a crowded channel with the same readers doesn't hide a merger of two other
   expect found.size == 1 and not found[0].plan.sources.has(crowded)
 }
 
+// Person 3 has left "tax", but went on getting its first thread, which has `replies`, as a
+// follower.
+fn mergers_with_follower(replies: Int) -> Int {
+  var state = tax_and_fraud(3)
+  followed = start_thread(edit state, "tax", "tax", 0)
+  messaging.set_following(edit state, followed, PersonId(3), true)
+  set_subscribers(edit state, "tax", [1, 2])
+  for _ in 0..replies { add_message(edit state, followed, 0) }
+  for reader in [1, 2, 3] { open_thread(edit state, followed, reader) }
+  add_traffic(edit state, "tax", "tax", 5, [1, 2])
+  add_traffic(edit state, "fraud", "fraud", 5, [1, 2, 3])
+  review(state, all_time).size
+}
+
+// It adds 6 deliveries, to 28 and three for each reply.
+test "what someone got as a follower doesn't count against a merger" {
+  expect mergers_with_follower(10) == 0 and mergers_with_follower(11) == 1
+}
+
 type Who = Int where 1 <= it <= 4
 type Label = news | work
 type Repeats = Int where 1 <= it <= 6
 
 // Threads on one topic, whose authors take turns if there's no `author`.
 data Burst { label: Label, count: Repeats, author: Who?, opened_by: [Bool; 4] }
-data Drawn { is_subscribed: [Bool; 4], bursts: [Burst; 2] }
+
+// After the bursts, `switcher` subscribes or unsubscribes.
+data Drawn { is_subscribed: [Bool; 4], bursts: [Burst; 2], switcher: Who? }
 
 // Adds an open channel, and returns those who had a use for a third of what they wrote or got.
 fn Drawn.add_to(self, edit state: State, name: Str) -> Set<Int> {
@@ -225,6 +248,8 @@ fn Drawn.add_to(self, edit state: State, name: Str) -> Set<Int> {
     }
   }
 
+  today = everyone.filter(person => @is_subscribed[person - 1] != ((@switcher else 0) == person))
+  set_subscribers(edit state, name, today)
   Set.of(everyone.filter(person => used[person - 1] * 3 >= max(offered[person - 1], 1)))
 }
 

@@ -128,7 +128,7 @@ fn Model.new_name(edit self) -> Text {
 
 // Checks a proposal's counts, and then accepts it. Who is dropped is the server's choice.
 fn Model.accept(edit self, proposal: Reply, sources: [ModelChannel], part_for: fn(Topic) -> Int) {
-  var saved = 0, lost = 0, subscribers = Set<Who>()
+  var saved = 0, lost = 0, added = 0, subscribers = Set<Who>()
   for source in sources { subscribers.add_all(source.subscribers) }
   dropped = List.filled_by(proposal.int_at("parts.size"), at => {
     Set.of(Who.all.filter(who => proposal.json_at("parts.{at}.dropped").contains(who.name)))
@@ -145,7 +145,16 @@ fn Model.accept(edit self, proposal: Reply, sources: [ModelChannel], part_for: f
   }
 
   for edit thread in @threads {
-    if not sources.any(source => source.id == thread.channel) { continue }
+    home = sources.first_where(source => source.id == thread.channel) else continue
+    for number, author in thread.authors {
+      added += subscribers.difference(home.subscribers).count(who => {
+        who != author
+          and not thread.sent.any(
+            sent => sent.number == number and sent.to == who and sent.is_involved
+          )
+      })
+    }
+
     thread.channel = accepted.text_at("parts.{part_for(thread.topic)}.channel")
     for sent in thread.sent {
       if sent.is_involved or not dropped[part_for(thread.topic)].has(sent.to) { continue }
@@ -158,6 +167,7 @@ fn Model.accept(edit self, proposal: Reply, sources: [ModelChannel], part_for: f
   }
 
   expect (accepted.int_at("counts.saved"), accepted.int_at("counts.lost")) == (saved, lost)
+  expect accepted.int_at("counts.added") == added
 }
 
 fn Model.take_step(edit self, step: Step) {

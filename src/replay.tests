@@ -1,5 +1,7 @@
 import ./messaging
-import ./samples { add_message, add_open_channel, history_of, open_thread, people, start_thread }
+import ./samples {
+  add_message, add_open_channel, history_of, open_thread, people, set_subscribers, start_thread,
+}
 import ./state { State }
 
 type Who = Int where 0 <= it <= 3
@@ -92,16 +94,42 @@ test "a split's counts match a service that was split all along" (
 }
 
 test "a merger's counts match a service that was merged all along" (steps: List<Step>) {
-  var as_it_was = State {}, merged = State {}
-  add_open_channel(edit as_it_was, "tax", [0, 1])
-  add_open_channel(edit as_it_was, "fraud", [1, 2])
-  live_through(edit as_it_was, steps, topic => if topic is :fraud { "fraud" } else { "tax" })
-
+  as_it_was = tax_and_fraud([0, 1], [1, 2], steps)
+  var merged = State {}
   add_open_channel(edit merged, "billing", [0, 1, 2])
   live_through(edit merged, steps, _ => "billing")
 
   sources = [history_of(as_it_was, "tax"), history_of(as_it_was, "fraud")]
   expect_difference(measure(sources, [Part { name: "billing", topics: Set() }]), as_it_was, merged)
+}
+
+fn tax_and_fraud(tax: [Int], fraud: [Int], steps: [Step]) -> State {
+  var state = State {}
+  add_open_channel(edit state, "tax", tax)
+  add_open_channel(edit state, "fraud", fraud)
+  live_through(edit state, steps, topic => if topic is :fraud { "fraud" } else { "tax" })
+  state
+}
+
+data Subscribers { tax: [Bool; 4], fraud: [Bool; 4] }
+
+fn chosen(flags: [Bool; 4]) -> List<Int> { [0, 1, 2, 3].filter(person => flags[person]) }
+
+test "a merger adds to what today's subscribers would have got, whoever subscribed before" (
+  steps: List<Step>,
+  before: Subscribers,
+  today: Subscribers,
+) {
+  (tax, fraud) = (chosen(today.tax), chosen(today.fraud))
+  var state = tax_and_fraud(chosen(before.tax), chosen(before.fraud), steps)
+  set_subscribers(edit state, "tax", tax)
+  set_subscribers(edit state, "fraud", fraud)
+
+  apart = deliveries_in(tax_and_fraud(tax, fraud, steps))
+  together = deliveries_in(tax_and_fraud(tax + fraud, tax + fraud, steps))
+  sources = [history_of(state, "tax"), history_of(state, "fraud")]
+  expect measure(sources, [Part { name: "billing", topics: Set() }]).added
+    == together.size - apart.size
 }
 
 test "a reply's author loses the message that they answered, but not those after it" {

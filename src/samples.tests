@@ -12,6 +12,10 @@ pub fn add_open_channel(edit state: State, name: Str, subscribers: [Int]) {
   state.channels.insert(name, Channel { name, access: :open, subscribers: people(subscribers) })
 }
 
+pub fn set_subscribers(edit state: State, name: Str, subscribers: [Int]) {
+  expect state.channels.update(name, channel => channel.subscribers = people(subscribers))
+}
+
 // Starts a thread, and returns its id.
 pub fn start_thread(
   edit state: State,
