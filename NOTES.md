@@ -4,8 +4,6 @@
 - **What else should happen to someone who is shut out?** Here it can't be undone. They stay in
   `GET /people`, can be added to channels and take up one of the 2,000 places. Replies in open
   threads that they wrote in or followed still count as deliveries to them.
-- **Is a merger measured against past deliveries, or against today's subscriptions?** Here, past
-  deliveries. So undoing yesterday's split shows `added: 0`, though it brings back all that was saved.
 - **Should a review skip a channel that's too large to replay?** Here the whole review fails, and no
   channel gets a proposal. A replay holds about 20 bytes for each delivery. The nightly review only
   logs its failure.
@@ -21,6 +19,7 @@
 7. Channels are only split or merged when an administrator accepts a proposal, and just as it says.
 8. A message and the record of its deliveries never change, except that a recipient opens theirs.
 9. Someone's unread count for a thread is the number of its deliveries that they haven't opened.
+10. A review never proposes a merger whose `added` is over a tenth of its `deliveries`.
 
 ## Other rules
 - A thread's first label is its main topic, and decides where it goes. Only main topics are grouped.

@@ -78,8 +78,9 @@ A `plan` is `{"kind":"split","channel":ID,"parts":[{"name":"tax","topics":["tax"
 A proposal's `counts` cover the `messages` posted in its `period`. A delivery is one message to one
 person, and is `useful` if they opened it or wrote in the thread after it. `saved` and `lost` are the
 unwanted and the useful deliveries that the plan would have withheld from the people it lists as
-`dropped`. `added` are those that a merger would have made to the other channels' subscribers.
-NOTES.md has the thresholds and limits.
+`dropped`. `added` goes by the subscriptions at the time of measuring. For each message, it counts
+those who would subscribe to the merged channel but don't to the one that now holds it, apart from
+its author and anyone who got it as a writer or follower. NOTES.md has the thresholds and limits.
 
 ## What's proved
 

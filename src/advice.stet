@@ -2,7 +2,7 @@
 import server/store
 import ./history { History, Period, stored_messages }
 import ./plan { Part, Parts, Plan }
-import ./readership { Interest, min_evidence }
+import ./readership { min_evidence }
 import ./replay { Counts, withheld }
 import ./slug { Slug }
 import ./state { Channel, ChannelName, PersonId, State, max_threads_per_channel }
@@ -45,7 +45,7 @@ data Undivided {
   id: Text,
   channel: Channel,
   readers: Set<PersonId>,
-  interest: Map<PersonId, Interest>,
+  involvement: Map<PersonId, Int>,  // how many of its messages each person was involved in
   thread_count: Int,
   message_count: Int,
   delivery_count: Int,
@@ -69,12 +69,11 @@ pub fn review(state: State, period: Period) -> List<Advice> {
     topics = readership.topics_in(past.messages)
     groups = readership.group(topics)
     if groups.size == 1 {
-      interest = readership.total_interest(topics)
       undivided.push(Undivided {
         id,
         channel,
-        readers: readership.readers_among(interest),
-        interest,
+        readers: readership.readers_among(readership.total_interest(topics)),
+        involvement: involvement_in(past),
         thread_count: state.thread_count(id),
         message_count: past.messages.size,
         delivery_count: past.messages.sum(message => message.deliveries.size),
@@ -91,6 +90,15 @@ pub fn review(state: State, period: Period) -> List<Advice> {
   }
 
   found + mergers(state, undivided, period)
+}
+
+fn involvement_in(past: History) -> Map<PersonId, Int> {
+  var counts = Map<PersonId, Int>()
+  for message in past.messages {
+    for person in message.involved() { counts.increment(person) }
+  }
+
+  counts
 }
 
 // Every part starts alike and has room for the longest topic, so no two get the same name.
@@ -123,13 +131,19 @@ fn mergers(state: State, take unpaired: List<Undivided>, period: Period) -> List
     every advice in result { advice.period == period and advice.is_exact(state) }
   }
 
+  claim every advice in result { advice.counts.added * 10 <= advice.counts.deliveries }
+
   var found = List<Advice>()
   while unpaired.pop() is some(one) {
     nearest = unpaired.find_max_by(other => likeness(one, other)) else break
     if likeness(one, unpaired[nearest]) == 0 { continue }
     pair =
       [unpaired[nearest], one].map(each => history.of_channel(state, each.id, each.channel, period))
-    found.push(merge(pair, pair[0].channel.name))
+
+    // `likeness` went by totals, so the replay has the last word.
+    advice = merge(pair, pair[0].channel.name)
+    if not adds_little(advice.counts.added, advice.counts.deliveries) { continue }
+    found.push(advice)
     _ = unpaired.remove(nearest)
   }
 
@@ -141,15 +155,17 @@ fn likeness(a: Undivided, b: Undivided) -> Int {
   can_merge = a.channel.access == b.channel.access
     and a.thread_count + b.thread_count <= max_threads_per_channel
     and readership.are_mostly_shared(a.readers, b.readers)
-    and (a.added_by(b) + b.added_by(a)) * 10 <= a.delivery_count + b.delivery_count
+    and adds_little(a.added_by(b) + b.added_by(a), a.delivery_count + b.delivery_count)
   if can_merge { readership.overlap(a.readers, b.readers) } else { 0 }
 }
+
+fn adds_little(added: Int, deliveries: Int) -> Bool { added * 10 <= deliveries }
 
 // How many more deliveries its messages would have had with the other's subscribers. This goes by
 // totals, since replaying every pair of channels would take too long.
 fn Undivided.added_by(self, other: Undivided) -> Int {
   newcomers = other.channel.subscribers.difference(@channel.subscribers)
-  newcomers.keys().sum(person => @message_count - (@interest.get(person)?.offered else 0))
+  newcomers.keys().sum(person => @message_count - (@involvement.get(person) else 0))
 }
 
 // Nobody is dropped from a merged channel, since they'd be left with nothing.

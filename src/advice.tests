@@ -131,7 +131,7 @@ test "channels aren't merged if one couldn't hold their threads" {
     id: "tax",
     channel,
     readers: people([1]),
-    interest: Map(),
+    involvement: Map(),
     thread_count: 25_000,
     message_count: 0,
     delivery_count: 0,

@@ -12,6 +12,11 @@ pub data PastDelivery { person: PersonId, reason: Reason, was_useful: Bool }
 
 pub data PastMessage { main_topic: Slug, author: PersonId, deliveries: List<PastDelivery> }
 
+// Its author, and those who got it as writers or followers. No subscription matters to them.
+pub fn PastMessage.involved(self) -> List<PersonId> {
+  @deliveries.filter(sent => sent.reason is :involved).map(sent => sent.person) + [@author]
+}
+
 // A channel as it is now, with the messages that were posted in its threads during a period.
 // Only `of_channel` can make one.
 pub type History {

@@ -10,7 +10,7 @@ pub data Counts {
   useful: Int = 0,      // of those
   saved: Int = 0,       // unwanted deliveries that wouldn't have been made
   lost: Int = 0,        // useful deliveries that wouldn't have been made
-  added: Int = 0,       // deliveries that weren't made, but would have been
+  added: Int = 0,       // deliveries that a merger would add to those of today's subscriptions
 }
 
 // How many of these messages' deliveries the new division would withhold, among those that were
@@ -45,7 +45,7 @@ pub fn measure(sources: [History], parts: Parts) -> Counts {
   counts
 }
 
-// `newcomers` subscribe to another of the merged channels, but not to this one.
+// `newcomers` now subscribe to another of the merged channels, but not to this one.
 fn Counts.add_channel(edit self, messages: [PastMessage], parts: Parts, newcomers: Set<PersonId>) {
   claim @saved == old @saved + withheld(messages, parts, false)
   claim @lost == old @lost + withheld(messages, parts, true)
@@ -72,10 +72,8 @@ fn is_withheld(sent: PastDelivery, part: Part) -> Bool {
 
 fn added(message: PastMessage, part: Part, newcomers: Set<PersonId>) -> Int {
   if newcomers.is_empty() { return 0 }
-  reached = Set.of(message.deliveries.map(sent => sent.person))
-  newcomers.count(
-    person => person != message.author and not reached.has(person) and not part.dropped.has(person)
-  )
+  involved = Set.of(message.involved())
+  newcomers.count(person => not involved.has(person) and not part.dropped.has(person))
 }
 
 pub fn subscribers_of(sources: [History]) -> Set<PersonId> {
