@@ -5,52 +5,13 @@ Three teams share one channel. Each opens most of its own topics, and a little o
 arguments are the number of threads, and how many subscribers who never log in are there from the
 start and come later. With PRIVATE=1 the channel is private.
 """
-import collections, concurrent.futures, http.client, json, os, random, subprocess, sys, threading, time
+import collections, concurrent.futures, os, random, sys, time
+from client import call, join, log_in, start, timed
 
 THREADS, ABSENT, LATE = map(int, sys.argv[1:] or [600, 30, 200])
 IS_PRIVATE = os.environ.get("PRIVATE") == "1"
 MAX_THREADS = 50_000
 TEAMS = [["fraud", "theft"], ["tax", "vat"], ["refunds", "disputes"]]
-PASSWORD = "a long password"
-local = threading.local()
-
-
-def call(token, method, path, body=None, expect=range(200, 300)):
-    if getattr(local, "server", None) is not server:
-        local.server = server
-        local.connection = http.client.HTTPConnection("127.0.0.1", int(os.environ["PORT"]))
-    headers = {"content-type": "application/json"}
-    if token:
-        headers["authorization"] = "Bearer " + token
-    local.connection.request(method, path, json.dumps(body or {}, ensure_ascii=False).encode(), headers)
-    reply = local.connection.getresponse()
-    text = reply.read()
-    assert reply.status in expect, (method, path, reply.status, text)
-    return json.loads(text) if text else None
-
-
-def timed(label, work):
-    began = time.monotonic()
-    result = work()
-    print(f"{label}: {time.monotonic() - began:.2f} s", flush=True)
-    return result
-
-
-def start():
-    settings = dict(os.environ, ADMIN_NAME="boss", ADMIN_PASSWORD=PASSWORD)
-    started = subprocess.Popen([os.environ["PROGRAM"]], env=settings, stdout=subprocess.PIPE, stderr=open("server.log", "a"))
-    assert started.stdout.readline(), "the server didn't start"
-    return started
-
-
-def log_in(name):
-    return call(None, "POST", "/login", {"name": name, "password": PASSWORD})["token"]
-
-
-def join(name):
-    code = call(boss, "POST", "/people", {"name": name})["code"]
-    call(None, "POST", "/join", {"code": code, "password": PASSWORD})
-    return log_in(name)
 
 
 def post(number):
@@ -129,7 +90,7 @@ server = start()
 try:
     boss = log_in("boss")
     team_of = {f"clerk-{number}": number % 3 for number in range(12)}
-    tokens = {name: join(name) for name in team_of}
+    tokens = {name: join(boss, name) for name in team_of}
     absent = [f"absent-{number}" for number in range(ABSENT)]
     for name in absent:
         call(boss, "POST", "/people", {"name": name})
