@@ -1,21 +1,43 @@
 #!/usr/bin/env python3
-"""Posts replies to a thread that 1,999 people receive, and checks that they don't slow down.
+"""Posts replies that 1,999 people receive, and checks that they don't slow down.
 
-The argument is the number of replies. A short run goes by the server's CPU time alone, since other
-scripts share the disk with it.
+The arguments are the number of replies and a seed. With seed 0 there's one thread, and nobody has
+any other unread mark. Other seeds draw how many threads take turns, who has an older mark, and
+whether somebody opens them. A short run goes by the server's CPU time alone, since other scripts
+share the disk with it.
 """
-import os, sys, time
+import os, random, sys, time
 from client import call, join, log_in, start
 
-[REPLIES] = map(int, sys.argv[1:] or [1400])
+REPLIES, SEED = map(int, sys.argv[1:] or [1400, 0])
+rng = random.Random(SEED)
+THREADS = rng.choice([1, 1, 2, 30]) if SEED else 1
+OLDER_SHARE = rng.choice([0, 0.01, 0.5]) if SEED else 0
+IS_OPENED = rng.choice([False, True]) if SEED else False
 
 
-def new_thread():
+def new_channel(name, members):
+    return call(boss, "POST", "/channels", {"name": name, "is_private": False, "members": members})["id"]
+
+
+def new_thread(channel):
     return call(boss, "POST", f"/channels/{channel}/threads", {"title": "t", "topics": ["t"], "text": "t"})["id"]
 
 
 def reply(thread):
     call(boss, "POST", f"/threads/{thread}/replies", {"text": "Noted"}, expect=[201])
+
+
+def open_all(reader, thread):
+    cursor = ""
+    while cursor is not None:
+        cursor = call(reader, "POST", f"/threads/{thread}/open?limit=200&from={cursor}")["next"]
+
+
+def take_turn():
+    thread = rng.choice(list(unread))
+    reply(thread)
+    unread[thread] = unread.pop(thread) + 1
 
 
 def inbox():
@@ -27,33 +49,39 @@ def cpu_time():
         return sum(map(int, stat.read().rsplit(")")[-1].split()[11:13])) / os.sysconf("SC_CLK_TCK")
 
 
-def time_200(step):
+def time_200_turns():
     """Returns the server's CPU time, and the time that passed."""
+    if IS_OPENED:
+        open_all(bo, rng.choice(list(unread)))
     cpu, began = cpu_time(), time.monotonic()
     for _ in range(200):
-        step()
+        take_turn()
     return cpu_time() - cpu, time.monotonic() - began
 
 
 server = start()
 try:
     boss = log_in("boss")
-    ann = join(boss, "ann")
-    absent = [f"absent-{number}" for number in range(1998)]
+    ann, bo = join(boss, "ann"), join(boss, "bo")
+    absent = [f"absent-{number}" for number in range(1997)]
     for name in absent:
         call(boss, "POST", "/people", {"name": name})
-    channel = call(boss, "POST", "/channels", {"name": "all", "is_private": False, "members": ["ann"] + absent})["id"]
+    new_thread(new_channel("older", [name for name in absent if rng.random() < OLDER_SHARE]))
+    channel = new_channel("all", ["ann", "bo"] + absent)
 
-    busy = new_thread()
-    cpu, passed = zip(*[time_200(lambda: reply(busy)) for _ in range(REPLIES // 200)])
+    # Ann's count for each thread, with the latest delivery last.
+    unread = {new_thread(channel): 1 for _ in range(THREADS)}
+    cpu, passed = zip(*[time_200_turns() for _ in range(REPLIES // 200)])
+    print(f"threads {THREADS}, older marks {OLDER_SHARE}, opened {IS_OPENED}")
     print("ms for each reply:", *(round(seconds * 5) for seconds in passed), flush=True)
     assert cpu[-1] <= 2 * cpu[0], cpu
     assert REPLIES < 3000 or passed[-1] <= 2 * passed[0]
 
-    assert inbox() == [(busy, REPLIES + 1)]
-    newer = new_thread()
-    assert inbox() == [(newer, 1), (busy, REPLIES + 1)]
+    (busy, count), *others = reversed(unread.items())
+    assert inbox() == [(busy, count)] + others
+    newer = new_thread(channel)
+    assert inbox() == [(newer, 1), (busy, count)] + others
     reply(busy)
-    assert inbox() == [(busy, REPLIES + 2), (newer, 1)]
+    assert inbox() == [(busy, count + 1), (newer, 1)] + others
 finally:
     server.kill()
