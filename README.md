@@ -137,8 +137,5 @@ counts against its own tally, and slow/largest.sh does so at the limits.
 ## Speed
 
 In slow/largest.sh, splitting 50,000 threads takes up to about half a second, open or private, as does
-replaying 4 million deliveries. A message to 2,000 people takes 25 to 45 ms.
-
-Posting slows down as unread marks are replaced, if the recipients have no older ones. After 2,700
-replies in one thread to 2,000 such people, each took a second and some got 422. It recovers when the
-store rewrites its files, which it does every eight hours.
+replaying 4 million deliveries. A message to 2,000 people takes 15 to 30 ms, and in slow/busy.sh so
+does the 3,000th reply to a thread that none of them has opened.

@@ -66,7 +66,12 @@ fn mark_unread(edit unread: UnreadMarks, thread_id: Str, deliveries: [Delivery],
     }
 
     key = (Int(sent.person), thread_id)
-    unread.put(key, Unread { count: (unread.get(key)?.count else 0) + 1, latest_at: now })
+    count = (unread.get(key)?.count else 0) + 1
+
+    // If a put replaced the row, the store would scan the index entries that all the earlier
+    // replies had left behind. A removal doesn't. test/busy_thread.py times this.
+    unread.remove(key)
+    unread.insert(key, Unread { count, latest_at: now })
   }
 }
 
