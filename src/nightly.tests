@@ -1,5 +1,7 @@
-import server/scenarios { TestClient, day, move_clock, wait }
-import ./scenes { Billing, billing, new_thread, read_thread, signed_in, with_server }
+import server/scenarios { TestClient, checkpoint, day, move_clock, wait }
+import ./scenes {
+  Billing, billing, limit_replays_to, new_channel, new_thread, read_thread, signed_in, with_server,
+}
 
 with scenarios
 
@@ -38,5 +40,19 @@ test "a rejected split isn't proposed again for four weeks" {
 
     expect after_days(22) == 1
     expect after_days(1) == 2
+  })
+}
+
+test "a channel that's too large to replay is logged, and the others get their proposals" {
+  with_server(() => {
+    limit_replays_to(220)
+    Billing { boss, channel, .. } = billing()
+    all = new_channel(boss, "all", ["ann", "bo"])
+    for _ in 0..11 { _ = new_thread(boss, all, "news") }
+
+    since = checkpoint()
+    expect after_days(2) == 1
+    expect boss.get("/proposals").text_at("proposals.0.sources.0.id") == channel
+    expect since.was_logged(all) and not since.was_logged(channel)
   })
 }

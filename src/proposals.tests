@@ -1,8 +1,9 @@
+import json
 import server/scenarios { TestClient, day, kill, move_clock, start }
 import ./drafts { Merger }
 import ./scenes {
-  Billing, billing, measured_now, new_channel, new_thread, proposed, read_thread, with_server,
-  write_in,
+  Billing, billing, fraud_and_tax, limit_replays_to, measured_now, new_channel, new_thread,
+  proposed, read_thread, with_server, write_in,
 }
 
 with scenarios
@@ -76,7 +77,8 @@ test "a merger that would put someone back on what a split took them off isn't p
 
     expect merger_counts(boss, tax, vat)
       == `{"messages":10,"deliveries":20,"useful":10,"saved":0,"lost":0,"added":5}`
-    expect boss.post("/reviews", `{}`).json_at("proposals") == "[]"
+    review = boss.post("/reviews", `{}`)
+    expect review.json_at("proposals") == "[]" and review.json_at("skipped") == "[]"
   })
 }
 
@@ -91,5 +93,32 @@ test "undoing a split adds back what it saved, but not what a follower got anywa
     write_in(boss, threads[0])
     expect merger_counts(boss, tax, fraud)
       == `{"messages":11,"deliveries":22,"useful":10,"saved":0,"lost":0,"added":10}`
+  })
+}
+
+test "a review skips a channel that's too large to replay, and a plan for it is refused" {
+  with_server(() => {
+    limit_replays_to(220)
+    boss = billing().boss
+    all = new_channel(boss, "all", ["ann", "bo"])
+    for _ in 0..11 { _ = new_thread(boss, all, "news") }
+
+    review = boss.post("/reviews", `{}`)
+    expect review.status() == 200 and review.int_at("proposals.size") == 1
+    expect review.json_at("proposals.0.counts")
+      == `{"messages":10,"deliveries":20,"useful":10,"saved":10,"lost":0,"added":0}`
+    expect review.json_at("skipped")
+      == "[{json.object().put("id", all).put("name", "all").finish()}]"
+
+    refusal = measured_now(boss, fraud_and_tax(all))
+    expect refusal.status() == 422 and refusal.text_at("error") == "too_large"
+    expect refusal.text_at("message").contains("fewer weeks")
+
+    // Only the messages of the period count toward the limit, even in a thread that goes on.
+    move_clock(day * 8)
+    write_in(boss, boss.get("/channels/{all}/threads").text_at("threads.0.id"))
+    plan = json.object().put("plan", fraud_and_tax(all)).put("weeks", 1)
+    expect boss.post("/proposals", plan.finish()).int_at("counts.messages") == 1
+    expect boss.post("/reviews", `{"weeks":1}`).json_at("skipped") == "[]"
   })
 }

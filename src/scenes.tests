@@ -1,12 +1,18 @@
 // Helpers for the tests that run the real server on a simulated network, disk and clock.
 import json
-import server/scenarios { Reply, TestClient, anonymous, as_user, wait }
+import server/scenarios { Reply, TestClient, anonymous, as_user, kill, start, wait }
 import ./drafts { Draft, DraftPart, Split }
 import ./main
 
 // Runs a scene on a new server whose administrator is "boss".
 pub fn with_server(scene: fn()) {
   scenarios.run(main.main, settings: ["ADMIN_NAME=boss", "ADMIN_PASSWORD=boss password"], scene)
+}
+
+// Restarts the server with a lower limit on a replay. `billing` below has the size 220.
+pub fn limit_replays_to(size: Int) {
+  kill()
+  start(["MAX_REPLAY={size}"])
 }
 
 pub fn signed_in(name: Str) -> TestClient {
