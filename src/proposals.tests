@@ -2,8 +2,8 @@ import json
 import server/scenarios { TestClient, day, kill, move_clock, start }
 import ./drafts { Merger }
 import ./scenes {
-  Billing, billing, fraud_and_tax, limit_replays_to, measured_now, new_channel, new_thread,
-  proposed, read_thread, with_server, write_in,
+  Billing, billing, fraud_and_tax, joined, limit_replays_to, measured_now, new_channel, new_thread,
+  proposed, read_thread, signed_in, with_server, write_in,
 }
 
 with scenarios
@@ -121,4 +121,72 @@ test "a review skips a channel that's too large to replay, and a plan for it is 
     expect boss.post("/proposals", plan.finish()).int_at("counts.messages") == 1
     expect boss.post("/reviews", `{"weeks":1}`).json_at("skipped") == "[]"
   })
+}
+
+// A channel with that many threads on each topic. Ann reads tax, and Bo fraud.
+type Threads = Int where 5 <= it <= 7
+data Traffic { tax: Threads, fraud: Threads? }
+
+fn Traffic.messages(self) -> Int { @tax + (@fraud else 0) }
+
+type Room = Int where 4 <= it <= 18
+
+// Each message has two deliveries, and so the size 22.
+test "whatever fits the limit is replayed whole, and nothing else is" (
+  channels: [Traffic; 4],
+  room: Room,
+  is_one_short: Bool,
+) {
+  set_time_limit(5m)
+  with_server(() => {
+    limit = room * 22 - Int(is_one_short)
+    limit_replays_to(limit)
+    boss = signed_in("boss")
+    (ann, bo) = (joined(boss, "ann"), joined(boss, "bo"))
+
+    // By id, in the reverse order of their names.
+    var made = Map<Text, Traffic>()
+    for at, traffic in channels {
+      id = new_channel(boss, "c{9 - at}", ["ann", "bo"])
+      for _ in 0..traffic.tax { read_thread(ann, new_thread(boss, id, "tax")) }
+      for _ in 0..(traffic.fraud else 0) { read_thread(bo, new_thread(boss, id, "fraud")) }
+      made[id] = traffic
+    }
+
+    review = json.parse(boss.post("/reviews", `{}`).body)
+    expect review.at("skipped").items().list().map(it => it.at("id").text())
+      == made.keys().reversed().filter(id => messages_in(made, [id]) * 22 > limit)
+
+    var left_alone = copy made
+    for proposal in review.at("proposals").items() {
+      sources = proposal.at("sources").items().list().map(it => it.at("id").text())
+      messages = messages_in(made, sources)
+      expect messages * 22 <= limit and proposal.at("counts").at("messages").int() == messages
+      left_alone.retain((id, _) => not sources.has(id))
+    }
+
+    for id, traffic in left_alone {
+      expect traffic.fraud is none or traffic.messages() * 22 > limit
+      expect not left_alone.any((other, like) => {
+        other != id
+          and (traffic.fraud else like.fraud) is none
+          and messages_in(made, [id, other]) * 22 <= limit
+      })
+    }
+
+    for size in 1..=3 {
+      ids = copy made.keys()[..size]
+      merger = Merger { channels: made.keys().first_items(max(size, 2)), name: "both" }
+      reply = measured_now(boss, if size == 1 { fraud_and_tax(ids[0]) } else { :merge(merger) })
+      if messages_in(made, ids) * 22 <= limit {
+        expect reply.int_at("counts.messages") == messages_in(made, ids)
+      } else {
+        expect reply.text_at("error") == "too_large"
+      }
+    }
+  })
+}
+
+fn messages_in(channels: Map<Text, Traffic>, ids: [Text]) -> Int {
+  ids.filter_map(id => channels.get(id)).sum(traffic => traffic.messages())
 }
