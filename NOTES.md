@@ -4,9 +4,6 @@
 - **What else should happen to someone who is shut out?** Here it can't be undone. They stay in
   `GET /people`, can be added to channels and take up one of the 2,000 places. Replies in open
   threads that they wrote in or followed still count as deliveries to them.
-- **Should a review skip a channel that's too large to replay?** Here the whole review fails, and no
-  channel gets a proposal. A replay holds about 20 bytes for each delivery. The nightly review only
-  logs its failure.
 
 ## Rules that must always hold
 1. A proposal's counts of saved and lost deliveries are exact for the period that it replayed.
@@ -20,6 +17,7 @@
 8. A message and the record of its deliveries never change, except that a recipient opens theirs.
 9. Someone's unread count for a thread is the number of its deliveries that they haven't opened.
 10. A review never proposes a merger whose `added` is over a tenth of its `deliveries`.
+11. A proposal's counts cover its whole period. A replay is never cut short to fit.
 
 ## Other rules
 - A thread's first label is its main topic, and decides where it goes. Only main topics are grouped.
@@ -45,6 +43,8 @@
   them.
 - A replay takes what people wrote, followed and opened as it happened, up to when it's run. It
   credits a plan with nothing for people who have already unsubscribed.
+- If a channel's best partner would take their merger over the limit on a replay, a review goes on to
+  the next best. A plan gets `too_large` only if nothing else is wrong with it.
 - The nightly review runs at midnight UTC, over the four weeks that ended a day before. It doesn't
   repeat a proposal for the same channels within four weeks of its making or its rejection.
 - A proposal is outdated after four weeks, or once one of its channels has been replaced.
@@ -67,4 +67,5 @@
   the unused invitations that were made for that person, or by them.
 - The limits are 2,000 people, 50,000 threads in a channel, and for a thread a title of 200
   characters and five labels. A message has up to 8,000 characters, and a request's body 128 KiB. A
-  replay that an administrator asks for gets a minute and 1 GiB, and fails if it needs more.
+  replay that an administrator asks for gets a minute and 1 GiB, and fails if it needs more. A
+  review's channels share that minute, or five at night.

@@ -82,6 +82,13 @@ unwanted and the useful deliveries that the plan would have withheld from the pe
 those who would subscribe to the merged channel but don't to the one that now holds it, apart from
 its author and anyone who got it as a writer or follower. NOTES.md has the thresholds and limits.
 
+**A replay takes up to 40 million deliveries,** and each message of the period counts as 20 more.
+That's about 19,800 messages to 2,000 people. A review leaves out a channel that's over the limit,
+or a merger whose channels together are. Its reply's `skipped` lists each channel that is itself
+over, as `{"id","name"}` in order of name, and the nightly review logs their ids. A plan of your own
+that's over it gets 422 `too_large`. A replay at the limit takes about 700 MB, so on a small machine
+set `MAX_REPLAY` to a lower number.
+
 ## What's proved
 
 These hold whatever route or job runs (src/rules.stet):
@@ -138,4 +145,5 @@ counts against its own tally, and slow/largest.sh does so at the limits.
 
 In slow/largest.sh, splitting 50,000 threads takes up to about half a second, open or private, as does
 replaying 4 million deliveries. A message to 2,000 people takes 15 to 30 ms, and in slow/busy.sh so
-does the 3,000th reply to a thread that none of them has opened.
+does the 3,000th reply to a thread that none of them has opened. In slow/huge.py, a replay at the
+limit takes about two seconds.

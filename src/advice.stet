@@ -49,22 +49,34 @@ data Undivided {
   thread_count: Int,
   message_count: Int,
   delivery_count: Int,
+  replay_size: Int,
 }
 
-// No channel is in more than one piece of advice. Histories are large, so this holds at most two.
-pub fn review(state: State, period: Period) -> List<Advice> {
+// A channel that's too large to replay.
+pub data Skipped { id: Text, name: Text }
+
+// `skipped` is in order of name.
+pub data Review { advice: List<Advice>, skipped: List<Skipped> }
+
+// No channel is in more than one piece of advice. The histories that this holds at any one time are
+// together within `limit`.
+pub fn review(state: State, period: Period, limit: Int) -> Review {
   claim if state.is_consistent() {
-    every advice in result { advice.period == period and advice.is_exact(state) }
+    every advice in result.advice { advice.period == period and advice.is_exact(state) }
   }
 
   // No merger adds over a tenth to its channels' deliveries.
-  claim every advice in result {
+  claim every advice in result.advice {
     if advice.plan.sources.size > 1 { advice.counts.added * 10 <= advice.counts.deliveries }
   }
 
-  var found = List<Advice>(), undivided = List<Undivided>()
+  var found = List<Advice>(), undivided = List<Undivided>(), skipped = List<Skipped>()
   for (id, channel) in state.channels.all_by(it => it.name).to_list() {
-    past = history.of_channel(state, id, channel, period)
+    past = history.of_channel(state, id, channel, period, limit) else {
+      skipped.push(Skipped { id, name: channel.name })
+      continue
+    }
+
     if past.messages.size < min_evidence { continue }
     topics = readership.topics_in(past.messages)
     groups = readership.group(topics)
@@ -77,6 +89,7 @@ pub fn review(state: State, period: Period) -> List<Advice> {
         thread_count: state.thread_count(id),
         message_count: past.messages.size,
         delivery_count: past.messages.sum(message => message.deliveries.size),
+        replay_size: past.size(),
       })
     } else {
       parts = groups.map(group => Part {
@@ -89,7 +102,7 @@ pub fn review(state: State, period: Period) -> List<Advice> {
     }
   }
 
-  found + mergers(state, undivided, period)
+  Review { advice: found + mergers(state, undivided, period, limit), skipped }
 }
 
 fn involvement_in(past: History) -> Map<PersonId, Int> {
@@ -126,7 +139,12 @@ fn is_worth_splitting(counts: Counts) -> Bool {
 }
 
 // Pairs each channel with the one whose readers are most like its own.
-fn mergers(state: State, take unpaired: List<Undivided>, period: Period) -> List<Advice> {
+fn mergers(
+  state: State,
+  take unpaired: List<Undivided>,
+  period: Period,
+  limit: Int,
+) -> List<Advice> {
   claim if state.is_consistent() {
     every advice in result { advice.period == period and advice.is_exact(state) }
   }
@@ -135,10 +153,11 @@ fn mergers(state: State, take unpaired: List<Undivided>, period: Period) -> List
 
   var found = List<Advice>()
   while unpaired.pop() is some(one) {
-    nearest = unpaired.find_max_by(other => likeness(one, other)) else break
-    if likeness(one, unpaired[nearest]) == 0 { continue }
-    pair =
-      [unpaired[nearest], one].map(each => history.of_channel(state, each.id, each.channel, period))
+    nearest = unpaired.find_max_by(other => likeness(one, other, limit)) else break
+    if likeness(one, unpaired[nearest], limit) == 0 { continue }
+    pair = [unpaired[nearest], one].map(each => {
+      history.of_channel(state, each.id, each.channel, period, limit) else panic("it fitted before")
+    })
 
     // `likeness` went by totals, so the replay has the last word.
     advice = merge(pair, pair[0].channel.name)
@@ -151,9 +170,10 @@ fn mergers(state: State, take unpaired: List<Undivided>, period: Period) -> List
 }
 
 // This is 0 for channels that shouldn't merge.
-fn likeness(a: Undivided, b: Undivided) -> Int {
+fn likeness(a: Undivided, b: Undivided, limit: Int) -> Int {
   can_merge = a.channel.access == b.channel.access
     and a.thread_count + b.thread_count <= max_threads_per_channel
+    and a.replay_size + b.replay_size <= limit
     and readership.are_mostly_shared(a.readers, b.readers)
     and adds_little(a.added_by(b) + b.added_by(a), a.delivery_count + b.delivery_count)
   if can_merge { readership.overlap(a.readers, b.readers) } else { 0 }

@@ -1,9 +1,12 @@
+import ./history { max_replay }
 import ./messaging
 import ./samples {
   add_message, add_open_channel, add_traffic, all_time, history_of, open_thread, people,
   set_subscribers, start_thread,
 }
 import ./state { Access }
+
+fn advice_for(state: State) -> List<Advice> { review(state, all_time, max_replay).advice }
 
 fn billing(traffic: [(Str, Int, List<Int>)]) -> State {
   var state = State {}
@@ -17,7 +20,7 @@ fn billing(traffic: [(Str, Int, List<Int>)]) -> State {
 
 test "a channel with two audiences is split" {
   state = billing([("tax", 10, [1, 2, 3]), ("fraud", 8, [4, 5, 6]), ("fraud", 1, [1, 4, 5, 6])])
-  [advice] = review(state, all_time) else panic("there's one piece of advice")
+  [advice] = advice_for(state) else panic("there's one piece of advice")
   expect advice.plan == Plan {
     sources: ["billing"],
     parts: [
@@ -30,17 +33,17 @@ test "a channel with two audiences is split" {
 }
 
 test "a topic that nobody reads is split off" {
-  [advice] = review(billing([("tax", 10, [1, 2, 3, 4, 5, 6]), ("alerts", 9, [])]), all_time)
+  [advice] = advice_for(billing([("tax", 10, [1, 2, 3, 4, 5, 6]), ("alerts", 9, [])]))
     else panic("there's one piece of advice")
   expect advice.counts.saved == 54 and advice.counts.lost == 0
 }
 
 test "a channel is left alone if it's quiet, unread, has one audience or would gain little" {
-  expect review(billing([]), all_time).is_empty()
-  expect review(billing([("tax", 2, [1]), ("fraud", 2, [2])]), all_time).is_empty()
-  expect review(billing([("tax", 9, []), ("fraud", 9, [])]), all_time).is_empty()
-  expect review(billing([("tax", 9, [1, 2]), ("fraud", 9, [1, 2])]), all_time).is_empty()
-  expect review(billing([("tax", 90, [1, 2, 3, 4, 5, 6]), ("fraud", 5, [1])]), all_time).is_empty()
+  expect advice_for(billing([])).is_empty()
+  expect advice_for(billing([("tax", 2, [1]), ("fraud", 2, [2])])).is_empty()
+  expect advice_for(billing([("tax", 9, []), ("fraud", 9, [])])).is_empty()
+  expect advice_for(billing([("tax", 9, [1, 2]), ("fraud", 9, [1, 2])])).is_empty()
+  expect advice_for(billing([("tax", 90, [1, 2, 3, 4, 5, 6]), ("fraud", 5, [1])])).is_empty()
 }
 
 test "a split has to save enough, and lose little" {
@@ -56,7 +59,7 @@ test "subscribers who open nothing don't hide a split" {
   add_open_channel(edit state, "billing", List.filled_by(40, person => person))
   add_traffic(edit state, "billing", "tax", 5, [1, 2])
   add_traffic(edit state, "billing", "fraud", 5, [3, 4])
-  expect review(state, all_time).size == 1
+  expect advice_for(state).size == 1
 }
 
 // Returns the names of the parts, for a channel whose topics each have their own reader.
@@ -64,7 +67,7 @@ fn part_names(channel: Str, topics: [Text]) -> List<ChannelName> {
   var state = State {}
   add_open_channel(edit state, channel, List.filled_by(topics.size, at => at + 1))
   for at, topic in topics { add_traffic(edit state, channel, topic, 5, [at + 1]) }
-  review(state, all_time)[0].plan.parts.map(part => part.name)
+  advice_for(state)[0].plan.parts.map(part => part.name)
 }
 
 test "shortening a long name doesn't give two parts the same one" {
@@ -97,7 +100,7 @@ fn twins(tax: Access, vat: Access, vat_also: [Int] = []) -> List<Advice> {
 
   add_traffic(edit state, "tax", "tax", 5, [1, 2, 3])
   add_traffic(edit state, "vat", "vat", 20, [1, 2, 3])
-  review(state, all_time)
+  advice_for(state)
 }
 
 test "channels with the same readers are merged, unless that adds too many deliveries" {
@@ -122,7 +125,7 @@ test "channels with different readers aren't merged" {
   var state = billing([("tax", 9, [1, 2, 3])])
   add_open_channel(edit state, "fraud", [1, 2, 3, 4, 5, 6])
   add_traffic(edit state, "fraud", "fraud", 9, [3, 4, 5])
-  expect review(state, all_time).is_empty()
+  expect advice_for(state).is_empty()
 }
 
 test "channels aren't merged if one couldn't hold their threads" {
@@ -135,10 +138,11 @@ test "channels aren't merged if one couldn't hold their threads" {
     thread_count: 25_000,
     message_count: 0,
     delivery_count: 0,
+    replay_size: 0,
   }
 
-  expect likeness(half, half) == 100
-    and likeness(half, Undivided { ..half, thread_count: 25_001 }) == 0
+  expect likeness(half, half, max_replay) == 100
+    and likeness(half, Undivided { ..half, thread_count: 25_001 }, max_replay) == 0
 }
 
 // Two open channels that persons 1 to `size` all subscribe to.
@@ -158,7 +162,7 @@ test "channels that have no readers aren't merged" {
     _ = start_thread(edit state, "fraud", "fraud", author + 5)
   }
 
-  expect review(state, all_time).is_empty()
+  expect advice_for(state).is_empty()
 }
 
 test "channels aren't merged just because their busiest topics share readers" {
@@ -172,7 +176,7 @@ test "channels aren't merged just because their busiest topics share readers" {
     add_traffic(edit state, "fraud", "case-{number}", 3, [4, 5, 6])
   }
 
-  expect review(state, all_time).is_empty()
+  expect advice_for(state).is_empty()
 }
 
 test "a merger takes two thirds of the readers, and 33 of 50 are too few" {
@@ -181,7 +185,7 @@ test "a merger takes two thirds of the readers, and 33 of 50 are too few" {
     var state = tax_and_fraud(size - 1)
     add_traffic(edit state, "tax", "tax", 5, List.filled_by(size - 1, at => at + 1))
     add_traffic(edit state, "fraud", "fraud", 5, List.filled_by(shared - 1, at => at + 1))
-    expect review(state, all_time).size == mergers_found
+    expect advice_for(state).size == mergers_found
   }
 }
 
@@ -197,7 +201,7 @@ test "a crowded channel with the same readers doesn't hide a merger of two other
     add_traffic(edit state, name, "tax", 5, [1, 2, 3])
   }
 
-  found = review(state, all_time)
+  found = advice_for(state)
   expect found.size == 1 and not found[0].plan.sources.has(crowded)
 }
 
@@ -212,7 +216,7 @@ fn mergers_with_follower(replies: Int) -> Int {
   for reader in [1, 2, 3] { open_thread(edit state, followed, reader) }
   add_traffic(edit state, "tax", "tax", 5, [1, 2])
   add_traffic(edit state, "fraud", "fraud", 5, [1, 2, 3])
-  review(state, all_time).size
+  advice_for(state).size
 }
 
 // It adds 6 deliveries, to 28 and three for each reply.
@@ -263,7 +267,7 @@ test "channels are merged just when they share their readers and it adds little"
   var state = State {}, readers = Map<Text, Set<Int>>()
   for at, channel in channels { readers["c{at}"] = channel.add_to(edit state, "c{at}") }
 
-  found = review(state, all_time)
+  found = advice_for(state)
   for advice in found {
     if advice.plan.sources.filter_map(id => readers.get(id)) is [a, b] {
       expect share_two_thirds(a, b)

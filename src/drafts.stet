@@ -7,7 +7,7 @@ import ./plan { Part, Parts }
 import ./readership { max_groups }
 import ./reorganize
 import ./slug { Slug }
-import ./state { ChannelName, State }
+import ./state { Channel, ChannelName, State }
 
 pub data DraftPart { name: ChannelName, topics: List<Slug> }
 
@@ -19,15 +19,24 @@ pub data Merger { channels: ChannelIds, name: ChannelName }
 pub type Draft = split(Split) | merge(Merger)
 pub Draft is Json { tag = :member("kind") }
 
-pub fn measure(state: State, draft: Draft, period: Period) -> Advice {
+pub fn measure(state: State, draft: Draft, period: Period, limit: Int) -> Advice {
   claim if succeeds and state.is_consistent() { result.period == period and result.is_exact(state) }
 
   match draft {
-    :split(split) => advice.split(history_of(state, split.channel, period), parts_of(split))
+    :split(split) => {
+      (channel, parts) = (in_use(state, split.channel), parts_of(split))
+      advice.split(history_of(state, split.channel, channel, period, limit), parts)
+    }
     :merge(merger) => {
       error.check(is_distinct(merger.channels), "a channel can be listed only once")
-      sources = merger.channels.map(id => history_of(state, id, period))
-      _ = reorganize.shared_access(sources.map(source => source.channel))
+      channels = merger.channels.map(id => in_use(state, id))
+      _ = reorganize.shared_access(channels)
+      var sources = List<History>()
+      for at, id in merger.channels {
+        room = limit - sources.sum(source => source.size())
+        sources.push(history_of(state, id, channels[at], period, room))
+      }
+
       advice.merge(sources, merger.name)
     }
   }
@@ -42,10 +51,15 @@ fn parts_of(split: Split) -> Parts {
   split.parts.map(part => Part { name: part.name, topics: Set.of(part.topics) })
 }
 
-fn history_of(state: State, id: Str, period: Period) -> History {
+fn in_use(state: State, id: Str) -> Channel {
   channel = error.found(state.channels.get(id))
   channel.check_in_use()
-  history.of_channel(state, id, channel, period)
+  channel
+}
+
+fn history_of(state: State, id: Str, channel: Channel, period: Period, limit: Int) -> History {
+  history.of_channel(state, id, channel, period, limit)
+    else fail error.new(422, "that's too much to replay, so try fewer weeks", code: "too_large")
 }
 
 fn is_distinct<T: Key + Copy>(items: [T]) -> Bool { Set.of(items).size == items.size }

@@ -2,6 +2,12 @@
 import ./slug { Slug }
 import ./state { Channel, Message, PersonId, Placement, Reason, State, message_count }
 
+// The largest replay, in deliveries. Each takes 16 bytes, and a request's replay may use 1 GiB.
+pub const max_replay = 40_000_000
+
+// The limit that a server runs with, which its operator may set below `max_replay`.
+pub data ReplayLimit { size: Int }
+
 // It includes `from`, but not `until`.
 pub data Period { from: Moment, until: Moment }
 
@@ -11,6 +17,9 @@ pub fn Period.has(self, time: Moment) -> Bool { @from <= time < @until }
 pub data PastDelivery { person: PersonId, reason: Reason, was_useful: Bool }
 
 pub data PastMessage { main_topic: Slug, author: PersonId, deliveries: List<PastDelivery> }
+
+// What it counts for toward the limit on a replay. Its own record counts as 20 deliveries.
+fn PastMessage.size(self) -> Int { @deliveries.size + 20 }
 
 // Its author, and those who got it as writers or followers. No subscription matters to them.
 pub fn PastMessage.involved(self) -> List<PersonId> {
@@ -25,6 +34,8 @@ pub type History {
   pub readonly period: Period,
   pub readonly messages: List<PastMessage>,
 }
+
+pub fn History.size(self) -> Int { @messages.sum(message => message.size()) }
 
 pub spec fn History.is_from(self, state: State) -> Bool {
   @messages == stored_messages(state, @id, @period)
@@ -73,11 +84,18 @@ spec fn wrote_after(state: State, id: Text, number: Int, person: PersonId) -> Bo
   }
 }
 
-pub fn of_channel(state: State, id: Str, take channel: Channel, period: Period) -> History {
-  claim result.id == id and result.period == period
-  claim if state.is_consistent() { result.is_from(state) }
+// Returns none if its size would be over `limit`, and stops reading as soon as it knows that.
+pub fn of_channel(
+  state: State,
+  id: Str,
+  take channel: Channel,
+  period: Period,
+  limit: Int,
+) -> History? {
+  claim if result is some(past) { past.id == id and past.period == period }
+  claim if state.is_consistent() and result is some(past) { past.is_from(state) }
 
-  var messages = List<PastMessage>()
+  var messages = List<PastMessage>(), room = limit
   threads = placed_in(state, id)
   for done, (thread_id, place) in threads {
     invariant if state.is_consistent() {
@@ -86,7 +104,7 @@ pub fn of_channel(state: State, id: Str, take channel: Channel, period: Period) 
       )
     }
 
-    messages.append(of_thread(state, thread_id, place.main_topic, period))
+    messages.append(try of_thread(state, thread_id, place.main_topic, period, edit room))
   }
 
   History { id, channel, period, messages }
@@ -117,14 +135,23 @@ proof fn none_since_last_post(
   }
 }
 
-fn of_thread(state: State, id: Str, main_topic: Slug, period: Period) -> List<PastMessage> {
-  claim if state.is_consistent() { result == stored_since(state, id, main_topic, period, 1) }
+// Takes the messages' size off `room`, and returns none if they don't fit in it.
+fn of_thread(
+  state: State,
+  id: Str,
+  main_topic: Slug,
+  period: Period,
+  edit room: Int,
+) -> List<PastMessage>? {
+  claim if state.is_consistent() and result is some(found) {
+    found == stored_since(state, id, main_topic, period, 1)
+  }
 
   last_post_at =
     state.threads.read(id, thread => thread.last_post_at) else panic("only a thread is placed")
   if last_post_at < period.from {
     proof if state.is_consistent() { none_since_last_post(state, id, main_topic, period, 1) }
-    return []
+    return some([])
   }
 
   var messages = List<PastMessage>(), later_writers = Set<PersonId>()
@@ -154,7 +181,10 @@ fn of_thread(state: State, id: Str, main_topic: Slug, period: Period) -> List<Pa
         was_useful: sent.is_opened or later_writers.has(sent.person),
       })
 
-      messages.push(PastMessage { main_topic, author: message.author, deliveries })
+      past = PastMessage { main_topic, author: message.author, deliveries }
+      room -= past.size()
+      if room < 0 { return none }
+      messages.push(past)
     }
 
     later_writers.add(message.author)

@@ -11,6 +11,7 @@ import server/members
 import server/saved_state
 import server/saved_state_disk
 import ./channels
+import ./history { ReplayLimit, max_replay }
 import ./nightly
 import ./people
 import ./privacy
@@ -42,6 +43,7 @@ fn main() {
   system.private_file_modes()  // so that this machine's other users can't read what it saves
   host = settings.host("HOST") else "127.0.0.1"
   port = settings.port("PORT") else 8080
+  limit = ReplayLimit { size: settings.int("MAX_REPLAY", 1, max_replay) else max_replay }
   http_config = http.Config { max_body, staff_role: admin_role, logged_params: ["id"] }
 
   // Check the settings first, since opening the data may upgrade it, and that can't be undone.
@@ -57,15 +59,17 @@ fn main() {
     )
 
     cores.each(config.core_count(port), _ => {
-      http.serve(
-        host,
-        port,
-        http_config,
-        sign_in,
-        http.coded_errors,
-        add_routes,
-        store: database.upkeep(),
-      )
+      with settings.Given = settings.give(limit) {
+        http.serve(
+          host,
+          port,
+          http_config,
+          sign_in,
+          http.coded_errors,
+          add_routes,
+          store: database.upkeep(),
+        )
+      }
     })
   }
 }

@@ -1,11 +1,12 @@
 // Reviews the channels each night, so that nobody has to ask.
+import settings
 import tasks
 import server/http
 import server/jobs
 import server/saved_state { Tx }
 import server/store
 import ./advice { Advice }
-import ./history { Period }
+import ./history { Period, ReplayLimit }
 import ./proposal { Proposal, shelf_life, week }
 import ./state { State, database }
 
@@ -30,7 +31,13 @@ fn review(_job: jobs.Job<Text>) -> List<Advice> {
   // The last day is left out, since people may not have got to its messages yet.
   until = Clock.now() - 24h
   period = Period { from: until - week * 4, until }
-  store.read_state(database.state(), state => advice.review(state, period))
+  limit = settings.Given<ReplayLimit>.get().size
+  found = store.read_state(database.state(), state => advice.review(state, period, limit))
+  for channel in found.skipped {
+    Log.line("the nightly review skipped channel {channel.id}, which is too large to replay")
+  }
+
+  found.advice
 }
 
 fn save(edit state: State, edit tx: Tx, _job: Text, found: List<Advice>) {

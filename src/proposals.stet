@@ -2,13 +2,14 @@
 import error
 import format
 import json { Json }
+import settings
 import server/http { Created, Reply, Request, Response, Staff }
 import server/saved_state { Tx }
 import server/verbs { Verbs }
 import ./access
-import ./advice { Advice }
+import ./advice { Advice, Skipped }
 import ./drafts { Draft }
-import ./history { Period }
+import ./history { Period, ReplayLimit }
 import ./paging { Wanted }
 import ./proposal { Decision, Proposal, Status, week }
 import ./reorganize
@@ -100,12 +101,17 @@ fn period_of(span: Span, admin: Staff<Text>) -> Period {
   Period { from: until - week * span.weeks, until }
 }
 
+// `next` is always null, since all of a review's proposals are on one page.
+data Reviewed { proposals: List<ProposalView>, skipped: List<Skipped>, next: Text? = none }
+Reviewed is Json { writes_null = true }
+
 fn review(admin: Staff<Text>, request: Request, span: Span) -> Response {
   period = period_of(span, admin)
-  found = database.read(request, state => advice.review(state, period))
+  limit = settings.Given<ReplayLimit>.get().size
+  found = database.read(request, state => advice.review(state, period, limit))
   database.write(request, admin, (state, tx) => {
-    proposals = found.map(made => save(edit state, edit tx, made))
-    http.json_of(200, Proposals { proposals, next: none })
+    proposals = found.advice.map(made => save(edit state, edit tx, made))
+    http.json_of(200, Reviewed { proposals, skipped: found.skipped })
   })
 }
 
@@ -113,7 +119,8 @@ data NewProposal is Json { plan: Draft, span: format.Flat<Span> }
 
 fn create(admin: Staff<Text>, request: Request, new: NewProposal) -> Response {
   period = period_of(new.span.value, admin)
-  measured = database.read(request, state => drafts.measure(state, new.plan, period))
+  limit = settings.Given<ReplayLimit>.get().size
+  measured = database.read(request, state => drafts.measure(state, new.plan, period, limit))
   database.write(
     request,
     admin,

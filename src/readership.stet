@@ -16,14 +16,26 @@ pub fn Interest.add(edit self, other: Interest) {
   @used += other.used
 }
 
+fn Interest.count(edit self, was_useful: Bool) {
+  @add(Interest { offered: 1, used: if was_useful { 1 } else { 0 } })
+}
+
 // A reader has a use for at least a third of the messages.
 pub fn Interest.is_reader(self) -> Bool { @used > 0 and @used * 3 >= @offered }
 
-pub data Topic { name: Slug, message_count: Size = 0, interest: Map<PersonId, Interest> = Map() }
+pub data Topic { name: Slug, messages: List<read PastMessage> = [] }
 
-fn Topic.count_for(edit self, person: PersonId, was_useful: Bool) {
-  @interest.get_or_insert(person, Interest {})
-    .add(Interest { offered: 1, used: if was_useful { 1 } else { 0 } })
+// This isn't kept, since with many topics it would take far more memory than their messages do.
+pub fn Topic.interest(self) -> Map<PersonId, Interest> {
+  var interests = Map<PersonId, Interest>()
+  for message in @messages {
+    interests.get_or_insert(message.author, Interest {}).count(true)
+    for sent in message.deliveries {
+      interests.get_or_insert(sent.person, Interest {}).count(sent.was_useful)
+    }
+  }
+
+  interests
 }
 
 pub fn readers_among(interests: Map<PersonId, Interest>) -> Set<PersonId> {
@@ -38,7 +50,7 @@ pub fn readers_among(interests: Map<PersonId, Interest>) -> Set<PersonId> {
 pub fn total_interest(topics: [Topic]) -> Map<PersonId, Interest> {
   var totals = Map<PersonId, Interest>()
   for topic in topics {
-    for person, interest in topic.interest {
+    for person, interest in topic.interest() {
       totals.get_or_insert(person, Interest {}).add(interest)
     }
   }
@@ -48,16 +60,17 @@ pub fn total_interest(topics: [Topic]) -> Map<PersonId, Interest> {
 
 // Returns each main topic, with the busiest first.
 pub fn topics_in(messages: [PastMessage]) -> List<Topic> {
-  var topics = Map<Slug, Topic>()
-  for message in messages {
-    edit topic =
-      topics.get_or_insert_by(message.main_topic, () => Topic { name: message.main_topic })
-    topic.message_count += 1
-    topic.count_for(message.author, true)
-    for sent in message.deliveries { topic.count_for(sent.person, sent.was_useful) }
+  var positions = Map<Slug, List<Int>>()
+  for at, message in messages { positions.get_or_insert(message.main_topic, []).push(at) }
+
+  var topics = List<Topic>()
+  for name, found in positions {
+    var topic = Topic { name }
+    for at in found { topic.messages.push(messages[at]) }
+    topics.push(topic)
   }
 
-  topics.values().sorted_by(topic => (-topic.message_count, topic.name[..]))
+  topics.sorted_by(topic => (-topic.messages.size, topic.name[..]))
 }
 
 // The percentage of the people in either set who are in both. Two empty sets are alike, so that
@@ -82,8 +95,8 @@ pub data Group { topics: List<Slug>, readers: Set<PersonId> }
 pub fn group(topics: [Topic]) -> List<Group> {
   var groups = List<Group>()
   for topic in topics {
-    readers = readers_among(topic.interest)
-    may_start_group = topic.message_count >= min_evidence and groups.size < max_groups
+    readers = readers_among(topic.interest())
+    may_start_group = topic.messages.size >= min_evidence and groups.size < max_groups
     if groups.find_min_by(other => -overlap(other.readers, readers)) is some(nearest)
         and (overlap(groups[nearest].readers, readers) >= 50 or not may_start_group) {
       groups[nearest].topics.push(topic.name)

@@ -1,5 +1,5 @@
 // Helpers for the tests that work on a State, with no server. People are given by their numbers.
-import ./history { History, Period }
+import ./history { History, Period, max_replay }
 import ./messaging
 import ./state { Channel, PersonId, State }
 
@@ -41,7 +41,7 @@ pub fn open_thread(edit state: State, thread: Str, reader: Int) {
 }
 
 pub fn history_of(state: State, id: Str, period: Period = all_time) -> History {
-  history.of_channel(state, id, state.channels.get(id) else panic("no such channel"), period)
+  history.of_channel(state, id, state.channel(id), period, max_replay) else panic("it's small")
 }
 
 // Person 0 starts `count` threads, and each of `readers` opens them all.

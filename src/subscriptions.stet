@@ -11,7 +11,7 @@ pub fn suggest(edit parts: Parts, subscribers: Set<PersonId>, topics: [Topic]) {
   var usages = Map.of(subscribers.keys(), person => (person, List.filled(parts.size, Usage {})))
   for topic in topics {
     at = part_for(parts, topic.name)
-    for person, interest in topic.interest {
+    for person, interest in topic.interest() {
       edit usage = usages.get(person) else continue
       usage[at].interest.add(interest)
       if interest.offered >= min_evidence and interest.is_reader() {
