@@ -112,8 +112,11 @@ These are about the functions that the routes call. That a handler passes them t
 inputs, and sends what they return, is only tested.
 
 - A proposal's `saved` and `lost` are exactly the stored deliveries of its own period that its own
-  plan withholds, as they stood when it was measured. No other module can build or edit that result.
-  The other four counts, and turning `weeks` and `until` into a period, are only tested.
+  plan withholds, as they stood when it was measured. `messages` is all that its channels have from
+  that period, so no replay is cut short. No other module can build or edit that result. The other
+  three counts, and turning `weeks` and `until` into a period, are only tested.
+- A review never proposes a merger whose `added` is over a tenth of its `deliveries`. That holds
+  because each merger's counts are checked on every review. That they're right is only tested.
 - Changing a private thread's title, labels, writers, followers or messages makes no difference to
   what an outsider gets from `GET /threads/:id` or `GET /channels/:id/threads`, even as a refusal.
   The inbox shows only threads that its owner may read, and opening shows only such a thread's texts.
@@ -134,8 +137,8 @@ These are only tested:
 
 - Signing in, shutting people out, and who may change a subscription or add a follower.
 - That a post saves the text that was sent, and that opening marks just the messages that it shows.
-- Grouping topics, choosing what to propose, the nightly review and the notices of suggested
-  subscriptions.
+- Grouping topics, choosing what to propose, which replays are over the limit, the nightly review
+  and the notices of suggested subscriptions.
 - Races, recovery from crashes, and that valid requests are accepted.
 
 src/model.tests compares the server with a plain model. test/department.py checks the built server's

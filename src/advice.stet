@@ -18,9 +18,11 @@ pub type Advice {
 
 pub Advice is store.Row
 
-// Whether `saved` and `lost` are the stored deliveries of the period that the plan would withhold.
+// Whether it counts all of the period's stored messages, and `saved` and `lost` are those of their
+// deliveries that the plan would withhold.
 pub spec fn Advice.is_exact(self, state: State) -> Bool {
-  @counts.saved
+  @counts.messages == @plan.sources.sum(id => stored_messages(state, id, @period).size)
+    and @counts.saved
       == @plan.sources.sum(id => withheld(stored_messages(state, id, @period), @plan.parts, false))
     and @counts.lost
       == @plan.sources.sum(id => withheld(stored_messages(state, id, @period), @plan.parts, true))
@@ -28,7 +30,7 @@ pub spec fn Advice.is_exact(self, state: State) -> Bool {
 
 fn measured(sources: [History], take parts: Parts) -> Advice {
   require not sources.is_empty() and sources.all(source => source.period == sources[0].period)
-  claim result.period == sources[0].period
+  claim result.period == sources[0].period and result.plan.sources.size == sources.size
   claim every state: State {
     if every source in sources { source.is_from(state) } { result.is_exact(state) }
   }
@@ -121,7 +123,7 @@ fn part_name(channel: ChannelName, topic: Slug) -> ChannelName {
 
 // Suggests the parts' subscribers, and measures the result.
 pub fn split(past: History, take parts: Parts) -> Advice {
-  claim result.period == past.period
+  claim result.period == past.period and result.plan.sources.size == 1
   claim every state: State {
     if past.is_from(state) { result.is_exact(state) }
   }
@@ -155,9 +157,7 @@ fn mergers(
   while unpaired.pop() is some(one) {
     nearest = unpaired.find_max_by(other => likeness(one, other, limit)) else break
     if likeness(one, unpaired[nearest], limit) == 0 { continue }
-    pair = [unpaired[nearest], one].map(each => {
-      history.of_channel(state, each.id, each.channel, period, limit) else panic("it fitted before")
-    })
+    pair = [unpaired[nearest].replay(state, period, limit), one.replay(state, period, limit)]
 
     // `likeness` went by totals, so the replay has the last word.
     advice = merge(pair, pair[0].channel.name)
@@ -167,6 +167,13 @@ fn mergers(
   }
 
   found
+}
+
+fn Undivided.replay(self, state: State, period: Period, limit: Int) -> History {
+  claim result.period == period
+  claim if state.is_consistent() { result.is_from(state) }
+
+  history.of_channel(state, @id, @channel, period, limit) else panic("it fitted before")
 }
 
 // This is 0 for channels that shouldn't merge.

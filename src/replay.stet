@@ -31,6 +31,7 @@ spec fn Counts.is_possible(self) -> Bool {
 pub fn measure(sources: [History], parts: Parts) -> Counts {
   claim result.saved == sources.sum(source => withheld(source.messages, parts, false))
   claim result.lost == sources.sum(source => withheld(source.messages, parts, true))
+  claim result.messages == sources.sum(source => source.messages.size)
   claim result.is_possible()
 
   everyone = subscribers_of(sources)
@@ -38,6 +39,7 @@ pub fn measure(sources: [History], parts: Parts) -> Counts {
   for at, source in sources {
     invariant counts.saved == sources[..at].sum(done => withheld(done.messages, parts, false))
     invariant counts.lost == sources[..at].sum(done => withheld(done.messages, parts, true))
+    invariant counts.messages == sources[..at].sum(done => done.messages.size)
 
     counts.add_channel(source.messages, parts, everyone.difference(source.channel.subscribers))
   }
@@ -49,6 +51,7 @@ pub fn measure(sources: [History], parts: Parts) -> Counts {
 fn Counts.add_channel(edit self, messages: [PastMessage], parts: Parts, newcomers: Set<PersonId>) {
   claim @saved == old @saved + withheld(messages, parts, false)
   claim @lost == old @lost + withheld(messages, parts, true)
+  claim @messages == old @messages + messages.size
   claim if (old self).is_possible() { @is_possible() }
 
   for at, message in messages {
