@@ -1,6 +1,7 @@
+import json
 import tasks
 import server/scenarios { TestClient, anonymous, day, kill, move_clock, start }
-import ./scenes { invited, joined, new_channel, signed_in, with_server }
+import ./scenes { invited, joined, new_channel, new_thread, signed_in, with_server, write_in }
 
 with scenarios
 
@@ -58,6 +59,56 @@ test "an invitation ends when its invitee is shut out" {
     code = invited(boss, "ann")
     expect boss.delete("/people/ann").status() == 204
     expect join_status(code) == 403
+  })
+}
+
+// Cy was in an open channel and a private one, and started a thread in which Ann has since replied.
+data Leaver { boss: TestClient, ann: TestClient, cy: TestClient, ids: Ids }
+data Ids { open: Text, private: Text, thread: Text }
+
+fn shut_out_cy() -> Leaver {
+  boss = signed_in("boss")
+  (ann, cy) = (joined(boss, "ann"), joined(boss, "cy"))
+  open = new_channel(boss, "billing", ["ann", "cy"])
+  private = new_channel(boss, "audit", ["ann", "cy"], is_private: true)
+  thread = new_thread(cy, open, "tax")
+  expect boss.delete("/people/cy").status() == 204
+  for _ in 0..2 { write_in(ann, thread) }
+  Leaver { boss, ann, cy, ids: Ids { open, private, thread } }
+}
+
+test "someone who is shut out isn't listed or added to channels, but keeps their name" {
+  with_server(() => {
+    Leaver { boss, ann, ids, .. } = shut_out_cy()
+    expect ann.get("/people").json_at("people") == `["ann","boss"]`
+    for name in ["cy", "CY", "nobody"] {
+      for id in [ids.open, ids.private] {
+        expect boss.put("/channels/{id}/members/{name}", "").status() == 404
+      }
+
+      body = json.object().put("name", "new").put("is_private", false).put("members", [name])
+      refusal = boss.post("/channels", body.finish())
+      expect refusal.status() == 400 and refusal.body.contains("has an unknown name")
+    }
+
+    expect invite_status(boss, "cy") == 409
+    expect ann.post("/threads/{ids.thread}/open", "").text_at("messages.0.author") == "cy"
+  })
+}
+
+fn invite_status(admin: TestClient, name: Str) -> Int {
+  admin.post("/people", json.object().put("name", name).finish()).status()
+}
+
+test "there's room for 2,000 people who aren't shut out" {
+  set_time_limit(2m)
+  with_server(() => {
+    boss = signed_in("boss")
+    for number in 1..2_000 { _ = invited(boss, "p{number}") }
+    expect invite_status(boss, "ann") == 507
+    expect boss.delete("/people/p1").status() == 204
+    expect invite_status(boss, "ann") == 201
+    expect invite_status(boss, "bo") == 507
   })
 }
 
