@@ -1,6 +1,6 @@
 import json
 import tasks
-import server/scenarios { TestClient, anonymous, day, kill, move_clock, start }
+import server/scenarios { Reply, TestClient, anonymous, day, kill, move_clock, start }
 import ./scenes { invited, joined, new_channel, new_thread, signed_in, with_server, write_in }
 
 with scenarios
@@ -131,7 +131,7 @@ test "an administrator who has left is shut out, and so is whoever holds their u
 }
 
 type Who = boss | chief | ann | bo
-type Action = invite | shut_out
+type Action = invite | shut_out | add_to_old | add_to_new
 type Step = by_boss(Action, Who) | by_chief(Action, Who) | join(Who) | restart
 type Steps = List<Step> where it.size <= 10
 
@@ -140,13 +140,24 @@ data Roll {
   clients: Map<Who, TestClient>,
   codes: Map<Who, (Text, Who)> = Map(),
   left: Set<Who> = Set(),
+  channels: Map<Text, Set<Who>>,  // the members of each, which are all private
+}
+
+fn Roll.is_here(self, who: Who) -> Bool {
+  (@clients.has(who) or @codes.has(who)) and not @left.has(who)
 }
 
 fn Roll.act(edit self, admin: Who, action: Action, who: Who) {
   client = copy (@clients.get(admin) else panic("administrators are there from the start"))
+  oldest = copy @channels.keys()[0]
   reply = match action {
     :invite => client.post("/people", json.object().put("name", who.name).finish())
     :shut_out => client.delete("/people/{who.name}")
+    :add_to_old => client.put("/channels/{oldest}/members/{who.name}", "")
+    :add_to_new => {
+      body = json.object().put("name", "c{@channels.size}").put("is_private", true)
+      client.post("/channels", body.put("members", [who.name]).finish())
+    }
   }
 
   expect reply.status() == match action {
@@ -154,10 +165,38 @@ fn Roll.act(edit self, admin: Who, action: Action, who: Who) {
     :invite => if @clients.has(who) or @left.has(who) { 409 } else { 201 }
     :shut_out if who == admin => 403
     :shut_out => if @clients.has(who) or @codes.has(who) { 204 } else { 404 }
+    :add_to_old => if @is_here(who) { 204 } else { 404 }
+    :add_to_new => if @is_here(who) { 201 } else { 400 }
   }
 
-  if reply.status() == 201 { @codes[who] = (reply.text_at("code"), admin) }
-  if reply.status() == 204 { @left.add(who) }
+  if reply.status() >= 400 { return }
+  match action {
+    :invite => @codes[who] = (reply.text_at("code"), admin)
+    :shut_out => {
+      @left.add(who)
+      for _, edit members in @channels { members.swap_remove(who) }
+    }
+    :add_to_old => @channels.get_or_insert(oldest, Set()).add(who)
+    :add_to_new => @channels[reply.text_at("id")] = Set.of([who])
+  }
+}
+
+fn names_in(reply: Reply, list: Str) -> List<Text> {
+  json.parse(reply.body).at(list).items().list().map(name => name.text())
+}
+
+fn sorted_names(people: [Who]) -> List<Text> { people.map(who => "{who.name}").sorted() }
+
+fn Roll.expect_same_lists(self) {
+  admin = @clients.get(if @left.has(:boss) { Who.chief } else { :boss }) else panic("one is left")
+  expect names_in(admin.get("/people"), "people")
+    == sorted_names(Who.all.filter(it => @is_here(it)))
+  for id, members in @channels {
+    channel = admin.get("/channels/{id}")
+    for list in ["members", "subscribers"] {
+      expect names_in(channel, list) == sorted_names(members.keys())
+    }
+  }
 }
 
 fn Roll.join(edit self, who: Who) {
@@ -170,11 +209,18 @@ fn Roll.join(edit self, who: Who) {
   }
 }
 
-test "whoever leaves has no way back in, and everyone else keeps theirs" (steps: Steps) {
+test "whoever leaves has no way in and is in no list, and everyone else keeps their place" (
+  steps: Steps,
+) {
   set_time_limit(5m)
   with_server(() => {
     restart_with_admin("chief")
-    var roll = Roll { clients: Map.of([Who.boss, :chief], who => (who, signed_in(who.name))) }
+    audit = new_channel(signed_in("boss"), "audit", ["boss", "chief"], is_private: true)
+    var roll = Roll {
+      clients: Map.of([Who.boss, :chief], who => (who, signed_in(who.name))),
+      channels: Map.of([audit], id => (copy id, Set.of([Who.boss, :chief]))),
+    }
+
     roll.act(:boss, :invite, :ann)
     for step in steps {
       match step {
@@ -183,6 +229,8 @@ test "whoever leaves has no way back in, and everyone else keeps theirs" (steps:
         :join(who) => roll.join(who)
         :restart => restart_with_admin("boss")
       }
+
+      roll.expect_same_lists()
     }
 
     for who in Who.all { roll.join(who) }
