@@ -1,9 +1,7 @@
 # Notes
 
 ## Open questions
-- **What else should happen to someone who is shut out?** Here it can't be undone. They stay in
-  `GET /people`, can be added to channels and take up one of the 2,000 places. Replies in open
-  threads that they wrote in or followed still count as deliveries to them.
+- **What else should happen to someone who is shut out?** Here it can't be undone.
 
 ## Rules that must always hold
 1. A proposal's counts of saved and lost deliveries are exact for the period that it replayed.
@@ -65,7 +63,12 @@
   text. They can also add themselves as a member, and nobody is told.
 - An administrator can shut out anyone but themselves, even another administrator. That also ends
   the unused invitations that were made for that person, or by them.
-- The limits are 2,000 people, 50,000 threads in a channel, and for a thread a title of 200
-  characters and five labels. A message has up to 8,000 characters, and a request's body 128 KiB. A
-  replay that an administrator asks for gets a minute and 1 GiB, and fails if it needs more. A
-  review's channels share that minute, or five at night.
+- Someone who is shut out is taken off their channels, isn't listed and can't be added to one. Their
+  name stays taken, and stays on what they wrote. Replies in open threads that they wrote in or
+  followed are still delivered to them, and count in a replay.
+- There can be 2,000 people who aren't shut out, whether or not they've joined yet, and 10,000 in
+  all. Going over either gets 507 `full`.
+- The other limits are 50,000 threads in a channel, and for a thread a title of 200 characters and
+  five labels. A message has up to 8,000 characters, and a request's body 128 KiB. A replay that an
+  administrator asks for gets a minute and 1 GiB, and fails if it needs more. A review's channels
+  share that minute, or five at night.

@@ -5,6 +5,7 @@ import json { Json }
 import server/http { Created, Reply, Request, Response, SignedIn, Staff }
 import server/verbs { Verbs }
 import ./access { Viewer }
+import ./people
 import ./slug { Slug }
 import ./state { Channel, ChannelName, PersonId, State, database }
 
@@ -74,7 +75,8 @@ fn create(admin: Staff<Text>, request: Request, new: NewChannel) -> Response {
   database.write(request, admin, (state, tx) => {
     var members = Set<PersonId>()
     for name in new.members {
-      members.add(error.check_field("members", state.person_named(name), "has an unknown name"))
+      person = people.find_present(state, tx, name)
+      members.add(error.check_field("members", person, "has an unknown name"))
     }
 
     id = tx.new_id()
@@ -89,10 +91,10 @@ fn create(admin: Staff<Text>, request: Request, new: NewChannel) -> Response {
 }
 
 fn add_member(admin: Staff<Text>, request: Request, id: Str, name: Str) -> Response {
-  database.write(request, admin, (state, _) => {
+  database.write(request, admin, (state, tx) => {
     var channel = error.found(state.channels.get(id))
     channel.check_in_use()
-    channel.add_member(error.found(state.person_named(name)))
+    channel.add_member(error.found(people.find_present(state, tx, name)))
     state.channels.put(id, channel)
     http.empty(204)
   })

@@ -20,8 +20,6 @@ import ./state { admin_role, database }
 import ./suggestions
 import ./threads
 
-const max_people = 2_000
-
 // A message has up to 8,000 characters, and JSON may escape each as twelve bytes.
 const max_body = 128 << 10
 
@@ -48,7 +46,7 @@ fn main() {
 
   // Check the settings first, since opening the data may upgrade it, and that can't be undone.
   http_config.validate(host)
-  options = saved_state.Options { members: members.Options { max_members: max_people } }
+  options = saved_state.Options { members: members.Options { max_members: people.max_people } }
   with saved_state.Store = saved_state_disk.open(database, options) {
     members.add_admin_from_env_with(
       "ADMIN_NAME",

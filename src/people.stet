@@ -4,11 +4,16 @@ import json { Json }
 import server/account
 import server/auth
 import server/http { Anyone, NoLimit, Request, Response, SignedIn, Staff }
-import server/members
+import server/members { Members }
 import server/password_reset
+import server/saved_state { Tx }
 import server/verbs { Verbs }
 import ./slug { Slug }
-import ./state { Channel, Channels, PersonId, database }
+import ./state { Channel, Channels, PersonId, State, database }
+
+// Someone is "present" from their invitation on, except while they're shut out.
+const max_present = 2_000
+pub const max_people = 10_000
 
 pub fn add_routes(edit router: http.Router<Text>) {
   router.read("GET /people", list)
@@ -23,12 +28,27 @@ pub fn add_routes(edit router: http.Router<Text>) {
   })
 }
 
+fn is_present(accounts: Members, id: Str) -> Bool { accounts.get(id)?.disabled == false }
+
+pub fn find_present(state: State, tx: Tx, name: Str) -> PersonId? {
+  (account_id, person) = try state.people.find(it => it.name, name.lower_ascii())
+  if is_present(tx.members, account_id) { person.id } else { none }
+}
+
+// Call this after adding someone. If it fails, the whole change is undone.
+fn check_room(tx: Tx) {
+  if tx.members.list().items.count(member => not member.disabled) > max_present {
+    fail error.new(507, "there's room for 2,000 people who aren't shut out", code: "full")
+  }
+}
+
 data People is Json { people: List<Text> }
 
 fn list(_: SignedIn<Text>, request: Request) -> People {
-  database.read(request, state => {
-    People { people: state.people.all_by(it => it.name).values().map(person => person.name) }
-  })
+  everyone = database.read(request, state => state.people.all_by(it => it.name).to_list())
+  accounts = database.members()
+  present = everyone.filter(((account_id, _)) => is_present(accounts, account_id))
+  People { people: present.map(((_, person)) => person.name) }
 }
 
 data Invitee is Json { name: Slug }
@@ -41,7 +61,11 @@ fn invite(admin: Staff<Text>, request: Request, invitee: Invitee) -> Response {
     member = password_reset.invite_by_hand(edit tx, invitee.name, code, permission, database)
 
     // Someone who hasn't joined yet may be invited again, as when their code has expired.
-    if not state.people.has(member.id) { state.add_person(member.id, member.name) }
+    if not state.people.has(member.id) {
+      state.add_person(member.id, member.name)
+      check_room(tx)
+    }
+
     state.inviters.put(member.id, admin.id)
     tx.mark_response_secret()
     http.json_with_token(201, "code", code)
@@ -84,7 +108,7 @@ fn join(_: Anyone<NoLimit>, request: Request) -> Response {
   password_reset.finish(request, code, password, database, (draft, member) => {
     // Whoever made a code can use it, so it mustn't outlast them.
     if draft.state.inviters.get(member.id) is some(inviter) {
-      if draft.tx.members.get(inviter)?.disabled != false { fail error.forbidden(code: "bad_code") }
+      if not is_present(draft.tx.members, inviter) { fail error.forbidden(code: "bad_code") }
       draft.state.inviters.remove(member.id)
     }
 
