@@ -1,7 +1,7 @@
 # Notes
 
 ## Open questions
-- **What else should happen to someone who is shut out?** Here it can't be undone.
+None.
 
 ## Rules that must always hold
 1. A proposal's counts of saved and lost deliveries are exact for the period that it replayed.
@@ -16,6 +16,8 @@
 9. Someone's unread count for a thread is the number of its deliveries that they haven't opened.
 10. A review never proposes a merger whose `added` is over a tenth of its `deliveries`.
 11. A proposal's counts cover its whole period. A replay is never cut short to fit.
+12. Someone who is shut out can do nothing until an administrator lets them back, and letting them
+    back revives no old session, code or private membership.
 
 ## Other rules
 - A thread's first label is its main topic, and decides where it goes. Only main topics are grouped.
@@ -51,7 +53,8 @@
 - A replaced channel takes no posts or subscribers, and names its successors in `replaced_by`. Posts
   aren't rerouted by label: a new channel's `topics` are only a guide.
 - A private channel that has been replaced can be seen by its members at that time, even if they're
-  later taken off every part. They see its name, topics, members and successors' ids.
+  later taken off every part. They see its name, topics, members and successors' ids. That ends
+  if they're shut out, and they leave its list of members when they're let back.
 - Someone who is taken off a private channel stops receiving its threads, even those that they wrote
   in or followed. They receive those again if they're put back.
 - Nobody is sent their own message. Replying doesn't clear unread marks, and a writer can't leave a
@@ -66,8 +69,10 @@
 - Someone who is shut out is taken off their channels, isn't listed and can't be added to one. Their
   name stays taken, and stays on what they wrote. Replies in open threads that they wrote in or
   followed are still delivered to them, and count in a replay.
+- Someone who is let back has their password, role and unread marks, and no subscription or private
+  channel. If they had never joined, they need a new invitation.
 - There can be 2,000 people who aren't shut out, whether or not they've joined yet, and 10,000 in
-  all. Going over either gets 507 `full`.
+  all. Going over either gets 507 `full`. An administrator from `ADMIN_NAME` is added even so.
 - The other limits are 50,000 threads in a channel, and for a thread a title of 200 characters and
   five labels. A message has up to 8,000 characters, and a request's body 128 KiB. A replay that an
   administrator asks for gets a minute and 1 GiB, and fails if it needs more. A review's channels

@@ -64,6 +64,7 @@ repeated opening or invitation then gets 409 `already_done`, so send it with a n
 |-|-|-|
 | `POST /people` | `name` | Returns an invitation's `code`, good for a week |
 | `DELETE /people/:name` | | Shuts out someone who has left, even another administrator |
+| `PUT /people/:name` | | Lets them back in, with no subscription or private channel |
 | `POST /channels` | `name`, `is_private`, `members?` | Members start as subscribers |
 | `PUT`, `DELETE /channels/:id/members/:name` | | |
 | `POST /reviews` | `weeks?`, `until?` | Looks for splits and mergers now, over 1 to 12 weeks (4) |
@@ -135,7 +136,8 @@ administrator changes a private channel's members, and a channel has at most 50,
 
 These are only tested:
 
-- Signing in, shutting people out, and who may change a subscription or add a follower.
+- Signing in, shutting people out and letting them back, the limits on people, and who may change a
+  subscription or add a follower.
 - That a post saves the text that was sent, and that opening marks just the messages that it shows.
 - Grouping topics, choosing what to propose, which replays are over the limit, the nightly review
   and the notices of suggested subscriptions.

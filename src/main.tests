@@ -50,6 +50,7 @@ fn set_up(name: Str) -> Customer {
     staff_only: [
       "POST /people",
       "DELETE /people/:name",
+      "PUT /people/:name",
       "POST /channels",
       "/channels/:id/members/*",
       "/proposals/*",

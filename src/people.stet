@@ -19,6 +19,7 @@ pub fn add_routes(edit router: http.Router<Text>) {
   router.read("GET /people", list)
   router.write("POST /people", invite)
   router.write("DELETE /people/:name", disable)
+  router.write("PUT /people/:name", let_back)
   router.write("POST /logout", log_out)
 
   // These hash a password, so they get a longer time limit.
@@ -35,7 +36,7 @@ pub fn find_present(state: State, tx: Tx, name: Str) -> PersonId? {
   if is_present(tx.members, account_id) { person.id } else { none }
 }
 
-// Call this after adding someone. If it fails, the whole change is undone.
+// Call this after adding someone or letting them back. If it fails, the whole change is undone.
 fn check_room(tx: Tx) {
   if tx.members.list().items.count(member => not member.disabled) > max_present {
     fail error.new(507, "there's room for 2,000 people who aren't shut out", code: "full")
@@ -80,26 +81,52 @@ fn disable(admin: Staff<Text>, request: Request, name: Str) -> Response {
     // `as_staff` wouldn't cover another administrator. The caller stays, so one is always left.
     if account_id == admin.id { fail error.forbidden("you can't shut yourself out") }
     members.disable(edit tx, account_id, members.allowed_by_app(), database)
-    take_off_all(edit state.channels, person.id)
+    in_use = state.channels.all_by(it => it.name).keys()
+    take_off(edit state.channels, in_use, person.id)
     http.empty(204)
   })
 }
 
-fn take_off_all(edit channels: Channels, person: PersonId) {
+// They get back their password and their role, and nothing else.
+fn let_back(admin: Staff<Text>, request: Request, name: Str) -> Response {
+  database.write(request, admin, (state, tx) => {
+    (account_id, person) = error.found(state.people.find(it => it.name, name.lower_ascii()))
+    if is_present(tx.members, account_id) { return http.empty(204) }
+    members.enable(edit tx, account_id, members.allowed_by_app(), database)
+    check_room(tx)
+
+    // `join` has been refusing the codes that they made. Ending an invitee's sessions ends theirs.
+    for (invitee, inviter) in state.inviters.all().to_list() {
+      if inviter != account_id { continue }
+      members.end_sessions(edit tx, invitee, members.allowed_by_app(), database)
+      state.inviters.remove(invitee)
+    }
+
+    // Replaced channels still have them, and so may any that an older version added them to.
+    var holding = List<Text>()
+    for row in state.channels.all() {
+      if row.value().has_member(person.id) { holding.push(row.key()) }
+    }
+
+    take_off(edit state.channels, holding, person.id)
+    http.empty(204)
+  })
+}
+
+fn take_off(edit channels: Channels, ids: [Text], person: PersonId) {
   claim every id: Text { is_same_channel((old channels).row(id), channels.row(id)) }
 
-  for id in channels.all_by(it => it.name).keys() {
+  for id in ids {
     _ = channels.update(id, channel => channel.remove_member(person))
   }
 }
 
-// Its members and subscribers may differ, unless it has been replaced.
+// Its members and subscribers may differ.
 spec fn is_same_channel(was: Channel?, now: Channel?) -> Bool {
   earlier = was else return now is none
   now is some(later)
     and later.replaced_by == earlier.replaced_by
     and (later.access is :open) == (earlier.access is :open)
-    and (earlier.is_in_use() or identical(later, earlier))
 }
 
 // The library limits the guessing of codes and passwords, here and in `log_in`.

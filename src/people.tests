@@ -1,7 +1,10 @@
 import json
 import tasks
 import server/scenarios { Reply, TestClient, anonymous, day, kill, move_clock, start }
-import ./scenes { invited, joined, new_channel, new_thread, signed_in, with_server, write_in }
+import ./scenes {
+  drafted, fraud_and_tax, invited, joined, new_channel, new_thread, signed_in, with_server,
+  write_in,
+}
 
 with scenarios
 
@@ -96,6 +99,55 @@ test "someone who is shut out isn't listed or added to channels, but keeps their
   })
 }
 
+fn log_in_status(name: Str) -> Int {
+  anonymous().post("/login", "name={name}&password={name}+password", :form).status()
+}
+
+test "someone who is let back has their password and their replies, but no session or channel" {
+  with_server(() => {
+    Leaver { boss, ann, cy: old_session, ids } = shut_out_cy()
+    kill()
+    start([])
+    expect ann.put("/people/cy", "").status() == 403 and log_in_status("cy") == 403
+    expect boss.put("/people/nobody", "").status() == 404
+    expect boss.put("/people/cy", "").status() == 204
+    expect old_session.get("/people").status() == 401
+
+    cy = signed_in("cy")
+    expect cy.get("/people").json_at("people") == `["ann","boss","cy"]`
+    expect cy.get("/channels").int_at("channels.size") == 1
+    expect cy.get("/channels/{ids.open}").json_at("subscribers") == `["ann"]`
+    expect cy.get("/channels/{ids.private}").status() == 404
+    inbox = cy.get("/inbox")
+    expect inbox.int_at("threads.size") == 1 and inbox.text_at("threads.0.id") == ids.thread
+    expect inbox.int_at("threads.0.unread") == 2
+    expect invite_status(cy, "di") == 403
+  })
+}
+
+test "someone who is let back can't see a private channel that was replaced while they were in it" {
+  with_server(() => {
+    boss = signed_in("boss")
+    (ann, _) = (joined(boss, "ann"), joined(boss, "cy"))
+    audit = new_channel(boss, "audit", ["ann", "cy"], is_private: true)
+    expect boss.post("{drafted(boss, fraud_and_tax(audit))}/accept", `{}`).status() == 200
+    expect boss.delete("/people/cy").status() == 204 and boss.put("/people/cy", "").status() == 204
+    expect signed_in("cy").get("/channels/{audit}").status() == 404
+    expect ann.get("/channels/{audit}").json_at("members") == `["ann"]`
+  })
+}
+
+test "someone who is let back before they had joined needs a new invitation" {
+  with_server(() => {
+    boss = signed_in("boss")
+    code = invited(boss, "ann")
+    expect boss.delete("/people/ann").status() == 204
+    expect boss.put("/people/ann", "").status() == 204
+    expect join_status(code) == 403
+    expect join_status(invited(boss, "ann")) == 204
+  })
+}
+
 fn invite_status(admin: TestClient, name: Str) -> Int {
   admin.post("/people", json.object().put("name", name).finish()).status()
 }
@@ -109,6 +161,21 @@ test "there's room for 2,000 people who aren't shut out" {
     expect boss.delete("/people/p1").status() == 204
     expect invite_status(boss, "ann") == 201
     expect invite_status(boss, "bo") == 507
+    expect boss.put("/people/p1", "").status() == 507
+    expect not names_in(boss.get("/people"), "people").has("p1")
+    expect boss.put("/people/p2", "").status() == 204 and invite_status(boss, "p2") == 201
+
+    // Only one of several requests gets the last place.
+    expect boss.delete("/people/p2").status() == 204
+    _ = simulate(only: [], () => {
+      tasks.all(
+        () => boss.put("/people/p1", ""),
+        () => boss.put("/people/p2", ""),
+        () => invite_status(boss, "bo"),
+      )
+    })
+
+    expect boss.get("/people").int_at("people.size") == 2_000
   })
 }
 
@@ -127,6 +194,31 @@ test "an administrator who has left is shut out, and so is whoever holds their u
     expect boss.put("/channels/{audit}/members/boss", "").status() == 401
     expect join_status(code) == 403
     expect join_status(invited(chief, "ann")) == 204
+  })
+}
+
+test "an administrator who is let back has their role, but their old codes stay ended" {
+  with_server(() => {
+    restart_with_admin("di")
+    boss = signed_in("boss")
+    (ended, kept) = (invited(signed_in("di"), "eve"), invited(boss, "ann"))
+    expect boss.delete("/people/di").status() == 204 and boss.put("/people/di", "").status() == 204
+    refusal = anonymous().post("/join", "code={ended}&password=eve+password", :form)
+    expect refusal.status() == 403 and refusal.text_at("error") == "bad_code"
+    expect join_status(invited(signed_in("di"), "eve")) == 204
+    expect join_status(kept) == 204
+  })
+}
+
+test "an ended code doesn't work while its maker is being let back" {
+  with_server(() => {
+    restart_with_admin("di")
+    (boss, code) = (signed_in("boss"), invited(signed_in("di"), "eve"))
+    expect boss.delete("/people/di").status() == 204
+    _ = simulate(only: [], () => {
+      expect tasks.all(() => join_status(code), () => boss.put("/people/di", "").status())
+        == (403, 204)
+    })
   })
 }
 

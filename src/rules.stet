@@ -67,8 +67,9 @@ pub State is saved_state.Stored {
     kept_labels_stand = tx.keeps_rule("a thread's labels never change", labels_stand)
     proved require kept_labels_stand
 
-    none_stranded = channels.all_changes(before.channels, (id, _, now) => {
-      now is some(channel) and (channel.is_in_use() or after.thread_count(id) == 0)
+    none_stranded = channels.all_changes(before.channels, (id, was, now) => {
+      later = now else return false
+      later.is_in_use() or was?.is_in_use() == false or after.thread_count(id) == 0
     })
 
     kept_none_stranded = tx.keeps_rule(

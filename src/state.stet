@@ -60,6 +60,10 @@ pub fn Channel.check_in_use(self) {
   }
 }
 
+pub fn Channel.has_member(self, person: PersonId) -> Bool {
+  @subscribers.has(person) or (@access is :private(members) and members.has(person))
+}
+
 pub fn Channel.add_member(edit self, person: PersonId) {
   if edit @access is :private(members) { members.add(person) }
   @subscribers.add(person)
