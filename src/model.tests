@@ -21,6 +21,7 @@ type Step =
   | in_channel(Who, InChannel, u8)
   | split(u8)
   | merge(u8)
+  | leave_and_return(Who)
   | restart
 
 type Steps = List<Step> where it.size <= 14
@@ -199,6 +200,15 @@ fn Model.take_step(edit self, step: Step) {
         @accept(proposal, pair, _ => 0)
       } else {
         expect proposal.text_at("error") == "different_access"
+      }
+    }
+    :leave_and_return(who) => {
+      expect @boss.delete("/people/{who.name}").status() == 204
+      expect @boss.put("/people/{who.name}", "").status() == 204
+      @clients[Int(who)] = signed_in(who.name)
+      for edit channel in @channels {
+        channel.members.swap_remove(who)
+        channel.subscribers.swap_remove(who)
       }
     }
     :restart => {

@@ -223,20 +223,33 @@ test "an ended code doesn't work while its maker is being let back" {
 }
 
 type Who = boss | chief | ann | bo
-type Action = invite | shut_out | add_to_old | add_to_new
+type Action = invite | shut_out | let_back | add_to_old | add_to_new
 type Step = by_boss(Action, Who) | by_chief(Action, Who) | join(Who) | restart
 type Steps = List<Step> where it.size <= 10
 
-// What the server should know of its people. `codes` has each unused one, and who it's from.
+// What the server should know of its people. `codes` has each that still works, and who it's from.
 data Roll {
   clients: Map<Who, TestClient>,
+  invitees: Set<Who> = Set(),
   codes: Map<Who, (Text, Who)> = Map(),
   left: Set<Who> = Set(),
+  ended_codes: List<Text> = [],
+  ended_sessions: List<TestClient> = [],
   channels: Map<Text, Set<Who>>,  // the members of each, which are all private
 }
 
-fn Roll.is_here(self, who: Who) -> Bool {
-  (@clients.has(who) or @codes.has(who)) and not @left.has(who)
+fn Roll.is_known(self, who: Who) -> Bool { @clients.has(who) or @invitees.has(who) }
+fn Roll.is_here(self, who: Who) -> Bool { @is_known(who) and not @left.has(who) }
+
+fn Roll.shut_out(edit self, who: Who) {
+  @left.add(who)
+  for _, edit members in @channels { members.swap_remove(who) }
+  if @clients.get(who) is some(client) { @ended_sessions.push(copy client) }
+  for invitee, (code, inviter) in copy @codes {
+    if who != invitee and who != inviter { continue }
+    @ended_codes.push(code)
+    _ = @codes.swap_remove(invitee)
+  }
 }
 
 fn Roll.act(edit self, admin: Who, action: Action, who: Who) {
@@ -245,6 +258,7 @@ fn Roll.act(edit self, admin: Who, action: Action, who: Who) {
   reply = match action {
     :invite => client.post("/people", json.object().put("name", who.name).finish())
     :shut_out => client.delete("/people/{who.name}")
+    :let_back => client.put("/people/{who.name}", "")
     :add_to_old => client.put("/channels/{oldest}/members/{who.name}", "")
     :add_to_new => {
       body = json.object().put("name", "c{@channels.size}").put("is_private", true)
@@ -256,17 +270,21 @@ fn Roll.act(edit self, admin: Who, action: Action, who: Who) {
     _ if @left.has(admin) => 401
     :invite => if @clients.has(who) or @left.has(who) { 409 } else { 201 }
     :shut_out if who == admin => 403
-    :shut_out => if @clients.has(who) or @codes.has(who) { 204 } else { 404 }
+    :shut_out | :let_back => if @is_known(who) { 204 } else { 404 }
     :add_to_old => if @is_here(who) { 204 } else { 404 }
     :add_to_new => if @is_here(who) { 201 } else { 400 }
   }
 
   if reply.status() >= 400 { return }
   match action {
-    :invite => @codes[who] = (reply.text_at("code"), admin)
-    :shut_out => {
-      @left.add(who)
-      for _, edit members in @channels { members.swap_remove(who) }
+    :invite => {
+      @invitees.add(who)
+      @codes[who] = (reply.text_at("code"), admin)
+    }
+    :shut_out => @shut_out(who)
+    :let_back => {
+      if @left.has(who) and @clients.has(who) { @clients[who] = signed_in(who.name) }
+      @left.swap_remove(who)
     }
     :add_to_old => @channels.get_or_insert(oldest, Set()).add(who)
     :add_to_new => @channels[reply.text_at("id")] = Set.of([who])
@@ -279,8 +297,12 @@ fn names_in(reply: Reply, list: Str) -> List<Text> {
 
 fn sorted_names(people: [Who]) -> List<Text> { people.map(who => "{who.name}").sorted() }
 
+fn Roll.some_admin(self) -> Who {
+  if @left.has(:boss) { :chief } else { :boss }
+}
+
 fn Roll.expect_same_lists(self) {
-  admin = @clients.get(if @left.has(:boss) { Who.chief } else { :boss }) else panic("one is left")
+  admin = @clients.get(@some_admin()) else panic("administrators are there from the start")
   expect names_in(admin.get("/people"), "people")
     == sorted_names(Who.all.filter(it => @is_here(it)))
   for id, members in @channels {
@@ -292,18 +314,23 @@ fn Roll.expect_same_lists(self) {
 }
 
 fn Roll.join(edit self, who: Who) {
-  (code, inviter) = copy (@codes.get(who) else return)
-  reply = anonymous().post("/join", "code={code}&password={who.name}+password", :form)
-  expect reply.status() == if @left.has(who) or @left.has(inviter) { 403 } else { 204 }
-  if reply.status() == 204 {
-    _ = @codes.swap_remove(who)
-    @clients[who] = signed_in(who.name)
+  (code, _) = copy (@codes.get(who) else return)
+  expect anonymous().post("/join", "code={code}&password={who.name}+password", :form).status()
+    == 204
+  _ = @codes.swap_remove(who)
+  @clients[who] = signed_in(who.name)
+}
+
+fn Roll.expect_same_access(self) {
+  for code in @ended_codes { expect join_status(code) == 403 }
+  for client in @ended_sessions { expect client.get("/people").status() == 401 }
+  for who, client in @clients {
+    expect (client.get("/people").status(), log_in_status(who.name))
+      == if @left.has(who) { (401, 403) } else { (200, 200) }
   }
 }
 
-test "whoever leaves has no way in and is in no list, and everyone else keeps their place" (
-  steps: Steps,
-) {
+test "whoever leaves is out until they're let back, and what ended stays ended" (steps: Steps) {
   set_time_limit(5m)
   with_server(() => {
     restart_with_admin("chief")
@@ -325,12 +352,12 @@ test "whoever leaves has no way in and is in no list, and everyone else keeps th
       roll.expect_same_lists()
     }
 
+    roll.expect_same_access()
+    for who in Who.all { roll.act(roll.some_admin(), :let_back, who) }
     for who in Who.all { roll.join(who) }
-    for who, client in roll.clients {
-      login = anonymous().post("/login", "name={who.name}&password={who.name}+password", :form)
-      expect (client.get("/people").status(), login.status())
-        == if roll.left.has(who) { (401, 403) } else { (200, 200) }
-    }
+
+    roll.expect_same_lists()
+    roll.expect_same_access()
   })
 }
 
