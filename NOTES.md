@@ -43,8 +43,8 @@ None.
   them.
 - A replay takes what people wrote, followed and opened as it happened, up to when it's run. It
   credits a plan with nothing for people who have already unsubscribed.
-- If a channel's best partner would take their merger over the limit on a replay, a review goes on to
-  the next best. A plan gets `too_large` only if nothing else is wrong with it.
+- If a channel's best partner would take their merger over the limit on a replay, a review goes on
+  to the next best. A plan gets `too_large` only if nothing else is wrong with it.
 - The nightly review runs at midnight UTC, over the four weeks that ended a day before. It doesn't
   repeat a proposal for the same channels within four weeks of its making or its rejection.
 - A proposal is outdated after four weeks, or once one of its channels has been replaced.

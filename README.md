@@ -127,9 +127,9 @@ inputs, and sends what they return, is only tested.
   read, and each that they use at least half as much as their favorite. Adding up that use, and
   listing them as `dropped` accordingly, are only tested.
 
-The proofs take the store's word for how its tables work. Those of the unread counts and of `saved`
-and `lost` also rest on src/consistency.stet, which is proved of a new server and kept by every
-change. Nothing checks it of data that was saved some other way.
+The proofs take the store's word for how its tables work. Those of the unread counts and of a
+proposal's counts also rest on src/consistency.stet, which is proved of a new server and kept by
+every change. Nothing checks it of data that was saved some other way.
 
 These are checked on every write, and not proved: a person is never edited or removed, only an
 administrator changes a private channel's members, and a channel has at most 50,000 threads.
@@ -148,7 +148,7 @@ counts against its own tally, and slow/largest.sh does so at the limits.
 
 ## Speed
 
-In slow/largest.sh, splitting 50,000 threads takes up to about half a second, open or private, as does
-replaying 4 million deliveries. A message to 2,000 people takes 15 to 30 ms, and in slow/busy.sh so
-does the 3,000th reply to a thread that none of them has opened. In slow/huge.py, a replay at the
-limit takes about two seconds.
+In slow/largest.sh, splitting 50,000 threads takes up to about half a second, open or private, as
+does replaying 4 million deliveries. A message to 2,000 people takes 15 to 30 ms, and in
+slow/busy.sh so does the 3,000th reply to a thread that none of them has opened. In slow/huge.py, a
+replay at the limit takes about two seconds.
