@@ -1,10 +1,13 @@
 # Notes
 
 ## Open questions
-None.
+- Can a delivery that only a watch brought be `saved` or `lost`? It matters only for someone who has
+  since ended that watch and subscribed, and whom the split drops from that part. For now it can,
+  unless a suggested watch preserves it, since the counts go by the watches at the time of measuring.
 
 ## Rules that must always hold
-1. A proposal's counts of saved and lost deliveries are exact for the period that it replayed.
+1. A proposal's counts of saved and lost deliveries are exact for the period that it replayed, with
+   watches allowed for.
 2. Nobody stops receiving a thread that they wrote in or chose to follow, while they may read it.
 3. Every thread is in exactly one channel, and that channel is in use.
 4. A private channel is never merged into a wider one: it stays private, and moving a thread never
@@ -17,11 +20,22 @@ None.
 10. A review never proposes a merger whose `added` is over a tenth of its `deliveries`.
 11. A proposal's counts cover its whole period. A replay is never cut short to fit.
 12. Someone who is shut out can do nothing until an administrator lets them back, and letting them
-    back revives no old session, code or private membership.
+    back revives no old session, code, private membership or watch.
+13. Until their watch ends, a watcher gets every later message by others under that label exactly
+    once, through any splits and mergers.
+14. A watch never brings anything from a private channel to someone outside it.
 
 ## Other rules
 - A thread's first label is its main topic, and decides where it goes. Only main topics are grouped.
-  The other labels describe the thread.
+  The other labels describe the thread, and bring it to their watchers.
+- A watch is on one label in one channel, and lasts until its holder ends it, is taken off that
+  channel or is shut out. Subscribing and unsubscribing leave it alone. Starting or ending one is
+  refused as subscribing is, and only then for a malformed label.
+- Nobody can start another watch while they have 20 or more in that channel. An acceptance can take
+  them beyond 20, since it moves every watch in a replaced channel to each new one.
+- A delivery that only a watch brought counts in `deliveries`, in `useful` and toward the limit on a
+  replay. It plays no part in who reads a topic or a channel, who is dropped, or which watches are
+  suggested.
 - A topic's or a channel's readers are those who wrote, opened or answered at least a third of the
   messages in it that they wrote or received. Opening a message that wasn't delivered to you isn't
   recorded.
@@ -33,18 +47,28 @@ None.
   any topic of which they got five, and use it less than half as much as their favorite part. So
   someone who opened nothing keeps every part, as does anyone who wasn't a subscriber when it was
   proposed.
+- A split suggests up to ten watches for each person whom it drops from any part. They're the main
+  topics of the parts that the person keeps, ranked by the messages that they wrote or had a useful
+  delivery of, and then by name. A topic with none isn't suggested, and one that they already watch
+  may be. If they still subscribe on acceptance, they get those in every part that drops them.
+- A delivery isn't `saved` or `lost` if a suggested watch would preserve it, or one that the person
+  holds in the channel at the time of measuring. A proposal from before there were watches suggests
+  none, and keeps its counts.
 - A split is proposed if it saves at least one delivery for every four useful ones, and loses at most
   a quarter of the useful ones and a quarter as many as it saves.
 - A merger is proposed for two channels that each have one audience, if they share two thirds of
   their readers and it adds at most a tenth to their deliveries. It drops nobody, so it saves and
   loses nothing. A channel with no readers is never proposed for one.
+- A merger's `added` goes by today's subscriptions and watches, since both will apply to all of the
+  merged channel's threads.
 - A channel is "wider" than a private one if it has a reader that the private one lacks. A narrower
   one would cut writers off from their threads, so channels merge only if the same people may read
   them.
 - A replay takes what people wrote, followed and opened as it happened, up to when it's run. It
   credits a plan with nothing for people who have already unsubscribed.
-- If a channel's best partner would take their merger over the limit on a replay, a review goes on
-  to the next best. A plan gets `too_large` only if nothing else is wrong with it.
+- If a channel's best partner would take their merger over the limit on a replay, or add over a
+  tenth, a review goes on to the next best. A plan gets `too_large` only if nothing else is wrong
+  with it.
 - The nightly review runs at midnight UTC, over the four weeks that ended a day before. It doesn't
   repeat a proposal for the same channels within four weeks of its making or its rejection.
 - A proposal is outdated after four weeks, or once one of its channels has been replaced.
@@ -62,15 +86,16 @@ None.
 - Administrators manage private channels, but read their threads only as members. They come from
   `ADMIN_NAME`, so restart with a name that nobody has to add another.
 - An administrator may see the proposals for a private channel that they aren't in. A proposal shows
-  its main topics, its counts of messages and openings, and who ignores which part, but no title or
-  text. They can also add themselves as a member, and nobody is told.
+  its main topics, its counts of messages and openings, who ignores which part and which topics
+  those people use most, but no title or text. They can also add themselves as a member, and nobody
+  is told.
 - An administrator can shut out anyone but themselves, even another administrator. That also ends
   the unused invitations that were made for that person, or by them.
 - Someone who is shut out is taken off their channels, isn't listed and can't be added to one. Their
   name stays taken, and stays on what they wrote. Replies in open threads that they wrote in or
   followed are still delivered to them, and count in a replay.
-- Someone who is let back has their password, role and unread marks, and no subscription or private
-  channel. If they had never joined, they need a new invitation.
+- Someone who is let back has their password, role and unread marks, and no subscription, watch or
+  private channel. If they had never joined, they need a new invitation.
 - There can be 2,000 people who aren't shut out, whether or not they've joined yet, and 10,000 in
   all. Going over either gets 507 `full`. An administrator from `ADMIN_NAME` is added even so.
 - The other limits are 50,000 threads in a channel, and for a thread a title of 200 characters and
