@@ -50,6 +50,7 @@ repeated opening or invitation then gets 409 `already_done`, so send it with a n
 | `POST /login`, `POST /logout` | `name`, `password` to log in | |
 | `GET /people`, `GET /channels`, `GET /channels/:id` | | |
 | `PUT`, `DELETE /channels/:id/subscription` | | Subscribers receive every message |
+| `PUT`, `DELETE /channels/:id/watches/:topic` | | Watches a label. The channel's `watching` lists yours |
 | `GET /channels/:id/threads` | | Newest first, *paged* |
 | `POST /channels/:id/threads` | `title`, `topics`, `text` | The first label is the main topic |
 | `GET /threads/:id` | | Its channel, and your count of unread messages |

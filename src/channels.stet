@@ -1,13 +1,14 @@
-// The routes for channels, their members and their subscribers.
+// The routes for channels, their members, their subscribers and their watchers.
 import error
 import format
 import json { Json }
-import server/http { Created, Reply, Request, Response, SignedIn, Staff }
+import server/http { Created, Reply, Request, Response, SignedIn, Staff, WithSlashes }
 import server/verbs { Verbs }
 import ./access { Viewer }
 import ./people
 import ./slug { Slug }
 import ./state { Channel, ChannelName, PersonId, State, database }
+import ./watching
 
 pub fn add_routes(edit router: http.Router<Text>) {
   router.read("GET /channels", list)
@@ -17,6 +18,10 @@ pub fn add_routes(edit router: http.Router<Text>) {
   router.write("DELETE /channels/:id/members/:name", remove_member)
   router.write("PUT /channels/:id/subscription", subscribe)
   router.write("DELETE /channels/:id/subscription", unsubscribe)
+
+  // With the star, a label that has a slash gets 400 like any other malformed one.
+  router.write("PUT /channels/:id/watches/:topic*", watch)
+  router.write("DELETE /channels/:id/watches/:topic*", unwatch)
 }
 
 data Summary is Json { id: Text, name: Text, is_private: Bool, is_subscribed: Bool }
@@ -51,6 +56,7 @@ data Details is Json {
   members: List<Text>?,
   subscribers: List<Text>,
   topics: List<Slug>,
+  watching: List<Slug>,
   replaced_by: List<Text>,
 }
 
@@ -61,6 +67,7 @@ fn details(state: State, viewer: Viewer, id: Str) -> Details {
     members: if channel.access is :private(members) { state.names_of(members) } else { none },
     subscribers: state.names_of(channel.subscribers),
     topics: channel.topics,
+    watching: watching.listed(state.watches, id, viewer.id),
     replaced_by: channel.replaced_by,
   }
 }
@@ -135,6 +142,45 @@ fn set_subscription(
     }
 
     state.channels.put(id, channel)
+    http.empty(204)
+  })
+}
+
+fn watch(caller: SignedIn<Text>, request: Request, id: Str, topic: WithSlashes) -> Response {
+  set_watch(caller, request, id, topic.text, true)
+}
+
+fn unwatch(caller: SignedIn<Text>, request: Request, id: Str, topic: WithSlashes) -> Response {
+  set_watch(caller, request, id, topic.text, false)
+}
+
+fn set_watch(
+  caller: SignedIn<Text>,
+  request: Request,
+  id: Str,
+  topic: Str,
+  is_wanted: Bool,
+) -> Response {
+  database.write(request, caller, (state, tx) => {
+    viewer = access.writer_for(state, tx)
+    access.readable_channel(state, viewer, id).check_in_use()
+    label = error.check_field(
+      "topic",
+      Slug.of(topic),
+      "must be 1 to 32 lower-case letters, digits or hyphens",
+    )
+    if not is_wanted {
+      watching.end(edit state.watches, id, viewer.id, label)
+    } else if not watching.start(edit state.watches, id, viewer.id, label) {
+      // A 5xx failure would get an `x-request-id`, which counts everyone's requests, even those in
+      // private channels. So this is a reply.
+      full = error.new(507, code: "full")
+      return http.coded_errors(
+        request,
+        error.with_client_message(full, "there's room for 20 watches in a channel"),
+      )
+    }
+
     http.empty(204)
   })
 }

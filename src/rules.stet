@@ -20,6 +20,7 @@ pub State is saved_state.Stored {
       unread: _,
       proposals,
       suggestions: _,
+      watches: _,
     } = after
 
     // `add_person` numbers people by counting them.

@@ -55,6 +55,21 @@ pub fn read_thread(reader: TestClient, thread: Str) {
   expect reader.post("/threads/{thread}/open", "").status() == 200
 }
 
+pub fn watch(watcher: TestClient, channel: Str, topics: [Str]) {
+  for topic in topics {
+    expect watcher.put("/channels/{channel}/watches/{topic}", "").status() == 204
+  }
+}
+
+pub fn unwatch(watcher: TestClient, channel: Str, topic: Str) {
+  expect watcher.delete("/channels/{channel}/watches/{topic}").status() == 204
+}
+
+// Returns the list as JSON.
+pub fn watching_in(watcher: TestClient, channel: Str) -> Text {
+  watcher.get("/channels/{channel}").json_at("watching")
+}
+
 // A channel in which the boss has started five threads on tax, which Ann read, and five on fraud,
 // which Bo read.
 pub data Billing {

@@ -131,6 +131,10 @@ pub UnreadIndexes is store.Indexes<(Int, Text), Unread> {
 // What a split or a merger did for one person in one new channel. It's kept until they dismiss it.
 pub type Suggestion = subscribe | skip
 
+// The labels that one person watches in one channel. A split copies these to each of its parts, and
+// each post reads all of its channel's, so they're shared and are never packed.
+pub type Watched = Frozen<Set<Slug>>
+
 pub type State {
   // By account id.
   pub people: store.Table<Text, Person, store.InMemory, PersonIndexes> = store.Table(),
@@ -148,6 +152,8 @@ pub type State {
   pub proposals: store.Table<Text, Proposal> = store.Table(),
   // By person and channel.
   pub suggestions: store.Table<(Int, Text), Suggestion> = store.Table(),
+  // By channel and person.
+  pub watches: store.Table<(Text, Int), Watched> = store.Table(),
 }
 
 pub State is store.Tables
@@ -159,6 +165,7 @@ pub type Placements = store.Table<Text, Placement, store.InMemory, PlacementInde
 pub type Messages = store.Table<(Text, Int), Message, store.OnDisk>
 pub type Texts = store.Table<(Text, Int), MessageText, store.OnDisk>
 pub type UnreadMarks = store.Table<(Int, Text), Unread, store.OnDisk, UnreadIndexes>
+pub type Watches = store.Table<(Text, Int), Watched>
 
 pub const database = saved_state.Database<State>.new()
 

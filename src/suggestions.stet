@@ -7,6 +7,7 @@ import ./access { Viewer }
 import ./paging { Wanted }
 import ./slug { Slug }
 import ./state { State, Suggestion, database }
+import ./watching
 
 pub fn add_routes(edit router: http.Router<Text>) {
   router.read("GET /suggestions", list)
@@ -20,6 +21,7 @@ data SuggestionView {
   topics: List<Slug>,
   is_suggested: Bool,
   is_subscribed: Bool,
+  watching: List<Slug>,
 }
 
 // Returns none if the channel has since been replaced, or closed to the viewer.
@@ -32,6 +34,7 @@ fn view(state: State, viewer: Viewer, id: Str, suggestion: Suggestion) -> Sugges
     topics: channel.topics,
     is_suggested: suggestion is :subscribe,
     is_subscribed: channel.subscribers.has(viewer.id),
+    watching: watching.listed(state.watches, id, viewer.id),
   }
 }
 

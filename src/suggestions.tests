@@ -1,5 +1,5 @@
 import server/scenarios
-import ./scenes { Billing, billing, joined, new_thread, proposed, unread_in, with_server }
+import ./scenes { Billing, billing, joined, new_thread, proposed, unread_in, watch, with_server }
 
 with scenarios
 
@@ -19,6 +19,9 @@ test "each subscriber is told of the new channels, and can overrule a suggestion
 
     expect ann.put("/channels/{for_fraud}/subscription", "").status() == 204
     expect ann.get("/suggestions").json_at("suggestions.0.is_subscribed") == "true"
+    watch(ann, for_fraud, ["vat", "tax"])
+    expect ann.get("/suggestions").json_at("suggestions.0.watching") == `["tax","vat"]`
+    expect bo.get("/suggestions").json_at("suggestions.0.watching") == "[]"
     expect ann.delete("/suggestions/{for_fraud}").status() == 204
     expect ann.delete("/suggestions/{for_fraud}").status() == 404
     expect [ann, bo].map(member => member.get("/suggestions").int_at("suggestions.size")) == [1, 2]

@@ -1,0 +1,35 @@
+// Who watches which labels. Callers have checked that the person may read the channel.
+import ./slug { Slug }
+import ./state { PersonId, Watches }
+
+// In one channel. A split or a merger may leave someone with more.
+const max_watches = 20
+
+pub fn held(watches: Watches, channel_id: Str, person: PersonId) -> Set<Slug> {
+  watches.get((channel_id, Int(person)))?.value else Set()
+}
+
+// What someone is shown of their own watches.
+pub fn listed(watches: Watches, channel_id: Str, person: PersonId) -> List<Slug> {
+  held(watches, channel_id, person).keys().sorted()
+}
+
+// Returns false if they have no room for it.
+pub fn start(edit watches: Watches, channel_id: Str, person: PersonId, label: Slug) -> Bool {
+  var labels = held(watches, channel_id, person)
+  if labels.has(label) { return true }
+  if labels.size >= max_watches { return false }
+  labels.add(label)
+  watches.put((channel_id, Int(person)), Frozen.of(labels))
+  true
+}
+
+pub fn end(edit watches: Watches, channel_id: Str, person: PersonId, label: Slug) {
+  var labels = held(watches, channel_id, person)
+  if not labels.swap_remove(label) { return }
+  if labels.is_empty() {
+    watches.remove((channel_id, Int(person)))
+  } else {
+    watches.put((channel_id, Int(person)), Frozen.of(labels))
+  }
+}
