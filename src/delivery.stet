@@ -1,7 +1,13 @@
 // Who receives a message.
 import ./state { Channel, Delivery, PersonId, Thread }
 
-pub fn deliveries_for(channel: Channel, thread: Thread, author: PersonId) -> List<Delivery> {
+// `watchers` are those who watch any of the thread's labels in its channel.
+pub fn deliveries_for(
+  channel: Channel,
+  thread: Thread,
+  watchers: Set<PersonId>,
+  author: PersonId,
+) -> List<Delivery> {
   // Writers and followers receive it whatever they subscribe to, and the record says why.
   claim every person: PersonId {
     if person != author
@@ -12,6 +18,12 @@ pub fn deliveries_for(channel: Channel, thread: Thread, author: PersonId) -> Lis
   }
 
   claim every person in channel.subscribers {
+    if person != author and channel.access.admits(person) {
+      result.any(sent => sent.person == person)
+    }
+  }
+
+  claim every person in watchers {
     if person != author and channel.access.admits(person) {
       result.any(sent => sent.person == person)
     }
@@ -28,8 +40,10 @@ pub fn deliveries_for(channel: Channel, thread: Thread, author: PersonId) -> Lis
       and not sent.is_opened
       and if thread.writers.has(sent.person) or thread.followers.has(sent.person) {
         sent.reason is :involved
+      } else if channel.subscribers.has(sent.person) {
+        sent.reason is :subscribed
       } else {
-        sent.reason is :subscribed and channel.subscribers.has(sent.person)
+        sent.reason is :watching and watchers.has(sent.person)
       }
   }
 
@@ -38,14 +52,20 @@ pub fn deliveries_for(channel: Channel, thread: Thread, author: PersonId) -> Lis
 
   involved = thread.writers.union(thread.followers)
   var deliveries = List<Delivery>()
-  audience = channel.subscribers.union(involved)
+  audience = channel.subscribers.union(involved).union(watchers)
   for person in audience {
     invariant every sent in deliveries { not _rest.has(sent.person) }
 
     if person != author and channel.access.admits(person) {
       deliveries.push(Delivery {
         person,
-        reason: if involved.has(person) { :involved } else { :subscribed },
+        reason: if involved.has(person) {
+          :involved
+        } else if channel.subscribers.has(person) {
+          :subscribed
+        } else {
+          :watching
+        },
       })
     }
   }

@@ -5,6 +5,7 @@ import ./state {
   Delivery, Message, MessageText, PersonId, Placement, State, Thread, Title, Topics, Unread,
   UnreadMarks, marks, unopened_after_saving, unopened_among, unopened_in,
 }
+import ./watching
 
 pub fn add_thread(
   edit state: State,
@@ -31,8 +32,9 @@ pub fn post(
   claim if succeeds and (old state).is_consistent() { state.is_consistent() }
 
   var thread = error.found(state.threads.get(thread_id))
-  (_, channel) = state.home_of(thread_id)
-  deliveries = delivery.deliveries_for(channel, thread, author)
+  (channel_id, channel) = state.home_of(thread_id)
+  watchers = watching.watchers(state.watches, channel_id, thread.topics)
+  deliveries = delivery.deliveries_for(channel, thread, watchers, author)
   mark_unread(edit state.unread, thread_id, deliveries, now)
 
   thread.writers.add(author)

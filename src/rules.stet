@@ -20,7 +20,7 @@ pub State is saved_state.Stored {
       unread: _,
       proposals,
       suggestions: _,
-      watches: _,
+      watches,
     } = after
 
     // `add_person` numbers people by counting them.
@@ -142,12 +142,14 @@ pub State is saved_state.Stored {
       if was is not none { return true }
       message = now else return true
       thread = threads.get(thread_id) else return false
-      channel = channels.get(placements.get(thread_id)?.channel else return false) else return false
-      reaches_just_its_audience(message, channel, thread)
+      channel_id = placements.get(thread_id)?.channel else return false
+      channel = channels.get(channel_id) else return false
+      watchers = watching.watchers(watches, channel_id, thread.topics)
+      reaches_just_its_audience(message, channel, thread, watchers)
     })
 
     kept_is_delivered = tx.keeps_rule(
-      "a new message reaches just the subscribers, writers and followers who may read it",
+      "a new message reaches just the subscribers, watchers, writers and followers who may read it",
       is_delivered,
     )
     proved require kept_is_delivered
@@ -271,18 +273,26 @@ fn State.may_read(self, person: PersonId?, thread_id: Str) -> Bool {
 }
 
 // Replays trust each delivery's reason, since a split never withholds one from someone involved.
-fn reaches_just_its_audience(message: Message, channel: Channel, thread: Thread) -> Bool {
+fn reaches_just_its_audience(
+  message: Message,
+  channel: Channel,
+  thread: Thread,
+  watchers: Set<PersonId>,
+) -> Bool {
   reached = Set.of(message.deliveries.map(sent => sent.person))
-  reaches_all = channel.subscribers.union(thread.writers).union(thread.followers).all(person => {
+  audience = channel.subscribers.union(watchers).union(thread.writers).union(thread.followers)
+  reaches_all = audience.all(person => {
     reached.has(person) or person == message.author or not channel.access.admits(person)
   })
 
   reaches_all and reached.size == message.deliveries.size and message.deliveries.all(sent => {
     is_involved = thread.writers.has(sent.person) or thread.followers.has(sent.person)
-    (is_involved or channel.subscribers.has(sent.person))
+    is_subscribed = channel.subscribers.has(sent.person)
+    (is_involved or is_subscribed or watchers.has(sent.person))
       and sent.person != message.author
       and channel.access.admits(sent.person)
       and is_involved == (sent.reason is :involved)
+      and (is_involved or is_subscribed) != (sent.reason is :watching)
       and not sent.is_opened
   })
 }

@@ -2,6 +2,7 @@
 import ./history { History, Period, max_replay }
 import ./messaging
 import ./state { Channel, PersonId, State }
+import ./watching
 
 pub const all_time = Period { from: Moment.epoch(), until: Moment.epoch() + 10_000h }
 
@@ -14,6 +15,10 @@ pub fn add_open_channel(edit state: State, name: Str, subscribers: [Int]) {
 
 pub fn set_subscribers(edit state: State, name: Str, subscribers: [Int]) {
   expect state.channels.update(name, channel => channel.subscribers = people(subscribers))
+}
+
+pub fn add_watch(edit state: State, channel: Str, label: Str, person: Int) {
+  expect watching.start(edit state.watches, channel, PersonId(person), label)
 }
 
 // Starts a thread, and returns its id.

@@ -39,7 +39,11 @@ pub fn new_channel(boss: TestClient, name: Str, members: [Str], is_private: Bool
 
 // Starts a thread that has one label, and returns its id.
 pub fn new_thread(author: TestClient, channel: Str, topic: Str) -> Text {
-  body = json.object().put("title", "About {topic}").put("topics", [topic]).put("text", "Hello")
+  labelled_thread(author, channel, [topic])
+}
+
+pub fn labelled_thread(author: TestClient, channel: Str, topics: [Str]) -> Text {
+  body = json.object().put("title", "About {topics[0]}").put("topics", topics).put("text", "Hello")
   author.post("/channels/{channel}/threads", body.finish()).text_at("id")
 }
 

@@ -7,6 +7,7 @@ import server/store
 import ./plan { Plan, part_for }
 import ./proposal { Proposal }
 import ./slug { Slug }
+import ./watching
 
 pub const admin_role = 1
 
@@ -114,7 +115,8 @@ pub PlacementIndexes is store.Indexes<Text, Placement> {
 }
 
 // Someone who was both involved in the thread and subscribed to its channel counts as involved.
-pub type Reason = subscribed | involved
+// `watching` is for a delivery that only a watch brought.
+pub type Reason = subscribed | involved | watching
 
 pub data Delivery { person: PersonId, reason: Reason, is_opened: Bool = false }
 pub data Message { author: PersonId, posted_at: Moment, deliveries: List<Delivery> }

@@ -7,12 +7,13 @@ import ./plan { Part, Parts }
 import ./proposal { Decision }
 import ./reorganize
 import ./samples {
-  add_message, add_open_channel, add_traffic, history_of, open_thread, people, start_thread,
+  add_message, add_open_channel, add_traffic, add_watch, history_of, open_thread, people,
+  start_thread,
 }
 
 // Ann is person 0, Bo is 1 and Cy is 2.
 // - In "billing", Ann has started t0 to t4 on tax, and t5 on fraud. Bo subscribes, follows t0 and
-//   has opened t5. The pending proposal "p" splits it, and drops him from tax.
+//   has opened t5. The pending proposal "p" splits it, and drops him from tax. Cy watches fraud.
 // - In "tax", Ann has started t6. "spare" and "unused" are empty.
 // - In the private "audit", Bo started t7 and was sent t8. He has since been taken off it.
 fn sample() -> State {
@@ -34,6 +35,7 @@ fn sample() -> State {
   )
   add_traffic(edit state, "billing", "tax", 4, [])
   add_traffic(edit state, "billing", "fraud", 1, [1])
+  add_watch(edit state, "billing", "fraud", 2)
   _ = start_thread(edit state, "tax", "tax", 0)
   for author in [1, 0] { _ = start_thread(edit state, "audit", "tax", author) }
   _ = state.channels.update("audit", channel => channel.remove_member(PersonId(1)))
@@ -257,6 +259,23 @@ test "a message reaches nobody else and nobody twice, and its deliveries start o
       message.deliveries.push(Delivery { person: PersonId(1), reason: :involved })
     })
   }).contains("reaches")
+}
+
+// Returns the rule that's broken if the deliveries of Ann's reply are edited before it's saved.
+fn broken_on_delivering(thread: Str, make_edit: fn(edit List<Delivery>)) -> Text {
+  broken_by("ann", 0, state => {
+    add_message(edit state, thread, 0)
+    expect state.messages.update((thread, 2), message => make_edit(edit message.deliveries))
+  })
+}
+
+test "a message reaches just the watchers of its own labels, and says when only a watch brought it" {
+  to_cy = Delivery { person: PersonId(2), reason: :watching }
+  expect broken_on_delivering("t5", sent => { expect sent[1] == to_cy }) == ""
+  expect broken_on_delivering("t5", sent => sent.truncate(1)).contains("reaches")
+  expect broken_on_delivering("t5", sent => sent[0].reason = :watching).contains("reaches")
+  expect broken_on_delivering("t5", sent => sent[1].reason = :subscribed).contains("reaches")
+  expect broken_on_delivering("t1", sent => sent.push(to_cy)).contains("reaches")
 }
 
 test "a message is the caller's, is dated now, and makes them a writer" {

@@ -14,6 +14,18 @@ pub fn listed(watches: Watches, channel_id: Str, person: PersonId) -> List<Slug>
   held(watches, channel_id, person).keys().sorted()
 }
 
+// Those who watch any of these labels in a channel.
+pub fn watchers(watches: Watches, channel_id: Str, labels: [Slug]) -> Set<PersonId> {
+  var found = Set<PersonId>()
+  for row in watches.all().under(channel_id) {
+    if row.read(watched => labels.any(label => watched.value.has(label))) {
+      found.add(PersonId(row.key().1))
+    }
+  }
+
+  found
+}
+
 // Returns false if they have no room for it.
 pub fn start(edit watches: Watches, channel_id: Str, person: PersonId, label: Slug) -> Bool {
   var labels = held(watches, channel_id, person)

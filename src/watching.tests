@@ -1,7 +1,8 @@
 import tasks
 import server/scenarios { TestClient, anonymous, power_loss }
 import ./scenes {
-  drafted, fraud_and_tax, joined, new_channel, signed_in, unwatch, watch, watching_in, with_server,
+  drafted, fraud_and_tax, joined, labelled_thread, new_channel, new_thread, signed_in, unread_in,
+  unwatch, watch, watching_in, with_server, write_in,
 }
 
 with scenarios
@@ -91,5 +92,41 @@ test "of two watches that race for the last place, one gets it" {
 
     expect statuses.sorted() == [204, 507]
     expect boss.get("/channels/{channel}").int_at("watching.size") == 20
+  })
+}
+
+test "a watcher gets each later message under the label, in any position and in old threads too" {
+  with_server(() => {
+    boss = signed_in("boss")
+    (ann, cy) = (joined(boss, "ann"), joined(boss, "cy"))
+    channel = new_channel(boss, "billing", ["ann"])
+    a = labelled_thread(boss, channel, ["fraud", "tax"])
+    watch(cy, channel, ["vat", "tax", "tax"])
+    expect watching_in(cy, channel) == `["tax","vat"]` and watching_in(ann, channel) == "[]"
+    expect cy.get("/inbox").int_at("threads.size") == 0
+
+    write_in(boss, a)
+    b = labelled_thread(boss, channel, ["tax", "vat"])
+    c = new_thread(boss, channel, "fraud")
+    expect [a, b, c].map(thread => unread_in(cy, thread)) == [1, 1, 0]
+    expect cy.get("/inbox").int_at("threads.size") == 2
+
+    unwatch(cy, channel, "tax")
+    for thread in [a, b] { write_in(boss, thread) }
+    expect [a, b].map(thread => unread_in(cy, thread)) == [1, 2]
+  })
+}
+
+test "a watch brings no second copy, nobody's own message and nothing from another channel" {
+  with_server(() => {
+    boss = signed_in("boss")
+    ann = joined(boss, "ann")
+    channel = new_channel(boss, "billing", ["ann"])
+    for watcher in [ann, boss] { watch(watcher, channel, ["tax"]) }
+    thread = new_thread(boss, channel, "tax")
+    expect ann.put("/threads/{thread}/follow", "").status() == 204
+    write_in(boss, thread)
+    expect unread_in(ann, thread) == 2 and unread_in(boss, thread) == 0
+    expect unread_in(ann, new_thread(boss, new_channel(boss, "other", []), "tax")) == 0
   })
 }
