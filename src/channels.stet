@@ -111,8 +111,10 @@ fn remove_member(admin: Staff<Text>, request: Request, id: Str, name: Str) -> Re
   database.write(request, admin, (state, _) => {
     var channel = error.found(state.channels.get(id))
     channel.check_in_use()
-    channel.remove_member(error.found(state.person_named(name)))
+    person = error.found(state.person_named(name))
+    channel.remove_member(person)
     state.channels.put(id, channel)
+    watching.end_all(edit state.watches, [id], person)
     http.empty(204)
   })
 }

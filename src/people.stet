@@ -10,6 +10,7 @@ import server/saved_state { Tx }
 import server/verbs { Verbs }
 import ./slug { Slug }
 import ./state { Channel, Channels, PersonId, State, database }
+import ./watching
 
 // Someone is "present" from their invitation on, except while they're shut out.
 const max_present = 2_000
@@ -83,6 +84,7 @@ fn disable(admin: Staff<Text>, request: Request, name: Str) -> Response {
     members.disable(edit tx, account_id, members.allowed_by_app(), database)
     in_use = state.channels.all_by(it => it.name).keys()
     take_off(edit state.channels, in_use, person.id)
+    watching.end_all(edit state.watches, in_use, person.id)
     http.empty(204)
   })
 }

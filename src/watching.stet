@@ -45,3 +45,8 @@ pub fn end(edit watches: Watches, channel_id: Str, person: PersonId, label: Slug
     watches.put((channel_id, Int(person)), Frozen.of(labels))
   }
 }
+
+// Ends all of someone's watches in these channels.
+pub fn end_all(edit watches: Watches, channel_ids: [Text], person: PersonId) {
+  for id in channel_ids { watches.remove((id, Int(person))) }
+}

@@ -130,3 +130,60 @@ test "a watch brings no second copy, nobody's own message and nothing from anoth
     expect unread_in(ann, new_thread(boss, new_channel(boss, "other", []), "tax")) == 0
   })
 }
+
+test "taking someone off a channel ends their watches there, and putting them back restores none" {
+  is_private = each(false, true)
+  with_server(() => {
+    boss = signed_in("boss")
+    (ann, bo) = (joined(boss, "ann"), joined(boss, "bo"))
+    channel = new_channel(boss, "audit", ["ann", "bo"], is_private)
+    other = new_channel(boss, "other", [])
+    for id in [channel, other] { watch(ann, id, ["tax", "vat"]) }
+    watch(bo, channel, ["tax"])
+    expect ann.delete("/channels/{channel}/subscription").status() == 204
+    thread = new_thread(bo, channel, "tax")
+    expect unread_in(ann, thread) == 1
+
+    expect boss.delete("/channels/{channel}/members/ann").status() == 204
+    write_in(bo, thread)
+    expect boss.put("/channels/{channel}/members/ann", "").status() == 204
+    expect watching_in(ann, channel) == "[]" and unread_in(ann, thread) == 1
+    expect watching_in(ann, other) == `["tax","vat"]` and watching_in(bo, channel) == `["tax"]`
+  })
+}
+
+test "shutting someone out ends all their watches, and letting them back restores none" {
+  with_server(() => {
+    boss = signed_in("boss")
+    bo = joined(boss, "bo")
+    channels = ["billing", "other"].map(name => new_channel(boss, name, []))
+    for channel in channels { watch(bo, channel, ["tax"]) }
+    expect boss.delete("/people/bo").status() == 204
+    meanwhile = new_thread(boss, channels[0], "tax")
+    expect boss.put("/people/bo", "").status() == 204
+
+    back = signed_in("bo")
+    expect unread_in(back, meanwhile) == 0
+    for channel in channels {
+      expect watching_in(back, channel) == "[]"
+      expect unread_in(back, new_thread(boss, channel, "tax")) == 0
+    }
+  })
+}
+
+test "a watch that races with its holder's removal from a private channel doesn't outlast it" {
+  with_server(() => {
+    boss = signed_in("boss")
+    channel = new_channel(boss, "audit", ["boss"], is_private: true)
+    (started, removed) = simulate(
+      only: [],
+      () => tasks.all(
+        () => boss.put("/channels/{channel}/watches/tax", ""),
+        () => boss.delete("/channels/{channel}/members/boss"),
+      ),
+    )
+
+    expect started.status() is 204 | 403 and removed.status() == 204
+    expect watching_in(boss, channel) == "[]"
+  })
+}
