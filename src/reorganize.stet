@@ -2,6 +2,7 @@
 import error
 import ./plan { Part, Parts, Plan, part_for }
 import ./state { Access, Channel, ChannelName, PersonId, Placement, State }
+import ./watching
 
 // `ids` and `names` are for the new channels, one for each part.
 pub fn carry_out(edit state: State, plan: Plan, ids: [Text], names: [ChannelName]) {
@@ -13,6 +14,7 @@ pub fn carry_out(edit state: State, plan: Plan, ids: [Text], names: [ChannelName
     channels: state.channels,
     placements: state.placements,
     suggestions: state.suggestions,
+    watches: state.watches,
   })
 
   // A thread that moves lands in a channel that's in use, and has the same readers there.
@@ -87,6 +89,7 @@ pub fn carry_out(edit state: State, plan: Plan, ids: [Text], names: [ChannelName
   }
 
   prove every id in plan.sources { state.thread_count(id) == 0 }
+  watching.move(edit state.watches, plan.sources, ids)
   for at, part in plan.parts { notify(edit state, subscribers, part, ids[at]) }
 }
 

@@ -1,8 +1,9 @@
 import tasks
 import server/scenarios { Reply, TestClient }
+import ./drafts { Merger }
 import ./scenes {
-  Billing, billing, drafted, fraud_and_tax, joined, new_channel, new_thread, proposed, read_thread,
-  signed_in, unread_in, with_server, write_in,
+  Billing, billing, drafted, fraud_and_tax, joined, labelled_thread, new_channel, new_thread,
+  proposed, read_thread, signed_in, unread_in, unwatch, watch, watching_in, with_server, write_in,
 }
 
 with scenarios
@@ -58,6 +59,48 @@ test "someone who is dropped still receives the threads that they wrote in or fo
     for thread in fraud { write_in(boss, thread) }
     expect fraud.map(thread => unread_in(ann, thread)) == [2, 2, 1, 1, 1]
     expect unread_in(ann, new_thread(boss, for_fraud, "fraud")) == 0
+  })
+}
+
+test "a split moves the watches that are held when it's accepted to every part" {
+  with_server(() => {
+    Billing { boss, channel, fraud, .. } = billing()
+    cy = joined(boss, "cy")
+    watch(cy, channel, ["vat", "fraud"])
+    path = proposed(boss)
+    unwatch(cy, channel, "vat")
+    watch(cy, channel, ["tax"])
+    (for_fraud, for_tax) = halves(boss.post("{path}/accept", `{}`))
+
+    expect watching_in(cy, channel) == "[]"
+    for part in [for_fraud, for_tax] {
+      expect watching_in(cy, part) == `["fraud","tax"]`
+      expect unread_in(cy, labelled_thread(boss, part, ["fraud", "tax"])) == 1
+    }
+
+    // Each part's watches are now its own.
+    unwatch(cy, for_tax, "fraud")
+    write_in(boss, fraud[0])
+    expect unread_in(cy, fraud[0]) == 1
+  })
+}
+
+test "a merger keeps the watches of all its channels, even beyond 20" {
+  with_server(() => {
+    boss = signed_in("boss")
+    channels = ["a", "b"].map(name => new_channel(boss, name, []))
+    for at, channel in channels {
+      for number in 0..20 { watch(boss, channel, ["label-{number + 19 * at}"]) }
+    }
+
+    path = drafted(boss, :merge(Merger { channels, name: "both" }))
+    merged = boss.post("{path}/accept", `{}`).text_at("parts.0.channel")
+    expect boss.get("/channels/{merged}").int_at("watching.size") == 39
+    expect channels.all(channel => watching_in(boss, channel) == "[]")
+
+    watch(boss, merged, ["label-0"])
+    unwatch(boss, merged, "label-38")
+    expect boss.put("/channels/{merged}/watches/label-38", "").status() == 507
   })
 }
 
@@ -171,6 +214,25 @@ test "taking someone off a channel as it's split either shuts them out, or is re
     expect accepted.status() == 200
     expect removed.status() == 204 or removed.text_at("error") == "replaced"
     expect boss.get("/threads/{thread}").status() == if removed.status() == 204 { 404 } else { 200 }
+  })
+}
+
+test "a watch that races with a split either moves with it, or is refused" {
+  with_server(() => {
+    boss = signed_in("boss")
+    channel = new_channel(boss, "billing", [])
+    path = drafted(boss, fraud_and_tax(channel))
+    (accepted, started) = simulate(only: [], () => {
+      tasks.all(
+        () => boss.post("{path}/accept", `{}`),
+        () => boss.put("/channels/{channel}/watches/tax", ""),
+      )
+    })
+
+    expect started.status() == 204 or started.text_at("error") == "replaced"
+    expect watching_in(boss, channel) == "[]"
+    expect watching_in(boss, halves(accepted).1)
+      == if started.status() == 204 { `["tax"]` } else { "[]" }
   })
 }
 

@@ -1,6 +1,6 @@
 // Who watches which labels. Callers have checked that the person may read the channel.
 import ./slug { Slug }
-import ./state { PersonId, Watches }
+import ./state { PersonId, Watched, Watches }
 
 // In one channel. A split or a merger may leave someone with more.
 const max_watches = 20
@@ -49,4 +49,23 @@ pub fn end(edit watches: Watches, channel_id: Str, person: PersonId, label: Slug
 // Ends all of someone's watches in these channels.
 pub fn end_all(edit watches: Watches, channel_ids: [Text], person: PersonId) {
   for id in channel_ids { watches.remove((id, Int(person))) }
+}
+
+// Moves every watch in any of `sources` to each of `successors`, however many that gives someone.
+pub fn move(edit watches: Watches, sources: [Text], successors: [Text]) {
+  for source in sources {
+    for (key, labels) in watches.all().under(source).to_list() {
+      watches.remove(key)
+      for id in successors { give(edit watches, id, PersonId(key.1), labels) }
+    }
+  }
+}
+
+fn give(edit watches: Watches, channel_id: Str, person: PersonId, labels: Watched) {
+  key = (channel_id, Int(person))
+  if watches.get(key) is some(earlier) {
+    watches.put(key, Frozen.of(earlier.value.union(labels.value)))
+  } else {
+    watches.put(key, labels)
+  }
 }
