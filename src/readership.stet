@@ -31,6 +31,8 @@ pub fn Topic.interest(self) -> Map<PersonId, Interest> {
   for message in @messages {
     interests.get_or_insert(message.author, Interest {}).count(true)
     for sent in message.deliveries {
+      // Or else watchers would make every topic's audience look alike.
+      if sent.reason is :watching { continue }
       interests.get_or_insert(sent.person, Interest {}).count(sent.was_useful)
     }
   }

@@ -1,5 +1,5 @@
 import random
-import ./samples { add_open_channel, add_traffic, history_of, open_thread, start_thread }
+import ./samples { add_open_channel, add_traffic, add_watch, history_of, open_thread, start_thread }
 import ./state { State }
 
 fn billing(size: Int) -> State {
@@ -29,6 +29,25 @@ test "a quiet topic joins the nearest group, and doesn't start its own" {
   add_traffic(edit state, "billing", "theft", 4, [6, 7])
   add_traffic(edit state, "billing", "lunch", 4, [])
   expect groups_in(state) == ["lunch tax", "fraud theft"]
+}
+
+test "watchers who open everything don't join two audiences" {
+  var state = billing(3)
+  for watcher in 3..9 {
+    for topic in ["tax", "fraud"] { add_watch(edit state, "billing", topic, watcher) }
+  }
+
+  add_traffic(edit state, "billing", "tax", 5, [1, 3, 4, 5, 6, 7, 8])
+  add_traffic(edit state, "billing", "fraud", 5, [2, 3, 4, 5, 6, 7, 8])
+  expect groups_in(state) == ["fraud", "tax"]
+}
+
+test "what a subscriber opens still counts if they watch it too" {
+  var state = billing(2)
+  add_watch(edit state, "billing", "tax", 1)
+  add_traffic(edit state, "billing", "tax", 5, [1])
+  expect readers_among(total_interest(topics_in(history_of(state, "billing").messages)))
+    .has(PersonId(1))
 }
 
 test "a channel without messages has no groups" { expect groups_in(billing(3)).is_empty() }

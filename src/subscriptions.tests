@@ -1,6 +1,6 @@
 import ./plan { Part }
 import ./readership
-import ./samples { add_open_channel, add_traffic, history_of, people }
+import ./samples { add_open_channel, add_traffic, add_watch, history_of, people, set_subscribers }
 import ./state { State }
 
 // Splits tax and vat from fraud, and returns who is dropped from each half.
@@ -11,6 +11,10 @@ fn dropped_after(traffic: [(Str, Int, List<Int>)]) -> List<Set<PersonId>> {
     add_traffic(edit state, "billing", topic, count, readers)
   }
 
+  dropped_in(state)
+}
+
+fn dropped_in(state: State) -> List<Set<PersonId>> {
   var parts: Parts = [
     Part { name: "tax", topics: Set.of(["tax", "vat"]) },
     Part { name: "fraud", topics: Set.of(["fraud"]) },
@@ -60,4 +64,14 @@ test "someone who uses a part just half as much as their favorite keeps it" {
   ]
   expect dropped_after(traffic) == [people([]), people([])]
   expect dropped_after(traffic + [("fraud", 1, [])]) == [people([]), people([1])]
+}
+
+test "nobody is dropped for what only a watch brought them" {
+  var state = State {}
+  add_open_channel(edit state, "billing", [])
+  for topic in ["tax", "fraud"] { add_watch(edit state, "billing", topic, 1) }
+  add_traffic(edit state, "billing", "fraud", 5, [])
+  set_subscribers(edit state, "billing", [1])
+  add_traffic(edit state, "billing", "tax", 5, [1])
+  expect dropped_in(state) == [people([]), people([])]
 }
