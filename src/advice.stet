@@ -7,6 +7,7 @@ import ./replay { Counts, withheld }
 import ./slug { Slug }
 import ./state { Channel, ChannelName, PersonId, State, max_threads_per_channel }
 import ./subscriptions
+import ./watching
 
 // A plan, with what it would have done in a period. Only `measured` makes one, and no other module
 // can edit it, so the counts that are saved stay with the plan and the period that they're for.
@@ -22,10 +23,13 @@ pub Advice is store.Row
 // deliveries that the plan would withhold.
 pub spec fn Advice.is_exact(self, state: State) -> Bool {
   @counts.messages == @plan.sources.sum(id => stored_messages(state, id, @period).size)
-    and @counts.saved
-      == @plan.sources.sum(id => withheld(stored_messages(state, id, @period), @plan.parts, false))
-    and @counts.lost
-      == @plan.sources.sum(id => withheld(stored_messages(state, id, @period), @plan.parts, true))
+    and @counts.saved == @plan.sources.sum(id => @withheld_in(state, id, false))
+    and @counts.lost == @plan.sources.sum(id => @withheld_in(state, id, true))
+}
+
+spec fn Advice.withheld_in(self, state: State, id: Text, useful: Bool) -> Int {
+  held = watching.in_channel(state.watches, id)
+  withheld(stored_messages(state, id, @period), held, @plan.parts, useful)
 }
 
 fn measured(sources: [History], take parts: Parts) -> Advice {

@@ -1,6 +1,7 @@
 // What happened in a channel during a period, as plain values that a replay can work on.
 import ./slug { Slug }
-import ./state { Channel, Message, PersonId, Placement, Reason, State, message_count }
+import ./state { Channel, Message, PersonId, Placement, Reason, State, Topics, message_count }
+import ./watching { WatchLists }
 
 // The largest replay, in deliveries. Each takes 16 bytes, and a request's replay may use 1 GiB.
 pub const max_replay = 40_000_000
@@ -16,7 +17,13 @@ pub fn Period.has(self, time: Moment) -> Bool { @from <= time < @until }
 // A delivery was useful if its recipient has opened it, or wrote in the thread after it.
 pub data PastDelivery { person: PersonId, reason: Reason, was_useful: Bool }
 
-pub data PastMessage { main_topic: Slug, author: PersonId, deliveries: List<PastDelivery> }
+// A thread's messages share its labels, or a replay of many small ones would outgrow its memory.
+pub data PastMessage {
+  main_topic: Slug,
+  labels: Frozen<Topics>,
+  author: PersonId,
+  deliveries: List<PastDelivery>,
+}
 
 // What it counts for toward the limit on a replay. Its own record counts as 20 deliveries.
 fn PastMessage.size(self) -> Int { @deliveries.size + 20 }
@@ -31,6 +38,7 @@ pub fn PastMessage.involved(self) -> List<PersonId> {
 pub type History {
   pub readonly id: Text,
   pub readonly channel: Channel,
+  pub readonly watches: WatchLists,
   pub readonly period: Period,
   pub readonly messages: List<PastMessage>,
 }
@@ -39,6 +47,7 @@ pub fn History.size(self) -> Int { @messages.sum(message => message.size()) }
 
 pub spec fn History.is_from(self, state: State) -> Bool {
   @messages == stored_messages(state, @id, @period)
+    and identical(@watches, watching.in_channel(state.watches, @id))
 }
 
 // What a history has to hold: each stored message of the period, in each of the channel's threads.
@@ -64,10 +73,12 @@ spec fn stored_since(
   if not (1 <= number <= message_count(state.threads, id)) { return [] }
   later = stored_since(state, id, main_topic, period, number + 1)
   message = state.messages.row((id, number)) else return later
+  thread = state.threads.row(id) else return later
   if not (period.from <= message.posted_at < period.until) { return later }
   later + [
     PastMessage {
       main_topic,
+      labels: Frozen.of(thread.topics),
       author: message.author,
       deliveries: message.deliveries.map(sent => PastDelivery {
         person: sent.person,
@@ -107,7 +118,7 @@ pub fn of_channel(
     messages.append(try of_thread(state, thread_id, place.main_topic, period, edit room))
   }
 
-  History { id, channel, period, messages }
+  History { id, channel, watches: watching.in_channel(state.watches, id), period, messages }
 }
 
 fn placed_in(state: State, channel_id: Str) -> List<(Text, Placement)> {
@@ -147,8 +158,10 @@ fn of_thread(
     found == stored_since(state, id, main_topic, period, 1)
   }
 
-  last_post_at =
-    state.threads.read(id, thread => thread.last_post_at) else panic("only a thread is placed")
+  (last_post_at, labels) = state.threads.read(
+    id,
+    thread => (thread.last_post_at, Frozen.of(thread.topics)),
+  ) else panic("only a thread is placed")
   if last_post_at < period.from {
     proof if state.is_consistent() { none_since_last_post(state, id, main_topic, period, 1) }
     return some([])
@@ -181,7 +194,7 @@ fn of_thread(
         was_useful: sent.is_opened or later_writers.has(sent.person),
       })
 
-      past = PastMessage { main_topic, author: message.author, deliveries }
+      past = PastMessage { main_topic, labels, author: message.author, deliveries }
       room -= past.size()
       if room < 0 { return none }
       messages.push(past)

@@ -1,4 +1,6 @@
-import ./samples { add_message, add_open_channel, history_of, open_thread, start_thread }
+import ./samples {
+  add_message, add_open_channel, add_watch, all_time, history_of, open_thread, start_thread,
+}
 
 fn hour(number: Int) -> Moment { Moment.epoch() + 1h * number }
 
@@ -34,4 +36,15 @@ test "a delivery is useful if it's opened or answered, even after the period" {
 
   found = history_of(state, "billing", Period { from: hour(0), until: hour(1) })
   expect [0, 1, 2, 3, 4].map(person => useful_to(found, person)) == [1, 1, 2, 3, 0]
+}
+
+test "a delivery that only a watch brought counts toward the limit on a replay" {
+  var state = State {}
+  add_open_channel(edit state, "billing", [])
+  add_watch(edit state, "billing", "tax", 1)
+  _ = start_thread(edit state, "billing", "tax", 0)
+  for limit in [20, 21] {
+    found = of_channel(state, "billing", state.channel("billing"), all_time, limit)
+    expect (found is none) == (limit == 20)
+  }
 }

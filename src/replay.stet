@@ -1,8 +1,10 @@
 // Measures a new division by replaying past messages through it. What people wrote, followed and
-// opened is taken as it happened.
+// opened is taken as it happened, and what they watch as it is now.
 import ./history { History, PastDelivery, PastMessage }
 import ./plan { Part, Parts, part_for }
+import ./slug { Slug }
 import ./state { PersonId }
+import ./watching { WatchLists }
 
 pub data Counts {
   messages: Int = 0,
@@ -14,12 +16,15 @@ pub data Counts {
 }
 
 // How many of these messages' deliveries the new division would withhold, among those that were
-// useful or those that weren't.
-pub spec fn withheld(messages: [PastMessage], parts: Parts, useful: Bool) -> Int {
+// useful or those that weren't. `held` are the watches in their channel.
+pub spec fn withheld(messages: [PastMessage], held: WatchLists, parts: Parts, useful: Bool) -> Int {
   messages.sum(message => message.deliveries.count(sent => {
     sent.was_useful == useful
       and sent.reason is not :involved
       and parts[part_for(parts, message.main_topic)].dropped.has(sent.person)
+      and not any label in message.labels.value {
+        held.get(sent.person) is some(own) and own.has(label)
+      }
   }))
 }
 
@@ -29,48 +34,72 @@ spec fn Counts.is_possible(self) -> Bool {
 }
 
 pub fn measure(sources: [History], parts: Parts) -> Counts {
-  claim result.saved == sources.sum(source => withheld(source.messages, parts, false))
-  claim result.lost == sources.sum(source => withheld(source.messages, parts, true))
+  claim result.saved
+    == sources.sum(source => withheld(source.messages, source.watches, parts, false))
+  claim result.lost == sources.sum(source => withheld(source.messages, source.watches, parts, true))
   claim result.messages == sources.sum(source => source.messages.size)
   claim result.is_possible()
 
   everyone = subscribers_of(sources)
   var counts = Counts {}
   for at, source in sources {
-    invariant counts.saved == sources[..at].sum(done => withheld(done.messages, parts, false))
-    invariant counts.lost == sources[..at].sum(done => withheld(done.messages, parts, true))
+    invariant counts.saved
+      == sources[..at].sum(done => withheld(done.messages, done.watches, parts, false))
+    invariant counts.lost
+      == sources[..at].sum(done => withheld(done.messages, done.watches, parts, true))
     invariant counts.messages == sources[..at].sum(done => done.messages.size)
 
-    counts.add_channel(source.messages, parts, everyone.difference(source.channel.subscribers))
+    counts.add_channel(
+      source.messages,
+      source.watches,
+      parts,
+      everyone.difference(source.channel.subscribers),
+    )
   }
 
   counts
 }
 
 // `newcomers` now subscribe to another of the merged channels, but not to this one.
-fn Counts.add_channel(edit self, messages: [PastMessage], parts: Parts, newcomers: Set<PersonId>) {
-  claim @saved == old @saved + withheld(messages, parts, false)
-  claim @lost == old @lost + withheld(messages, parts, true)
+fn Counts.add_channel(
+  edit self,
+  messages: [PastMessage],
+  held: WatchLists,
+  parts: Parts,
+  newcomers: Set<PersonId>,
+) {
+  claim @saved == old @saved + withheld(messages, held, parts, false)
+  claim @lost == old @lost + withheld(messages, held, parts, true)
   claim @messages == old @messages + messages.size
   claim if (old self).is_possible() { @is_possible() }
 
   for at, message in messages {
-    invariant @saved == old @saved + withheld(messages[..at], parts, false)
-    invariant @lost == old @lost + withheld(messages[..at], parts, true)
+    invariant @saved == old @saved + withheld(messages[..at], held, parts, false)
+    invariant @lost == old @lost + withheld(messages[..at], held, parts, true)
     invariant if (old self).is_possible() { @is_possible() }
 
     part = parts[part_for(parts, message.main_topic)]
     @messages += 1
     @deliveries += message.deliveries.size
     @useful += message.deliveries.count(sent => sent.was_useful)
-    @saved += message.deliveries.count(sent => not sent.was_useful and is_withheld(sent, part))
-    @lost += message.deliveries.count(sent => sent.was_useful and is_withheld(sent, part))
+    @saved += message.deliveries.count(
+      sent => not sent.was_useful and is_withheld(sent, message, part, held)
+    )
+    @lost += message.deliveries.count(
+      sent => sent.was_useful and is_withheld(sent, message, part, held)
+    )
     @added += added(message, part, newcomers)
   }
 }
 
-fn is_withheld(sent: PastDelivery, part: Part) -> Bool {
-  sent.reason is :subscribed and part.dropped.has(sent.person)
+fn is_withheld(sent: PastDelivery, message: PastMessage, part: Part, held: WatchLists) -> Bool {
+  sent.reason is not :involved
+    and part.dropped.has(sent.person)
+    and not brings(held, sent.person, message.labels.value)
+}
+
+fn brings(watches: WatchLists, person: PersonId, labels: [Slug]) -> Bool {
+  watches.get(person) is some(own) and labels.any(label => own.has(label))
 }
 
 fn added(message: PastMessage, part: Part, newcomers: Set<PersonId>) -> Int {

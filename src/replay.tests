@@ -1,23 +1,40 @@
 import ./messaging
 import ./samples {
-  add_message, add_open_channel, history_of, open_thread, people, set_subscribers, start_thread,
+  add_message, add_open_channel, add_watch, history_of, open_thread, people, set_subscribers,
+  start_labelled, start_thread,
 }
-import ./state { State }
+import ./state { State, Topics }
+import ./watching
 
 type Who = Int where 0 <= it <= 3
 type Topic = tax | fraud | unlisted
 type Action = write | open | follow | unfollow
 
 // `thread` counts round the threads that there are.
-type Step = start(author: Who, topic: Topic) | act(person: Who, thread: u8, action: Action)
+type Step =
+  | start(author: Who, topic: Topic, also: Topic)
+  | act(person: Who, thread: u8, action: Action)
+
+data Watch { person: Who, topic: Topic }
+
+// With many, everyone would get everything.
+type FewWatches = List<Watch> where it.size <= 3
+
+fn add_watches(edit state: State, channel: Str, watches: [Watch]) {
+  for watch in watches {
+    add_watch(edit state, channel, watch.topic.name, watch.person)
+  }
+}
 
 // Takes the steps for real, with each topic's threads in the channel that `channel_for` gives.
 fn live_through(edit state: State, steps: [Step], channel_for: fn(Topic) -> Str) {
   var threads = List<Text>()
   for step in steps {
     match step {
-      :start(author, topic) =>
-        threads.push(start_thread(edit state, channel_for(topic), topic.name, author))
+      :start(author, topic, also) => {
+        labels: Topics = if also == topic { [topic.name] } else { [topic.name, also.name] }
+        threads.push(start_labelled(edit state, channel_for(topic), labels, author))
+      }
       :act(person, pick, action) => {
         if threads.is_empty() { continue }
         thread = threads[Int(pick) % threads.size]
@@ -63,10 +80,12 @@ test "a split's counts match a service that was split all along" (
   steps: List<Step>,
   off_tax: List<Who>,
   off_fraud: List<Who>,
+  held: FewWatches,
 ) {
   subscribers: List<Int> = [0, 1, 2]
   var as_it_was = State {}, divided = State {}
   add_open_channel(edit as_it_was, "billing", subscribers)
+  add_watches(edit as_it_was, "billing", held)
   live_through(edit as_it_was, steps, _ => "billing")
 
   add_open_channel(
@@ -79,6 +98,7 @@ test "a split's counts match a service that was split all along" (
     "fraud",
     subscribers.filter(person => not off_fraud.any(off => off == person)),
   )
+  for part in ["tax", "fraud"] { add_watches(edit divided, part, held) }
   live_through(edit divided, steps, topic => if topic is :fraud { "fraud" } else { "tax" })
 
   parts: Parts = [
@@ -145,4 +165,20 @@ test "a reply's author loses the message that they answered, but not those after
   ]
   expect measure([history_of(state, "billing")], parts)
     == Counts { messages: 3, deliveries: 6, useful: 2, saved: 3, lost: 1 }
+}
+
+test "the counts go by the watches at the time of measuring, and not by those of the period" {
+  var state = State {}
+  add_open_channel(edit state, "billing", [1])
+  add_watch(edit state, "billing", "vat", 2)
+  open_thread(edit state, start_labelled(edit state, "billing", ["fraud", "vat"], 0), 2)
+  set_subscribers(edit state, "billing", [1, 2])
+
+  parts: Parts = [Part { name: "fraud", topics: Set(), dropped: people([1, 2]) }]
+  made = Counts { messages: 1, deliveries: 2, useful: 1 }
+  expect measure([history_of(state, "billing")], parts) == Counts { ..made, saved: 1 }
+
+  add_watch(edit state, "billing", "vat", 1)
+  watching.end(edit state.watches, "billing", PersonId(2), "vat")
+  expect measure([history_of(state, "billing")], parts) == Counts { ..made, lost: 1 }
 }

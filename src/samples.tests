@@ -1,7 +1,7 @@
 // Helpers for the tests that work on a State, with no server. People are given by their numbers.
 import ./history { History, Period, max_replay }
 import ./messaging
-import ./state { Channel, PersonId, State }
+import ./state { Channel, PersonId, State, Topics }
 import ./watching
 
 pub const all_time = Period { from: Moment.epoch(), until: Moment.epoch() + 10_000h }
@@ -29,8 +29,18 @@ pub fn start_thread(
   author: Int,
   at: Moment = Moment.epoch(),
 ) -> Text {
+  start_labelled(edit state, channel, [topic], author, at)
+}
+
+pub fn start_labelled(
+  edit state: State,
+  channel: Str,
+  topics: Topics,
+  author: Int,
+  at: Moment = Moment.epoch(),
+) -> Text {
   id = "t{state.threads.size()}"
-  messaging.add_thread(edit state, id, channel, "A title", [topic], at)
+  messaging.add_thread(edit state, id, channel, "A title", topics, at)
   add_message(edit state, id, author, at)
   id
 }

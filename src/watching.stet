@@ -5,7 +5,16 @@ import ./state { PersonId, Watched, Watches }
 // In one channel. A split or a merger may leave someone with more.
 const max_watches = 20
 
-pub fn held(watches: Watches, channel_id: Str, person: PersonId) -> Set<Slug> {
+// The labels that each person watches.
+pub type WatchLists = Map<PersonId, Set<Slug>>
+
+pub fn in_channel(watches: Watches, channel_id: Str) -> WatchLists {
+  var lists = WatchLists()
+  for row in watches.all().under(channel_id) { lists[PersonId(row.key().1)] = row.value().value }
+  lists
+}
+
+fn held(watches: Watches, channel_id: Str, person: PersonId) -> Set<Slug> {
   watches.get((channel_id, Int(person)))?.value else Set()
 }
 
