@@ -7,7 +7,7 @@ import ./replay { Counts, withheld }
 import ./slug { Slug }
 import ./state { Channel, ChannelName, PersonId, State, max_threads_per_channel }
 import ./subscriptions
-import ./watching
+import ./watching { WatchLists }
 
 // A plan, with what it would have done in a period. Only `measured` makes one, and no other module
 // can edit it, so the counts that are saved stay with the plan and the period that they're for.
@@ -29,10 +29,10 @@ pub spec fn Advice.is_exact(self, state: State) -> Bool {
 
 spec fn Advice.withheld_in(self, state: State, id: Text, useful: Bool) -> Int {
   held = watching.in_channel(state.watches, id)
-  withheld(stored_messages(state, id, @period), held, @plan.parts, useful)
+  withheld(stored_messages(state, id, @period), held, @plan.parts, @plan.watches, useful)
 }
 
-fn measured(sources: [History], take parts: Parts) -> Advice {
+fn measured(sources: [History], take parts: Parts, take watches: WatchLists) -> Advice {
   require not sources.is_empty() and sources.all(source => source.period == sources[0].period)
   claim result.period == sources[0].period and result.plan.sources.size == sources.size
   claim every state: State {
@@ -40,8 +40,8 @@ fn measured(sources: [History], take parts: Parts) -> Advice {
   }
 
   Advice {
-    counts: replay.measure(sources, parts),
-    plan: Plan { sources: sources.map(source => source.id), parts },
+    counts: replay.measure(sources, parts, watches),
+    plan: Plan { sources: sources.map(source => source.id), parts, watches },
     period: sources[0].period,
   }
 }
@@ -125,15 +125,17 @@ fn part_name(channel: ChannelName, topic: Slug) -> ChannelName {
   "{channel.first_bytes(47)}-{topic}"
 }
 
-// Suggests the parts' subscribers, and measures the result.
+// Suggests the parts' subscribers and watches, and measures the result.
 pub fn split(past: History, take parts: Parts) -> Advice {
   claim result.period == past.period and result.plan.sources.size == 1
   claim every state: State {
     if past.is_from(state) { result.is_exact(state) }
   }
 
-  subscriptions.suggest(edit parts, past.channel.subscribers, readership.topics_in(past.messages))
-  measured([past], parts)
+  topics = readership.topics_in(past.messages)
+  subscriptions.suggest(edit parts, past.channel.subscribers, topics)
+  watches = subscriptions.suggest_watches(parts, topics)
+  measured([past], parts, watches)
 }
 
 // The saving is set against the useful deliveries and not against them all, or a crowd of
@@ -212,5 +214,5 @@ pub fn merge(sources: [History], name: ChannelName) -> Advice {
     topics.extend(source.messages.map(message => message.main_topic))
   }
 
-  measured(sources, [Part { name, topics }])
+  measured(sources, [Part { name, topics }], Map())
 }

@@ -27,6 +27,9 @@ test "a channel with two audiences is split" {
       Part { name: "billing-tax", topics: Set.of(["tax"]), dropped: people([4, 5, 6]) },
       Part { name: "billing-fraud", topics: Set.of(["fraud"]), dropped: people([1, 2, 3]) },
     ],
+    watches: Map.of([1, 2, 3, 4, 5, 6], number => {
+      (PersonId(number), Set<Slug>.of([if number <= 3 { "tax" } else { "fraud" }]))
+    }),
   }
 
   expect advice.counts == Counts { messages: 19, deliveries: 114, useful: 58, saved: 56, lost: 1 }

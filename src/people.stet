@@ -111,6 +111,9 @@ fn let_back(admin: Staff<Text>, request: Request, name: Str) -> Response {
     }
 
     take_off(edit state.channels, holding, person.id)
+
+    // A split of such a channel may have given them watches.
+    watching.end_all(edit state.watches, state.channels.all_by(it => it.name).keys(), person.id)
     http.empty(204)
   })
 }

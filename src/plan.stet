@@ -1,6 +1,7 @@
 // A new division of some channels.
 import ./slug { Slug }
 import ./state { ChannelName, PersonId }
+import ./watching { WatchLists }
 
 // One of the new channels. Everyone who subscribes to a channel that's replaced is subscribed to
 // it, apart from those who are `dropped`.
@@ -9,8 +10,8 @@ pub data Part { name: ChannelName, topics: Set<Slug>, dropped: Set<PersonId> = S
 pub type Parts = List<Part> where it.size >= 1
 
 // `sources` are the ids of the channels that the parts replace. A split has one source, and a
-// merger has one part.
-pub data Plan { sources: List<Text>, parts: Parts }
+// merger has one part. `watches` are suggested to each person for every part that drops them.
+pub data Plan { sources: List<Text>, parts: Parts, watches: WatchLists = Map() }
 
 // Returns the position of the part that takes a thread. The first part also takes every topic that
 // no part lists.

@@ -34,6 +34,7 @@ pub fn add_routes(edit router: http.Router<Text>) {
 
 data SourceView { id: Text, name: Text }
 data PartView { name: Text, topics: List<Slug>, dropped: List<Text>, channel: Text? }
+data WatchesView { name: Text, topics: List<Slug> }
 data DecisionView { by: Text, at: Moment }
 
 data ProposalView is Json {
@@ -44,6 +45,7 @@ data ProposalView is Json {
   counts: Counts,
   sources: List<SourceView>,
   parts: List<PartView>,
+  watches: List<WatchesView>,
   decided: DecisionView?,
 }
 
@@ -65,6 +67,12 @@ fn view(state: State, id: Str, saved: Proposal, now: Moment) -> ProposalView {
       dropped: state.names_of(plan.parts[at].dropped),
       channel: saved.decision?.channels.get(at),
     }),
+    watches: plan.watches
+      .map((person, topics) => WatchesView {
+        name: state.name_of(person),
+        topics: topics.keys().sorted(),
+      })
+      .sorted_by(suggested => suggested.name[..]),
     decided: saved.decision.map(made => DecisionView { by: state.name_of(made.by), at: made.at }),
   }
 }

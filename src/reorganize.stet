@@ -1,7 +1,7 @@
 // Carries out an accepted plan. It all happens in one change, so nobody sees it half done.
 import error
 import ./plan { Part, Parts, Plan, part_for }
-import ./state { Access, Channel, ChannelName, PersonId, Placement, State }
+import ./state { Access, Channel, ChannelName, PersonId, Placement, State, Watches }
 import ./watching
 
 // `ids` and `names` are for the new channels, one for each part.
@@ -90,6 +90,7 @@ pub fn carry_out(edit state: State, plan: Plan, ids: [Text], names: [ChannelName
 
   prove every id in plan.sources { state.thread_count(id) == 0 }
   watching.move(edit state.watches, plan.sources, ids)
+  give_suggested_watches(edit state.watches, plan, ids, subscribers)
   for at, part in plan.parts { notify(edit state, subscribers, part, ids[at]) }
 }
 
@@ -248,6 +249,23 @@ fn placements_in(state: State, channels: [Text]) -> Map<Text, Placement> {
   }
 
   found
+}
+
+fn give_suggested_watches(
+  edit watches: Watches,
+  plan: Plan,
+  ids: [Text],
+  subscribers: Set<PersonId>,
+) {
+  require ids.size == plan.parts.size
+
+  for person, topics in plan.watches {
+    if not subscribers.has(person) { continue }
+    labels = Frozen.of(topics)
+    for at, part in plan.parts {
+      if part.dropped.has(person) { watching.give(edit watches, ids[at], person, labels) }
+    }
+  }
 }
 
 fn notify(edit state: State, subscribers: Set<PersonId>, part: Part, channel_id: Str) {

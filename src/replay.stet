@@ -17,13 +17,20 @@ pub data Counts {
 
 // How many of these messages' deliveries the new division would withhold, among those that were
 // useful or those that weren't. `held` are the watches in their channel.
-pub spec fn withheld(messages: [PastMessage], held: WatchLists, parts: Parts, useful: Bool) -> Int {
+pub spec fn withheld(
+  messages: [PastMessage],
+  held: WatchLists,
+  parts: Parts,
+  suggested: WatchLists,
+  useful: Bool,
+) -> Int {
   messages.sum(message => message.deliveries.count(sent => {
     sent.was_useful == useful
       and sent.reason is not :involved
       and parts[part_for(parts, message.main_topic)].dropped.has(sent.person)
       and not any label in message.labels.value {
-        held.get(sent.person) is some(own) and own.has(label)
+        (held.get(sent.person) is some(own) and own.has(label))
+          or (suggested.get(sent.person) is some(new) and new.has(label))
       }
   }))
 }
@@ -33,10 +40,11 @@ spec fn Counts.is_possible(self) -> Bool {
   0 <= @saved <= @deliveries - @useful and 0 <= @lost <= @useful
 }
 
-pub fn measure(sources: [History], parts: Parts) -> Counts {
+pub fn measure(sources: [History], parts: Parts, suggested: WatchLists = Map()) -> Counts {
   claim result.saved
-    == sources.sum(source => withheld(source.messages, source.watches, parts, false))
-  claim result.lost == sources.sum(source => withheld(source.messages, source.watches, parts, true))
+    == sources.sum(source => withheld(source.messages, source.watches, parts, suggested, false))
+  claim result.lost
+    == sources.sum(source => withheld(source.messages, source.watches, parts, suggested, true))
   claim result.messages == sources.sum(source => source.messages.size)
   claim result.is_possible()
 
@@ -44,15 +52,16 @@ pub fn measure(sources: [History], parts: Parts) -> Counts {
   var counts = Counts {}
   for at, source in sources {
     invariant counts.saved
-      == sources[..at].sum(done => withheld(done.messages, done.watches, parts, false))
+      == sources[..at].sum(done => withheld(done.messages, done.watches, parts, suggested, false))
     invariant counts.lost
-      == sources[..at].sum(done => withheld(done.messages, done.watches, parts, true))
+      == sources[..at].sum(done => withheld(done.messages, done.watches, parts, suggested, true))
     invariant counts.messages == sources[..at].sum(done => done.messages.size)
 
     counts.add_channel(
       source.messages,
       source.watches,
       parts,
+      suggested,
       everyone.difference(source.channel.subscribers),
     )
   }
@@ -66,16 +75,17 @@ fn Counts.add_channel(
   messages: [PastMessage],
   held: WatchLists,
   parts: Parts,
+  suggested: WatchLists,
   newcomers: Set<PersonId>,
 ) {
-  claim @saved == old @saved + withheld(messages, held, parts, false)
-  claim @lost == old @lost + withheld(messages, held, parts, true)
+  claim @saved == old @saved + withheld(messages, held, parts, suggested, false)
+  claim @lost == old @lost + withheld(messages, held, parts, suggested, true)
   claim @messages == old @messages + messages.size
   claim if (old self).is_possible() { @is_possible() }
 
   for at, message in messages {
-    invariant @saved == old @saved + withheld(messages[..at], held, parts, false)
-    invariant @lost == old @lost + withheld(messages[..at], held, parts, true)
+    invariant @saved == old @saved + withheld(messages[..at], held, parts, suggested, false)
+    invariant @lost == old @lost + withheld(messages[..at], held, parts, suggested, true)
     invariant if (old self).is_possible() { @is_possible() }
 
     part = parts[part_for(parts, message.main_topic)]
@@ -83,18 +93,25 @@ fn Counts.add_channel(
     @deliveries += message.deliveries.size
     @useful += message.deliveries.count(sent => sent.was_useful)
     @saved += message.deliveries.count(
-      sent => not sent.was_useful and is_withheld(sent, message, part, held)
+      sent => not sent.was_useful and is_withheld(sent, message, part, held, suggested)
     )
     @lost += message.deliveries.count(
-      sent => sent.was_useful and is_withheld(sent, message, part, held)
+      sent => sent.was_useful and is_withheld(sent, message, part, held, suggested)
     )
     @added += added(message, part, newcomers)
   }
 }
 
-fn is_withheld(sent: PastDelivery, message: PastMessage, part: Part, held: WatchLists) -> Bool {
+fn is_withheld(
+  sent: PastDelivery,
+  message: PastMessage,
+  part: Part,
+  held: WatchLists,
+  suggested: WatchLists,
+) -> Bool {
   sent.reason is not :involved
     and part.dropped.has(sent.person)
+    and not brings(suggested, sent.person, message.labels.value)
     and not brings(held, sent.person, message.labels.value)
 }
 

@@ -81,6 +81,7 @@ test "a split's counts match a service that was split all along" (
   off_tax: List<Who>,
   off_fraud: List<Who>,
   held: FewWatches,
+  suggested: FewWatches,
 ) {
   subscribers: List<Int> = [0, 1, 2]
   var as_it_was = State {}, divided = State {}
@@ -98,7 +99,11 @@ test "a split's counts match a service that was split all along" (
     "fraud",
     subscribers.filter(person => not off_fraud.any(off => off == person)),
   )
-  for part in ["tax", "fraud"] { add_watches(edit divided, part, held) }
+  for (part, off) in [("tax", off_tax), ("fraud", off_fraud)] {
+    given = suggested.filter(watch => off.has(watch.person) and subscribers.has(watch.person))
+    add_watches(edit divided, part, held + given)
+  }
+
   live_through(edit divided, steps, topic => if topic is :fraud { "fraud" } else { "tax" })
 
   parts: Parts = [
@@ -110,7 +115,12 @@ test "a split's counts match a service that was split all along" (
     },
   ]
 
-  expect_difference(measure([history_of(as_it_was, "billing")], parts), as_it_was, divided)
+  var lists = WatchLists()
+  for watch in suggested {
+    lists.get_or_insert(PersonId(watch.person), Set()).add(watch.topic.name)
+  }
+
+  expect_difference(measure([history_of(as_it_was, "billing")], parts, lists), as_it_was, divided)
 }
 
 test "a merger's counts match a service that was merged all along" (steps: List<Step>) {

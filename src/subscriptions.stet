@@ -1,7 +1,12 @@
-// Suggests who should subscribe to each part of a split channel. In doubt, people stay.
+// Suggests who should subscribe to each part of a split channel, and what those who are dropped
+// should watch. In doubt, people stay.
 import ./plan { Parts, part_for }
 import ./readership { Interest, Topic, min_evidence }
+import ./slug { Slug }
 import ./state { PersonId }
+import ./watching { WatchLists }
+
+const max_suggested_watches = 10
 
 // One person's use of one part. `reads_a_topic` protects a small topic in a busy part.
 data Usage { interest: Interest = Interest {}, reads_a_topic: Bool = false }
@@ -69,4 +74,28 @@ fn share_used(interest: Interest) -> F64 {
 
 fn is_under_half(interest: Interest, favorite: Interest) -> Bool {
   2 * interest.used * favorite.offered < favorite.used * interest.offered
+}
+
+// Returns the topics that each dropped person uses most, among those of the parts that they keep.
+pub fn suggest_watches(parts: Parts, topics: [Topic]) -> WatchLists {
+  var dropped = Set<PersonId>()
+  for part in parts { dropped.add_all(part.dropped) }
+  if dropped.is_empty() { return Map() }
+
+  // Each person's best so far, as minus its score and its name, so that the best sorts first.
+  var rankings = Map<PersonId, List<(Int, Slug)>>()
+  for topic in topics {
+    part = parts[part_for(parts, topic.name)]
+    for person, interest in topic.interest() {
+      if interest.used == 0 or not dropped.has(person) or part.dropped.has(person) { continue }
+      edit ranking = rankings.get_or_insert(person, [])
+      ranking.push((-interest.used, topic.name))
+      ranking.sort()
+      ranking.truncate(max_suggested_watches)
+    }
+  }
+
+  Map.of_pairs(
+    rankings.map((person, ranking) => (person, Set.of(ranking.map(((_, name)) => name))))
+  )
 }

@@ -1,6 +1,9 @@
 import ./plan { Part }
 import ./readership
-import ./samples { add_open_channel, add_traffic, add_watch, history_of, people, set_subscribers }
+import ./samples {
+  add_message, add_open_channel, add_traffic, add_watch, history_of, people, set_subscribers,
+  start_labelled,
+}
 import ./state { State }
 
 // Splits tax and vat from fraud, and returns who is dropped from each half.
@@ -74,4 +77,54 @@ test "nobody is dropped for what only a watch brought them" {
   set_subscribers(edit state, "billing", [1])
   add_traffic(edit state, "billing", "tax", 5, [1])
   expect dropped_in(state) == [people([]), people([])]
+}
+
+// The first part takes all but fraud. Person 1 is dropped from fraud, and person 2 from the rest.
+fn watches_for(state: State, person: Int) -> List<Slug> {
+  parts: Parts = [
+    Part { name: "tax", topics: Set.of(["tax"]), dropped: people([2]) },
+    Part { name: "fraud", topics: Set.of(["fraud"]), dropped: people([1]) },
+  ]
+
+  suggested = suggest_watches(parts, readership.topics_in(history_of(state, "billing").messages))
+  topics = suggested.get(PersonId(person)) else return []
+  expect not topics.is_empty()
+  topics.keys().sorted()
+}
+
+test "the watches that are suggested are main topics that someone used, in the parts that they keep" {
+  var state = State {}
+  add_open_channel(edit state, "billing", [1, 2, 3])
+  add_traffic(edit state, "billing", "tax", 1, [1, 2, 3])
+  add_traffic(edit state, "billing", "fraud", 1, [1, 3])
+  add_traffic(edit state, "billing", "ignored", 9, [])
+  _ = start_labelled(edit state, "billing", ["written", "second"], 1)
+  add_message(edit state, start_labelled(edit state, "billing", ["answered"], 0), 1)
+  set_subscribers(edit state, "billing", [2, 3])
+  add_watch(edit state, "billing", "watched", 1)
+  add_traffic(edit state, "billing", "watched", 9, [1])
+
+  expect watches_for(state, 1) == ["answered", "tax", "written"]
+  expect watches_for(state, 2) == [] and watches_for(state, 3) == []
+}
+
+type Few = Int where 0 <= it <= 3
+data Score { opened: Few, written: Few, ignored: Few }
+
+test "a topic is suggested just if it scores, and fewer than ten beat it" (scores: [Score; 14]) {
+  var state = State {}, totals = Map<Slug, Int>()
+  add_open_channel(edit state, "billing", [1])
+  for at, score in scores {
+    topic = "t{at}"
+    add_traffic(edit state, "billing", topic, score.opened, [1])
+    add_traffic(edit state, "billing", topic, score.ignored, [])
+    for _ in 0..score.written { _ = start_labelled(edit state, "billing", [topic], 1) }
+    totals[topic] = score.opened + score.written
+  }
+
+  suggested = watches_for(state, 1)
+  for topic, total in totals {
+    ahead = totals.count((other, its) => its > total or (its == total and other < topic))
+    expect suggested.has(topic) == (total > 0 and ahead < 10)
+  }
 }

@@ -70,7 +70,8 @@ pub fn move(edit watches: Watches, sources: [Text], successors: [Text]) {
   }
 }
 
-fn give(edit watches: Watches, channel_id: Str, person: PersonId, labels: Watched) {
+// Adds to what they hold, with no limit.
+pub fn give(edit watches: Watches, channel_id: Str, person: PersonId, labels: Watched) {
   key = (channel_id, Int(person))
   if watches.get(key) is some(earlier) {
     watches.put(key, Frozen.of(earlier.value.union(labels.value)))
