@@ -1,6 +1,6 @@
 import json
 import server/scenarios { TestClient, day, kill, move_clock, start }
-import ./drafts { DraftPart, Merger, Split }
+import ./drafts { Draft, DraftPart, Merger, Split }
 import ./scenes {
   Billing, billing, fraud_and_tax, joined, labelled_thread, limit_replays_to, measured_now,
   new_channel, new_thread, proposed, read_thread, signed_in, unread_in, watch, watching_in,
@@ -201,6 +201,26 @@ test "undoing a split adds back what it saved, but not what a follower got anywa
     write_in(boss, threads[0])
     expect merger_counts(boss, tax, fraud)
       == `{"messages":11,"deliveries":22,"useful":10,"saved":0,"lost":0,"added":10}`
+  })
+}
+
+test "a merger adds what today's watches don't bring already, and what they'd bring besides" {
+  with_server(() => {
+    Billing { boss, ann, bo, .. } = billing()
+    cy = joined(boss, "cy")
+    (fraud, tax) = split_billing(boss)
+    plan = Draft.merge(Merger { channels: [fraud, tax], name: "both" })
+    expect measured_now(boss, plan).int_at("counts.added") == 10
+    watch(bo, tax, ["tax"])
+    expect measured_now(boss, plan).int_at("counts.added") == 5
+    watch(cy, fraud, ["tax"])
+    made = measured_now(boss, plan)
+    expect made.int_at("counts.added") == 10 and made.json_at("watches") == "[]"
+
+    merged = boss.post("/proposals/{made.text_at("id")}/accept", `{}`).text_at("parts.0.channel")
+    expect [ann, bo, cy].map(person => watching_in(person, merged))
+      == [`["tax"]`, `["fraud","tax"]`, `["tax"]`]
+    expect cy.get("/channels/{merged}").json_at("is_subscribed") == "false"
   })
 }
 

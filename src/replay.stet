@@ -1,5 +1,6 @@
 // Measures a new division by replaying past messages through it. What people wrote, followed and
 // opened is taken as it happened, and what they watch as it is now.
+import ./audience { Audience }
 import ./history { History, PastDelivery, PastMessage }
 import ./plan { Part, Parts, part_for }
 import ./slug { Slug }
@@ -12,7 +13,7 @@ pub data Counts {
   useful: Int = 0,      // of those
   saved: Int = 0,       // unwanted deliveries that wouldn't have been made
   lost: Int = 0,        // useful deliveries that wouldn't have been made
-  added: Int = 0,       // deliveries that a merger would add to those of today's subscriptions
+  added: Int = 0,       // deliveries that a merger would add to today's subscriptions and watches
 }
 
 // How many of these messages' deliveries the new division would withhold, among those that were
@@ -48,7 +49,7 @@ pub fn measure(sources: [History], parts: Parts, suggested: WatchLists = Map()) 
   claim result.messages == sources.sum(source => source.messages.size)
   claim result.is_possible()
 
-  everyone = subscribers_of(sources)
+  merged = audience.merged(sources)
   var counts = Counts {}
   for at, source in sources {
     invariant counts.saved
@@ -57,26 +58,19 @@ pub fn measure(sources: [History], parts: Parts, suggested: WatchLists = Map()) 
       == sources[..at].sum(done => withheld(done.messages, done.watches, parts, suggested, true))
     invariant counts.messages == sources[..at].sum(done => done.messages.size)
 
-    counts.add_channel(
-      source.messages,
-      source.watches,
-      parts,
-      suggested,
-      everyone.difference(source.channel.subscribers),
-    )
+    counts.add_channel(source.messages, source.watches, parts, suggested)
+    counts.added += added(source, merged)
   }
 
   counts
 }
 
-// `newcomers` now subscribe to another of the merged channels, but not to this one.
 fn Counts.add_channel(
   edit self,
   messages: [PastMessage],
   held: WatchLists,
   parts: Parts,
   suggested: WatchLists,
-  newcomers: Set<PersonId>,
 ) {
   claim @saved == old @saved + withheld(messages, held, parts, suggested, false)
   claim @lost == old @lost + withheld(messages, held, parts, suggested, true)
@@ -98,7 +92,6 @@ fn Counts.add_channel(
     @lost += message.deliveries.count(
       sent => sent.was_useful and is_withheld(sent, message, part, held, suggested)
     )
-    @added += added(message, part, newcomers)
   }
 }
 
@@ -119,14 +112,14 @@ fn brings(watches: WatchLists, person: PersonId, labels: [Slug]) -> Bool {
   watches.get(person) is some(own) and labels.any(label => own.has(label))
 }
 
-fn added(message: PastMessage, part: Part, newcomers: Set<PersonId>) -> Int {
-  if newcomers.is_empty() { return 0 }
-  involved = Set.of(message.involved())
-  newcomers.count(person => not involved.has(person) and not part.dropped.has(person))
-}
-
-pub fn subscribers_of(sources: [History]) -> Set<PersonId> {
-  var everyone = Set<PersonId>()
-  for source in sources { everyone.add_all(source.channel.subscribers) }
-  everyone
+// How many more deliveries a channel's messages would have with the merged channel's audience.
+fn added(source: History, merged: Audience) -> Int {
+  today = audience.of(source)
+  if today == merged { return 0 }
+  newcomers = merged.subscribers.difference(today.subscribers)
+  source.messages.sum(message => {
+    reached = today.reached_anyway(message)
+    newcomers.count(person => not reached.has(person))
+      + merged.watchers_of(message).count(person => not reached.has(person))
+  })
 }

@@ -133,10 +133,20 @@ test "a merger's counts match a service that was merged all along" (steps: List<
   expect_difference(measure(sources, [Part { name: "billing", topics: Set() }]), as_it_was, merged)
 }
 
-fn tax_and_fraud(tax: [Int], fraud: [Int], steps: [Step]) -> State {
+data Watches { tax: FewWatches, fraud: FewWatches }
+
+const unwatched = Watches { tax: [], fraud: [] }
+
+fn Watches.add_to(self, edit state: State) {
+  add_watches(edit state, "tax", @tax)
+  add_watches(edit state, "fraud", @fraud)
+}
+
+fn tax_and_fraud(tax: [Int], fraud: [Int], steps: [Step], watches: Watches = unwatched) -> State {
   var state = State {}
   add_open_channel(edit state, "tax", tax)
   add_open_channel(edit state, "fraud", fraud)
+  watches.add_to(edit state)
   live_through(edit state, steps, topic => if topic is :fraud { "fraud" } else { "tax" })
   state
 }
@@ -160,6 +170,27 @@ test "a merger adds to what today's subscribers would have got, whoever subscrib
   sources = [history_of(state, "tax"), history_of(state, "fraud")]
   expect measure(sources, [Part { name: "billing", topics: Set() }]).added
     == together.size - apart.size
+}
+
+test "a merger adds to what today's watchers would have got, whoever watched before" (
+  steps: List<Step>,
+  subscribers: Subscribers,
+  before: Watches,
+  today: Watches,
+) {
+  (tax, fraud) = (chosen(subscribers.tax), chosen(subscribers.fraud))
+  var state = tax_and_fraud(tax, fraud, steps, before)
+  state.watches.clear()
+  today.add_to(edit state)
+
+  var merged = State {}
+  add_open_channel(edit merged, "billing", tax + fraud)
+  add_watches(edit merged, "billing", today.tax + today.fraud)
+  live_through(edit merged, steps, _ => "billing")
+
+  sources = [history_of(state, "tax"), history_of(state, "fraud")]
+  expect measure(sources, [Part { name: "billing", topics: Set() }]).added
+    == deliveries_in(merged).size - deliveries_in(tax_and_fraud(tax, fraud, steps, today)).size
 }
 
 test "a reply's author loses the message that they answered, but not those after it" {
