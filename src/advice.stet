@@ -1,5 +1,6 @@
 // Looks through every channel for splits and mergers that are worth proposing.
 import server/store
+import ./audience
 import ./history { History, Period, stored_messages }
 import ./plan { Part, Parts, Plan }
 import ./readership { min_evidence }
@@ -51,7 +52,8 @@ data Undivided {
   id: Text,
   channel: Channel,
   readers: Set<PersonId>,
-  involvement: Map<PersonId, Int>,  // how many of its messages each person was involved in
+  // how many of its messages need no subscription to reach them
+  reached_anyway: Map<PersonId, Int>,
   thread_count: Int,
   message_count: Int,
   delivery_count: Int,
@@ -91,7 +93,7 @@ pub fn review(state: State, period: Period, limit: Int) -> Review {
         id,
         channel,
         readers: readership.readers_among(readership.total_interest(topics)),
-        involvement: involvement_in(past),
+        reached_anyway: reached_anyway_in(past),
         thread_count: state.thread_count(id),
         message_count: past.messages.size,
         delivery_count: past.messages.sum(message => message.deliveries.size),
@@ -111,10 +113,11 @@ pub fn review(state: State, period: Period, limit: Int) -> Review {
   Review { advice: found + mergers(state, undivided, period, limit), skipped }
 }
 
-fn involvement_in(past: History) -> Map<PersonId, Int> {
+fn reached_anyway_in(past: History) -> Map<PersonId, Int> {
+  today = audience.of(past)
   var counts = Map<PersonId, Int>()
   for message in past.messages {
-    for person in message.involved() { counts.increment(person) }
+    for person in today.reached_anyway(message) { counts.increment(person) }
   }
 
   counts
@@ -161,15 +164,20 @@ fn mergers(
 
   var found = List<Advice>()
   while unpaired.pop() is some(one) {
-    nearest = unpaired.find_max_by(other => likeness(one, other, limit)) else break
-    if likeness(one, unpaired[nearest], limit) == 0 { continue }
-    pair = [unpaired[nearest].replay(state, period, limit), one.replay(state, period, limit)]
+    var scores = unpaired.map(other => likeness(one, other, limit))
+    while scores.find_max_by(score => score) is some(nearest) and scores[nearest] > 0 {
+      pair = [unpaired[nearest].replay(state, period, limit), one.replay(state, period, limit)]
 
-    // `likeness` went by totals, so the replay has the last word.
-    advice = merge(pair, pair[0].channel.name)
-    if not adds_little(advice.counts.added, advice.counts.deliveries) { continue }
-    found.push(advice)
-    _ = unpaired.remove(nearest)
+      // `likeness` left out what watches would add, so the replay has the last word.
+      advice = merge(pair, pair[0].channel.name)
+      if adds_little(advice.counts.added, advice.counts.deliveries) {
+        found.push(advice)
+        _ = unpaired.remove(nearest)
+        break
+      }
+
+      scores[nearest] = 0
+    }
   }
 
   found
@@ -198,7 +206,7 @@ fn adds_little(added: Int, deliveries: Int) -> Bool { added * 10 <= deliveries }
 // totals, since replaying every pair of channels would take too long.
 fn Undivided.added_by(self, other: Undivided) -> Int {
   newcomers = other.channel.subscribers.difference(@channel.subscribers)
-  newcomers.keys().sum(person => @message_count - (@involvement.get(person) else 0))
+  newcomers.keys().sum(person => @message_count - (@reached_anyway.get(person) else 0))
 }
 
 // Nobody is dropped from a merged channel, since they'd be left with nothing.

@@ -1,7 +1,7 @@
 import ./history { max_replay }
 import ./messaging
 import ./samples {
-  add_message, add_open_channel, add_traffic, all_time, history_of, open_thread, people,
+  add_message, add_open_channel, add_traffic, add_watch, all_time, history_of, open_thread, people,
   set_subscribers, start_thread,
 }
 import ./state { Access }
@@ -137,7 +137,7 @@ test "channels aren't merged if one couldn't hold their threads" {
     id: "tax",
     channel,
     readers: people([1]),
-    involvement: Map(),
+    reached_anyway: Map(),
     thread_count: 25_000,
     message_count: 0,
     delivery_count: 0,
@@ -227,6 +227,29 @@ test "what someone got as a follower doesn't count against a merger" {
   expect mergers_with_follower(10) == 0 and mergers_with_follower(11) == 1
 }
 
+test "what a watch brings someone already doesn't count against a merger" {
+  var state = tax_and_fraud(3)
+  set_subscribers(edit state, "tax", [1, 2])
+  for name in ["tax", "fraud"] { add_traffic(edit state, name, name, 5, [1, 2]) }
+  expect advice_for(state).is_empty()
+
+  add_watch(edit state, "tax", "tax", 3)
+  expect advice_for(state).map(advice => advice.counts.added) == [0]
+}
+
+test "a channel whose watchers would add too much doesn't hide a merger of two others" {
+  watched = each("a", "b", "c")
+  var state = State {}
+  for name in ["a", "b", "c"] {
+    add_open_channel(edit state, name, [1, 2, 3])
+    add_traffic(edit state, name, "tax", 5, [1, 2, 3])
+  }
+
+  add_watch(edit state, watched, "tax", 4)
+  found = advice_for(state)
+  expect found.size == 1 and not found[0].plan.sources.has(watched)
+}
+
 type Who = Int where 1 <= it <= 4
 type Label = news | work
 type Repeats = Int where 1 <= it <= 6
@@ -235,12 +258,14 @@ type Repeats = Int where 1 <= it <= 6
 data Burst { label: Label, count: Repeats, author: Who?, opened_by: [Bool; 4] }
 
 // After the bursts, `switcher` subscribes or unsubscribes.
-data Drawn { is_subscribed: [Bool; 4], bursts: [Burst; 2], switcher: Who? }
+data Drawn { is_subscribed: [Bool; 4], bursts: [Burst; 2], switcher: Who?, watch: (Who, Label)? }
 
-// Adds an open channel, and returns those who had a use for a third of what they wrote or got.
+// Adds an open channel, and returns those who had a use for a third of what they wrote or got as
+// subscribers.
 fn Drawn.add_to(self, edit state: State, name: Str) -> Set<Int> {
   everyone: List<Int> = [1, 2, 3, 4]
   add_open_channel(edit state, name, everyone.filter(person => @is_subscribed[person - 1]))
+  if @watch is some((person, label)) { add_watch(edit state, name, label.name, person) }
   var offered = [0; 4], used = [0; 4]
   for burst in @bursts {
     for turn in 0..burst.count {
