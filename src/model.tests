@@ -3,22 +3,25 @@
 import json
 import server/scenarios { Reply, TestClient, kill, start }
 import ./drafts { Draft, DraftPart, Merger, Split }
-import ./scenes { joined, measured_now, new_channel, signed_in, with_server }
+import ./scenes { joined, measured_now, new_channel, signed_in, watching_in, with_server }
 
 with scenarios
 
 type Who = ann | bo | cy
 type Topic = fraud | tax
+type Label = fraud | tax | other
 type InThread = reply | open | follow | unfollow
 type InChannel = subscribe | unsubscribe | add | remove
 
 // A `u8` counts round the threads or the channels that there are. A habit is five threads that one
 // person reads, which is enough for a split to drop people.
 type Step =
-  | post(Who, Topic, u8)
+  | post(Who, Topic, u8, also: Label)
   | habit(Who, Topic, u8)
   | in_thread(Who, InThread, u8)
   | in_channel(Who, InChannel, u8)
+  | watch(Who, Label, u8)
+  | unwatch(Who, Label, u8)
   | split(u8)
   | merge(u8)
   | leave_and_return(Who)
@@ -26,18 +29,39 @@ type Step =
 
 type Steps = List<Step> where it.size <= 14
 
-data Sent { number: Int, to: Who, is_involved: Bool, is_opened: Bool = false }
+data Sent { number: Int, to: Who, is_involved: Bool, is_by_watch: Bool, is_opened: Bool = false }
 
 data ModelThread {
   id: Text,
   channel: Text,
   topic: Topic,
+  labels: List<Text>,
   authors: List<Who> = [],
   followers: Set<Who> = Set(),
   sent: List<Sent> = [],
 }
 
-data ModelChannel { id: Text, members: Set<Who>, subscribers: Set<Who> }
+fn ModelThread.was_useful(self, sent: Sent) -> Bool {
+  sent.is_opened or @authors[sent.number..].has(sent.to)
+}
+
+type Watches = Set<(Who, Text)>
+
+fn ModelThread.is_watched_by(self, who: Who, watches: Watches) -> Bool {
+  watches.any(((holder, label)) => holder == who and @labels.has(label))
+}
+
+fn labels_of(who: Who, watches: Watches) -> List<Text> {
+  watches.keys().filter(((holder, _)) => holder == who).map(((_, label)) => label).sorted()
+}
+
+data ModelChannel { id: Text, members: Set<Who>, subscribers: Set<Who>, watches: Watches = Set() }
+
+fn ModelChannel.take_off(edit self, who: Who) {
+  @members.swap_remove(who)
+  @subscribers.swap_remove(who)
+  @watches.retain(((holder, _)) => holder != who)
+}
 
 data Model {
   boss: TestClient,
@@ -56,22 +80,27 @@ fn Model.deliver(edit self, at: Int, author: Who) {
   edit thread = @threads[at]
   for to in Who.all {
     is_involved = thread.authors.has(to) or thread.followers.has(to)
-    if to != author and home.members.has(to) and (is_involved or home.subscribers.has(to)) {
-      thread.sent.push(Sent { number: thread.authors.size, to, is_involved })
+    is_by_watch =
+      not is_involved and not home.subscribers.has(to) and thread.is_watched_by(to, home.watches)
+    if to != author
+        and home.members.has(to)
+        and (is_involved or home.subscribers.has(to) or is_by_watch) {
+      thread.sent.push(Sent { number: thread.authors.size, to, is_involved, is_by_watch })
     }
   }
 
   thread.authors.push(author)
 }
 
-fn Model.post(edit self, author: Who, topic: Topic, at: Int) -> Bool {
+fn Model.post(edit self, author: Who, topic: Topic, at: Int, also: Label = :other) -> Bool {
+  labels = Set<Text>.of([topic.name, also.name]).keys()
   channel = copy @channels[at].id
-  body = json.object().put("title", "t").put("topics", [topic.name, "other"]).put("text", "t")
+  body = json.object().put("title", "t").put("topics", labels).put("text", "t")
   reply = @clients[Int(author)].post("/channels/{channel}/threads", body.finish())
   is_member = @channels[at].members.has(author)
   expect reply.status() == if is_member { 201 } else { 404 }
   if is_member {
-    @threads.push(ModelThread { id: reply.text_at("id"), channel, topic })
+    @threads.push(ModelThread { id: reply.text_at("id"), channel, topic, labels })
     @deliver(@threads.size - 1, author)
   }
 
@@ -114,7 +143,7 @@ fn Model.in_channel(edit self, who: Who, action: InChannel, at: Int) {
   expect reply.status() == if is_allowed { 204 } else { 404 }
   if not is_allowed { return }
   if action is :add { channel.members.add(who) }
-  if action is :remove { channel.members.swap_remove(who) }
+  if action is :remove { channel.take_off(who) }
   if action is :add | :subscribe {
     channel.subscribers.add(who)
   } else {
@@ -122,18 +151,64 @@ fn Model.in_channel(edit self, who: Who, action: InChannel, at: Int) {
   }
 }
 
+fn Model.set_watch(edit self, who: Who, label: Label, at: Int, is_wanted: Bool) {
+  (client, path) = (@clients[Int(who)], "/channels/{@channels[at].id}/watches/{label.name}")
+  reply = if is_wanted { client.put(path, "") } else { client.delete(path) }
+  edit channel = @channels[at]
+  expect reply.status() == if channel.members.has(who) { 204 } else { 404 }
+  if not channel.members.has(who) { return }
+  watch: (Who, Text) = (who, label.name)
+  if is_wanted { channel.watches.add(watch) } else { channel.watches.swap_remove(watch) }
+}
+
+// There are too few topics here to reach the limit of ten.
+fn Model.suggested_watches(
+  self,
+  sources: [ModelChannel],
+  dropped: [Set<Who>],
+  part_for: fn(Topic) -> Int,
+) -> Watches {
+  var suggested = Watches()
+  for thread in @threads {
+    if not sources.any(source => source.id == thread.channel) { continue }
+    for who in Who.all {
+      if dropped.any(part => part.has(who))
+          and not dropped[part_for(thread.topic)].has(who)
+          and (thread.authors.has(who)
+            or thread.sent.any(
+              sent => sent.to == who and not sent.is_by_watch and thread.was_useful(sent)
+            )) {
+        suggested.add((who, thread.topic.name))
+      }
+    }
+  }
+
+  suggested
+}
+
+data Suggested is json.Json { name: Text, topics: List<Text> }
+
 fn Model.new_name(edit self) -> Text {
   @names_used += 1
   "part-{@names_used}"
 }
 
-// Checks a proposal's counts, and then accepts it. Who is dropped is the server's choice.
+// Checks a proposal's counts and watches, and then accepts it. Who is dropped is the server's
+// choice.
 fn Model.accept(edit self, proposal: Reply, sources: [ModelChannel], part_for: fn(Topic) -> Int) {
-  var saved = 0, lost = 0, added = 0, subscribers = Set<Who>()
-  for source in sources { subscribers.add_all(source.subscribers) }
+  var saved = 0, lost = 0, added = 0, subscribers = Set<Who>(), held = Watches()
+  for source in sources {
+    subscribers.add_all(source.subscribers)
+    held.add_all(source.watches)
+  }
+
   dropped = List.filled_by(proposal.int_at("parts.size"), at => {
     Set.of(Who.all.filter(who => proposal.json_at("parts.{at}.dropped").contains(who.name)))
   })
+
+  suggested = @suggested_watches(sources, dropped, part_for)
+  shown = Who.all.map(who => Suggested { name: who.name, topics: labels_of(who, suggested) })
+  expect proposal.json_at("watches") == json.encode(shown.filter(it => not it.topics.is_empty()))
 
   accepted = @boss.post("/proposals/{proposal.text_at("id")}/accept", `{}`)
   @channels.retain(channel => not sources.has(channel))
@@ -142,14 +217,17 @@ fn Model.accept(edit self, proposal: Reply, sources: [ModelChannel], part_for: f
       id: accepted.text_at("parts.{at}.channel"),
       members: sources[0].members,
       subscribers: subscribers.difference(left_out),
+      watches: held.union(suggested.filter(((who, _)) => left_out.has(who))),
     })
   }
 
   for edit thread in @threads {
     home = sources.first_where(source => source.id == thread.channel) else continue
     for number, author in thread.authors {
-      added += subscribers.difference(home.subscribers).count(who => {
-        who != author
+      added += Who.all.count(who => {
+        (subscribers.has(who) or thread.is_watched_by(who, held))
+          and not (home.subscribers.has(who) or thread.is_watched_by(who, home.watches))
+          and who != author
           and not thread.sent.any(
             sent => sent.number == number and sent.to == who and sent.is_involved
           )
@@ -159,11 +237,8 @@ fn Model.accept(edit self, proposal: Reply, sources: [ModelChannel], part_for: f
     thread.channel = accepted.text_at("parts.{part_for(thread.topic)}.channel")
     for sent in thread.sent {
       if sent.is_involved or not dropped[part_for(thread.topic)].has(sent.to) { continue }
-      if sent.is_opened or thread.authors[sent.number..].has(sent.to) {
-        lost += 1
-      } else {
-        saved += 1
-      }
+      if thread.is_watched_by(sent.to, held.union(suggested)) { continue }
+      if thread.was_useful(sent) { lost += 1 } else { saved += 1 }
     }
   }
 
@@ -173,7 +248,7 @@ fn Model.accept(edit self, proposal: Reply, sources: [ModelChannel], part_for: f
 
 fn Model.take_step(edit self, step: Step) {
   match step {
-    :post(who, topic, pick) => _ = @post(who, topic, Int(pick) % @channels.size)
+    :post(who, topic, pick, also) => _ = @post(who, topic, Int(pick) % @channels.size, also)
     :habit(who, topic, pick) => for _ in 0..5 {
       author = if who is :ann { Who.bo } else { :ann }
       if @post(author, topic, Int(pick) % @channels.size) {
@@ -182,6 +257,8 @@ fn Model.take_step(edit self, step: Step) {
     }
     :in_thread(who, action, pick) => @in_thread(who, action, Int(pick) % @threads.size)
     :in_channel(who, action, pick) => @in_channel(who, action, Int(pick) % @channels.size)
+    :watch(who, label, pick) => @set_watch(who, label, Int(pick) % @channels.size, true)
+    :unwatch(who, label, pick) => @set_watch(who, label, Int(pick) % @channels.size, false)
     :split(pick) => {
       source = copy @channels[Int(pick) % @channels.size]
       parts = Topic.all.map(topic => DraftPart { name: @new_name(), topics: [topic.name] })
@@ -206,10 +283,7 @@ fn Model.take_step(edit self, step: Step) {
       expect @boss.delete("/people/{who.name}").status() == 204
       expect @boss.put("/people/{who.name}", "").status() == 204
       @clients[Int(who)] = signed_in(who.name)
-      for edit channel in @channels {
-        channel.members.swap_remove(who)
-        channel.subscribers.swap_remove(who)
-      }
+      for edit channel in @channels { channel.take_off(who) }
     }
     :restart => {
       kill()
@@ -242,6 +316,10 @@ fn Model.expect_same(self, who: Who) {
 
   joined_channels = @channels.filter(channel => channel.members.has(who))
   expect client.get("/channels").int_at("channels.size") == joined_channels.size
+  for channel in joined_channels {
+    expect watching_in(client, channel.id) == json.encode(labels_of(who, channel.watches))
+  }
+
   expect joined_channels
       .flat_map(channel => listed(client, "/channels/{channel.id}/threads"))
       .sorted()
@@ -284,7 +362,7 @@ test "it agrees through a split, a removal, a merger and a second split" {
     :split(0),
     :in_thread(:ann, :reply, 5),
     :in_thread(:ann, :reply, 6),
-    :post(:ann, :fraud, 0),
+    :post(:ann, :fraud, 0, also: :other),
     :in_channel(:cy, :remove, 0),
     :in_thread(:bo, :reply, 6),
     :merge(0),
@@ -294,6 +372,29 @@ test "it agrees through a split, a removal, a merger and a second split" {
     :habit(:ann, :tax, 0),
     :split(0),
     :in_thread(:cy, :unfollow, 5),
+    :in_thread(:bo, :reply, 5),
+  ])
+}
+
+test "it agrees on watches through a split, a removal, a merger and a second split" {
+  play([
+    :post(:ann, :fraud, 0, also: :tax),
+    :in_channel(:ann, :unsubscribe, 0),
+    :watch(:ann, :other, 0),
+    :watch(:bo, :tax, 0),
+    :in_thread(:cy, :reply, 0),
+    :split(0),
+    :post(:bo, :fraud, 0, also: :tax),
+    :unwatch(:ann, :other, 0),
+    :in_thread(:bo, :reply, 5),
+    :in_channel(:bo, :remove, 1),
+    :in_channel(:bo, :add, 1),
+    :watch(:ann, :fraud, 1),
+    :merge(0),
+    :restart,
+    :habit(:cy, :fraud, 0),
+    :split(0),
+    :leave_and_return(:ann),
     :in_thread(:bo, :reply, 5),
   ])
 }
