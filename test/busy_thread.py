@@ -6,8 +6,8 @@ any other unread mark. Other seeds draw how many threads take turns, who has an 
 whether somebody opens them. A short run goes by the server's CPU time alone, since other scripts
 share the disk with it.
 """
-import os, random, sys, time
-from client import call, join, log_in, start
+import random, sys, time
+from client import call, cpu_time, join, log_in, start
 
 REPLIES, SEED = map(int, sys.argv[1:] or [1400, 0])
 rng = random.Random(SEED)
@@ -42,11 +42,6 @@ def take_turn():
 
 def inbox():
     return [(thread["id"], thread["unread"]) for thread in call(ann, "GET", "/inbox")["threads"]]
-
-
-def cpu_time():
-    with open(f"/proc/{server.pid}/stat") as stat:
-        return sum(map(int, stat.read().rsplit(")")[-1].split()[11:13])) / os.sysconf("SC_CLK_TCK")
 
 
 def time_200_turns():

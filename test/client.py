@@ -35,6 +35,11 @@ def timed(label, work):
     return result
 
 
+def cpu_time():
+    with open(f"/proc/{server.pid}/stat") as stat:
+        return sum(map(int, stat.read().rsplit(")")[-1].split()[11:13])) / os.sysconf("SC_CLK_TCK")
+
+
 def log_in(name):
     return call(None, "POST", "/login", {"name": name, "password": PASSWORD})["token"]
 
