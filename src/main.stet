@@ -23,6 +23,10 @@ import ./threads
 // A message has up to 8,000 characters, and JSON may escape each as twelve bytes.
 const max_body = 128 << 10
 
+// A split saves everyone's watches once for each part. After a merger of twelve channels, that can
+// be 190 MB.
+const max_change_bytes = 256 << 20
+
 fn add_routes(edit router: http.Router<Text>) {
   people.add_routes(edit router)
   channels.add_routes(edit router)
@@ -46,7 +50,11 @@ fn main() {
 
   // Check the settings first, since opening the data may upgrade it, and that can't be undone.
   http_config.validate(host)
-  options = saved_state.Options { members: members.Options { max_members: people.max_people } }
+  options = saved_state.Options {
+    members: members.Options { max_members: people.max_people },
+    max_change_bytes,
+  }
+
   with saved_state.Store = saved_state_disk.open(database, options) {
     members.add_admin_from_env_with(
       "ADMIN_NAME",
