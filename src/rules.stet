@@ -130,6 +130,24 @@ pub State is saved_state.Stored {
     )
     proved require kept_stays_involved
 
+    // An acceptance copies too many watches to check each one.
+    watches_are_own = not nothing_accepted
+      or watches.all_changes(before.watches, ((channel_id, holder), _, now) => {
+        is_holder = PersonId(holder) == caller
+        if now is none { return is_holder or is_admin }
+        is_holder
+          and channels.read(
+            channel_id,
+            channel => channel.is_in_use() and channel.access.admits(PersonId(holder)),
+          ) == true
+      })
+
+    kept_watches_are_own = tx.keeps_rule(
+      "people start their own watches where they may read, and only they or an administrator ends one",
+      watches_are_own,
+    )
+    proved require kept_watches_are_own
+
     only_readers_act = threads.all_changes(before.threads, (id, _, _) => after.may_read(caller, id))
       and messages.all_changes(before.messages, ((id, _), _, _) => after.may_read(caller, id))
     kept_only_readers_act = tx.keeps_rule(

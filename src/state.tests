@@ -209,6 +209,20 @@ test "writers stay, and only a follower ends their following" {
   }
 }
 
+test "people start their own watches, and only they or an administrator ends one" {
+  for (user, role) in [("ann", 1), ("bo", 0), ("cy", 0)] {
+    started = broken_by(user, role, state => add_watch(edit state, "billing", "tax", 2))
+    expect started.contains("own watches") == (user != "cy")
+    ended = broken_by(user, role, state => state.watches.remove(("billing", 2)))
+    expect ended.contains("own watches") == (user == "bo")
+  }
+
+  for channel in ["audit", "nowhere"] {
+    expect broken_by("bo", 1, state => add_watch(edit state, channel, "tax", 1))
+      .contains("own watches")
+  }
+}
+
 fn edit_message(edit state: State, number: Int, make_edit: fn(edit Message)) {
   expect state.messages.update(("t0", number), make_edit)
 }
