@@ -29,8 +29,14 @@ pub spec fn Advice.is_exact(self, state: State) -> Bool {
 }
 
 spec fn Advice.withheld_in(self, state: State, id: Text, useful: Bool) -> Int {
-  held = watching.in_channel(state.watches, id)
-  withheld(stored_messages(state, id, @period), held, @plan.parts, @plan.watches, useful)
+  withheld(
+    stored_messages(state, id, @period),
+    state.watches,
+    id,
+    @plan.parts,
+    @plan.watches,
+    useful,
+  )
 }
 
 fn measured(sources: [History], take parts: Parts, take watches: WatchLists) -> Advice {

@@ -55,6 +55,12 @@ pub fn deliveries_for(
   audience = channel.subscribers.union(involved).union(watchers)
   for person in audience {
     invariant every sent in deliveries { not _rest.has(sent.person) }
+    invariant every done in audience {
+      if not _rest.has(done) and done != author and channel.access.admits(done) {
+        deliveries.any(sent => sent.person == done)
+          and if involved.has(done) { deliveries.has(Delivery { person: done, reason: :involved }) }
+      }
+    }
 
     if person != author and channel.access.admits(person) {
       deliveries.push(Delivery {

@@ -47,7 +47,7 @@ pub fn History.size(self) -> Int { @messages.sum(message => message.size()) }
 
 pub spec fn History.is_from(self, state: State) -> Bool {
   @messages == stored_messages(state, @id, @period)
-    and identical(@watches, watching.in_channel(state.watches, @id))
+    and watching.are_stored(@watches, state.watches, @id)
 }
 
 // What a history has to hold: each stored message of the period, in each of the channel's threads.

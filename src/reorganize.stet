@@ -1,8 +1,9 @@
 // Carries out an accepted plan. It all happens in one change, so nobody sees it half done.
 import error
 import ./plan { Part, Parts, Plan, part_for }
+import ./slug { Slug }
 import ./state { Access, Channel, ChannelName, PersonId, Placement, State, Watches }
-import ./watching
+import ./watching { is_watching }
 
 // `ids` and `names` are for the new channels, one for each part.
 pub fn carry_out(edit state: State, plan: Plan, ids: [Text], names: [ChannelName]) {
@@ -69,6 +70,19 @@ pub fn carry_out(edit state: State, plan: Plan, ids: [Text], names: [ChannelName
         state.is_in_use(id)
       } else {
         identical(state.channels.row(id), (old state).channels.row(id))
+      }
+    }
+  }
+
+  // Each part has every watch of each source, and other channels keep theirs.
+  claim if succeeds {
+    every id: Text, person: PersonId, label: Slug {
+      if is_watching((old state).watches, id, person, label) {
+        if plan.sources.has(id) {
+          every new in ids { is_watching(state.watches, new, person, label) }
+        } else {
+          is_watching(state.watches, id, person, label)
+        }
       }
     }
   }
@@ -258,12 +272,14 @@ fn give_suggested_watches(
   subscribers: Set<PersonId>,
 ) {
   require ids.size == plan.parts.size
+  claim every id: Text, person: PersonId, label: Slug {
+    if is_watching(old watches, id, person, label) { is_watching(watches, id, person, label) }
+  }
 
   for person, topics in plan.watches {
     if not subscribers.has(person) { continue }
-    labels = Frozen.of(topics)
     for at, part in plan.parts {
-      if part.dropped.has(person) { watching.give(edit watches, ids[at], person, labels) }
+      if part.dropped.has(person) { watching.give(edit watches, [ids[at]], person, topics) }
     }
   }
 }

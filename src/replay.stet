@@ -1,11 +1,11 @@
 // Measures a new division by replaying past messages through it. What people wrote, followed and
 // opened is taken as it happened, and what they watch as it is now.
 import ./audience { Audience }
-import ./history { History, PastDelivery, PastMessage }
-import ./plan { Part, Parts, part_for }
+import ./history { History, PastMessage }
+import ./plan { Parts, part_for }
 import ./slug { Slug }
-import ./state { PersonId }
-import ./watching { WatchLists }
+import ./state { PersonId, Watches }
+import ./watching { WatchLists, are_stored, is_watching }
 
 pub data Counts {
   messages: Int = 0,
@@ -17,23 +17,35 @@ pub data Counts {
 }
 
 // How many of these messages' deliveries the new division would withhold, among those that were
-// useful or those that weren't. `held` are the watches in their channel.
+// useful or those that weren't.
 pub spec fn withheld(
   messages: [PastMessage],
-  held: WatchLists,
+  watches: Watches,
+  channel_id: Text,
   parts: Parts,
   suggested: WatchLists,
   useful: Bool,
 ) -> Int {
-  messages.sum(message => message.deliveries.count(sent => {
+  messages.sum(message => withheld_of(message, watches, channel_id, parts, suggested, useful))
+}
+
+spec fn withheld_of(
+  message: PastMessage,
+  watches: Watches,
+  channel_id: Text,
+  parts: Parts,
+  suggested: WatchLists,
+  useful: Bool,
+) -> Int {
+  message.deliveries.count(sent => {
     sent.was_useful == useful
       and sent.reason is not :involved
       and parts[part_for(parts, message.main_topic)].dropped.has(sent.person)
       and not any label in message.labels.value {
-        (held.get(sent.person) is some(own) and own.has(label))
+        is_watching(watches, channel_id, sent.person, label)
           or (suggested.get(sent.person) is some(new) and new.has(label))
       }
-  }))
+  })
 }
 
 // It never takes credit for more unwanted deliveries than there were.
@@ -42,70 +54,97 @@ spec fn Counts.is_possible(self) -> Bool {
 }
 
 pub fn measure(sources: [History], parts: Parts, suggested: WatchLists = Map()) -> Counts {
-  claim result.saved
-    == sources.sum(source => withheld(source.messages, source.watches, parts, suggested, false))
-  claim result.lost
-    == sources.sum(source => withheld(source.messages, source.watches, parts, suggested, true))
+  claim every watches: Watches {
+    if every source in sources { are_stored(source.watches, watches, source.id) } {
+      result.saved == sources.sum(
+        source => withheld(source.messages, watches, source.id, parts, suggested, false)
+      )
+        and result.lost == sources.sum(
+          source => withheld(source.messages, watches, source.id, parts, suggested, true)
+        )
+    }
+  }
+
   claim result.messages == sources.sum(source => source.messages.size)
   claim result.is_possible()
 
   merged = audience.merged(sources)
   var counts = Counts {}
   for at, source in sources {
-    invariant counts.saved
-      == sources[..at].sum(done => withheld(done.messages, done.watches, parts, suggested, false))
-    invariant counts.lost
-      == sources[..at].sum(done => withheld(done.messages, done.watches, parts, suggested, true))
+    invariant every watches: Watches {
+      if every given in sources { are_stored(given.watches, watches, given.id) } {
+        counts.saved == sources[..at].sum(
+          done => withheld(done.messages, watches, done.id, parts, suggested, false)
+        )
+          and counts.lost == sources[..at].sum(
+            done => withheld(done.messages, watches, done.id, parts, suggested, true)
+          )
+      }
+    }
+
     invariant counts.messages == sources[..at].sum(done => done.messages.size)
 
-    counts.add_channel(source.messages, source.watches, parts, suggested)
+    counts.add_channel(source, parts, suggested)
     counts.added += added(source, merged)
   }
 
   counts
 }
 
-fn Counts.add_channel(
-  edit self,
-  messages: [PastMessage],
-  held: WatchLists,
-  parts: Parts,
-  suggested: WatchLists,
-) {
-  claim @saved == old @saved + withheld(messages, held, parts, suggested, false)
-  claim @lost == old @lost + withheld(messages, held, parts, suggested, true)
-  claim @messages == old @messages + messages.size
+fn Counts.add_channel(edit self, source: History, parts: Parts, suggested: WatchLists) {
+  claim every watches: Watches {
+    if are_stored(source.watches, watches, source.id) {
+      @saved == old @saved + withheld(source.messages, watches, source.id, parts, suggested, false)
+        and @lost
+          == old @lost + withheld(source.messages, watches, source.id, parts, suggested, true)
+    }
+  }
+
+  claim @messages == old @messages + source.messages.size
   claim if (old self).is_possible() { @is_possible() }
 
+  messages = source.messages
+  held = source.watches
   for at, message in messages {
-    invariant @saved == old @saved + withheld(messages[..at], held, parts, suggested, false)
-    invariant @lost == old @lost + withheld(messages[..at], held, parts, suggested, true)
+    invariant every watches: Watches {
+      if are_stored(held, watches, source.id) {
+        @saved == old @saved + withheld(messages[..at], watches, source.id, parts, suggested, false)
+          and @lost
+            == old @lost + withheld(messages[..at], watches, source.id, parts, suggested, true)
+      }
+    }
+
     invariant if (old self).is_possible() { @is_possible() }
 
-    part = parts[part_for(parts, message.main_topic)]
     @messages += 1
     @deliveries += message.deliveries.size
     @useful += message.deliveries.count(sent => sent.was_useful)
-    @saved += message.deliveries.count(
-      sent => not sent.was_useful and is_withheld(sent, message, part, held, suggested)
-    )
-    @lost += message.deliveries.count(
-      sent => sent.was_useful and is_withheld(sent, message, part, held, suggested)
-    )
+    @saved += count_withheld(message, held, parts, suggested, false)
+    @lost += count_withheld(message, held, parts, suggested, true)
   }
 }
 
-fn is_withheld(
-  sent: PastDelivery,
+fn count_withheld(
   message: PastMessage,
-  part: Part,
   held: WatchLists,
+  parts: Parts,
   suggested: WatchLists,
-) -> Bool {
-  sent.reason is not :involved
-    and part.dropped.has(sent.person)
-    and not brings(suggested, sent.person, message.labels.value)
-    and not brings(held, sent.person, message.labels.value)
+  useful: Bool,
+) -> Int {
+  claim every watches: Watches, id: Text {
+    if are_stored(held, watches, id) {
+      result == withheld_of(message, watches, id, parts, suggested, useful)
+    }
+  }
+
+  part = parts[part_for(parts, message.main_topic)]
+  message.deliveries.count(sent => {
+    sent.was_useful == useful
+      and sent.reason is not :involved
+      and part.dropped.has(sent.person)
+      and not brings(suggested, sent.person, message.labels.value)
+      and not brings(held, sent.person, message.labels.value)
+  })
 }
 
 fn brings(watches: WatchLists, person: PersonId, labels: [Slug]) -> Bool {

@@ -1,4 +1,5 @@
 import ./messaging
+import ./plan { Part }
 import ./samples {
   add_message, add_open_channel, add_watch, history_of, open_thread, people, set_subscribers,
   start_labelled, start_thread,
@@ -133,16 +134,16 @@ test "a merger's counts match a service that was merged all along" (steps: List<
   expect_difference(measure(sources, [Part { name: "billing", topics: Set() }]), as_it_was, merged)
 }
 
-data Watches { tax: FewWatches, fraud: FewWatches }
+data Watchers { tax: FewWatches, fraud: FewWatches }
 
-const unwatched = Watches { tax: [], fraud: [] }
+const unwatched = Watchers { tax: [], fraud: [] }
 
-fn Watches.add_to(self, edit state: State) {
+fn Watchers.add_to(self, edit state: State) {
   add_watches(edit state, "tax", @tax)
   add_watches(edit state, "fraud", @fraud)
 }
 
-fn tax_and_fraud(tax: [Int], fraud: [Int], steps: [Step], watches: Watches = unwatched) -> State {
+fn tax_and_fraud(tax: [Int], fraud: [Int], steps: [Step], watches: Watchers = unwatched) -> State {
   var state = State {}
   add_open_channel(edit state, "tax", tax)
   add_open_channel(edit state, "fraud", fraud)
@@ -175,8 +176,8 @@ test "a merger adds to what today's subscribers would have got, whoever subscrib
 test "a merger adds to what today's watchers would have got, whoever watched before" (
   steps: List<Step>,
   subscribers: Subscribers,
-  before: Watches,
-  today: Watches,
+  before: Watchers,
+  today: Watchers,
 ) {
   (tax, fraud) = (chosen(subscribers.tax), chosen(subscribers.fraud))
   var state = tax_and_fraud(tax, fraud, steps, before)

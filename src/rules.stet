@@ -130,7 +130,7 @@ pub State is saved_state.Stored {
     )
     proved require kept_stays_involved
 
-    // An acceptance copies too many watches to check each one.
+    // An acceptance copies too many watches to check each one, so its rule is a proof, below.
     watches_are_own = not nothing_accepted
       or watches.all_changes(before.watches, ((channel_id, holder), _, now) => {
         is_holder = PersonId(holder) == caller
@@ -233,6 +233,32 @@ pub State is saved_state.Stored {
           before.access_to(from.channel) == after.access_to(to.channel)
         }
       }
+
+      // After an acceptance, whoever watched a label where a thread was watches it where it is now.
+      proved require every id: Text {
+        if not nothing_accepted
+            and before.placements.row(id) is some(from)
+            and placements.row(id) is some(to) {
+          every person: PersonId, label: Slug {
+            if is_watching(before.watches, from.channel, person, label) {
+              is_watching(watches, to.channel, person, label)
+            }
+          }
+        }
+      }
+
+      // The same goes for the threads to come, in each channel that takes another's place.
+      proved require every id: Text {
+        if before.is_in_use(id) and channels.row(id) is some(source) {
+          every successor in source.replaced_by {
+            every person: PersonId, label: Slug {
+              if is_watching(before.watches, id, person, label) {
+                is_watching(watches, successor, person, label)
+              }
+            }
+          }
+        }
+      }
     }
   }
 }
@@ -298,21 +324,27 @@ fn reaches_just_its_audience(
   watchers: Set<PersonId>,
 ) -> Bool {
   reached = Set.of(message.deliveries.map(sent => sent.person))
-  audience = channel.subscribers.union(watchers).union(thread.writers).union(thread.followers)
-  reaches_all = audience.all(person => {
+  reaches_all = channel.subscribers.union(thread.writers).union(thread.followers).all(person => {
     reached.has(person) or person == message.author or not channel.access.admits(person)
   })
 
-  reaches_all and reached.size == message.deliveries.size and message.deliveries.all(sent => {
-    is_involved = thread.writers.has(sent.person) or thread.followers.has(sent.person)
-    is_subscribed = channel.subscribers.has(sent.person)
-    (is_involved or is_subscribed or watchers.has(sent.person))
-      and sent.person != message.author
-      and channel.access.admits(sent.person)
-      and is_involved == (sent.reason is :involved)
-      and (is_involved or is_subscribed) != (sent.reason is :watching)
-      and not sent.is_opened
+  reaches_watchers = watchers.all(person => {
+    reached.has(person) or person == message.author or not channel.access.admits(person)
   })
+
+  reaches_all
+    and reaches_watchers
+    and reached.size == message.deliveries.size
+    and message.deliveries.all(sent => {
+      is_involved = thread.writers.has(sent.person) or thread.followers.has(sent.person)
+      is_subscribed = channel.subscribers.has(sent.person)
+      (is_involved or is_subscribed or watchers.has(sent.person))
+        and sent.person != message.author
+        and channel.access.admits(sent.person)
+        and is_involved == (sent.reason is :involved)
+        and (is_involved or is_subscribed) != (sent.reason is :watching)
+        and not sent.is_opened
+    })
 }
 
 fn is_same_but_opened(earlier: Message, later: Message, reader: PersonId?) -> Bool {

@@ -7,7 +7,7 @@ import server/store
 import ./plan { Plan, part_for }
 import ./proposal { Proposal }
 import ./slug { Slug }
-import ./watching
+import ./watching { is_watching }
 
 pub const admin_role = 1
 
