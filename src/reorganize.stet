@@ -87,6 +87,20 @@ pub fn carry_out(edit state: State, plan: Plan, ids: [Text], names: [ChannelName
     }
   }
 
+  // Beyond those, people gain just what the plan suggests for them, and only if they still
+  // subscribe.
+  claim if succeeds {
+    every id: Text, person: PersonId, label: Slug {
+      is_watching(state.watches, id, person, label)
+        == (is_watching((old state).watches, id, person, label) and not plan.sources.has(id)
+          or ids.has(id) and any source in plan.sources {
+            is_watching((old state).watches, source, person, label)
+          }
+          or is_suggested(plan, ids, id, person, label)
+            and plan.sources.any(source => (old state).is_subscribed(person, source)))
+    }
+  }
+
   // Members and subscribers may have changed since the plan was made, so take them as they are now.
   sources = plan.sources.map(id => state.channel(id))
   access = shared_access(sources)
@@ -273,15 +287,44 @@ fn give_suggested_watches(
 ) {
   require ids.size == plan.parts.size
   claim every id: Text, person: PersonId, label: Slug {
-    if is_watching(old watches, id, person, label) { is_watching(watches, id, person, label) }
+    is_watching(watches, id, person, label)
+      == (is_watching(old watches, id, person, label)
+        or (subscribers.has(person) and is_suggested(plan, ids, id, person, label)))
   }
 
-  for person, topics in plan.watches {
-    if not subscribers.has(person) { continue }
-    for at, part in plan.parts {
-      if part.dropped.has(person) { watching.give(edit watches, [ids[at]], person, topics) }
+  for holder, topics in plan.watches {
+    invariant every id: Text, person: PersonId, label: Slug {
+      is_watching(watches, id, person, label)
+        == (is_watching(old watches, id, person, label)
+          or (not _rest.has(person)
+            and subscribers.has(person)
+            and is_suggested(plan, ids, id, person, label)))
+    }
+
+    if subscribers.has(holder) {
+      watching.give(edit watches, channels_dropping(holder, plan.parts, ids), holder, topics)
     }
   }
+}
+
+spec fn is_suggested(plan: Plan, ids: [Text], id: Text, person: PersonId, label: Slug) -> Bool {
+  plan.watches.get(person) is some(topics)
+    and topics.has(label)
+    and any at, part in plan.parts { ids.get(at) == id and part.dropped.has(person) }
+}
+
+fn channels_dropping(person: PersonId, parts: Parts, ids: [Text]) -> List<Text> {
+  require ids.size == parts.size
+  claim every id: Text {
+    result.has(id) == any at, part in parts { ids.get(at) == id and part.dropped.has(person) }
+  }
+
+  var found = List<Text>()
+  for at, part in parts {
+    if part.dropped.has(person) { found.push(ids[at]) }
+  }
+
+  found
 }
 
 fn notify(edit state: State, subscribers: Set<PersonId>, part: Part, channel_id: Str) {
