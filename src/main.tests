@@ -5,7 +5,7 @@ import server/request_search
 import server/scenarios { TestClient, anonymous }
 import server/two_worlds
 import ./drafts { Draft, DraftPart, Merger, Split }
-import ./scenes { drafted, joined, new_channel, read_thread, signed_in, with_server }
+import ./scenes { drafted, joined, new_channel, read_thread, signed_in, watch, with_server }
 
 with scenarios
 
@@ -25,6 +25,7 @@ fn set_up(name: Str) -> Customer {
   channel = new_channel(boss, name, [name, "{name}-spare"], is_private: true)
   thread = person.post("/channels/{channel}/threads", post_as(name)).text_at("id")
   read_thread(spare, thread)
+  watch(person, channel, ["{name}-topic"])
   _ = spare.post("/threads/{thread}/replies", json.object().put("text", "{name} reply").finish())
 
   // The test varies the texts that have a customer's name in them, so its own parts all differ.

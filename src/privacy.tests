@@ -4,13 +4,14 @@ import server/scenarios { Reply, TestClient, anonymous }
 import server/two_worlds
 import ./drafts { Merger }
 import ./scenes {
-  drafted, fraud_and_tax, joined, new_channel, new_thread, signed_in, with_server, write_in,
+  drafted, fraud_and_tax, joined, new_channel, new_thread, signed_in, watch, with_server, write_in,
 }
 
 with scenarios
 
 // Ann is in the private channel "audit". Bo never was, and Cy has been taken off it, after
-// writing in its thread, following it and leaving a reply unread. Ann has a message to open there.
+// writing in its thread, following it, watching its label and leaving a reply unread. Ann has a
+// message to open there.
 data Audit {
   boss: TestClient,
   ann: TestClient,
@@ -27,12 +28,13 @@ fn audit() -> Audit {
   channel = new_channel(boss, "audit", ["ann", "cy"], is_private: true)
   thread = new_thread(cy, channel, "tax")
   expect cy.put("/threads/{thread}/follow", "").status() == 204
+  watch(cy, channel, ["tax"])
   write_in(ann, thread)
   expect boss.delete("/channels/{channel}/members/cy").status() == 204
   Audit { boss, ann, outsiders: [bo, cy, anonymous()], channel, thread }
 }
 
-type Act = start | reply | open | follow
+type Act = start | reply | open | follow | watch
 
 fn Audit.act(self, act: Act) -> Reply {
   match act {
@@ -40,6 +42,7 @@ fn Audit.act(self, act: Act) -> Reply {
     :reply => @ann.post("/threads/{@thread}/replies", `{"text":"Found it"}`)
     :open => @ann.post("/threads/{@thread}/open", "")
     :follow => @ann.put("/threads/{@thread}/follow", "")
+    :watch => @ann.put("/channels/{@channel}/watches/vat", "")
   }
 }
 
