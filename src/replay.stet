@@ -82,8 +82,6 @@ pub fn measure(sources: [History], parts: Parts, suggested: WatchLists = Map()) 
       }
     }
 
-    invariant counts.messages == sources[..at].sum(done => done.messages.size)
-
     counts.add_channel(source, parts, suggested)
     counts.added += added(source, merged)
   }
@@ -103,24 +101,12 @@ fn Counts.add_channel(edit self, source: History, parts: Parts, suggested: Watch
   claim @messages == old @messages + source.messages.size
   claim if (old self).is_possible() { @is_possible() }
 
-  messages = source.messages
-  held = source.watches
-  for at, message in messages {
-    invariant every watches: Watches {
-      if are_stored(held, watches, source.id) {
-        @saved == old @saved + withheld(messages[..at], watches, source.id, parts, suggested, false)
-          and @lost
-            == old @lost + withheld(messages[..at], watches, source.id, parts, suggested, true)
-      }
-    }
-
-    invariant if (old self).is_possible() { @is_possible() }
-
+  for message in source.messages {
     @messages += 1
     @deliveries += message.deliveries.size
     @useful += message.deliveries.count(sent => sent.was_useful)
-    @saved += count_withheld(message, held, parts, suggested, false)
-    @lost += count_withheld(message, held, parts, suggested, true)
+    @saved += count_withheld(message, source.watches, parts, suggested, false)
+    @lost += count_withheld(message, source.watches, parts, suggested, true)
   }
 }
 

@@ -109,17 +109,7 @@ pub fn move(edit watches: Watches, sources: [Text], successors: [Text]) {
             and any source in sources { is_watching(old watches, source, person, label) })))
   }
 
-  for done, source in sources {
-    invariant every id: Text, person: PersonId, label: Slug {
-      is_watching(watches, id, person, label)
-        == (not sources[..done].has(id)
-          and (is_watching(old watches, id, person, label)
-            or (successors.has(id)
-              and any moved in sources[..done] { is_watching(old watches, moved, person, label) })))
-    }
-
-    move_from(edit watches, source, successors)
-  }
+  for source in sources { move_from(edit watches, source, successors) }
 }
 
 fn move_from(edit watches: Watches, source: Str, successors: [Text]) {
