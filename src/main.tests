@@ -5,7 +5,9 @@ import server/request_search
 import server/scenarios { TestClient, anonymous }
 import server/two_worlds
 import ./drafts { Draft, DraftPart, Merger, Split }
-import ./scenes { drafted, joined, new_channel, read_thread, signed_in, watch, with_server }
+import ./scenes {
+  drafted, joined, new_channel, read_thread, signed_in, unwatch, watch, with_server,
+}
 
 with scenarios
 
@@ -35,6 +37,8 @@ fn set_up(name: Str) -> Customer {
   accepted = boss.post("{drafted(boss, :split(Split { channel, parts }))}/accept", names)
   halves: List<Text> = [accepted.text_at("parts.0.channel"), accepted.text_at("parts.1.channel")]
 
+  unwatch(person, halves[0], "{name}-topic")
+  watch(person, halves[0], ["{name}-topic"])
   for at in 0..10 {
     _ = person.post("/channels/{halves[at % 2]}/threads", post_as(name))
   }

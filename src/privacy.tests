@@ -4,7 +4,8 @@ import server/scenarios { Reply, TestClient, anonymous }
 import server/two_worlds
 import ./drafts { Merger }
 import ./scenes {
-  drafted, fraud_and_tax, joined, new_channel, new_thread, signed_in, watch, with_server, write_in,
+  drafted, fraud_and_tax, joined, new_channel, new_thread, signed_in, unwatch, watch, with_server,
+  write_in,
 }
 
 with scenarios
@@ -23,7 +24,8 @@ data Audit {
 fn audit() -> Audit {
   boss = signed_in("boss")
   (ann, bo, cy) = (joined(boss, "ann"), joined(boss, "bo"), joined(boss, "cy"))
-  _ = new_thread(ann, new_channel(boss, "lunch", ["ann", "bo", "cy"]), "soup")
+  lunch = new_channel(boss, "lunch", ["ann", "bo", "cy"])
+  _ = new_thread(ann, lunch, "soup")
 
   channel = new_channel(boss, "audit", ["ann", "cy"], is_private: true)
   thread = new_thread(cy, channel, "tax")
@@ -31,6 +33,11 @@ fn audit() -> Audit {
   watch(cy, channel, ["tax"])
   write_in(ann, thread)
   expect boss.delete("/channels/{channel}/members/cy").status() == 204
+  for outsider in [bo, cy] {
+    expect outsider.delete("/channels/{channel}/watches/tax").status() == 404
+    unwatch(outsider, lunch, "soup")
+  }
+
   Audit { boss, ann, outsiders: [bo, cy, anonymous()], channel, thread }
 }
 
