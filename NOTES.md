@@ -28,11 +28,11 @@
 ## Other rules
 - A thread's first label is its main topic, and decides where it goes. Only main topics are grouped.
   The other labels describe the thread, and bring it to their watchers.
-- A watch is on one label in one channel, and lasts until its holder ends it, is taken off that
-  channel or is shut out. Subscribing and unsubscribing leave it alone. Starting or ending one is
-  refused as subscribing is, and only then for a malformed label.
-- Nobody can start another watch while they have 20 or more in that channel. An acceptance can take
-  them beyond 20, since it moves every watch in a replaced channel to each new one.
+- A watch lasts until its holder ends it, is taken off that channel or is shut out. Subscribing and
+  unsubscribing leave it alone. Starting or ending one is refused as subscribing is, and only then
+  for a malformed label.
+- An acceptance can leave someone with over 20 watches in a channel. It moves those of people who
+  don't subscribe too, but gives them no notice in their suggestions.
 - A delivery that only a watch brought counts in `deliveries`, in `useful` and toward the limit on a
   replay. It plays no part in who reads a topic or a channel, who is dropped, or which watches are
   suggested.
@@ -59,8 +59,6 @@
 - A merger is proposed for two channels that each have one audience, if they share two thirds of
   their readers and it adds at most a tenth to their deliveries. It drops nobody, so it saves and
   loses nothing. A channel with no readers is never proposed for one.
-- A merger's `added` goes by today's subscriptions and watches, since both will apply to all of the
-  merged channel's threads.
 - A channel is "wider" than a private one if it has a reader that the private one lacks. A narrower
   one would cut writers off from their threads, so channels merge only if the same people may read
   them.

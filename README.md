@@ -4,7 +4,7 @@ An HTTP team messaging service that notices when one channel serves separate aud
 threads with topic labels, and the service records who opens and answers them. Each night it groups
 topics by shared readership, and proposes splits and mergers. It measures each by replaying past
 weeks. When an administrator accepts one, threads move with their unread marks, and members get
-suggested subscriptions.
+suggested subscriptions. They can also watch a topic, so that a split doesn't cost them its threads.
 
 ## Run it
 
@@ -33,7 +33,8 @@ In another shell, this makes a channel where Ann reads only tax and Bo only frau
     proposal=$(api "$boss" /reviews | field id)
     api "$boss" "/proposals/$proposal/accept"
 
-The reply has the parts `billing-fraud` and `billing-tax`, and these counts:
+The reply has the parts `billing-fraud` and `billing-tax`, a watch on `tax` for Ann and one on
+`fraud` for Bo, and these counts:
 
     {"messages":10,"deliveries":20,"useful":10,"saved":10,"lost":0,"added":0}
 
@@ -50,7 +51,7 @@ repeated opening or invitation then gets 409 `already_done`, so send it with a n
 | `POST /login`, `POST /logout` | `name`, `password` to log in | |
 | `GET /people`, `GET /channels`, `GET /channels/:id` | | |
 | `PUT`, `DELETE /channels/:id/subscription` | | Subscribers receive every message |
-| `PUT`, `DELETE /channels/:id/watches/:topic` | | Watches a label. The channel's `watching` lists yours |
+| `PUT`, `DELETE /channels/:id/watches/:topic` | | Watchers receive every message with that label |
 | `GET /channels/:id/threads` | | Newest first, *paged* |
 | `POST /channels/:id/threads` | `title`, `topics`, `text` | The first label is the main topic |
 | `GET /threads/:id` | | Its channel, and your count of unread messages |
@@ -74,15 +75,21 @@ repeated opening or invitation then gets 409 `already_done`, so send it with a n
 | `POST /proposals/:id/accept` | `names?` | `names` renames the new channels |
 | `POST /proposals/:id/reject` | | |
 
+A watch covers one label, in any position, in one channel's old and new threads. `GET /channels/:id`
+and each suggestion list your own there as `watching`. Starting one when you have 20 or more in that
+channel gets 507 `full`. Splits and mergers keep them. A proposal's `watches`, as `{"name","topics"}`
+in order of name, are those that a split gives people in the parts that drop them.
+
 A `plan` is `{"kind":"split","channel":ID,"parts":[{"name":"tax","topics":["tax","vat"]}, …]}` or
 `{"kind":"merge","channels":[ID, …],"name":"billing"}`.
 
 A proposal's `counts` cover the `messages` posted in its `period`. A delivery is one message to one
 person, and is `useful` if they opened it or wrote in the thread after it. `saved` and `lost` are the
 unwanted and the useful deliveries that the plan would have withheld from the people it lists as
-`dropped`. `added` goes by the subscriptions at the time of measuring. For each message, it counts
-those who would subscribe to the merged channel but don't to the one that now holds it, apart from
-its author and anyone who got it as a writer or follower. NOTES.md has the thresholds and limits.
+`dropped`, allowing for the watches that it suggests and those that they hold. `added` goes by the
+subscriptions and watches at the time of measuring. For each message, it counts those who would get
+it in the merged channel but wouldn't in the one that now holds it, apart from its author and anyone
+who got it as a writer or follower. NOTES.md has the thresholds and limits.
 
 **A replay takes up to 40 million deliveries,** and each message of the period counts as 20 more.
 That's about 19,800 messages to 2,000 people. A review leaves out a channel that's over the limit,
@@ -103,7 +110,12 @@ These hold whatever route or job runs (src/rules.stet):
 - A private channel stays private, and a move never changes who may read a thread. So a private
   channel is never merged into a wider one.
 - Whoever posts becomes a writer and stays one, and a follower stays until they leave. A message is
-  delivered once to each other subscriber, writer and follower who may read it, and to nobody else.
+  delivered once to each other subscriber, writer, follower and watcher of one of its labels who may
+  read it, and to nobody else. So a watch never brings a private channel's message to an outsider.
+- An acceptance costs nobody a watch. Each new channel has every watch of those that it replaces,
+  and whoever watched a label where a thread was watches it where the thread is now.
+- Otherwise, people start only their own watches, in channels that are in use and that they may
+  read, and only they or an administrator ends one.
 - Only someone who may read a thread can write in it, follow it or open it. A message is never
   edited or removed, and only its recipient can mark a delivery as opened.
 - Everyone's unread count for a thread is the number of its deliveries that they haven't opened.
@@ -114,9 +126,13 @@ These are about the functions that the routes call. That a handler passes them t
 inputs, and sends what they return, is only tested.
 
 - A proposal's `saved` and `lost` are exactly the stored deliveries of its own period that its own
-  plan withholds, as they stood when it was measured. `messages` is all that its channels have from
-  that period, so no replay is cut short. No other module can build or edit that result. The other
-  three counts, and turning `weeks` and `until` into a period, are only tested.
+  plan withholds, as they stood when it was measured, less those that its suggested watches or the
+  stored ones would preserve. `messages` is all that its channels have from that period, so no
+  replay is cut short. No other module can build or edit that result. The other three counts, and
+  turning `weeks` and `until` into a period, are only tested.
+- An acceptance gives each person who still subscribes their suggested watches, in each part that
+  drops them. Apart from those and the ones that it moves, it gives nobody any. Choosing which to
+  suggest is only tested.
 - A review never proposes a merger whose `added` is over a tenth of its `deliveries`. That holds
   because each merger's counts are checked on every review. That they're right is only tested.
 - Changing a private thread's title, labels, writers, followers or messages makes no difference to
@@ -139,9 +155,12 @@ These are only tested:
 
 - Signing in, shutting people out and letting them back, the limits on people, and who may change a
   subscription or add a follower.
+- That starting or ending a watch affects just that label, the limit of 20, `watching`, and that
+  watches end when someone is taken off a channel or shut out, and at no other act of an
+  administrator's.
 - That a post saves the text that was sent, and that opening marks just the messages that it shows.
-- Grouping topics, choosing what to propose, which replays are over the limit, the nightly review
-  and the notices of suggested subscriptions.
+- Grouping topics, leaving out of that what only a watch brought, choosing what to propose, which
+  replays are over the limit, the nightly review and the notices of suggested subscriptions.
 - Races, recovery from crashes, and that valid requests are accepted.
 
 src/model.tests compares the server with a plain model. test/department.py checks the built server's
@@ -152,4 +171,10 @@ counts against its own tally, and slow/largest.sh does so at the limits.
 In slow/largest.sh, splitting 50,000 threads takes up to about half a second, open or private, as
 does replaying 4 million deliveries. A message to 2,000 people takes 15 to 30 ms, and in
 slow/busy.sh so does the 3,000th reply to a thread that none of them has opened. In slow/huge.py, a
-replay at the limit takes about two seconds.
+replay at the limit takes about two seconds. One that drops nearly everyone takes about four.
+
+In slow/watchers.sh, 2,000 people have 20 watches each. A message to them all takes about as long as
+one to as many subscribers, and a twelve-way split of 50,000 threads takes about 0.4 s. Mergers can
+add up watches without limit, but an acceptance gets only about a second and 256 MiB. In
+slow/merged_watches.py, splitting 240 watches each twelve ways comes close to both. Beyond them, an
+acceptance is refused and changes nothing, and a split with fewer parts takes less.
