@@ -58,7 +58,7 @@ data Undivided {
   id: Text,
   channel: Channel,
   readers: Set<PersonId>,
-  // how many of its messages need no subscription to reach them
+  // How many of its messages each person wrote, was involved in or now watches.
   reached_anyway: Map<PersonId, Int>,
   thread_count: Int,
   message_count: Int,

@@ -41,10 +41,14 @@ fn review(_job: jobs.Job<Text>) -> List<Advice> {
 }
 
 fn save(edit state: State, edit tx: Tx, _job: Text, found: List<Advice>) {
-  recent = state.proposals.all().values().filter(saved => is_recent(saved, tx.now))
+  // A proposal can list 20,000 watches, so this copies only its sources.
+  recent = state.proposals.all().map(row => row.read(saved => {
+    if is_recent(saved, tx.now) { some(Set.of(saved.advice.plan.sources)) } else { none }
+  }))
+
   for advice in found {
     sources = Set.of(advice.plan.sources)
-    if not recent.any(saved => Set.of(saved.advice.plan.sources) == sources) {
+    if not recent.has(sources) {
       state.proposals.insert(tx.new_id(), Proposal { advice, made_at: tx.now })
     }
   }
