@@ -176,5 +176,5 @@ replay at the limit takes about two seconds. One that drops nearly everyone take
 In slow/watchers.sh, 2,000 people have 20 watches each. A message to them all takes about as long as
 one to as many subscribers, and a twelve-way split of 50,000 threads takes about 0.4 s. Mergers can
 add up watches without limit, but an acceptance gets only about a second and 256 MiB. In
-slow/merged_watches.py, splitting 240 watches each twelve ways comes close to both. Beyond them, an
-acceptance is refused and changes nothing, and a split with fewer parts takes less.
+slow/merged_watches.py, splitting 240 watches each twelve ways takes 0.6 to 0.9 s and about 190 MB.
+Past either limit the store refuses the acceptance, and a split with fewer parts takes less.
