@@ -1,9 +1,9 @@
 # Notes
 
 ## Open questions
-- Can a delivery that only a watch brought be `saved` or `lost`? It matters only for someone who has
-  since ended that watch and subscribed, and whom the split drops from that part. For now it can,
-  unless a suggested watch preserves it, since the counts go by the watches at the time of measuring.
+- Should a thread ever move between channels that different people may read, as when something
+  confidential was posted in an open one? Rule 4 forbids it, so for now that gets 409
+  `different_access`, even for an administrator and even if the new channel is narrower.
 
 ## Rules that must always hold
 1. A proposal's counts of saved and lost deliveries are exact for the period that it replayed, with
@@ -21,13 +21,20 @@
 11. A proposal's counts cover its whole period. A replay is never cut short to fit.
 12. Someone who is shut out can do nothing until an administrator lets them back, and letting them
     back revives no old session, code, private membership or watch.
-13. Until their watch ends, a watcher gets every later message by others under that label exactly
-    once, through any splits and mergers.
+13. Until their watch ends, a watcher gets every later message by others under that label in that
+    channel exactly once, through any splits and mergers.
 14. A watch never brings anything from a private channel to someone outside it.
+15. Apart from splits and mergers, a thread moves only when its starter or an administrator moves it.
 
 ## Other rules
-- A thread's first label is its main topic, and decides where it goes. Only main topics are grouped.
-  The other labels describe the thread, and bring it to their watchers.
+- A thread's first label is its main topic, and decides where a split puts it, even if it was moved
+  by hand before. Only main topics are grouped. The other labels describe the thread, and bring it
+  to their watchers.
+- A thread that's moved by hand leaves its old channel's subscribers and watchers behind. The move
+  delivers nothing, and changes no subscription or watch.
+- A replay counts a thread's past messages in the channel that holds it now, with the deliveries that
+  were really made. A saved proposal keeps its counts after a move, and accepting it moves the
+  threads that its channels hold at that time.
 - A watch lasts until its holder ends it, is taken off that channel or is shut out. Subscribing and
   unsubscribing leave it alone. Starting or ending one is refused as subscribing is, and only then
   for a malformed label.
@@ -35,7 +42,7 @@
   don't subscribe too, but gives them no notice in their suggestions.
 - A delivery that only a watch brought counts in `deliveries`, in `useful` and toward the limit on a
   replay. It plays no part in who reads a topic or a channel, who is dropped, or which watches are
-  suggested.
+  suggested. It can be `saved` or `lost`, if its recipient has since subscribed and is dropped.
 - A topic's or a channel's readers are those who wrote, opened or answered at least a third of the
   messages in it that they wrote or received. Opening a message that wasn't delivered to you isn't
   recorded.
