@@ -79,8 +79,8 @@ pub State is saved_state.Stored {
     )
     proved require kept_none_stranded
 
-    // Threads only move to the channels that replace theirs. Comparing the members for each thread
-    // would take too long in a large private channel, so that form of the rule is a proof, below.
+    // An acceptance moves threads to the channels that replace theirs. Comparing the members for
+    // each would take too long in a large private channel, so that form of it is a proof, below.
     same_readers = channels.all_changes(before.channels, (_, was, now) => {
       source = was else return true
       later = now else return true
@@ -92,7 +92,6 @@ pub State is saved_state.Stored {
       tx.keeps_rule("replacing a channel never changes who may read it", same_readers)
     proved require kept_same_readers
 
-    nothing_moves = placements.all_old_rows(before.placements, _ => false)
     nothing_replaced = channels.all_changes(before.channels, (_, was, now) => {
       later = now else return true
       later.replaced_by == (was?.replaced_by else [])
@@ -101,8 +100,8 @@ pub State is saved_state.Stored {
     nothing_accepted =
       proposals.all_changes(before.proposals, (_, _, now) => now?.decision?.is_accepted != true)
     kept_is_accepted = tx.keeps_rule(
-      "threads move and channels are replaced only when an administrator accepts a proposal",
-      if nothing_accepted { nothing_moves and nothing_replaced } else { is_admin },
+      "channels are replaced only when an administrator accepts a proposal",
+      if nothing_accepted { nothing_replaced } else { is_admin },
     )
     proved require kept_is_accepted
 
@@ -116,7 +115,41 @@ pub State is saved_state.Stored {
       tx.keeps_rule("an acceptance carries out its own plan, and does nothing else", follows_plan)
     proved require kept_follows_plan
 
+    // The next three rules are for a move by hand. Those above cover an acceptance's moves.
     caller = before.people.get(tx.user_id)?.id
+    mover_is_allowed = not nothing_accepted
+      or placements.all_changes(before.placements, (id, was, _) => {
+        if was is none { return true }
+        before.may_read(caller, id) and (is_admin or before.messages.get((id, 1))?.author == caller)
+      })
+
+    kept_mover_is_allowed = tx.keeps_rule(
+      "a thread is moved only by its starter or an administrator, and only if they may read it",
+      mover_is_allowed,
+    )
+    proved require kept_mover_is_allowed
+
+    move_keeps_readers = not nothing_accepted
+      or placements.all_changes(before.placements, (_, was, now) => {
+        from = was else return true
+        now is some(to) and after.access_to(to.channel) == before.access_to(from.channel)
+      })
+
+    kept_move_keeps_readers =
+      tx.keeps_rule("moving a thread never changes who may read it", move_keeps_readers)
+    proved require kept_move_keeps_readers
+
+    only_moves = not nothing_accepted
+      or placements.all_old_rows(before.placements, _ => false)
+      or (after.has_same_contents(before)
+        and channels.all_changes(before.channels, (_, _, _) => false)
+        and watches.all_changes(before.watches, (_, _, _) => false))
+    kept_only_moves = tx.keeps_rule(
+      "a move changes no thread's contents, and no unread mark, subscription or watch",
+      only_moves,
+    )
+    proved require kept_only_moves
+
     stays_involved = threads.all_changes(before.threads, (_, was, now) => {
       earlier = was else return true
       now is some(later)
@@ -287,13 +320,17 @@ inline fn State.carries_out(self, before: State, plan: Plan, ids: List<Text>) ->
   leaves_the_rest = @channels.all_changes(
     before.channels,
     (id, _, _) => plan.sources.has(id) or ids.has(id),
-  )
-    and @threads.all_changes(before.threads, (_, _, _) => false)
+  ) and @has_same_contents(before)
+
+  replaces_sources and adds_parts and moves_by_topic and leaves_the_rest
+}
+
+// Whether every thread, message and unread mark is as it was `before`.
+inline fn State.has_same_contents(self, before: State) -> Bool {
+  @threads.all_changes(before.threads, (_, _, _) => false)
     and @messages.all_changes(before.messages, (_, _, _) => false)
     and @texts.all_changes(before.texts, (_, _, _) => false)
     and @unread.all_changes(before.unread, (_, _, _) => false)
-
-  replaces_sources and adds_parts and moves_by_topic and leaves_the_rest
 }
 
 // Whether `subscribers` are just those of the sources, less `dropped`.

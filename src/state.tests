@@ -8,7 +8,7 @@ import ./proposal { Decision }
 import ./reorganize
 import ./samples {
   add_message, add_open_channel, add_traffic, add_watch, history_of, open_thread, people,
-  start_thread,
+  set_subscribers, start_thread,
 }
 
 // Ann is person 0, Bo is 1 and Cy is 2.
@@ -48,7 +48,10 @@ fn sample() -> State {
 
 // Returns the name of the first rule that the edit breaks, or "".
 fn broken_by(user_id: Str, role: Int, make_edit: fn(edit State)) -> Text {
-  before = sample()
+  broken_in(sample(), user_id, role, make_edit)
+}
+
+fn broken_in(before: State, user_id: Str, role: Int, make_edit: fn(edit State)) -> Text {
   var after = copy before, tx = saved_state.fake_tx(user_id, Moment.epoch(), role: role)
   make_edit(edit after)
   saved_state.run_rules(before, after, edit tx)
@@ -139,19 +142,74 @@ test "a thread can't be left without a channel that's in use" {
   }).contains("every thread")
 }
 
-test "a thread moves only by an administrator's acceptance, and among the same readers" {
+test "only an administrator's acceptance splits a channel, and among the same readers" {
   expect broken_by("ann", 1, state => accept(edit state)) == ""
   expect broken_by("ann", 0, state => {
     decide(edit state, true)
     move_to(edit state, "tax")
   }).contains("accepts")
 
-  expect broken_by("ann", 1, state => move_to(edit state, "tax")).contains("accepts")
   expect broken_on_accepting(state => decide(edit state, false)).contains("accepts")
   expect broken_on_accepting(state => move_to(edit state, "audit")).contains("own plan")
   expect broken_on_accepting(state => {
     _ = state.channels.update("on-tax", part => part.access = :private(people([0, 1])))
   }).contains("who may read it")
+}
+
+test "only its starter or an administrator moves a thread, and only if they may read it" {
+  var before = sample()
+  add_message(edit before, "t0", 1)
+  for (user, role, is_allowed) in [
+    ("ann", 0, true),
+    ("bo", 0, false),
+    ("cy", 0, false),
+    ("cy", 1, true),
+    ("", 1, false),
+  ] {
+    broken = broken_in(before, user, role, state => move_to(edit state, "tax"))
+    expect if is_allowed { broken == "" } else { broken.contains("its starter") }
+  }
+
+  // Bo started t7, but has been taken off its channel.
+  before.add_channel("twin", Channel { ..before.channel("audit"), name: "twin" })
+  expect broken_in(before, "ann", 1, state => move_to(edit state, "twin", "t7")) == ""
+  for role in [0, 1] {
+    expect broken_in(before, "bo", role, state => move_to(edit state, "twin", "t7"))
+      .contains("its starter")
+  }
+}
+
+test "not even an administrator moves a thread to a wider or a narrower channel" {
+  var before = sample()
+  before.add_channel("wider", Channel {
+    name: "wider",
+    access: :private(people([0, 1])),
+    subscribers: Set(),
+  })
+
+  for (thread, channel) in [("t8", "billing"), ("t8", "wider"), ("t0", "audit")] {
+    expect broken_in(before, "ann", 1, state => move_to(edit state, channel, thread))
+      .contains("who may read it")
+  }
+}
+
+test "a move can't touch a message, an unread mark, a follower, a subscription or a watch" {
+  for change in 0..7 {
+    broken = broken_by("ann", 1, state => {
+      move_to(edit state, "tax")
+      match change {
+        0 => state.messages.remove(("t0", 1))
+        1 => state.texts.remove(("t0", 1))
+        2 => state.unread.remove((1, "t0"))
+        3 => state.unread.put((2, "t0"), Unread { count: 1, latest_at: Moment.epoch() })
+        4 => messaging.set_following(edit state, "t0", PersonId(2), true)
+        5 => set_subscribers(edit state, "tax", [1])
+        else => add_watch(edit state, "tax", "tax", 0)
+      }
+    })
+
+    expect broken.contains("a move changes no")
+  }
 }
 
 test "a private channel can't be replaced by a wider one" {
