@@ -70,3 +70,12 @@ pub fn find_thread(state: State, viewer: Viewer, id: Str) -> ReadableThread? {
 pub fn thread(state: State, viewer: Viewer, id: Str) -> ReadableThread {
   error.found(find_thread(state, viewer, id))
 }
+
+pub fn movable_thread(state: State, viewer: Viewer, id: Str) -> ReadableThread {
+  found = thread(state, viewer, id)
+  if not viewer.is_admin and state.starter_of(id) != viewer.id {
+    fail error.forbidden("only its starter or an administrator can move a thread")
+  }
+
+  found
+}

@@ -2,19 +2,12 @@ import tasks
 import server/scenarios { Reply, TestClient }
 import ./drafts { Merger }
 import ./scenes {
-  Billing, billing, drafted, fraud_and_tax, joined, labelled_thread, new_channel, new_thread,
-  proposed, read_thread, signed_in, unread_in, unwatch, watch, watching_in, with_server, write_in,
+  Billing, billing, channel_of, thread_count, drafted, fraud_and_tax, joined, labelled_thread,
+  new_channel, new_thread, proposed, read_thread, signed_in, unread_in, unwatch, watch, watching_in,
+  with_server, write_in,
 }
 
 with scenarios
-
-fn channel_of(reader: TestClient, thread: Str) -> Text {
-  reader.get("/threads/{thread}").text_at("channel")
-}
-
-fn thread_count(reader: TestClient, channel: Str) -> Int {
-  reader.get("/channels/{channel}/threads").int_at("threads.size")
-}
 
 // Returns the ids of the new channels for fraud and for tax.
 fn halves(accepted: Reply) -> (Text, Text) {

@@ -59,6 +59,18 @@ pub fn read_thread(reader: TestClient, thread: Str) {
   expect reader.post("/threads/{thread}/open", "").status() == 200
 }
 
+pub fn channel_of(reader: TestClient, thread: Str) -> Text {
+  reader.get("/threads/{thread}").text_at("channel")
+}
+
+pub fn thread_count(reader: TestClient, channel: Str) -> Int {
+  reader.get("/channels/{channel}/threads").int_at("threads.size")
+}
+
+pub fn move(mover: TestClient, thread: Str, channel: Str) -> Reply {
+  mover.post("/threads/{thread}/move", json.object().put("channel", channel).finish())
+}
+
 pub fn watch(watcher: TestClient, channel: Str, topics: [Str]) {
   for topic in topics {
     expect watcher.put("/channels/{channel}/watches/{topic}", "").status() == 204

@@ -228,6 +228,10 @@ pub fn State.home_of(self, thread_id: Str) -> (Text, Channel) {
   (id, @channel(id))
 }
 
+pub fn State.starter_of(self, thread_id: Str) -> PersonId {
+  @messages.get((thread_id, 1))?.author else panic("a thread is saved with its first message")
+}
+
 pub fn may_read(
   placements: Placements,
   channels: Channels,

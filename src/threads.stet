@@ -4,6 +4,7 @@ import server/http { Created, Reply, Request, Response, SignedIn }
 import server/verbs { Verbs }
 import ./access
 import ./messaging
+import ./moving
 import ./paging { Wanted }
 import ./reading { Summary, Threads }
 import ./state { MessageText, Title, Topics, database }
@@ -14,6 +15,7 @@ pub fn add_routes(edit router: http.Router<Text>) {
   router.read("GET /threads/:id", show)
   router.write("POST /threads/:id/replies", reply)
   router.write("POST /threads/:id/open", open)
+  router.write("POST /threads/:id/move", move)
   router.write("PUT /threads/:id/follow", follow)
   router.write("DELETE /threads/:id/follow", unfollow)
   router.read("GET /inbox", inbox)
@@ -68,6 +70,16 @@ fn open(caller: SignedIn<Text>, request: Request, id: Str, wanted: Wanted) -> Re
     // access.
     tx.mark_response_secret()
     http.json_of(200, page)
+  })
+}
+
+data Destination is Json { channel: Text }
+
+fn move(caller: SignedIn<Text>, request: Request, id: Str, to: Destination) -> Response {
+  database.write(request, caller, (state, tx) => {
+    viewer = access.writer_for(state, tx)
+    moving.move_thread(edit state, viewer, id, to.channel)
+    http.json_of(200, reading.summary(state, viewer, id))
   })
 }
 

@@ -1,0 +1,26 @@
+// Moves one thread by hand. reorganize.stet moves those of a split or a merger.
+import error
+import ./access { Viewer }
+import ./state { State, max_threads_per_channel }
+
+pub fn move_thread(edit state: State, viewer: Viewer, id: Str, channel_id: Str) {
+  found = access.movable_thread(state, viewer, id)
+  if found.channel_id == channel_id { return }
+  channel = access.readable_channel(state, viewer, channel_id)
+  channel.check_in_use()
+
+  // The store would refuse this too, but it has to come before the refusal below.
+  if state.thread_count(channel_id) >= max_threads_per_channel {
+    fail error.conflict("A channel holds at most 50,000 threads.")
+  }
+
+  // A wider channel would show it to outsiders, and a narrower one would cut its readers off.
+  if channel.access != state.channel(found.channel_id).access {
+    fail error.conflict(
+      "a thread can only move between channels that the same people may read",
+      code: "different_access",
+    )
+  }
+
+  _ = state.placements.update(id, place => place.channel = channel_id)
+}
