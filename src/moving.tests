@@ -1,8 +1,10 @@
+import tasks
 import server/saved_state
 import server/scenarios { TestClient, kill, start }
 import ./samples { add_open_channel, people, start_thread }
 import ./scenes {
-  channel_of, joined, move, new_channel, new_thread, signed_in, unread_in, watch, watching_in,
+  Billing, billing, channel_of, counts_in, drafted, fraud_and_tax, halves, joined, measured_now,
+  move, new_channel, new_thread, proposed, signed_in, thread_count, unread_in, watch, watching_in,
   with_server, write_in,
 }
 import ./state { Channel, Placement }
@@ -172,4 +174,95 @@ test "a full channel takes no more threads, but its own may stay or leave" {
   move_thread(edit state, ann, last, "other")
   move_thread(edit state, ann, extra, "full")
   expect state.thread_count("full") == 50_000
+}
+
+test "a saved proposal outlasts a move, and a later replay counts the thread in its new channel" {
+  with_server(() => {
+    Billing { boss, channel, tax, .. } = billing()
+    path = proposed(boss)
+    other = new_channel(boss, "other", [])
+    expect move(boss, tax[0], other).status() == 200
+
+    expect counts_in(boss.get(path)) == [10, 20, 10, 10, 0, 0]
+    expect counts_in(measured_now(boss, fraud_and_tax(channel))) == [9, 18, 9, 5, 0, 0]
+    expect counts_in(measured_now(boss, fraud_and_tax(other))) == [1, 2, 1, 0, 0, 0]
+
+    (for_fraud, for_tax) = halves(boss.post("{path}/accept", `{}`))
+    expect [for_fraud, for_tax, other].map(id => thread_count(boss, id)) == [5, 4, 1]
+  })
+}
+
+test "an acceptance takes along a thread that was moved in after the proposal" {
+  with_server(() => {
+    Billing { boss, channel, .. } = billing()
+    thread = new_thread(boss, new_channel(boss, "other", []), "tax")
+    path = proposed(boss)
+    expect move(boss, thread, channel).status() == 200
+
+    accepted = boss.post("{path}/accept", `{}`)
+    expect counts_in(accepted) == [10, 20, 10, 10, 0, 0]
+    expect channel_of(boss, thread) == halves(accepted).1
+  })
+}
+
+test "after a split, a thread moves to any part whatever its labels, but not to the old channel" {
+  with_server(() => {
+    Billing { boss, bo, channel, tax, .. } = billing()
+    (for_fraud, _) = halves(boss.post("{proposed(boss)}/accept", `{}`))
+    refused = move(boss, tax[0], channel)
+    expect refused.status() == 409 and refused.text_at("error") == "replaced"
+
+    moved = move(boss, tax[0], for_fraud)
+    expect moved.status() == 200 and moved.text_at("channel") == for_fraud
+    expect moved.json_at("topics") == `["tax"]` and unread_in(bo, tax[0]) == 1
+  })
+}
+
+test "of moves that race with a split, one out is kept, and one in is taken along or refused" {
+  with_server(() => {
+    boss = signed_in("boss")
+    (channel, other) = (new_channel(boss, "billing", []), new_channel(boss, "other", []))
+    (leaving, coming) = (new_thread(boss, channel, "tax"), new_thread(boss, other, "tax"))
+    path = drafted(boss, fraud_and_tax(channel))
+    (accepted, (left, came)) = simulate(
+      only: [],
+      () => tasks.all(
+        () => boss.post("{path}/accept", `{}`),
+        () => tasks.all(() => move(boss, leaving, other), () => move(boss, coming, channel)),
+      ),
+    )
+
+    expect left.status() == 200 and channel_of(boss, leaving) == other
+    expect came.status() == 200 or came.text_at("error") == "replaced"
+    expect channel_of(boss, coming) == if came.status() == 200 { halves(accepted).1 } else { other }
+  })
+}
+
+test "a reply that races with a move goes to just one of the two channels" {
+  with_server(() => {
+    Misplaced { boss, ann, bo, cy, tax, thread, .. } = misplaced()
+    (moved, _) = simulate(only: [], () => {
+      tasks.all(() => move(ann, thread, tax), () => write_in(boss, thread))
+    })
+
+    is_reply_first = moved.int_at("message_count") == 2
+    expect [ann, bo, cy].map(reader => unread_in(reader, thread))
+      == if is_reply_first { [1, 2, 0] } else { [1, 1, 1] }
+  })
+}
+
+test "a move that races with a new member is made first, or is refused" {
+  with_server(() => {
+    boss = signed_in("boss")
+    ann = joined(boss, "ann")
+    audit = new_channel(boss, "audit", ["boss"], is_private: true)
+    twin = new_channel(boss, "twin", ["boss"], is_private: true)
+    thread = new_thread(boss, audit, "tax")
+    (moved, _) = simulate(only: [], () => {
+      tasks.all(() => move(boss, thread, twin), () => boss.put("/channels/{twin}/members/ann", ""))
+    })
+
+    expect moved.status() == 200 or moved.text_at("error") == "different_access"
+    expect ann.get("/threads/{thread}").status() == if moved.status() == 200 { 200 } else { 404 }
+  })
 }

@@ -2,9 +2,9 @@ import json
 import server/scenarios { TestClient, day, kill, move_clock, start }
 import ./drafts { Draft, DraftPart, Merger, Split }
 import ./scenes {
-  Billing, billing, fraud_and_tax, joined, labelled_thread, limit_replays_to, measured_now,
-  new_channel, new_thread, proposed, read_thread, signed_in, unread_in, watch, watching_in,
-  with_server, write_in,
+  Billing, billing, counts_in, fraud_and_tax, joined, labelled_thread, limit_replays_to,
+  measured_now, new_channel, new_thread, proposed, read_thread, signed_in, unread_in, watch,
+  watching_in, with_server, write_in,
 }
 
 with scenarios
@@ -68,12 +68,6 @@ fn split_billing(boss: TestClient) -> (Text, Text) {
 const example_watches = `[{"name":"ann","topics":["tax"]},{"name":"bo","topics":["fraud"]}]`
 
 // Messages, deliveries, useful, saved, lost and added.
-fn counts_in(proposal: scenarios.Reply) -> List<Int> {
-  ["messages", "deliveries", "useful", "saved", "lost", "added"].map(
-    name => proposal.int_at("counts.{name}")
-  )
-}
-
 test "a split suggests watches, which bring people their topics from the parts that drop them" {
   with_server(() => {
     Billing { boss, ann, bo, .. } = billing()

@@ -2,17 +2,12 @@ import tasks
 import server/scenarios { Reply, TestClient }
 import ./drafts { Merger }
 import ./scenes {
-  Billing, billing, channel_of, thread_count, drafted, fraud_and_tax, joined, labelled_thread,
-  new_channel, new_thread, proposed, read_thread, signed_in, unread_in, unwatch, watch, watching_in,
-  with_server, write_in,
+  Billing, billing, channel_of, drafted, fraud_and_tax, halves, joined, labelled_thread,
+  new_channel, new_thread, proposed, read_thread, signed_in, thread_count, unread_in, unwatch,
+  watch, watching_in, with_server, write_in,
 }
 
 with scenarios
-
-// Returns the ids of the new channels for fraud and for tax.
-fn halves(accepted: Reply) -> (Text, Text) {
-  (accepted.text_at("parts.0.channel"), accepted.text_at("parts.1.channel"))
-}
 
 test "a split moves each thread with its unread marks, and retires the old channel" {
   with_server(() => {

@@ -132,3 +132,14 @@ pub fn measured_now(boss: TestClient, plan: Draft) -> Reply {
   wait(1s)  // A period ends before the current millisecond.
   boss.post("/proposals", json.object().put("plan", plan).finish())
 }
+
+pub fn counts_in(proposal: Reply) -> List<Int> {
+  ["messages", "deliveries", "useful", "saved", "lost", "added"].map(
+    name => proposal.int_at("counts.{name}")
+  )
+}
+
+// Returns the ids of the new channels for fraud and for tax.
+pub fn halves(accepted: Reply) -> (Text, Text) {
+  (accepted.text_at("parts.0.channel"), accepted.text_at("parts.1.channel"))
+}
