@@ -6,7 +6,7 @@ import server/scenarios { TestClient, anonymous }
 import server/two_worlds
 import ./drafts { Draft, DraftPart, Merger, Split }
 import ./scenes {
-  drafted, joined, new_channel, read_thread, signed_in, unwatch, watch, with_server,
+  drafted, joined, move, new_channel, read_thread, signed_in, unwatch, watch, with_server,
 }
 
 with scenarios
@@ -37,6 +37,7 @@ fn set_up(name: Str) -> Customer {
   accepted = boss.post("{drafted(boss, :split(Split { channel, parts }))}/accept", names)
   halves: List<Text> = [accepted.text_at("parts.0.channel"), accepted.text_at("parts.1.channel")]
 
+  for half in halves.reversed() { expect move(person, thread, half).status() == 200 }
   unwatch(person, halves[0], "{name}-topic")
   watch(person, halves[0], ["{name}-topic"])
   for at in 0..10 {

@@ -3,7 +3,7 @@
 import json
 import server/scenarios { Reply, TestClient, kill, start }
 import ./drafts { Draft, DraftPart, Merger, Split }
-import ./scenes { joined, measured_now, new_channel, signed_in, watching_in, with_server }
+import ./scenes { joined, measured_now, move, new_channel, signed_in, watching_in, with_server }
 
 with scenarios
 
@@ -22,6 +22,8 @@ type Step =
   | in_channel(Who, InChannel, u8)
   | watch(Who, Label, u8)
   | unwatch(Who, Label, u8)
+  | move(Who, thread: u8, to: u8)
+  | move_as_admin(thread: u8, to: u8)
   | split(u8)
   | merge(u8)
   | leave_and_return(Who)
@@ -161,6 +163,25 @@ fn Model.set_watch(edit self, who: Who, label: Label, at: Int, is_wanted: Bool) 
   if is_wanted { channel.watches.add(watch) } else { channel.watches.swap_remove(watch) }
 }
 
+// With no `mover`, it's the administrator, who may read every channel.
+fn Model.move(edit self, mover: Who?, at: Int, to: Int) {
+  (thread, home, channel) = (@threads[at], @home_of(@threads[at]), @channels[to])
+  var client = copy @boss, status = if home.members == channel.members { 200 } else { 409 }
+  if mover is some(who) {
+    client = @clients[Int(who)]
+    if not home.members.has(who) {
+      status = 404
+    } else if who != thread.authors[0] {
+      status = 403
+    } else if not channel.members.has(who) {
+      status = 404
+    }
+  }
+
+  expect move(client, thread.id, channel.id).status() == status
+  if status == 200 { @threads[at].channel = channel.id }
+}
+
 // There are too few topics here to reach the limit of ten.
 fn Model.suggested_watches(
   self,
@@ -259,6 +280,8 @@ fn Model.take_step(edit self, step: Step) {
     :in_channel(who, action, pick) => @in_channel(who, action, Int(pick) % @channels.size)
     :watch(who, label, pick) => @set_watch(who, label, Int(pick) % @channels.size, true)
     :unwatch(who, label, pick) => @set_watch(who, label, Int(pick) % @channels.size, false)
+    :move(who, pick, to) => @move(who, Int(pick) % @threads.size, Int(to) % @channels.size)
+    :move_as_admin(pick, to) => @move(none, Int(pick) % @threads.size, Int(to) % @channels.size)
     :split(pick) => {
       source = copy @channels[Int(pick) % @channels.size]
       parts = Topic.all.map(topic => DraftPart { name: @new_name(), topics: [topic.name] })
@@ -331,7 +354,8 @@ fn play(steps: [Step]) {
   with_server(() => {
     boss = signed_in("boss")
     clients = Who.all.map(who => joined(boss, who.name))
-    id = new_channel(boss, "billing", ["ann", "bo", "cy"], is_private: true)
+    id = new_channel(boss, "billing", ["ann", "bo", "cy", "boss"], is_private: true)
+    expect boss.delete("/channels/{id}/subscription").status() == 204
     everyone = Set.of(Who.all)
     var model = Model {
       boss,
@@ -397,4 +421,31 @@ test "it agrees on watches through a split, a removal, a merger and a second spl
     :leave_and_return(:ann),
     :in_thread(:bo, :reply, 5),
   ])
+}
+
+test "it agrees on moves, and on the splits and mergers that follow them" {
+  play([
+    :split(0),
+    :watch(:ann, :tax, 0),
+    :in_thread(:bo, :reply, 1),
+    :move(:bo, thread: 1, to: 0),
+    :move(:ann, thread: 1, to: 0),
+    :move_as_admin(thread: 5, to: 1),
+    :in_thread(:cy, :reply, 1),
+    :in_thread(:ann, :reply, 5),
+    :in_channel(:ann, :remove, 1),
+    :move(:ann, thread: 5, to: 0),
+    :move(:ann, thread: 1, to: 1),
+    :move_as_admin(thread: 1, to: 1),
+    :in_channel(:ann, :add, 1),
+    :split(1),
+    :move(:ann, thread: 2, to: 1),
+    :restart,
+    :merge(0),
+  ])
+}
+
+test "the server agrees with the model once there's somewhere to move a thread" (steps: Steps) {
+  set_time_limit(5m)
+  play([:split(0), :move(:ann, thread: 0, to: 0)] + steps)
 }

@@ -4,8 +4,8 @@ import server/scenarios { Reply, TestClient, anonymous }
 import server/two_worlds
 import ./drafts { Merger }
 import ./scenes {
-  drafted, fraud_and_tax, joined, new_channel, new_thread, signed_in, unwatch, watch, with_server,
-  write_in,
+  drafted, fraud_and_tax, joined, move, new_channel, new_thread, signed_in, unwatch, watch,
+  with_server, write_in,
 }
 
 with scenarios
@@ -74,6 +74,17 @@ test "nor can an administrator who isn't a member, except from a proposal" {
     },
     except: ["POST /reviews", "POST /proposals"],
   )
+}
+
+test "outsiders can't tell that a private thread was moved" {
+  set_time_limit(10m)
+  two_worlds.run(with_server, worlds => {
+    Audit { boss, ann, outsiders, channel, thread } = audit()
+    expect boss.put("/channels/{channel}/members/boss", "").status() == 204
+    other = new_channel(boss, "other", ["ann", "boss"], is_private: true)
+    moved = worlds.secretly(owner: ann, outsiders, () => move(boss, thread, other))
+    expect moved.status() == 200
+  })
 }
 
 test "outsiders can't tell that a private channel was split or merged" {
