@@ -62,6 +62,25 @@ def carry_out(label, plan):
     return [part["channel"] for part in timed(label, lambda: call(boss, "POST", f"/proposals/{id}/accept"))["parts"]]
 
 
+def check_moves(channel):
+    """Moves the oldest thread out of a channel and back, and tries another if the channel is full."""
+    def move(thread, to, status=200):
+        return call(boss, "POST", f"/threads/{thread}/move", {"channel": to}, expect=[status])
+
+    everyone = call(boss, "GET", "/people")["people"]
+    other = call(boss, "POST", "/channels", {"name": "other", "is_private": IS_PRIVATE, "members": everyone})["id"]
+    before = list(every_thread(boss, f"/channels/{channel}/threads"))
+    oldest = before[-1]
+    if THREADS == MAX_THREADS:
+        new = {"title": "t", "topics": ["t"], "text": "t"}
+        extra = call(boss, "POST", f"/channels/{other}/threads", new)["id"]
+        assert move(extra, channel, 409) == call(boss, "POST", f"/channels/{channel}/threads", new, expect=[409])
+    assert move(oldest["id"], channel) == oldest
+    moved = timed("200 moves", lambda: [move(oldest["id"], to) for to in [other, channel] * 100])
+    assert moved == [dict(oldest, channel=other), oldest] * 100
+    assert list(every_thread(boss, f"/channels/{channel}/threads")) == before
+
+
 def check_widest_split(channels):
     """Merges the channels, and splits them twelve ways with every subscriber. Returns one part."""
     [merged] = carry_out("merger", {"kind": "merge", "channels": channels, "name": "billing"})
@@ -70,6 +89,7 @@ def check_widest_split(channels):
     for number in range(LATE):
         call(boss, "POST", "/people", {"name": f"late-{number}"})
         call(boss, "PUT", f"/channels/{merged}/members/late-{number}")
+    check_moves(merged)
     topics = sum(TEAMS, []) + list("abcdef")
     parts = [{"name": topic, "topics": [topic]} for topic in topics]
     return carry_out("twelve-way split", {"kind": "split", "channel": merged, "parts": parts})[-1]
