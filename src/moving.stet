@@ -4,6 +4,14 @@ import ./access { Viewer }
 import ./state { State, max_threads_per_channel }
 
 pub fn move_thread(edit state: State, viewer: Viewer, id: Str, channel_id: Str) {
+  // It lands in the channel that was named, and no other thread moves. rules.stet has the rest.
+  claim if succeeds { state.placements.row(id)?.channel == channel_id }
+  claim every other: Text {
+    if other != id {
+      state.placements.row(other) == (old state).placements.row(other)
+    }
+  }
+
   found = access.movable_thread(state, viewer, id)
   if found.channel_id == channel_id { return }
   channel = access.readable_channel(state, viewer, channel_id)
