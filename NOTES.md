@@ -32,6 +32,7 @@
   to their watchers.
 - A thread that's moved by hand leaves its old channel's subscribers and watchers behind. The move
   delivers nothing, and changes no subscription or watch.
+- An administrator moves a private thread only as a member of both channels.
 - A replay counts a thread's past messages in the channel that holds it now, with the deliveries that
   were really made. A saved proposal keeps its counts after a move, and accepting it moves the
   threads that its channels hold at that time.

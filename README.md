@@ -57,6 +57,7 @@ repeated opening or invitation then gets 409 `already_done`, so send it with a n
 | `GET /threads/:id` | | Its channel, and your count of unread messages |
 | `POST /threads/:id/open` | | Shows its messages and records their opening, *paged* |
 | `POST /threads/:id/replies` | `text` | |
+| `POST /threads/:id/move` | `channel` | For its starter or an administrator |
 | `PUT`, `DELETE /threads/:id/follow` | | |
 | `GET /inbox` | | Threads with unread messages, *paged* |
 | `GET /suggestions` | | What splits and mergers did to your subscriptions, *paged* |
@@ -79,6 +80,11 @@ A watch covers one label, in any position, in one channel's old and new threads.
 and each suggestion list your own there as `watching`. Starting one when you have 20 or more in that
 channel gets 507 `full`. Splits and mergers keep them. A proposal's `watches`, as `{"name","topics"}`
 in order of name, are those that a split gives people in the parts that drop them.
+
+A move puts a thread in another channel, whatever its labels, and replies as `GET /threads/:id` does.
+The thread keeps its messages and unread marks, and is listed by when it was started. The channel is
+refused as starting a thread there would be, and then with 409 `different_access` unless both are
+open, or both are private with the same members. Naming the channel that it's in changes nothing.
 
 A `plan` is `{"kind":"split","channel":ID,"parts":[{"name":"tax","topics":["tax","vat"]}, …]}` or
 `{"kind":"merge","channels":[ID, …],"name":"billing"}`.
@@ -103,10 +109,13 @@ set `MAX_REPLAY` to a lower number.
 These hold whatever route or job runs (src/rules.stet):
 
 - Every thread is in exactly one channel that's in use, and its main topic is its first label.
-- Threads move, and channels are replaced, only when an administrator accepts a proposal. That
-  replaces just the proposal's channels, sends each of their threads to the part for its main topic,
-  and gives each part their subscribers less those it lists as `dropped`. It changes no message,
-  unread mark, writer or follower.
+- Channels are replaced only when an administrator accepts a proposal. That replaces just the
+  proposal's channels, sends each of their threads to the part for its main topic, and gives each
+  part their subscribers less those it lists as `dropped`. It changes no message, unread mark, writer
+  or follower.
+- Otherwise a thread is moved only by the author of its first message or an administrator, and only
+  if they may read it. That changes no title, label, writer, follower, message, unread mark,
+  subscription or watch, and delivers nothing.
 - A private channel stays private, and a move never changes who may read a thread. So a private
   channel is never merged into a wider one.
 - Whoever posts becomes a writer and stays one, and a follower stays until they leave. A message is
@@ -133,6 +142,7 @@ inputs, and sends what they return, is only tested.
 - An acceptance gives each person who still subscribes their suggested watches, in each part that
   drops them. Apart from those and the ones that it moves, it gives nobody any. Choosing which to
   suggest is only tested.
+- A move that succeeds leaves its thread in the channel that was named, and moves no other.
 - A review never proposes a merger whose `added` is over a tenth of its `deliveries`. That holds
   because each merger's counts are checked on every review. That they're right is only tested.
 - Changing a private thread's title, labels, writers, followers or messages makes no difference to
@@ -158,6 +168,7 @@ These are only tested:
 - That starting or ending a watch affects just that label, the limit of 20, `watching`, and that
   watches end when someone is taken off a channel or shut out, and at no other act of an
   administrator's.
+- Which refusal a move gets, and a moved thread's place in its channel's list.
 - That a post saves the text that was sent, and that opening marks just the messages that it shows.
 - Grouping topics, leaving out of that what only a watch brought, choosing what to propose, which
   replays are over the limit, the nightly review and the notices of suggested subscriptions.
@@ -172,6 +183,7 @@ In slow/largest.sh, splitting 50,000 threads takes up to about half a second, op
 does replaying 4 million deliveries. A message to 2,000 people takes 15 to 30 ms, and in
 slow/busy.sh so does the 3,000th reply to a thread that none of them has opened. In slow/huge.py, a
 replay at the limit takes about two seconds. One that drops nearly everyone takes about four.
+Moving one thread takes under a millisecond, even to or from a full channel.
 
 In slow/watchers.sh, 2,000 people have 20 watches each. A message to them all takes about as long as
 one to as many subscribers, and a twelve-way split of 50,000 threads takes about 0.4 s. Mergers can
