@@ -109,50 +109,50 @@ set `MAX_REPLAY` to a lower number.
 These hold whatever route or job runs (src/rules.stet):
 
 - Every thread is in exactly one channel that's in use, and its main topic is its first label.
-- Channels are replaced only when an administrator accepts a proposal. That replaces just the
-  proposal's channels, sends each of their threads to the part for its main topic, and gives each
-  part their subscribers less those it lists as `dropped`. It changes no message, unread mark, writer
-  or follower.
-- Otherwise a thread is moved only by the author of its first message or an administrator, and only
-  if they may read it. That changes no title, label, writer, follower, message, unread mark,
-  subscription or watch, and delivers nothing.
-- A private channel stays private, and a move never changes who may read a thread. So a private
-  channel is never merged into a wider one.
-- Whoever posts becomes a writer and stays one, and a follower stays until they leave. A message is
-  delivered once to each other subscriber, writer, follower and watcher of one of its labels who may
-  read it, and to nobody else. So a watch never brings a private channel's message to an outsider.
+- Channels are split or merged only when an administrator accepts a proposal, and only those that it
+  names. Each of their threads goes to the new channel, or *part*, for its main topic. Their
+  subscribers get every part that doesn't list them as `dropped`. No message, unread mark, writer or
+  follower changes.
+- Apart from splits and mergers, a thread is moved only by the author of its first message or an
+  administrator, and only if they may read it. That changes no title, label, writer, follower,
+  message, unread mark, subscription or watch, and delivers nothing.
+- A private channel stays private, and no move, split or merger changes who may read a thread. So a
+  private channel is never merged into a wider one.
+- Whoever posts in a thread stays one of its writers, and a follower stays until they leave.
+- A message goes once to each of the channel's subscribers, the thread's writers and followers, and
+  the watchers of its labels in that channel. It goes to nobody else, and never to its author or to
+  someone who may not read it. So a watch never brings a private channel's message to an outsider.
 - An acceptance costs nobody a watch. Each new channel has every watch of those that it replaces,
   and whoever watched a label where a thread was watches it where the thread is now.
-- Otherwise, people start only their own watches, in channels that are in use and that they may
-  read, and only they or an administrator ends one.
-- Only someone who may read a thread can write in it, follow it or open it. A message is never
-  edited or removed, and only its recipient can mark a delivery as opened.
+- Apart from splits and mergers, people start only their own watches, in channels that are in use
+  and that they may read. Only they or an administrator ends one.
+- Only someone who may read a thread can write in it, follow it or mark its messages as opened, and
+  they mark only their own deliveries. A message is never edited or removed.
 - Everyone's unread count for a thread is the number of its deliveries that they haven't opened.
   That their inbox then lists the thread is only tested.
 - A saved proposal's plan, period and counts never change, and it's decided once.
 
-These are about the functions that the routes call. That a handler passes them the right caller and
-inputs, and sends what they return, is only tested.
+These are proved of the functions that the routes call. That a route passes them the right caller
+and inputs, and sends what they return, is only tested.
 
-- A proposal's `saved` and `lost` are exactly the stored deliveries of its own period that its own
-  plan withholds, as they stood when it was measured, less those that its suggested watches or the
-  stored ones would preserve. `messages` is all that its channels have from that period, so no
-  replay is cut short. No other module can build or edit that result. The other three counts, and
-  turning `weeks` and `until` into a period, are only tested.
+- A proposal's `saved` and `lost` are exact for its plan and period, with watches allowed for, as
+  things stood when it was measured. `messages` counts all of that period's messages in the threads
+  that its channels then held, so no replay is cut short. `deliveries`, `useful` and `added` are only
+  tested, as is that the plan and period are the ones that you asked for.
 - An acceptance gives each person who still subscribes their suggested watches, in each part that
   drops them. Apart from those and the ones that it moves, it gives nobody any. Choosing which to
   suggest is only tested.
 - A move that succeeds leaves its thread in the channel that was named, and moves no other.
 - A review never proposes a merger whose `added` is over a tenth of its `deliveries`. That holds
-  because each merger's counts are checked on every review. That they're right is only tested.
+  because every review checks those two counts.
 - Changing a private thread's title, labels, writers, followers or messages makes no difference to
   what an outsider gets from `GET /threads/:id` or `GET /channels/:id/threads`, even as a refusal.
-  The inbox shows only threads that its owner may read, and opening shows only such a thread's texts.
-  That outsiders can't tell from anything else, such as the inbox's order, that a private channel or
-  thread exists or has changed is only tested. Nothing checks how long a reply takes.
-- Given someone's use of each part of a split, they keep at least one part, each one that they
-  read, and each that they use at least half as much as their favorite. Adding up that use, and
-  listing them as `dropped` accordingly, are only tested.
+- The inbox lists a thread, and opening shows its texts, only to someone who may read it. Other ways
+  that an outsider might learn of a private channel or thread, such as the inbox's order, are only
+  tested. Nothing checks what a reply's timing gives away.
+- In a split, a subscriber keeps at least one part, each part that they count as reading, and each
+  that they use at least half as much as their favorite. Adding up their use, deciding what counts
+  as reading, and listing them as `dropped` accordingly are only tested.
 
 The proofs take the store's word for how its tables work. Those of the unread counts and of a
 proposal's counts also rest on src/consistency.stet, which is proved of a new server and kept by
@@ -163,8 +163,11 @@ administrator changes a private channel's members, and a channel has at most 50,
 
 These are only tested:
 
-- Signing in, shutting people out and letting them back, the limits on people, and who may change a
-  subscription or add a follower.
+- Signing in, shutting people out and letting them back, and the limits on people.
+- That a private channel has just the members that an administrator chose, so that someone who is
+  taken off it can no longer read it. The proofs above go by the saved list of members.
+- That subscribing and following take effect, and who may change a subscription or add a follower.
+- That only administrators see, make or reject proposals, and that one expires after four weeks.
 - That starting or ending a watch affects just that label, the limit of 20, `watching`, and that
   watches end when someone is taken off a channel or shut out, and at no other act of an
   administrator's.
