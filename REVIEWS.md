@@ -52,3 +52,61 @@ I saw each of these, but don't count them as bugs.
   with five, even if that reader is one of the five, so that it shares all of its readers.
 - **With 4,000 channels of 2,000 people, shutting someone out fails** with 413 `over_memory`. With
   2,000 such channels it takes 0.3 s. No limit on channels is given.
+
+## 2027-01-09, a second review, at da5846e
+
+### What I tried
+I looked where the review above didn't, and didn't try its findings again. All of it was on the built
+server, with its clock shifted for the nightly review.
+
+- Accepting all of a review's advice and reviewing again, in 400 random departments.
+- The nightly review over 60 days, with missed nights, kills just after it was due, and 2,000 saved
+  proposals of 2,000 people each. An expired invitation, and a clock that's set back.
+- Upgrading the data of three earlier releases, and then accepting their proposals. Data files that
+  were cut short, damaged, missing or behind a link, and two servers on one folder. Nothing was lost
+  without warning.
+- 1,400 splits and mergers racing with 14,000 messages and their openings. Each watcher and follower
+  got each message once.
+- 300,000 openings by 2,000 people, a thread of 100,000 replies, a part with 49,000 topics, pages of
+  very large proposals and messages, and names that look alike or differ only in case.
+
+### Bugs
+**1. Reviews can undo their own advice, splitting and merging the same channel again and again.**
+- Input: an open channel `billing` with ten subscribers: Ann, Bo, Cy, Di, Eve and five who open
+  nothing. The administrator starts these threads, each with one label and one message. Then
+  `POST /reviews`, accept its proposal, and repeat, with nothing else happening in between.
+
+  | Label | Threads | Each is opened by |
+  |-|-|-|
+  | `tax` | 5 | Ann, Cy, Eve |
+  | `vat` | 4 | Ann, Cy, Di, Eve |
+  | `fraud` | 5 | Bo, Di, Eve |
+  | `refunds` | 4 | Bo, Cy, Di, Eve |
+
+- Right answer: the advice settles. SPEC.md has it propose "a better division". By the same messages
+  and openings, two channels can't be better than one and also worse. Each proposal does meet its own
+  thresholds in NOTES.md, but no owner would want both.
+- What it did: the first review split `billing` into fraud with refunds, dropping Ann, and tax with
+  vat, dropping Bo (`saved` 18, `lost` 0). The second proposed merging those two parts (`added` 18 of
+  180), which put Ann and Bo back on the same 18 unwanted deliveries. The third split them again, and
+  so on for all 20 rounds. The nightly review did the same on eight nights in a row. The name grows
+  with each split, as in `billing-fraud-fraud-fraud`.
+- Seven of the 400 random departments still hadn't settled after 14 rounds.
+
+### For the owner to decide
+I saw each of these, but don't count them as bugs.
+
+- **A split can put a thread that everyone reads into a channel that nobody subscribes to.** Ann and
+  Bo ignore six `alerts` threads and open five on `tax`. After the review, and before its acceptance,
+  both open a new `payroll` thread. It goes to `billing-alerts`, which drops them both, so neither
+  gets its next reply. The proposal says `lost` 0. NOTES.md does give unlisted topics to the first
+  part, but that's the one with the busiest topic, even if nobody reads it.
+- **Trying out a plan silences the nightly review for that channel.** With a hand-made split of
+  README.md's example that saves nothing, pending and then rejected, the nightly review never offered
+  the split that saves 10 in the 27 days that I followed it. `POST /reviews` did.
+- **A rejected merger hides the others that its channels could make.** With three channels `x`, `y`
+  and `z` that have the same readers, the nightly review proposed `x` with `z`. Once that was
+  rejected, it proposed neither of them with `y`.
+- **A password can never be changed or reset.** Inviting someone again gets 409 `taken`, and shutting
+  them out and letting them back keeps the old one. So someone who forgets theirs, or has it stolen,
+  needs a new name, and leaves their unread marks and followed threads behind.
