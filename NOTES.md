@@ -25,6 +25,8 @@
     channel exactly once, through any splits and mergers.
 14. A watch never brings anything from a private channel to someone outside it.
 15. Apart from splits and mergers, a thread moves only when its starter or an administrator moves it.
+16. If all of a review's advice is accepted and the same period is reviewed again, with nothing else
+    happening, the advice comes to an end.
 
 ## Other rules
 - A thread's first label is its main topic, and decides where a split puts it, even if it was moved
@@ -67,14 +69,16 @@
 - A merger is proposed for two channels that each have one audience, if they share two thirds of
   their readers and it adds at most a tenth to their deliveries. It drops nobody, so it saves and
   loses nothing. A channel with no readers is never proposed for one.
+- A review doesn't propose a merger if it would propose splitting the merged channel over the same
+  period, with the subscribers and watches of both. A plan made by hand can still merge them.
 - A channel is "wider" than a private one if it has a reader that the private one lacks. A narrower
   one would cut writers off from their threads, so channels merge only if the same people may read
   them.
 - A replay takes what people wrote, followed and opened as it happened, up to when it's run. It
   credits a plan with nothing for people who have already unsubscribed.
-- If a channel's best partner would take their merger over the limit on a replay, or add over a
-  tenth, a review goes on to the next best. A plan gets `too_large` only if nothing else is wrong
-  with it.
+- If a channel's best partner would take their merger over the limit on a replay, add over a tenth
+  or be split from it again, a review goes on to the next best. A plan gets `too_large` only if
+  nothing else is wrong with it.
 - The nightly review runs at midnight UTC, over the four weeks that ended a day before. It doesn't
   repeat a proposal for the same channels within four weeks of its making or its rejection.
 - A proposal is outdated after four weeks, or once one of its channels has been replaced.

@@ -3,7 +3,7 @@ import server/store
 import ./audience
 import ./history { History, Period, stored_messages }
 import ./plan { Part, Parts, Plan }
-import ./readership { min_evidence }
+import ./readership { Group, min_evidence }
 import ./replay { Counts, withheld }
 import ./slug { Slug }
 import ./state { Channel, ChannelName, PersonId, State, max_threads_per_channel }
@@ -105,14 +105,8 @@ pub fn review(state: State, period: Period, limit: Int) -> Review {
         delivery_count: past.messages.sum(message => message.deliveries.size),
         replay_size: past.size(),
       })
-    } else {
-      parts = groups.map(group => Part {
-        name: part_name(channel.name, group.topics[0]),
-        topics: Set.of(group.topics),
-      })
-
-      advice = split(past, parts)
-      if is_worth_splitting(advice.counts) { found.push(advice) }
+    } else if split_to_propose(past, groups) is some(advice) {
+      found.push(advice)
     }
   }
 
@@ -127,6 +121,18 @@ fn reached_anyway_in(past: History) -> Map<PersonId, Int> {
   }
 
   counts
+}
+
+// Returns the split that has a part for each group, if it's worth making.
+fn split_to_propose(past: History, groups: [Group]) -> Advice? {
+  if groups.size < 2 { return none }
+  parts = groups.map(group => Part {
+    name: part_name(past.channel.name, group.topics[0]),
+    topics: Set.of(group.topics),
+  })
+
+  advice = split(past, parts)
+  if is_worth_splitting(advice.counts) { advice } else { none }
 }
 
 // Every part starts alike and has room for the longest topic, so no two get the same name.
@@ -172,11 +178,14 @@ fn mergers(
   while unpaired.pop() is some(one) {
     var scores = unpaired.map(other => likeness(one, other, limit))
     while scores.find_max_by(score => score) is some(nearest) and scores[nearest] > 0 {
-      pair = [unpaired[nearest].replay(state, period, limit), one.replay(state, period, limit)]
+      pair: List<History> = [
+        unpaired[nearest].replay(state, period, limit),
+        one.replay(state, period, limit),
+      ]
 
       // `likeness` left out what watches would add, so the replay has the last word.
       advice = merge(pair, pair[0].channel.name)
-      if adds_little(advice.counts.added, advice.counts.deliveries) {
+      if adds_little(advice.counts.added, advice.counts.deliveries) and not would_be_split(pair) {
         found.push(advice)
         _ = unpaired.remove(nearest)
         break
@@ -187,6 +196,13 @@ fn mergers(
   }
 
   found
+}
+
+// Whether a review would split these channels once they were merged. Ruling that out makes its
+// advice come to an end, since it then splits only channels that it has never merged.
+fn would_be_split(take sources: List<History>) -> Bool {
+  past = history.merged(sources)
+  split_to_propose(past, readership.group(readership.topics_in(past.messages))) is not none
 }
 
 fn Undivided.replay(self, state: State, period: Period, limit: Int) -> History {

@@ -1,5 +1,6 @@
 import ./history { max_replay }
 import ./messaging
+import ./reorganize
 import ./samples {
   add_message, add_open_channel, add_traffic, add_watch, all_time, history_of, open_thread, people,
   set_subscribers, start_thread,
@@ -250,6 +251,20 @@ test "a channel whose watchers would add too much doesn't hide a merger of two o
   expect found.size == 1 and not found[0].plan.sources.has(watched)
 }
 
+// Nobody opens `alerts`, and it takes five of those for them to be split off.
+test "a partner that would be split off again doesn't hide the next best" {
+  (first, second) = each(("a", "b"), ("a", "c"), ("b", "c"))
+  var state = State {}
+  for name in ["a", "b", "c"] {
+    add_open_channel(edit state, name, [1, 2, 3])
+    add_traffic(edit state, name, "tax", 5, [1, 2, 3])
+    if name == first or name == second { add_traffic(edit state, name, "alerts", 4, []) }
+  }
+
+  [advice] = advice_for(state) else panic("there's one piece of advice")
+  expect advice.plan.sources.size == 2 and advice.plan.sources != [first, second]
+}
+
 type Who = Int where 1 <= it <= 4
 type Label = news | work
 type Repeats = Int where 1 <= it <= 6
@@ -289,7 +304,14 @@ fn share_two_thirds(a: Set<Int>, b: Set<Int>) -> Bool {
   a.intersection(b).size * 3 >= max(a.union(b).size, 1) * 2
 }
 
-test "channels are merged just when they share their readers and it adds little" (
+// Whether a review splits the merged channel once the merger is accepted.
+fn is_undone(state: State, merger: Advice) -> Bool {
+  var after = copy state
+  reorganize.carry_out(edit after, merger.plan, ["both"], ["both"])
+  advice_for(after).any(advice => advice.plan.sources == ["both"])
+}
+
+test "channels are merged just when they share their readers, it adds little and it would last" (
   channels: [Drawn; 10],
 ) {
   var state = State {}, readers = Map<Text, Set<Int>>()
@@ -312,8 +334,8 @@ test "channels are merged just when they share their readers and it adds little"
   for at, one in left_alone {
     for other in left_alone[..at] {
       if [one.id, other.id].filter_map(id => readers.get(id)) is [a, b] and share_two_thirds(a, b) {
-        counts = merge([one, other], "both").counts
-        expect counts.added * 10 > counts.deliveries
+        merger = merge([one, other], "both")
+        expect merger.counts.added * 10 > merger.counts.deliveries or is_undone(state, merger)
       }
     }
   }

@@ -34,7 +34,7 @@ pub fn PastMessage.involved(self) -> List<PersonId> {
 }
 
 // A channel as it is now, with the messages that were posted in its threads during a period.
-// Only `of_channel` can make one.
+// Only this module can make one.
 pub type History {
   pub readonly id: Text,
   pub readonly channel: Channel,
@@ -119,6 +119,20 @@ pub fn of_channel(
   }
 
   History { id, channel, watches: watching.in_channel(state.watches, id), period, messages }
+}
+
+// The history that the first channel would have with the others' threads, subscribers and watches.
+pub fn merged(take sources: List<History>) -> History {
+  require not sources.is_empty()
+
+  var all = sources.remove(0)
+  for source in take sources {
+    all.channel.subscribers.add_all(source.channel.subscribers)
+    for person, labels in source.watches { all.watches.get_or_insert(person, Set()).add_all(labels) }
+    all.messages.append(take source.messages)
+  }
+
+  all
 }
 
 fn placed_in(state: State, channel_id: Str) -> List<(Text, Placement)> {
