@@ -1,10 +1,10 @@
 // What a review advises, on the whole server. Counts are given as messages, deliveries, useful,
 // saved, lost and added.
-import server/scenarios { TestClient }
+import server/scenarios { Reply, TestClient }
 import ./drafts { Merger }
 import ./scenes {
-  counts_in, halves, invited, joined, measured_now, new_channel, new_thread, proposed, read_thread,
-  signed_in, with_server,
+  counts_in, fraud_and_tax, halves, invited, joined, measured_now, new_channel, new_thread,
+  proposed, read_thread, signed_in, with_server,
 }
 
 with scenarios
@@ -56,5 +56,54 @@ test "a merger that a review wouldn't split is proposed, and then nothing is" {
     merged = boss.post("{proposed(boss)}/accept", `{}`)
     expect merged.int_at("sources.size") == 2 and counts_in(merged) == [10, 10, 10, 0, 0, 0]
     expect boss.post("/reviews", `{}`).json_at("proposals") == "[]"
+  })
+}
+
+// Each part's name, and the JSON list of those whom it drops.
+fn drops_in(proposal: Reply) -> List<Text> {
+  List.filled_by(proposal.int_at("parts.size"), at => {
+    "{proposal.text_at("parts.{at}.name")} {proposal.json_at("parts.{at}.dropped")}"
+  })
+}
+
+test "someone who opened nothing keeps every part, though they started a thread" {
+  with_server(() => {
+    boss = signed_in("boss")
+    (ann, bo, cy) = (joined(boss, "ann"), joined(boss, "bo"), joined(boss, "cy"))
+    channel = new_channel(boss, "billing", ["ann", "bo", "cy"])
+    tax = List.filled_by(5, _ => new_thread(boss, channel, "tax"))
+    for thread in tax { read_thread(ann, thread) }
+    add_threads(boss, channel, "fraud", 5, [bo])
+    _ = new_thread(cy, channel, "tax")
+
+    away = boss.get(proposed(boss))
+    expect drops_in(away) == [`billing-tax ["bo"]`, `billing-fraud ["ann"]`]
+    expect counts_in(away) == [11, 32, 10, 11, 0, 0]
+    expect away.json_at("watches")
+      == `[{"name":"ann","topics":["tax"]},{"name":"bo","topics":["fraud"]}]`
+
+    read_thread(cy, tax[0])
+    back = boss.get(proposed(boss))
+    expect drops_in(back) == [`billing-tax ["bo"]`, `billing-fraud ["ann","cy"]`]
+    expect counts_in(back) == [11, 32, 11, 16, 0, 0]
+  })
+}
+
+test "someone who got four of a part's messages keeps it, though they wrote a fifth" {
+  with_server(() => {
+    boss = signed_in("boss")
+    (ann, bo) = (joined(boss, "ann"), joined(boss, "bo"))
+    channel = new_channel(boss, "billing", ["ann", "bo"])
+    add_threads(boss, channel, "tax", 5, [ann])
+    add_threads(boss, channel, "fraud", 4, [bo])
+    read_thread(bo, new_thread(ann, channel, "fraud"))
+
+    (advised, by_hand) = (boss.get(proposed(boss)), measured_now(boss, fraud_and_tax(channel)))
+    expect drops_in(advised) == [`billing-fraud []`, `billing-tax ["bo"]`]
+    expect drops_in(by_hand) == [`fraud []`, `tax ["bo"]`]
+    for proposal in [advised, by_hand] {
+      expect counts_in(proposal) == [10, 19, 10, 5, 0, 0]
+      expect proposal.json_at("watches") == `[{"name":"bo","topics":["fraud"]}]`
+    }
   })
 }
