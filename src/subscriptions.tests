@@ -1,8 +1,10 @@
+import ./advice
+import ./history { PastMessage, max_replay }
 import ./plan { Part }
 import ./readership
 import ./samples {
-  add_message, add_open_channel, add_traffic, add_watch, history_of, people, set_subscribers,
-  start_labelled,
+  add_message, add_open_channel, add_traffic, add_watch, all_time, history_of, open_thread, people,
+  set_subscribers, start_labelled, start_thread,
 }
 import ./state { State }
 
@@ -77,6 +79,97 @@ test "nobody is dropped for what only a watch brought them" {
   set_subscribers(edit state, "billing", [1])
   add_traffic(edit state, "billing", "tax", 5, [1])
   expect dropped_in(state) == [people([]), people([])]
+}
+
+type Who = Int where 0 <= it <= 3
+type Label = tax | vat | fraud
+type Repeats = Int where 1 <= it <= 6
+type Habit = ignores | opens | opens_first | answers_first
+
+// Threads on one topic, and what each person does with them. Someone who is `away` from the channel
+// meanwhile gets them by a watch.
+data Burst { label: Label, count: Repeats, author: Who, habits: [Habit; 4], away: Who? }
+
+fn billing_after(bursts: [Burst]) -> State {
+  everyone: List<Int> = [0, 1, 2, 3]
+  var state = State {}
+  add_open_channel(edit state, "billing", everyone)
+  for burst in bursts {
+    if burst.away is some(person) { add_watch(edit state, "billing", burst.label.name, person) }
+    set_subscribers(
+      edit state,
+      "billing",
+      everyone.filter(person => person != (burst.away else -1)),
+    )
+    for turn in 0..burst.count {
+      thread = start_thread(edit state, "billing", burst.label.name, burst.author)
+      for person, habit in burst.habits {
+        match habit {
+          :ignores => {}
+          :opens => open_thread(edit state, thread, person)
+          :opens_first => if turn == 0 { open_thread(edit state, thread, person) }
+          :answers_first => if turn == 0 { add_message(edit state, thread, person) }
+        }
+      }
+    }
+  }
+
+  set_subscribers(edit state, "billing", everyone)
+  state
+}
+
+// One person's messages on some topics, leaving out those that only a watch brought.
+data Tally { got: Int, useful: Int, wrote: Int }
+
+fn tally(messages: [PastMessage], person: PersonId, topics: Set<Slug>) -> Tally {
+  on_topic = messages.filter(message => topics.has(message.main_topic))
+  got = on_topic
+    .flat_map(message => message.deliveries)
+    .filter(sent => sent.person == person and sent.reason is not :watching)
+  Tally {
+    got: got.size,
+    useful: got.count(sent => sent.was_useful),
+    wrote: on_topic.count(message => message.author == person),
+  }
+}
+
+fn Tally.reads(self) -> Bool { (@useful + @wrote) * 3 >= max(@got + @wrote, 1) }
+
+fn Tally.is_under_half_of(self, other: Tally) -> Bool {
+  2 * (@useful + @wrote) * (other.got + other.wrote)
+    < (other.useful + other.wrote) * (@got + @wrote)
+}
+
+test "people are dropped just from what they got five of and ignored, if they had a use for anything" (
+  bursts: [Burst; 4],
+) {
+  state = billing_after(bursts)
+  past = history_of(state, "billing")
+  by_hand = advice.split(past, [
+    Part { name: "tax", topics: Set.of(["tax", "vat"]) },
+    Part { name: "fraud", topics: Set.of(["fraud"]) },
+  ])
+
+  for split in advice.review(state, all_time, max_replay).advice + [by_hand] {
+    for person in past.channel.subscribers {
+      tallies = split.plan.parts.map(part => tally(past.messages, person, part.topics))
+      for at, part in split.plan.parts {
+        reads_a_topic = part.topics.any(topic => {
+          own = tally(past.messages, person, Set.of([topic]))
+          own.got + own.wrote >= 5 and own.reads()
+        })
+
+        may_be_dropped = tallies[at].got >= 5 and tallies.any(other => other.useful > 0)
+        expect may_be_dropped or not part.dropped.has(person)
+        if may_be_dropped {
+          expect part.dropped.has(person)
+            == (not tallies[at].reads()
+              and not reads_a_topic
+              and tallies.any(other => tallies[at].is_under_half_of(other)))
+        }
+      }
+    }
+  }
 }
 
 // The first part takes all but fraud. Person 1 is dropped from fraud, and person 2 from the rest.
