@@ -27,6 +27,8 @@
 15. Apart from splits and mergers, a thread moves only when its starter or an administrator moves it.
 16. If all of a review's advice is accepted and the same period is reviewed again, with nothing else
     happening, the advice comes to an end.
+17. Nobody is dropped from a part if they got fewer than five of its messages, or opened and answered
+    nothing in its channel.
 
 ## Other rules
 - A thread's first label is its main topic, and decides where a split puts it, even if it was moved
@@ -53,10 +55,11 @@
   every busier group. Other topics join the nearest. A split has at most 12 parts.
 - A split's first part also takes the threads whose main topic no part lists.
 - A review names each part by the first 47 characters of the channel's name, and its busiest topic.
-- Someone is dropped from a part only if they got at least five of its messages, read neither it nor
-  any topic of which they got five, and use it less than half as much as their favorite part. So
-  someone who opened nothing keeps every part, as does anyone who wasn't a subscriber when it was
-  proposed.
+- Someone is dropped from a part only if at least five of its messages were delivered to them, they
+  read neither it nor any topic of which they got or wrote five, and they use it less than half as
+  much as their favorite part. Someone who had no useful delivery in the channel in the period keeps
+  every part, whatever they wrote, as does anyone who wasn't a subscriber when it was proposed. All
+  of that goes for a plan made by hand too.
 - A split suggests up to ten watches for each person whom it drops from any part. They're the main
   topics of the parts that the person keeps, ranked by the messages that they wrote or had a useful
   delivery of, and then by name. A topic with none isn't suggested, and one that they already watch

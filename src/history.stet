@@ -128,7 +128,10 @@ pub fn merged(take sources: List<History>) -> History {
   var all = sources.remove(0)
   for source in take sources {
     all.channel.subscribers.add_all(source.channel.subscribers)
-    for person, labels in source.watches { all.watches.get_or_insert(person, Set()).add_all(labels) }
+    for person, labels in source.watches {
+      all.watches.get_or_insert(person, Set()).add_all(labels)
+    }
+
     all.messages.append(take source.messages)
   }
 

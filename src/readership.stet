@@ -8,12 +8,18 @@ pub const min_evidence = 5
 
 pub const max_groups = 12
 
-// How many messages someone received or wrote, and how many of those were useful to them.
-pub data Interest { offered: Size = 0, used: Size = 0 }
+// How many messages someone received or wrote, and how many of those were useful to them. The ones
+// that they wrote count in both.
+pub data Interest { offered: Size = 0, used: Size = 0, written: Size = 0 }
+
+pub fn Interest.deliveries(self) -> Int { @offered - @written }
+
+pub fn Interest.useful_deliveries(self) -> Int { @used - @written }
 
 pub fn Interest.add(edit self, other: Interest) {
   @offered += other.offered
   @used += other.used
+  @written += other.written
 }
 
 fn Interest.count(edit self, was_useful: Bool) {
@@ -29,7 +35,8 @@ pub data Topic { name: Slug, messages: List<read PastMessage> = [] }
 pub fn Topic.interest(self) -> Map<PersonId, Interest> {
   var interests = Map<PersonId, Interest>()
   for message in @messages {
-    interests.get_or_insert(message.author, Interest {}).count(true)
+    interests.get_or_insert(message.author, Interest {})
+      .add(Interest { offered: 1, used: 1, written: 1 })
     for sent in message.deliveries {
       // Or else watchers would make every topic's audience look alike.
       if sent.reason is :watching { continue }

@@ -33,7 +33,8 @@ pub fn suggest(edit parts: Parts, subscribers: Set<PersonId>, topics: [Topic]) {
 }
 
 // Someone is dropped only from a part that they plainly ignore, and that they use less than half as
-// much as their favorite. So whoever was away, and opened nothing, keeps every part.
+// much as their favorite. Whoever opened and answered nothing may have been away, and keeps every
+// part, whatever they wrote.
 fn parts_to_keep(usages: [Usage]) -> List<Bool> {
   claim result.size == usages.size
 
@@ -53,17 +54,26 @@ fn parts_to_keep(usages: [Usage]) -> List<Bool> {
     }
   }
 
+  // Nobody is dropped from a part that they hardly got, or without a useful delivery of any.
+  claim every at, usage in usages {
+    result[at]
+      or (usage.interest.deliveries() >= 5
+        and any other in usages { other.interest.useful_deliveries() > 0 })
+  }
+
+  was_away = not usages.any(usage => usage.interest.useful_deliveries() > 0)
   favorite = usages.find_max_by(usage => share_used(usage.interest)) else return []
   List.filled_by(
     usages.size,
-    at => at == favorite
+    at => was_away
+      or at == favorite
       or not is_ignored(usages[at])
       or not is_under_half(usages[at].interest, usages[favorite].interest),
   )
 }
 
 fn is_ignored(usage: Usage) -> Bool {
-  usage.interest.offered >= min_evidence
+  usage.interest.deliveries() >= min_evidence
     and not usage.interest.is_reader()
     and not usage.reads_a_topic
 }
