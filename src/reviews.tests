@@ -3,8 +3,8 @@
 import server/scenarios { Reply, TestClient }
 import ./drafts { Merger }
 import ./scenes {
-  counts_in, fraud_and_tax, halves, invited, joined, measured_now, new_channel, new_thread,
-  proposed, read_thread, signed_in, with_server,
+  channel_of, counts_in, fraud_and_tax, halves, invited, joined, measured_now, new_channel,
+  new_thread, proposed, read_thread, signed_in, unread_in, with_server, write_in,
 }
 
 with scenarios
@@ -105,5 +105,26 @@ test "someone who got four of a part's messages keeps it, though they wrote a fi
       expect counts_in(proposal) == [10, 19, 10, 5, 0, 0]
       expect proposal.json_at("watches") == `[{"name":"bo","topics":["fraud"]}]`
     }
+  })
+}
+
+test "a thread on a new topic goes to the part that drops nobody" {
+  with_server(() => {
+    boss = signed_in("boss")
+    (ann, bo) = (joined(boss, "ann"), joined(boss, "bo"))
+    channel = new_channel(boss, "billing", ["ann", "bo"])
+    add_threads(boss, channel, "alerts", 6, [])
+    add_threads(boss, channel, "tax", 5, [ann, bo])
+    path = proposed(boss)
+
+    payroll = new_thread(boss, channel, "payroll")
+    for reader in [ann, bo] { read_thread(reader, payroll) }
+    accepted = boss.post("{path}/accept", `{}`)
+    write_in(boss, payroll)
+    expect unread_in(ann, payroll) == 1 and unread_in(bo, payroll) == 1
+
+    expect drops_in(accepted) == [`billing-tax []`, `billing-alerts ["ann","bo"]`]
+    expect counts_in(accepted) == [11, 22, 10, 12, 0, 0]
+    expect channel_of(ann, payroll) == accepted.text_at("parts.0.channel")
   })
 }
