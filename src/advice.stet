@@ -84,6 +84,9 @@ pub fn review(state: State, period: Period, limit: Int) -> Review {
     if advice.plan.sources.size > 1 { advice.counts.added * 10 <= advice.counts.deliveries }
   }
 
+  // Topics that no part lists go to the first, so no other part keeps more people.
+  claim every advice in result.advice { advice.plan.first_drops_fewest() }
+
   var found = List<Advice>(), undivided = List<Undivided>(), skipped = List<Skipped>()
   for (id, channel) in state.channels.all_by(it => it.name).to_list() {
     past = history.of_channel(state, id, channel, period, limit) else {

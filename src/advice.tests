@@ -92,6 +92,27 @@ test "each part has its own name" (size: NameSize, topic_sizes: [TopicSize; 4]) 
 
 expect part_name("c".repeat(80), "t".repeat(32)) == "c".repeat(47) + "-" + "t".repeat(32)
 
+// Each topic is busier than the next, and has its own few readers.
+test "a review moves just the earliest part that drops fewest to the front, and a plan by hand none" (
+  audiences: [[Bool; 6]; 4],
+) {
+  var state = billing([])
+  for at, reads in audiences {
+    readers = [1, 2, 3, 4, 5, 6].filter(person => reads[person - 1])
+    add_traffic(edit state, "billing", "t{at}", 9 - at, readers)
+  }
+
+  past = history_of(state, "billing")
+  for advice in advice_for(state) {
+    busiest_first = advice.plan.parts.sorted_by(part => part.name[..])
+    by_hand = split(past, busiest_first.map(part => Part { name: part.name, topics: part.topics }))
+    expect by_hand.plan.parts == busiest_first and by_hand.counts == advice.counts
+
+    fewest = busiest_first.sorted_by(part => part.dropped.size)[0]
+    expect advice.plan.parts == [fewest] + busiest_first.filter(part => part != fewest)
+  }
+}
+
 // Returns the advice for two channels that persons 1 to 3 subscribe to and read.
 fn twins(tax: Access, vat: Access, vat_also: [Int] = []) -> List<Advice> {
   var state = State {}

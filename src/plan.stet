@@ -13,6 +13,10 @@ pub type Parts = List<Part> where it.size >= 1
 // merger has one part. `watches` are suggested to each person for every part that drops them.
 pub data Plan { sources: List<Text>, parts: Parts, watches: WatchLists = Map() }
 
+pub spec fn Plan.first_drops_fewest(self) -> Bool {
+  every part in @parts { @parts[0].dropped.size <= part.dropped.size }
+}
+
 // Returns the position of the part that takes a thread. The first part also takes every topic that
 // no part lists.
 pub fn part_for(parts: Parts, main_topic: Slug) -> Size {
