@@ -53,7 +53,10 @@
   recorded.
 - A topic with five or more messages starts a new group if it shares under half of its readers with
   every busier group. Other topics join the nearest. A split has at most 12 parts.
-- A split's first part also takes the threads whose main topic no part lists.
+- A split's first part also takes the threads whose main topic no part lists. In a review's
+  split, that's the part that drops the fewest people, and a tie goes to the one with the busier
+  topic. The rest are in order of their busiest topics, and then by name. A plan made by hand keeps
+  its order.
 - A review names each part by the first 47 characters of the channel's name, and its busiest topic.
 - Someone is dropped from a part only if at least five of its messages were delivered to them, they
   read neither it nor any topic of which they got or wrote five, and they use it less than half as

@@ -89,6 +89,11 @@ open, or both are private with the same members. Naming the channel that it's in
 A `plan` is `{"kind":"split","channel":ID,"parts":[{"name":"tax","topics":["tax","vat"]}, …]}` or
 `{"kind":"merge","channels":[ID, …],"name":"billing"}`.
 
+**People who are dropped from a split's first part may miss replies on unlisted topics.** That part
+takes every thread whose main topic no part lists, such as a topic that's new since the review, or
+was quiet in its period. A review puts the part that drops the fewest people first, and a plan of
+your own keeps your order.
+
 A proposal's `counts` cover the `messages` posted in its `period`. A delivery is one message to one
 person, and is `useful` if they opened it or wrote in the thread after it. `saved` and `lost` are the
 unwanted and the useful deliveries that the plan would have withheld from the people it lists as

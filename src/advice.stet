@@ -3,7 +3,7 @@ import server/store
 import ./audience
 import ./history { History, Period, stored_messages }
 import ./plan { Part, Parts, Plan }
-import ./readership { Group, min_evidence }
+import ./readership { Group, Topic, min_evidence }
 import ./replay { Counts, withheld }
 import ./slug { Slug }
 import ./state { Channel, ChannelName, PersonId, State, max_threads_per_channel }
@@ -42,6 +42,7 @@ spec fn Advice.withheld_in(self, state: State, id: Text, useful: Bool) -> Int {
 fn measured(sources: [History], take parts: Parts, take watches: WatchLists) -> Advice {
   require not sources.is_empty() and sources.all(source => source.period == sources[0].period)
   claim result.period == sources[0].period and result.plan.sources.size == sources.size
+  claim identical(result.plan.parts, old parts)
   claim every state: State {
     if every source in sources { source.is_from(state) } { result.is_exact(state) }
   }
@@ -108,7 +109,7 @@ pub fn review(state: State, period: Period, limit: Int) -> Review {
         delivery_count: past.messages.sum(message => message.deliveries.size),
         replay_size: past.size(),
       })
-    } else if split_to_propose(past, groups) is some(advice) {
+    } else if split_to_propose(past, topics, groups) is some(advice) {
       found.push(advice)
     }
   }
@@ -127,15 +128,35 @@ fn reached_anyway_in(past: History) -> Map<PersonId, Int> {
 }
 
 // Returns the split that has a part for each group, if it's worth making.
-fn split_to_propose(past: History, groups: [Group]) -> Advice? {
+fn split_to_propose(past: History, topics: [Topic], groups: [Group]) -> Advice? {
+  claim if result is some(advice) {
+    advice.period == past.period
+      and advice.plan.sources.size == 1
+      and advice.plan.first_drops_fewest()
+  }
+
+  claim every state: State {
+    if past.is_from(state) and result is some(advice) { advice.is_exact(state) }
+  }
+
   if groups.size < 2 { return none }
-  parts = groups.map(group => Part {
+  var parts: Parts = groups.map(group => Part {
     name: part_name(past.channel.name, group.topics[0]),
     topics: Set.of(group.topics),
   })
 
-  advice = split(past, parts)
+  subscriptions.suggest(edit parts, past.channel.subscribers, topics)
+  parts = fewest_dropped_first(parts)
+  advice = measured([past], parts, subscriptions.suggest_watches(parts, topics))
   if is_worth_splitting(advice.counts) { advice } else { none }
+}
+
+// A tie goes to the earlier part, and the rest keep their order.
+fn fewest_dropped_first(parts: Parts) -> Parts {
+  claim every part in result { result[0].dropped.size <= part.dropped.size }
+
+  at = parts.find_min_by(part => part.dropped.size) else panic("there's always a part")
+  [parts[at]] + parts[..at] + parts[at + 1..]
 }
 
 // Every part starts alike and has room for the longest topic, so no two get the same name.
@@ -143,7 +164,7 @@ fn part_name(channel: ChannelName, topic: Slug) -> ChannelName {
   "{channel.first_bytes(47)}-{topic}"
 }
 
-// Suggests the parts' subscribers and watches, and measures the result.
+// Suggests the parts' subscribers and watches, and measures the result. The parts keep their order.
 pub fn split(past: History, take parts: Parts) -> Advice {
   claim result.period == past.period and result.plan.sources.size == 1
   claim every state: State {
@@ -176,6 +197,7 @@ fn mergers(
   }
 
   claim every advice in result { advice.counts.added * 10 <= advice.counts.deliveries }
+  claim every advice in result { advice.plan.parts.size == 1 }
 
   var found = List<Advice>()
   while unpaired.pop() is some(one) {
@@ -205,7 +227,8 @@ fn mergers(
 // advice come to an end, since it then splits only channels that it has never merged.
 fn would_be_split(take sources: List<History>) -> Bool {
   past = history.merged(sources)
-  split_to_propose(past, readership.group(readership.topics_in(past.messages))) is not none
+  topics = readership.topics_in(past.messages)
+  split_to_propose(past, topics, readership.group(topics)) is not none
 }
 
 fn Undivided.replay(self, state: State, period: Period, limit: Int) -> History {
@@ -237,7 +260,7 @@ fn Undivided.added_by(self, other: Undivided) -> Int {
 // Nobody is dropped from a merged channel, since they'd be left with nothing.
 pub fn merge(sources: [History], name: ChannelName) -> Advice {
   require not sources.is_empty() and sources.all(source => source.period == sources[0].period)
-  claim result.period == sources[0].period
+  claim result.period == sources[0].period and result.plan.parts.size == 1
   claim every state: State {
     if every source in sources { source.is_from(state) } { result.is_exact(state) }
   }
