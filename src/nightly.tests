@@ -1,6 +1,8 @@
 import server/scenarios { TestClient, checkpoint, day, move_clock, wait }
+import ./drafts { DraftPart, Split }
 import ./scenes {
-  Billing, billing, limit_replays_to, new_channel, new_thread, read_thread, signed_in, with_server,
+  Billing, billing, counts_in, limit_replays_to, measured_now, new_channel, new_thread, read_thread,
+  signed_in, with_server,
 }
 
 with scenarios
@@ -54,5 +56,27 @@ test "a channel that's too large to replay is logged, and the others get their p
     expect after_days(2) == 1
     expect boss.get("/proposals").text_at("proposals.0.sources.0.id") == channel
     expect since.was_logged(all) and not since.was_logged(channel)
+  })
+}
+
+test "a plan made by hand doesn't hold back the nightly review, pending or rejected" {
+  with_server(() => {
+    Billing { boss, channel, .. } = billing()
+    parts = [
+      DraftPart { name: "a", topics: ["tax", "fraud"] },
+      DraftPart { name: "b", topics: ["vat"] },
+    ]
+    tried = measured_now(boss, :split(Split { channel, parts }))
+    expect tried.int_at("counts.saved") == 0
+    if each(false, true) {
+      expect boss.post("/proposals/{tried.text_at("id")}/reject", "").status() == 200
+    }
+
+    move_clock(15h)
+    expect after_days(0) == 1
+    expect after_days(1) == 2
+    newest = boss.get("/proposals").text_at("proposals.0.id")
+    expect counts_in(boss.get("/proposals/{newest}")) == [10, 20, 10, 10, 0, 0]
+    expect after_days(1) == 2
   })
 }
