@@ -1,8 +1,9 @@
-import server/scenarios { TestClient, checkpoint, day, move_clock, wait }
-import ./drafts { DraftPart, Split }
+import json
+import server/scenarios { TestClient, checkpoint, day, kill, move_clock, wait }
+import ./drafts { DraftPart, Merger, Split }
 import ./scenes {
-  Billing, billing, counts_in, limit_replays_to, measured_now, new_channel, new_thread, read_thread,
-  signed_in, with_server,
+  Billing, billing, counts_in, fraud_and_tax, limit_replays_to, measured_now, new_channel,
+  new_thread, read_thread, signed_in, with_server,
 }
 
 with scenarios
@@ -78,5 +79,77 @@ test "a plan made by hand doesn't hold back the nightly review, pending or rejec
     newest = boss.get("/proposals").text_at("proposals.0.id")
     expect counts_in(boss.get("/proposals/{newest}")) == [10, 20, 10, 10, 0, 0]
     expect after_days(1) == 2
+  })
+}
+
+type Subject = split | merger
+type Days = Int where 2 <= it <= 28
+
+// A `u8` counts round the proposals that there are.
+type Step = try_plan(Subject) | ask_for_review | reject(u8) | restart | pass(Days)
+type Steps = List<Step> where it.size <= 8
+
+// `day` is when it was made, or else rejected.
+data Made { id: Text, subject: Subject, is_by_hand: Bool, day: Int, is_rejected: Bool = false }
+
+// Adds the proposals that are new, and returns what they're for.
+fn note_new(edit made: List<Made>, boss: TestClient, is_by_hand: Bool, today: Int) -> Set<Subject> {
+  var subjects = Set<Subject>()
+  for shown in json.parse(boss.get("/proposals").body).at("proposals").items() {
+    id = shown.at("id").text()
+    if made.any(known => known.id == id) { continue }
+    subject = if shown.at("sources").items().count() == 1 { Subject.split } else { :merger }
+    made.push(Made { id, subject, is_by_hand, day: today })
+    subjects.add(subject)
+  }
+
+  subjects
+}
+
+test "just a review's proposals hold back the nightly one, for four weeks" (steps: Steps) {
+  set_time_limit(5m)
+  with_server(() => {
+    var boss = billing().boss, made = List<Made>(), today = 0
+    channel = boss.get("/channels").text_at("channels.0.id")
+    twins = ["x", "y"].map(name => new_channel(boss, name, ["ann"]))
+    for step in steps + [:pass(2)] {
+      match step {
+        :try_plan(subject) => _ = measured_now(boss, match subject {
+          :split => fraud_and_tax(channel)
+          :merger => :merge(Merger { channels: twins, name: "both" })
+        })
+        :ask_for_review => expect boss.post("/reviews", `{}`).status() == 200
+        :reject(pick) => if not made.is_empty() {
+          edit chosen = made[Int(pick) % made.size]
+          if not chosen.is_rejected and today < chosen.day + 28 {
+            expect boss.post("/proposals/{chosen.id}/reject", "").status() == 200
+            chosen = Made { ..chosen, day: today, is_rejected: true }
+          }
+        }
+        :restart => {
+          kill()
+          scenarios.start([])
+        }
+        :pass(days) => {
+          // There's always recent reading that calls for both.
+          (ann, bo) = (signed_in("ann"), signed_in("bo"))
+          for _ in 0..5 {
+            for id in twins + [channel] { read_thread(ann, new_thread(boss, id, "tax")) }
+            read_thread(bo, new_thread(boss, channel, "fraud"))
+          }
+
+          _ = after_days(days)
+          today += days
+          boss = signed_in("boss")
+          due = Subject.all.filter(subject => {
+            not made.any(it => it.subject == subject and not it.is_by_hand and today < it.day + 28)
+          })
+
+          expect note_new(edit made, boss, false, today) == Set.of(due)
+        }
+      }
+
+      _ = note_new(edit made, boss, step is :try_plan(_), today)
+    }
   })
 }
