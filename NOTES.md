@@ -86,7 +86,9 @@
   or be split from it again, a review goes on to the next best. A plan gets `too_large` only if
   nothing else is wrong with it.
 - The nightly review runs at midnight UTC, over the four weeks that ended a day before. It doesn't
-  repeat a proposal for the same channels within four weeks of its making or its rejection.
+  propose anything for the same channels as a review's proposal, nightly or asked for, within four
+  weeks of that one's making or its rejection. A plan made by hand never holds it back, unless it was
+  saved before the service recorded which proposals those were.
 - A proposal is outdated after four weeks, or once one of its channels has been replaced.
 - A suggested subscription takes effect as soon as an administrator accepts, since the counts
   describe that outcome. The member is shown it, and can subscribe or unsubscribe as they like.

@@ -43,18 +43,19 @@ fn review(_job: jobs.Job<Text>) -> List<Advice> {
 fn save(edit state: State, edit tx: Tx, _job: Text, found: List<Advice>) {
   // A proposal can list 20,000 watches, so this copies only its sources.
   recent = state.proposals.all().map(row => row.read(saved => {
-    if is_recent(saved, tx.now) { some(Set.of(saved.advice.plan.sources)) } else { none }
+    if holds_back(saved, tx.now) { some(Set.of(saved.advice.plan.sources)) } else { none }
   }))
 
   for advice in found {
     sources = Set.of(advice.plan.sources)
     if not recent.has(sources) {
-      state.proposals.insert(tx.new_id(), Proposal { advice, made_at: tx.now })
+      state.proposals.insert(tx.new_id(), Proposal { advice, made_at: tx.now, origin: :review })
     }
   }
 }
 
-// Administrators aren't asked again while a proposal is pending, or soon after rejecting it.
-fn is_recent(saved: Proposal, now: Moment) -> Bool {
-  now < (saved.decision?.at else saved.made_at) + shelf_life
+// Administrators aren't asked again while a review's proposal is pending, or soon after rejecting
+// it.
+fn holds_back(saved: Proposal, now: Moment) -> Bool {
+  saved.origin is :review and now < (saved.decision?.at else saved.made_at) + shelf_life
 }

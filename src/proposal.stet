@@ -11,7 +11,16 @@ pub const shelf_life = week * 4
 // `channels` are the ids that the parts of an accepted plan were given.
 pub data Decision { is_accepted: Bool, by: PersonId, at: Moment, channels: List<Text> = [] }
 
-pub data Proposal { advice: Advice, made_at: Moment, decision: Decision? = none }
+// `review` covers the nightly one and those that are asked for.
+pub type Origin = review | by_hand
+
+// One that was saved before origins were recorded counts as a review's.
+pub data Proposal {
+  advice: Advice,
+  made_at: Moment,
+  decision: Decision? = none,
+  origin: Origin = :review,
+}
 
 pub type Status = pending | accepted | rejected | outdated
 

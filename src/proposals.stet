@@ -11,7 +11,7 @@ import ./advice { Advice, Skipped }
 import ./drafts { Draft }
 import ./history { Period, ReplayLimit }
 import ./paging { Wanted }
-import ./proposal { Decision, Proposal, Status, week }
+import ./proposal { Decision, Origin, Proposal, Status, week }
 import ./reorganize
 import ./replay { Counts }
 import ./slug { Slug }
@@ -118,7 +118,7 @@ fn review(admin: Staff<Text>, request: Request, span: Span) -> Response {
   limit = settings.Given<ReplayLimit>.get().size
   found = database.read(request, state => advice.review(state, period, limit))
   database.write(request, admin, (state, tx) => {
-    proposals = found.advice.map(made => save(edit state, edit tx, made))
+    proposals = found.advice.map(made => save(edit state, edit tx, made, :review))
     http.json_of(200, Reviewed { proposals, skipped: found.skipped })
   })
 }
@@ -132,12 +132,12 @@ fn create(admin: Staff<Text>, request: Request, new: NewProposal) -> Response {
   database.write(
     request,
     admin,
-    (state, tx) => Created(save(edit state, edit tx, measured)).respond(),
+    (state, tx) => Created(save(edit state, edit tx, measured, :by_hand)).respond(),
   )
 }
 
-fn save(edit state: State, edit tx: Tx, advice: Advice) -> ProposalView {
-  (id, saved) = (tx.new_id(), Proposal { advice, made_at: tx.now })
+fn save(edit state: State, edit tx: Tx, advice: Advice, origin: Origin) -> ProposalView {
+  (id, saved) = (tx.new_id(), Proposal { advice, made_at: tx.now, origin })
   state.proposals.insert(id, saved)
   view(state, id, saved, tx.now)
 }

@@ -233,11 +233,11 @@ pub State is saved_state.Stored {
 
     counts_stand = proposals.all_changes(before.proposals, (_, was, now) => {
       earlier = was else return true
-      earlier.decision is none and now?.advice == earlier.advice
+      earlier.decision is none and now?.advice == earlier.advice and now?.origin == earlier.origin
     })
 
     kept_counts_stand = tx.keeps_rule(
-      "a proposal's plan and counts never change, and it's decided once",
+      "a proposal's plan, counts and origin never change, and it's decided once",
       counts_stand,
     )
     proved require kept_counts_stand

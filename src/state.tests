@@ -406,3 +406,11 @@ test "a proposal's counts can't be edited" {
 
   expect broken.contains("never change")
 }
+
+test "a review's proposal can't become one made by hand" {
+  broken = broken_by("ann", 1, state => {
+    _ = state.proposals.update("p", saved => saved.origin = :by_hand)
+  })
+
+  expect broken.contains("never change")
+}
