@@ -199,6 +199,9 @@ fn mergers(
   claim every advice in result { advice.counts.added * 10 <= advice.counts.deliveries }
   claim every advice in result { advice.plan.parts.size == 1 }
 
+  // Replays take nearly all of the time, so they grow with the channels and not with their pairs.
+  claim history.of_channel.calls.size <= 6 * (old unpaired).size
+
   var found = List<Advice>()
   while unpaired.pop() is some(one) {
     var scores = unpaired.map(other => likeness(one, other, limit))
