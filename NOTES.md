@@ -83,8 +83,10 @@
 - A replay takes what people wrote, followed and opened as it happened, up to when it's run. It
   credits a plan with nothing for people who have already unsubscribed.
 - If a channel's best partner would take their merger over the limit on a replay, add over a tenth
-  or be split from it again, a review goes on to the next best. A plan gets `too_large` only if
-  nothing else is wrong with it.
+  or be split from it again, a review goes on to the next best. It takes the channels from the last
+  by name to the first, and looks for each one's partner among those before it that have none yet.
+  Of two that are as good, it first tries the one that it has ruled out less often.
+- A plan gets `too_large` only if nothing else is wrong with it.
 - The nightly review runs at midnight UTC, over the four weeks that ended a day before. It doesn't
   propose anything for the same channels as a review's proposal, nightly or asked for, within four
   weeks of that one's making or its rejection. A plan made by hand never holds it back, unless it was

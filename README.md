@@ -109,6 +109,10 @@ over, as `{"id","name"}` in order of name, and the nightly review logs their ids
 that's over it gets 422 `too_large`. A replay at the limit takes about 700 MB, so on a small machine
 set `MAX_REPLAY` to a lower number.
 
+**A review tries at most three partners for each channel,** starting with the one whose readers are
+most like its own. So where many channels have the same readers, it can miss a merger, which you can
+still measure as a plan of your own.
+
 ## What's proved
 
 These hold whatever route or job runs (src/rules.stet):

@@ -10,6 +10,9 @@ import ./state { Channel, ChannelName, PersonId, State, max_threads_per_channel 
 import ./subscriptions
 import ./watching { WatchLists }
 
+// How many partners a review tries for one channel. Each try replays both.
+const max_partners = 3
+
 // A plan, with what it would have done in a period. Only `measured` makes one, and no other module
 // can edit it, so the counts that are saved stay with the plan and the period that they're for.
 pub type Advice {
@@ -65,6 +68,7 @@ data Undivided {
   message_count: Int,
   delivery_count: Int,
   replay_size: Int,
+  times_ruled_out: Int = 0,  // as another channel's partner
 }
 
 // A channel that's too large to replay.
@@ -204,8 +208,12 @@ fn mergers(
 
   var found = List<Advice>()
   while unpaired.pop() is some(one) {
-    var scores = unpaired.map(other => likeness(one, other, limit))
-    while scores.find_max_by(score => score) is some(nearest) and scores[nearest] > 0 {
+    invariant history.of_channel.calls.size <= 6 * ((old unpaired).size - unpaired.size)
+
+    for tries, nearest in best_partners(one, unpaired, limit) {
+      invariant history.of_channel.calls.size
+        <= 6 * ((old unpaired).size - unpaired.size - 1) + 2 * tries
+
       pair: List<History> = [
         unpaired[nearest].replay(state, period, limit),
         one.replay(state, period, limit),
@@ -219,11 +227,23 @@ fn mergers(
         break
       }
 
-      scores[nearest] = 0
+      unpaired[nearest].times_ruled_out += 1
     }
   }
 
   found
+}
+
+// Returns the positions of the partners to try, with the best first. A tie goes to the one that has
+// been ruled out least, or else a few that suit nobody could use up every channel's tries.
+fn best_partners(one: Undivided, others: [Undivided], limit: Int) -> List<Int> {
+  claim result.size <= max_partners
+
+  scores = others.map(other => likeness(one, other, limit))
+  var likely = List.filled_by(others.size, at => at).filter(at => scores[at] > 0)
+  likely.sort_by(at => (-scores[at], others[at].times_ruled_out))
+  likely.truncate(max_partners)
+  likely
 }
 
 // Whether a review would split these channels once they were merged. Ruling that out makes its

@@ -272,6 +272,28 @@ test "a channel whose watchers would add too much doesn't hide a merger of two o
   expect found.size == 1 and not found[0].plan.sources.has(watched)
 }
 
+// The first `watched` channels are read by persons 1 to 4, and each has its own watcher, who would
+// add too much to any merger. The others have no watcher, and are read by that many of the four.
+fn mergers_after_watched(watched: Int, reader_counts: [Int]) -> List<List<Text>> {
+  var state = State {}
+  for at, count in List.filled(watched, 4) + reader_counts {
+    add_open_channel(edit state, "c{at}", [1, 2, 3, 4])
+    add_traffic(edit state, "c{at}", "tax", 5, List.filled_by(count, reader => reader + 1))
+    if at < watched { add_watch(edit state, "c{at}", "tax", 10 + at) }
+  }
+
+  advice_for(state).map(advice => advice.plan.sources)
+}
+
+test "a channel's three best partners are tried, and no more" {
+  expect mergers_after_watched(2, [3, 4]) == [["c2", "c3"]]
+  expect mergers_after_watched(3, [3, 4]).is_empty()
+}
+
+test "three channels that suit nobody don't use up every other channel's tries" {
+  expect mergers_after_watched(3, [4, 4, 4, 4, 4]) == [["c3", "c6"], ["c4", "c5"]]
+}
+
 // Nobody opens `alerts`, and it takes five of those for them to be split off.
 test "a partner that would be split off again doesn't hide the next best" {
   (first, second) = each(("a", "b"), ("a", "c"), ("b", "c"))
@@ -321,12 +343,16 @@ fn Drawn.add_to(self, edit state: State, name: Str) -> Set<Int> {
   Set.of(everyone.filter(person => used[person - 1] * 3 >= max(offered[person - 1], 1)))
 }
 
+fn share(a: Set<Int>, b: Set<Int>) -> F64 { F64(a.intersection(b).size) / F64(a.union(b).size) }
+
 fn share_two_thirds(a: Set<Int>, b: Set<Int>) -> Bool {
   a.intersection(b).size * 3 >= max(a.union(b).size, 1) * 2
 }
 
-// Whether a review splits the merged channel once the merger is accepted.
-fn is_undone(state: State, merger: Advice) -> Bool {
+// Whether their merger adds over a tenth, or a review splits it again once it's accepted.
+fn is_ruled_out(state: State, one: Str, other: Str) -> Bool {
+  merger = merge([history_of(state, one), history_of(state, other)], "both")
+  if merger.counts.added * 10 > merger.counts.deliveries { return true }
   var after = copy state
   reorganize.carry_out(edit after, merger.plan, ["both"], ["both"])
   advice_for(after).any(advice => advice.plan.sources == ["both"])
@@ -355,8 +381,11 @@ test "channels are merged just when they share their readers, it adds little and
   for at, one in left_alone {
     for other in left_alone[..at] {
       if [one.id, other.id].filter_map(id => readers.get(id)) is [a, b] and share_two_thirds(a, b) {
-        merger = merge([one, other], "both")
-        expect merger.counts.added * 10 > merger.counts.deliveries or is_undone(state, merger)
+        // Or else three partners that are as good took its tries.
+        expect is_ruled_out(state, one.id, other.id)
+          or readers.count((id, theirs) => {
+            id < one.id and share(a, theirs) >= share(a, b) and is_ruled_out(state, one.id, id)
+          }) >= 3
       }
     }
   }
