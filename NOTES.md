@@ -1,17 +1,15 @@
 # Notes
 
 ## Open questions
-- Should a thread ever move between channels that different people may read, as when something
-  confidential was posted in an open one? Rule 4 forbids it, so for now that gets 409
-  `different_access`, even for an administrator and even if the new channel is narrower.
+None.
 
 ## Rules that must always hold
 1. A proposal's counts of saved and lost deliveries are exact for the period that it replayed, with
    watches allowed for.
 2. Nobody stops receiving a thread that they wrote in or chose to follow, while they may read it.
 3. Every thread is in exactly one channel, and that channel is in use.
-4. A private channel is never merged into a wider one: it stays private, and moving a thread never
-   changes who may read it.
+4. A private channel is never merged into a wider one: it stays private. A thread never moves
+   between channels that different people may read, even to a narrower one.
 5. A thread that moves keeps its messages and everyone's unread marks.
 6. Only a private channel's members can read its threads.
 7. Channels are only split or merged when an administrator accepts a proposal, and just as it says.
@@ -51,8 +49,9 @@
 - A topic's or a channel's readers are those who wrote, opened or answered at least a third of the
   messages in it that they wrote or received. Opening a message that wasn't delivered to you isn't
   recorded.
-- A topic with five or more messages starts a new group if it shares under half of its readers with
-  every busier group. Other topics join the nearest. A split has at most 12 parts.
+- Topics are grouped from the busiest down, and a group's readers are those of its busiest topic. A
+  topic with five or more messages starts a new group if, for each group so far, under half of those
+  who read either read both. Other topics join the nearest. A split has at most 12 parts.
 - A split's first part also takes the threads whose main topic no part lists. In a review's
   split, that's the part that drops the fewest people, and a tie goes to the one with the busier
   topic. The rest are in order of their busiest topics, and then by name. A plan made by hand keeps
@@ -72,9 +71,10 @@
   none, and keeps its counts.
 - A split is proposed if it saves at least one delivery for every four useful ones, and loses at most
   a quarter of the useful ones and a quarter as many as it saves.
-- A merger is proposed for two channels that each have one audience, if they share two thirds of
-  their readers and it adds at most a tenth to their deliveries. It drops nobody, so it saves and
-  loses nothing. A channel with no readers is never proposed for one.
+- A merger is proposed for two channels that each have one audience and at least five messages in
+  the period, if two thirds of those who read either read both, and it adds at most a tenth to their
+  deliveries. It drops nobody, so it saves and loses nothing. A channel with no readers is never
+  proposed for one.
 - A review doesn't propose a merger if it would propose splitting the merged channel over the same
   period, with the subscribers and watches of both. A plan made by hand can still merge them.
 - A channel is "wider" than a private one if it has a reader that the private one lacks. A narrower
@@ -91,6 +91,9 @@
   propose anything for the same channels as a review's proposal, nightly or asked for, within four
   weeks of that one's making or its rejection. A plan made by hand never holds it back, unless it was
   saved before the service recorded which proposals those were.
+- When the nightly review holds back a merger, it doesn't offer those channels another partner.
+- A merger made by hand is saved even if its channels together have over 50,000 threads. Accepting
+  it then gets 409.
 - A proposal is outdated after four weeks, or once one of its channels has been replaced.
 - A suggested subscription takes effect as soon as an administrator accepts, since the counts
   describe that outcome. The member is shown it, and can subscribe or unsubscribe as they like.
@@ -110,7 +113,8 @@
   those people use most, but no title or text. They can also add themselves as a member, and nobody
   is told.
 - An administrator can shut out anyone but themselves, even another administrator. That also ends
-  the unused invitations that were made for that person, or by them.
+  the unused invitations that were made for that person, or by them. It's one change, so with
+  about 4,000 channels of 2,000 people it fails with 413 `over_memory`.
 - Someone who is shut out is taken off their channels, isn't listed and can't be added to one. Their
   name stays taken, and stays on what they wrote. Replies in open threads that they wrote in or
   followed are still delivered to them, and count in a replay.

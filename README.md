@@ -43,7 +43,12 @@ The reply has the parts `billing-fraud` and `billing-tax`, a watch on `tax` for 
 Bodies are JSON, and a `?` marks an optional field. Send the login's token as a bearer token. An
 error is `{"error": code, "message": text}`. Routes marked *paged* take `?limit=` and `?from=`, which
 is the last reply's `next`. A write can be retried safely with an `idempotency-key` header. A
-repeated opening or invitation then gets 409 `already_done`, so send it with a new key to see a reply.
+repeated opening or invitation then gets 409 `already_done`, as does a review whose reply was over
+about a megabyte, so send it with a new key to see a reply. A repeated `POST /proposals` gets 409
+`replaced` once one of its channels has been, though the first was saved.
+
+**A password can't be changed or reset,** even by shutting someone out and letting them back. Someone
+who forgets theirs, or has it stolen, needs a new name.
 
 | Staff | Body | |
 |-|-|-|
