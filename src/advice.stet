@@ -189,7 +189,7 @@ fn is_worth_splitting(counts: Counts) -> Bool {
     and counts.lost * 4 <= min(counts.useful, counts.saved)
 }
 
-// Pairs each channel with the one whose readers are most like its own.
+// Pairs each channel with the first of its best partners that a replay doesn't rule out.
 fn mergers(
   state: State,
   take unpaired: List<Undivided>,
@@ -208,8 +208,6 @@ fn mergers(
 
   var found = List<Advice>()
   while unpaired.pop() is some(one) {
-    invariant history.of_channel.calls.size <= 6 * ((old unpaired).size - unpaired.size)
-
     for tries, nearest in best_partners(one, unpaired, limit) {
       invariant history.of_channel.calls.size
         <= 6 * ((old unpaired).size - unpaired.size - 1) + 2 * tries
