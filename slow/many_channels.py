@@ -2,13 +2,13 @@
 """Reviews many channels that one team reads, of which no two should merge.
 
 In one run, watchers would add too much to each merger. In the other, a review would split each
-merged channel again. The argument is the number of channels. It takes about eight minutes. Set
+merged channel again. The argument is the number of channels. It takes about ten minutes. Set
 PROGRAM and PORT as for largest.sh.
 """
 import concurrent.futures, os, random, sys, tempfile, time
 
 sys.path.append(os.path.join(os.path.dirname(os.path.abspath(__file__)), "../test"))
-from client import call, join, log_in, start, timed
+from client import call, join, local, log_in, start, timed
 
 [CHANNELS] = map(int, sys.argv[1:] or [200])
 MAX_SECONDS = 30
@@ -65,6 +65,7 @@ for fill in [watched_channel, divisible_channel]:
             call(boss, "POST", "/people", {"name": name})
         others = [join(boss, f"other-{number}") for number in range(1000)]
         timed("posting", lambda: in_parallel(fill, range(CHANNELS)))
+        local.connection.close()  # The server may have closed it as idle. The next call opens another.
 
         time.sleep(0.01)  # A period ends before the current millisecond.
         began = time.monotonic()
