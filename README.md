@@ -144,7 +144,8 @@ These hold whatever route or job runs (src/rules.stet):
   they mark only their own deliveries. A message is never edited or removed.
 - Everyone's unread count for a thread is the number of its deliveries that they haven't opened.
   That their inbox then lists the thread is only tested.
-- A saved proposal's plan, period and counts never change, and it's decided once.
+- A saved proposal's plan, period and counts never change, nor does whether it was made by hand, and
+  it's decided once.
 
 These are proved of the functions that the routes call. That a route passes them the right caller
 and inputs, and sends what they return, is only tested.
@@ -159,14 +160,20 @@ and inputs, and sends what they return, is only tested.
 - A move that succeeds leaves its thread in the channel that was named, and moves no other.
 - A review never proposes a merger whose `added` is over a tenth of its `deliveries`. That holds
   because every review checks those two counts.
+- In a review's split, no part drops fewer people than the first. Ties and the order of the other
+  parts are only tested.
+- A review's search for mergers makes at most six replays of a channel for each channel that it
+  considers. Which partners it tries, and how long that takes, are only tested.
 - Changing a private thread's title, labels, writers, followers or messages makes no difference to
   what an outsider gets from `GET /threads/:id` or `GET /channels/:id/threads`, even as a refusal.
 - The inbox lists a thread, and opening shows its texts, only to someone who may read it. Other ways
   that an outsider might learn of a private channel or thread, such as the inbox's order, are only
   tested. Nothing checks what a reply's timing gives away.
 - In a split, a subscriber keeps at least one part, each part that they count as reading, and each
-  that they use at least half as much as their favorite. Adding up their use, deciding what counts
-  as reading, and listing them as `dropped` accordingly are only tested.
+  that they use at least half as much as their favorite. They also keep each part of which they got
+  fewer than five messages, and every part if they had no useful delivery. Adding up their
+  deliveries and their use, deciding what counts as reading, and listing them as `dropped`
+  accordingly are only tested.
 
 The proofs take the store's word for how its tables work. Those of the unread counts and of a
 proposal's counts also rest on src/consistency.stet, which is proved of a new server and kept by
@@ -189,10 +196,13 @@ These are only tested:
 - That a post saves the text that was sent, and that opening marks just the messages that it shows.
 - Grouping topics, leaving out of that what only a watch brought, choosing what to propose, which
   replays are over the limit, the nightly review and the notices of suggested subscriptions.
+- That a review never proposes a merger that it would split again, that its advice comes to an end,
+  and that a plan made by hand doesn't hold back the nightly review.
 - Races, recovery from crashes, and that valid requests are accepted.
 
-src/model.tests compares the server with a plain model. test/department.py checks the built server's
-counts against its own tally, and slow/largest.sh does so at the limits.
+src/model.tests compares the server with a plain model, and src/settling.tests follows a review's
+advice to its end in drawn departments. test/department.py checks the built server's counts against
+its own tally, and slow/largest.sh does so at the limits.
 
 ## Speed
 
@@ -201,6 +211,9 @@ does replaying 4 million deliveries. A message to 2,000 people takes 15 to 30 ms
 slow/busy.sh so does the 3,000th reply to a thread that none of them has opened. In slow/huge.py, a
 replay at the limit takes about two seconds. One that drops nearly everyone takes about four.
 Moving one thread takes under a millisecond, even to or from a full channel.
+
+In slow/many_channels.py, one team of 100 reads 200 channels of 1,000 messages each. A review takes
+about six seconds if watchers rule out every merger, and about eight if each would be split again.
 
 In slow/watchers.sh, 2,000 people have 20 watches each. A message to them all takes about as long as
 one to as many subscribers, and a twelve-way split of 50,000 threads takes about 0.4 s. Mergers can
