@@ -1,44 +1,38 @@
-import server/scenarios { Reply, TestClient }
-import ./scenes { Billing, billing, new_channel, signed_in, with_server }
+import server/scenarios
+import ./scenes {
+  Billing, PartBody, accept_proposal, billing, merger_of, new_channel, propose, signed_in, split_of,
+  with_server,
+}
 
 with scenarios
-
-fn draft_split(boss: TestClient, channel: Str, parts: Str) -> Reply {
-  boss.post(
-    "/proposals",
-    `{"plan":{"kind":"split","channel":"` + channel + `","parts":` + parts + "}}",
-  )
-}
-
-fn draft_merger(boss: TestClient, channels: [Text]) -> Reply {
-  merger = json.object().put("kind", "merge").put("channels", channels).put("name", "merged")
-  boss.post("/proposals", json.object().object("plan", merger).finish())
-}
 
 test "a split that's drawn up by hand is measured, and can be accepted" {
   with_server(() => {
     Billing { boss, ann, channel, tax, .. } = billing()
-    parts = `[{"name":"rest","topics":[]},{"name":"fraud","topics":["fraud"]}]`
-    expect draft_split(ann, channel, parts).status() == 403
-    made = draft_split(boss, channel, parts)
+    parts = [PartBody { name: "rest", topics: [] }, PartBody { name: "fraud", topics: ["fraud"] }]
+    expect propose(ann, split_of(channel, parts)).status() == 403
+    made = propose(boss, split_of(channel, parts))
     expect made.status() == 201 and made.int_at("counts.saved") == 10
 
-    rest = boss.post("/proposals/{made.text_at("id")}/accept", `{}`).text_at("parts.0.channel")
+    rest = accept_proposal(boss, made).text_at("parts.0.channel")
     expect ann.get("/threads/{tax[0]}").text_at("channel") == rest
-    expect draft_split(boss, channel, parts).text_at("error") == "replaced"
+    expect propose(boss, split_of(channel, parts)).text_at("error") == "replaced"
   })
 }
 
 test "a split needs two or more parts, with their own names and topics" {
   with_server(() => {
     Billing { boss, channel, .. } = billing()
-    for parts in [
-      `[]`,
-      `[{"name":"a","topics":["tax"]}]`,
-      `[{"name":"a","topics":["tax"]},{"name":"a","topics":["fraud"]}]`,
-      `[{"name":"a","topics":["tax"]},{"name":"b","topics":["tax"]}]`,
-    ] {
-      expect draft_split(boss, channel, parts).status() == 400
+    first = PartBody { name: "a", topics: ["tax"] }
+    invalid: List<List<PartBody>> = [
+      [],
+      [first],
+      [first, PartBody { name: "a", topics: ["fraud"] }],
+      [first, PartBody { name: "b", topics: ["tax"] }],
+    ]
+
+    for parts in invalid {
+      expect propose(boss, split_of(channel, parts)).status() == 400
     }
   })
 }
@@ -50,14 +44,14 @@ test "a merger needs different channels that the same people may read" {
     narrower = new_channel(boss, "narrower", ["ann", "boss"], is_private: true)
     same = new_channel(boss, "same", ["boss", "bo", "ann"], is_private: true)
     for other in [open, narrower] {
-      expect draft_merger(boss, [channel, other]).text_at("error") == "different_access"
-      expect draft_merger(boss, [other, same, channel]).text_at("error") == "different_access"
+      expect propose(boss, merger_of([channel, other])).text_at("error") == "different_access"
+      expect propose(boss, merger_of([other, same, channel])).text_at("error") == "different_access"
     }
 
-    expect draft_merger(boss, [channel]).status() == 400
-    expect draft_merger(boss, [channel, channel]).status() == 400
-    expect draft_merger(boss, [channel, "unknown"]).status() == 404
-    expect draft_merger(boss, [channel, same]).int_at("counts.deliveries") == 20
+    expect propose(boss, merger_of([channel])).status() == 400
+    expect propose(boss, merger_of([channel, channel])).status() == 400
+    expect propose(boss, merger_of([channel, "unknown"])).status() == 404
+    expect propose(boss, merger_of([channel, same])).int_at("counts.deliveries") == 20
   })
 }
 
@@ -66,9 +60,9 @@ test "a split or a merger takes up to twelve channels" {
     boss = signed_in("boss")
     channels = List.filled_by(13, at => new_channel(boss, "channel-{at}", []))
     for (size, status) in [(12, 201), (13, 400)] {
-      parts = List.filled_by(size, at => `{"topics":[],"name":` + json.quote("part-{at}") + "}")
-      expect draft_split(boss, channels[0], "[{parts.join(",")}]").status() == status
-      expect draft_merger(boss, channels[..size]).status() == status
+      parts = List.filled_by(size, at => PartBody { name: "part-{at}", topics: [] })
+      expect propose(boss, split_of(channels[0], parts)).status() == status
+      expect propose(boss, merger_of(channels[..size])).status() == status
     }
   })
 }

@@ -4,9 +4,9 @@ import server/access_test { Customer }
 import server/request_search
 import server/scenarios { TestClient, anonymous }
 import server/two_worlds
-import ./drafts { Draft, DraftPart, Merger, Split }
 import ./scenes {
-  drafted, joined, move, new_channel, read_thread, signed_in, unwatch, watch, with_server,
+  PartBody, accept_proposal, joined, merger_of, move, new_channel, path_of, propose, read_thread,
+  signed_in, split_of, unwatch, watch, with_server,
 }
 
 with scenarios
@@ -17,6 +17,12 @@ fn post_as(name: Str) -> Text {
     .put("topics", ["{name}-topic"])
     .put("text", "{name} text")
     .finish()
+}
+
+// The access test copies the set-up's requests, so its plans have both optional fields. An `until`
+// can't be in the future, so this is the hour at which every scene begins.
+fn full_span() -> json.Writer {
+  json.object().put("weeks", 2).put("until", "2027-03-01T09:00:00Z")
 }
 
 // Here a "customer" is one person with a private channel of their own, which is split in two.
@@ -32,9 +38,9 @@ fn set_up(name: Str) -> Customer {
 
   // The test varies the texts that have a customer's name in them, so its own parts all differ.
   parts =
-    ["{name}-a", "{name}-b"].map(half => DraftPart { name: half, topics: ["{half}1", "{half}2"] })
+    ["{name}-a", "{name}-b"].map(half => PartBody { name: half, topics: ["{half}1", "{half}2"] })
   names = json.object().put("names", ["{name}-a", "{name}-b"]).finish()
-  accepted = boss.post("{drafted(boss, :split(Split { channel, parts }))}/accept", names)
+  accepted = accept_proposal(boss, propose(boss, split_of(channel, parts), full_span()), names)
   halves: List<Text> = [accepted.text_at("parts.0.channel"), accepted.text_at("parts.1.channel")]
 
   for half in halves.reversed() { expect move(person, thread, half).status() == 200 }
@@ -46,8 +52,8 @@ fn set_up(name: Str) -> Customer {
 
   expect boss.post("/reviews", `{}`).int_at("proposals.size") > 0
   other = new_channel(boss, "{name}-other", [name, "{name}-spare"], is_private: true)
-  _ = drafted(boss, :merge(Merger { channels: halves + [other], name }))
-  _ = drafted(boss, :split(Split { channel: halves[1], parts }))
+  _ = propose(boss, merger_of(halves + [other], name), full_span())
+  _ = propose(boss, split_of(halves[1], parts), full_span())
   _ = person.get("/channels/{halves[0]}/threads")
 
   Customer {
@@ -101,7 +107,7 @@ test "each route reads a body whose fields are all at their limits" {
     channel = new_channel(boss, "billing", [])
     slugs = List.filled_by(5, at => at.zero_pad(32))
     names = List.filled_by(12, at => at.zero_pad(80))
-    plan = Draft.split(Split { channel, parts: names.map(name => DraftPart { name, topics: [] }) })
+    plan = split_of(channel, names.map(name => PartBody { name, topics: [] }))
     everyone = List.filled(2_000, slugs[0])
     (title, text) = ("😀".repeat(200), "😀".repeat(8_000))
 
@@ -122,7 +128,7 @@ test "each route reads a body whose fields are all at their limits" {
         201,
       ),
       ("/proposals", json.object().put("plan", plan).finish(), 201),
-      ("{drafted(boss, plan)}/accept", json.object().put("names", names).finish(), 200),
+      ("{path_of(propose(boss, plan))}/accept", json.object().put("names", names).finish(), 200),
     ] {
       expect boss.post(path, body.replace("😀", `\ud83d\ude00`)).status() == status
     }

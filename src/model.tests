@@ -2,8 +2,10 @@
 // covers what the proofs leave to the handlers, and that every valid request is accepted.
 import json
 import server/scenarios { Reply, TestClient, kill, start }
-import ./drafts { Draft, DraftPart, Merger, Split }
-import ./scenes { joined, measured_now, move, new_channel, signed_in, watching_in, with_server }
+import ./scenes {
+  PartBody, accept_proposal, joined, merger_of, move, new_channel, propose, signed_in, split_of,
+  unwatch, watch, watching_in, with_server,
+}
 
 with scenarios
 
@@ -231,7 +233,7 @@ fn Model.accept(edit self, proposal: Reply, sources: [ModelChannel], part_for: f
   shown = Who.all.map(who => Suggested { name: who.name, topics: labels_of(who, suggested) })
   expect proposal.json_at("watches") == json.encode(shown.filter(it => not it.topics.is_empty()))
 
-  accepted = @boss.post("/proposals/{proposal.text_at("id")}/accept", `{}`)
+  accepted = accept_proposal(@boss, proposal)
   @channels.retain(channel => not sources.has(channel))
   for at, left_out in dropped {
     @channels.push(ModelChannel {
@@ -284,18 +286,13 @@ fn Model.take_step(edit self, step: Step) {
     :move_as_admin(pick, to) => @move(none, Int(pick) % @threads.size, Int(to) % @channels.size)
     :split(pick) => {
       source = copy @channels[Int(pick) % @channels.size]
-      parts = Topic.all.map(topic => DraftPart { name: @new_name(), topics: [topic.name] })
-      @accept(
-        measured_now(@boss, :split(Split { channel: source.id, parts })),
-        [source],
-        topic => Int(topic),
-      )
+      parts = Topic.all.map(topic => PartBody { name: @new_name(), topics: [topic.name] })
+      @accept(propose(@boss, split_of(source.id, parts)), [source], topic => Int(topic))
     }
     :merge(pick) => if @channels.size >= 2 {
       pair = [0, 1].map(next => copy @channels[(Int(pick) + next) % @channels.size])
       name = @new_name()
-      proposal =
-        measured_now(@boss, :merge(Merger { channels: pair.map(source => source.id), name }))
+      proposal = propose(@boss, merger_of(pair.map(source => source.id), name))
       if pair[0].members == pair[1].members {
         @accept(proposal, pair, _ => 0)
       } else {

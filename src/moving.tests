@@ -3,9 +3,9 @@ import server/saved_state
 import server/scenarios { TestClient, kill, start }
 import ./samples { add_open_channel, people, start_thread }
 import ./scenes {
-  Billing, billing, channel_of, counts_in, drafted, fraud_and_tax, halves, joined, measured_now,
-  move, new_channel, new_thread, proposed, signed_in, thread_count, unread_in, watch, watching_in,
-  with_server, write_in,
+  Billing, accept_proposal, billing, channel_of, counts_in, halves, halving_of, joined, move,
+  new_channel, new_thread, path_of, propose, reviewed, signed_in, thread_count, unread_in, watch,
+  watching_in, with_server, write_in,
 }
 import ./state { Channel, Placement }
 
@@ -179,15 +179,15 @@ test "a full channel takes no more threads, but its own may stay or leave" {
 test "a saved proposal outlasts a move, and a later replay counts the thread in its new channel" {
   with_server(() => {
     Billing { boss, channel, tax, .. } = billing()
-    path = proposed(boss)
+    proposal = reviewed(boss)
     other = new_channel(boss, "other", [])
     expect move(boss, tax[0], other).status() == 200
 
-    expect counts_in(boss.get(path)) == [10, 20, 10, 10, 0, 0]
-    expect counts_in(measured_now(boss, fraud_and_tax(channel))) == [9, 18, 9, 5, 0, 0]
-    expect counts_in(measured_now(boss, fraud_and_tax(other))) == [1, 2, 1, 0, 0, 0]
+    expect counts_in(boss.get(path_of(proposal))) == [10, 20, 10, 10, 0, 0]
+    expect counts_in(propose(boss, halving_of(channel))) == [9, 18, 9, 5, 0, 0]
+    expect counts_in(propose(boss, halving_of(other))) == [1, 2, 1, 0, 0, 0]
 
-    (for_fraud, for_tax) = halves(boss.post("{path}/accept", `{}`))
+    (for_fraud, for_tax) = halves(accept_proposal(boss, proposal))
     expect [for_fraud, for_tax, other].map(id => thread_count(boss, id)) == [5, 4, 1]
   })
 }
@@ -196,10 +196,10 @@ test "an acceptance takes along a thread that was moved in after the proposal" {
   with_server(() => {
     Billing { boss, channel, .. } = billing()
     thread = new_thread(boss, new_channel(boss, "other", []), "tax")
-    path = proposed(boss)
+    proposal = reviewed(boss)
     expect move(boss, thread, channel).status() == 200
 
-    accepted = boss.post("{path}/accept", `{}`)
+    accepted = accept_proposal(boss, proposal)
     expect counts_in(accepted) == [10, 20, 10, 10, 0, 0]
     expect channel_of(boss, thread) == halves(accepted).1
   })
@@ -208,7 +208,7 @@ test "an acceptance takes along a thread that was moved in after the proposal" {
 test "after a split, a thread moves to any part whatever its labels, but not to the old channel" {
   with_server(() => {
     Billing { boss, bo, channel, tax, .. } = billing()
-    (for_fraud, _) = halves(boss.post("{proposed(boss)}/accept", `{}`))
+    (for_fraud, _) = halves(accept_proposal(boss, reviewed(boss)))
     refused = move(boss, tax[0], channel)
     expect refused.status() == 409 and refused.text_at("error") == "replaced"
 
@@ -223,11 +223,11 @@ test "of moves that race with a split, one out is kept, and one in is taken alon
     boss = signed_in("boss")
     (channel, other) = (new_channel(boss, "billing", []), new_channel(boss, "other", []))
     (leaving, coming) = (new_thread(boss, channel, "tax"), new_thread(boss, other, "tax"))
-    path = drafted(boss, fraud_and_tax(channel))
+    proposal = propose(boss, halving_of(channel))
     (accepted, (left, came)) = simulate(
       only: [],
       () => tasks.all(
-        () => boss.post("{path}/accept", `{}`),
+        () => accept_proposal(boss, proposal),
         () => tasks.all(() => move(boss, leaving, other), () => move(boss, coming, channel)),
       ),
     )

@@ -1,9 +1,8 @@
 import json
 import server/scenarios { TestClient, checkpoint, day, kill, move_clock, wait }
-import ./drafts { DraftPart, Merger, Split }
 import ./scenes {
-  Billing, billing, counts_in, fraud_and_tax, limit_replays_to, measured_now, new_channel,
-  new_thread, read_thread, signed_in, with_server,
+  Billing, PartBody, billing, counts_in, halving_of, limit_replays_to, merger_of, new_channel,
+  new_thread, propose, read_thread, reject_proposal, signed_in, split_of, with_server,
 }
 
 with scenarios
@@ -64,14 +63,12 @@ test "a plan made by hand doesn't hold back the nightly review, pending or rejec
   with_server(() => {
     Billing { boss, channel, .. } = billing()
     parts = [
-      DraftPart { name: "a", topics: ["tax", "fraud"] },
-      DraftPart { name: "b", topics: ["vat"] },
+      PartBody { name: "a", topics: ["tax", "fraud"] },
+      PartBody { name: "b", topics: ["vat"] },
     ]
-    tried = measured_now(boss, :split(Split { channel, parts }))
+    tried = propose(boss, split_of(channel, parts))
     expect tried.int_at("counts.saved") == 0
-    if each(false, true) {
-      expect boss.post("/proposals/{tried.text_at("id")}/reject", "").status() == 200
-    }
+    if each(false, true) { expect reject_proposal(boss, tried).status() == 200 }
 
     move_clock(15h)
     expect after_days(0) == 1
@@ -114,9 +111,9 @@ test "just a review's proposals hold back the nightly one, for four weeks" (step
     twins = ["x", "y"].map(name => new_channel(boss, name, ["ann"]))
     for step in steps + [:pass(2)] {
       match step {
-        :try_plan(subject) => _ = measured_now(boss, match subject {
-          :split => fraud_and_tax(channel)
-          :merger => :merge(Merger { channels: twins, name: "both" })
+        :try_plan(subject) => _ = propose(boss, match subject {
+          :split => halving_of(channel)
+          :merger => merger_of(twins)
         })
         :ask_for_review => expect boss.post("/reviews", `{}`).status() == 200
         :reject(pick) => if not made.is_empty() {

@@ -2,8 +2,8 @@ import json
 import tasks
 import server/scenarios { Reply, TestClient, anonymous, day, kill, move_clock, start }
 import ./scenes {
-  drafted, fraud_and_tax, invited, joined, new_channel, new_thread, signed_in, with_server,
-  write_in,
+  accept_proposal, halving_of, invited, joined, new_channel, new_thread, propose, signed_in,
+  with_server, write_in,
 }
 
 with scenarios
@@ -130,7 +130,7 @@ test "someone who is let back can't see a private channel that was replaced whil
     boss = signed_in("boss")
     (ann, _) = (joined(boss, "ann"), joined(boss, "cy"))
     audit = new_channel(boss, "audit", ["ann", "cy"], is_private: true)
-    expect boss.post("{drafted(boss, fraud_and_tax(audit))}/accept", `{}`).status() == 200
+    expect accept_proposal(boss, propose(boss, halving_of(audit))).status() == 200
     expect boss.delete("/people/cy").status() == 204 and boss.put("/people/cy", "").status() == 204
     expect signed_in("cy").get("/channels/{audit}").status() == 404
     expect ann.get("/channels/{audit}").json_at("members") == `["ann"]`

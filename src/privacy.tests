@@ -2,10 +2,9 @@
 // get the same replies in both.
 import server/scenarios { Reply, TestClient, anonymous }
 import server/two_worlds
-import ./drafts { Merger }
 import ./scenes {
-  drafted, fraud_and_tax, joined, move, new_channel, new_thread, signed_in, unwatch, watch,
-  with_server, write_in,
+  accept_proposal, halving_of, joined, merger_of, move, new_channel, new_thread, propose, signed_in,
+  unwatch, watch, with_server, write_in,
 }
 
 with scenarios
@@ -93,9 +92,9 @@ test "outsiders can't tell that a private channel was split or merged" {
   two_worlds.run(with_server, worlds => {
     Audit { boss, ann, outsiders, channel, .. } = audit()
     other = new_channel(boss, "other", ["ann"], is_private: true)
-    merger = Merger { channels: [channel, other], name: "both" }
-    path = drafted(boss, if is_split { fraud_and_tax(channel) } else { :merge(merger) })
-    accepted = worlds.secretly(owner: ann, outsiders, () => boss.post("{path}/accept", `{}`))
+    proposal =
+      propose(boss, if is_split { halving_of(channel) } else { merger_of([channel, other]) })
+    accepted = worlds.secretly(owner: ann, outsiders, () => accept_proposal(boss, proposal))
     worlds.also_get(["/channels/{accepted.text_at("parts.0.channel")}/threads"])
   })
 }
@@ -106,13 +105,13 @@ test "someone who is taken off a part of a split can't tell what happens there a
   two_worlds.run(with_server, worlds => {
     Audit { boss, ann, outsiders, channel, thread } = audit()
     expect boss.put("/channels/{channel}/members/cy", "").status() == 204
-    accepted = boss.post("{drafted(boss, fraud_and_tax(channel))}/accept", `{"names":["a","b"]}`)
+    accepted = accept_proposal(boss, propose(boss, halving_of(channel)), `{"names":["a","b"]}`)
     part = accepted.text_at("parts.1.channel")
     expect boss.delete("/channels/{part}/members/cy").status() == 204
 
-    path = drafted(boss, fraud_and_tax(part))
+    proposal = propose(boss, halving_of(part))
     _ = worlds.secretly(owner: ann, outsiders, () => if is_split_again {
-      boss.post("{path}/accept", `{}`)
+      accept_proposal(boss, proposal)
     } else {
       ann.post("/threads/{thread}/replies", `{"text":"Found it"}`)
     })

@@ -1,10 +1,10 @@
 import json
 import server/scenarios { TestClient, day, kill, move_clock, start }
-import ./drafts { Draft, DraftPart, Merger, Split }
 import ./scenes {
-  Billing, billing, counts_in, fraud_and_tax, joined, labelled_thread, limit_replays_to,
-  measured_now, new_channel, new_thread, proposed, read_thread, signed_in, unread_in, watch,
-  watching_in, with_server, write_in,
+  Billing, PartBody, accept_proposal, billing, counts_in, halves, halving_of, joined,
+  labelled_thread, limit_replays_to, merger_of, new_channel, new_thread, path_of, propose,
+  read_thread, reject_proposal, reviewed, signed_in, split_of, unread_in, watch, watching_in,
+  with_server, write_in,
 }
 
 with scenarios
@@ -15,18 +15,17 @@ test "a review proposes a split, with its counts, and only administrators see it
     read_thread(ann, fraud[0])
     expect ann.put("/threads/{fraud[1]}/follow", "").status() == 204
     write_in(boss, fraud[1])
-    path = proposed(boss)
+    proposal = reviewed(boss)
     kill()
     start([])
 
-    shown = boss.get(path)
+    shown = boss.get(path_of(proposal))
     expect shown.text_at("status") == "pending" and shown.text_at("sources.0.name") == "billing"
     expect shown.json_at("parts.0")
       == `{"name":"billing-fraud","topics":["fraud"],"dropped":["ann"]}`
     expect shown.json_at("parts.1") == `{"name":"billing-tax","topics":["tax"],"dropped":["bo"]}`
-    expect shown.json_at("counts")
-      == `{"messages":11,"deliveries":22,"useful":11,"saved":9,"lost":1,"added":0}`
-    expect ann.get(path).status() == 403 and ann.get("/proposals").status() == 403
+    expect counts_in(shown) == [11, 22, 11, 9, 1, 0]
+    expect ann.get(path_of(proposal)).status() == 403 and ann.get("/proposals").status() == 403
     expect ann.post("/reviews", `{}`).status() == 403
   })
 }
@@ -48,34 +47,27 @@ test "a review replays just the weeks that are asked for" {
 test "a proposal is decided once, within four weeks" {
   with_server(() => {
     boss = billing().boss
-    (first, second) = (proposed(boss), proposed(boss))
-    expect boss.post("{first}/reject", "").text_at("decided.by") == "boss"
-    expect boss.post("{first}/reject", "").text_at("error") == "decided"
+    (first, second) = (reviewed(boss), reviewed(boss))
+    expect reject_proposal(boss, first).text_at("decided.by") == "boss"
+    expect reject_proposal(boss, first).text_at("error") == "decided"
 
     move_clock(day * 28)
-    expect boss.post("{second}/reject", "").text_at("error") == "outdated"
+    expect reject_proposal(boss, second).text_at("error") == "outdated"
     expect boss.get("/proposals").text_at("proposals.0.status") == "outdated"
     expect boss.get("/proposals").text_at("proposals.1.status") == "rejected"
   })
 }
 
-// Accepts the split that takes Ann off fraud and Bo off tax, and returns those parts' ids.
-fn split_billing(boss: TestClient) -> (Text, Text) {
-  accepted = boss.post("{proposed(boss)}/accept", `{}`)
-  (accepted.text_at("parts.0.channel"), accepted.text_at("parts.1.channel"))
-}
-
 const example_watches = `[{"name":"ann","topics":["tax"]},{"name":"bo","topics":["fraud"]}]`
 
-// Messages, deliveries, useful, saved, lost and added.
 test "a split suggests watches, which bring people their topics from the parts that drop them" {
   with_server(() => {
     Billing { boss, ann, bo, .. } = billing()
-    shown = boss.get(proposed(boss))
+    shown = reviewed(boss)
     expect counts_in(shown) == [10, 20, 10, 10, 0, 0]
       and shown.json_at("watches") == example_watches
 
-    (fraud, tax) = split_billing(boss)
+    (fraud, tax) = halves(accept_proposal(boss, reviewed(boss)))
     expect watching_in(ann, fraud) == `["tax"]` and watching_in(ann, tax) == "[]"
     notices = ann.get("/suggestions")
     expect [0, 1].map(at => notices.json_at("suggestions.{at}.watching")) == [`["tax"]`, "[]"]
@@ -96,12 +88,12 @@ test "what a suggested or a held watch would preserve is neither saved nor lost"
     both = List.filled_by(2, _ => labelled_thread(boss, channel, ["fraud", "tax"]))
     for thread in both { read_thread(bo, thread) }
     read_thread(ann, both[0])
-    expect counts_in(boss.get(proposed(boss))) == [12, 24, 13, 10, 0, 0]
+    expect counts_in(reviewed(boss)) == [12, 24, 13, 10, 0, 0]
 
     watch(bo, channel, ["tax"])
-    shown = boss.get(proposed(boss))
+    shown = reviewed(boss)
     expect counts_in(shown) == [12, 24, 13, 5, 0, 0] and shown.json_at("watches") == example_watches
-    (fraud, tax) = split_billing(boss)
+    (fraud, tax) = halves(accept_proposal(boss, reviewed(boss)))
     expect watching_in(bo, tax) == `["fraud","tax"]` and watching_in(bo, fraud) == `["tax"]`
   })
 }
@@ -119,11 +111,11 @@ test "a watcher who opens everything is counted, but doesn't change the split" {
       }
     }
 
-    shown = boss.get(proposed(boss))
+    shown = reviewed(boss)
     expect counts_in(shown) == [10, 30, 20, 10, 0, 0]
       and shown.json_at("watches") == example_watches
     expect [0, 1].map(at => shown.json_at("parts.{at}.dropped")) == [`["ann"]`, `["bo"]`]
-    (fraud, tax) = split_billing(boss)
+    (fraud, tax) = halves(accept_proposal(boss, reviewed(boss)))
     expect watching_in(cy, channel) == "[]"
     for part in [fraud, tax] {
       expect watching_in(cy, part) == `["fraud","tax"]`
@@ -137,18 +129,18 @@ test "ten watches are suggested at most, and only someone who still subscribes g
     boss = signed_in("boss")
     (ann, bo) = (joined(boss, "ann"), joined(boss, "bo"))
     channel = new_channel(boss, "billing", ["ann", "bo"])
-    topics = List<Slug>.filled_by(12, at => "t{(at + 1).zero_pad(2)}")
+    topics = List<Text>.filled_by(12, at => "t{(at + 1).zero_pad(2)}")
     for topic in topics + ["t12", "t12"] { read_thread(ann, new_thread(boss, channel, topic)) }
     for _ in 0..5 { read_thread(bo, new_thread(boss, channel, "fraud")) }
 
-    parts = [DraftPart { name: "most", topics }, DraftPart { name: "fraud", topics: ["fraud"] }]
-    made = measured_now(boss, :split(Split { channel, parts }))
+    parts = [PartBody { name: "most", topics }, PartBody { name: "fraud", topics: ["fraud"] }]
+    made = propose(boss, split_of(channel, parts))
     expect counts_in(made) == [19, 38, 19, 19, 0, 0]
     expect made.json_at("watches.0.topics") == json.encode(topics[..9] + ["t12"])
     expect made.json_at("watches.1") == `{"name":"bo","topics":["fraud"]}`
 
     expect ann.delete("/channels/{channel}/subscription").status() == 204
-    accepted = boss.post("/proposals/{made.text_at("id")}/accept", `{}`)
+    accepted = accept_proposal(boss, made)
     kill()
     start([])
     ids = [0, 1].map(at => accepted.text_at("parts.{at}.channel"))
@@ -161,24 +153,19 @@ test "suggested watches are given even beyond 20" {
   with_server(() => {
     Billing { boss, ann, channel, .. } = billing()
     for number in 0..20 { watch(ann, channel, ["label-{number}"]) }
-    (fraud, tax) = split_billing(boss)
+    (fraud, tax) = halves(accept_proposal(boss, reviewed(boss)))
     expect [fraud, tax].map(id => ann.get("/channels/{id}").int_at("watching.size")) == [21, 20]
   })
-}
-
-fn merger_counts(boss: TestClient, one: Str, other: Str) -> Text {
-  measured_now(boss, :merge(Merger { channels: [one, other], name: "both" })).json_at("counts")
 }
 
 test "a merger that would put someone back on what a split took them off isn't proposed" {
   with_server(() => {
     Billing { boss, ann, .. } = billing()
-    (_, tax) = split_billing(boss)
+    (_, tax) = halves(accept_proposal(boss, reviewed(boss)))
     vat = new_channel(boss, "vat", ["ann", "bo"])
     for _ in 0..5 { read_thread(ann, new_thread(boss, vat, "vat")) }
 
-    expect merger_counts(boss, tax, vat)
-      == `{"messages":10,"deliveries":20,"useful":10,"saved":0,"lost":0,"added":5}`
+    expect counts_in(propose(boss, merger_of([tax, vat]))) == [10, 20, 10, 0, 0, 5]
     review = boss.post("/reviews", `{}`)
     expect review.json_at("proposals") == "[]" and review.json_at("skipped") == "[]"
   })
@@ -187,14 +174,12 @@ test "a merger that would put someone back on what a split took them off isn't p
 test "undoing a split adds back what it saved, but not what a follower got anyway" {
   with_server(() => {
     Billing { boss, bo, tax: threads, .. } = billing()
-    (fraud, tax) = split_billing(boss)
-    expect merger_counts(boss, tax, fraud)
-      == `{"messages":10,"deliveries":20,"useful":10,"saved":0,"lost":0,"added":10}`
+    (fraud, tax) = halves(accept_proposal(boss, reviewed(boss)))
+    expect counts_in(propose(boss, merger_of([tax, fraud]))) == [10, 20, 10, 0, 0, 10]
 
     expect bo.put("/threads/{threads[0]}/follow", "").status() == 204
     write_in(boss, threads[0])
-    expect merger_counts(boss, tax, fraud)
-      == `{"messages":11,"deliveries":22,"useful":10,"saved":0,"lost":0,"added":10}`
+    expect counts_in(propose(boss, merger_of([tax, fraud]))) == [11, 22, 10, 0, 0, 10]
   })
 }
 
@@ -202,16 +187,16 @@ test "a merger adds what today's watches don't bring already, and what they'd br
   with_server(() => {
     Billing { boss, ann, bo, .. } = billing()
     cy = joined(boss, "cy")
-    (fraud, tax) = split_billing(boss)
-    plan = Draft.merge(Merger { channels: [fraud, tax], name: "both" })
-    expect measured_now(boss, plan).int_at("counts.added") == 10
+    (fraud, tax) = halves(accept_proposal(boss, reviewed(boss)))
+    plan = merger_of([fraud, tax])
+    expect propose(boss, plan).int_at("counts.added") == 10
     watch(bo, tax, ["tax"])
-    expect measured_now(boss, plan).int_at("counts.added") == 5
+    expect propose(boss, plan).int_at("counts.added") == 5
     watch(cy, fraud, ["tax"])
-    made = measured_now(boss, plan)
+    made = propose(boss, plan)
     expect made.int_at("counts.added") == 10 and made.json_at("watches") == "[]"
 
-    merged = boss.post("/proposals/{made.text_at("id")}/accept", `{}`).text_at("parts.0.channel")
+    merged = accept_proposal(boss, made).text_at("parts.0.channel")
     expect [ann, bo, cy].map(person => watching_in(person, merged))
       == [`["tax"]`, `["fraud","tax"]`, `["tax"]`]
     expect cy.get("/channels/{merged}").json_at("is_subscribed") == "false"
@@ -227,20 +212,19 @@ test "a review skips a channel that's too large to replay, and a plan for it is 
 
     review = boss.post("/reviews", `{}`)
     expect review.status() == 200 and review.int_at("proposals.size") == 1
-    expect review.json_at("proposals.0.counts")
-      == `{"messages":10,"deliveries":20,"useful":10,"saved":10,"lost":0,"added":0}`
+    expect counts_in(review, "proposals.0.counts") == [10, 20, 10, 10, 0, 0]
     expect review.json_at("skipped")
       == "[{json.object().put("id", all).put("name", "all").finish()}]"
 
-    refusal = measured_now(boss, fraud_and_tax(all))
+    refusal = propose(boss, halving_of(all))
     expect refusal.status() == 422 and refusal.text_at("error") == "too_large"
     expect refusal.text_at("message").contains("fewer weeks")
 
     // Only the messages of the period count toward the limit, even in a thread that goes on.
     move_clock(day * 8)
     write_in(boss, boss.get("/channels/{all}/threads").text_at("threads.0.id"))
-    plan = json.object().put("plan", fraud_and_tax(all)).put("weeks", 1)
-    expect boss.post("/proposals", plan.finish()).int_at("counts.messages") == 1
+    one_week = json.object().put("weeks", 1)
+    expect propose(boss, halving_of(all), one_week).int_at("counts.messages") == 1
     expect boss.post("/reviews", `{"weeks":1}`).json_at("skipped") == "[]"
   })
 }
@@ -298,8 +282,7 @@ test "whatever fits the limit is replayed whole, and nothing else is" (
 
     for size in 1..=3 {
       ids = copy made.keys()[..size]
-      merger = Merger { channels: made.keys().first_items(max(size, 2)), name: "both" }
-      reply = measured_now(boss, if size == 1 { fraud_and_tax(ids[0]) } else { :merge(merger) })
+      reply = propose(boss, if size == 1 { halving_of(ids[0]) } else { merger_of(ids) })
       if messages_in(made, ids) * 22 <= limit {
         expect reply.int_at("counts.messages") == messages_in(made, ids)
       } else {

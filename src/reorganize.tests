@@ -1,10 +1,9 @@
 import tasks
 import server/scenarios { Reply, TestClient }
-import ./drafts { Merger }
 import ./scenes {
-  Billing, billing, channel_of, drafted, fraud_and_tax, halves, joined, labelled_thread,
-  new_channel, new_thread, proposed, read_thread, signed_in, thread_count, unread_in, unwatch,
-  watch, watching_in, with_server, write_in,
+  Billing, accept_proposal, billing, channel_of, halves, halving_of, joined, labelled_thread,
+  merger_of, new_channel, new_thread, path_of, propose, read_thread, reject_proposal, reviewed,
+  signed_in, thread_count, unread_in, unwatch, watch, watching_in, with_server, write_in,
 }
 
 with scenarios
@@ -12,11 +11,11 @@ with scenarios
 test "a split moves each thread with its unread marks, and retires the old channel" {
   with_server(() => {
     Billing { boss, ann, bo, channel, tax, fraud } = billing()
-    path = proposed(boss)
+    proposal = reviewed(boss)
     unlisted = new_thread(boss, channel, "lunch")
     inboxes = [ann, bo].map(reader => reader.get("/inbox").body)
-    expect ann.post("{path}/accept", `{}`).status() == 403
-    (for_fraud, for_tax) = halves(boss.post("{path}/accept", `{}`))
+    expect accept_proposal(ann, proposal).status() == 403
+    (for_fraud, for_tax) = halves(accept_proposal(boss, proposal))
 
     expect tax.all(thread => channel_of(ann, thread) == for_tax)
     expect (fraud + [unlisted]).all(thread => channel_of(ann, thread) == for_fraud)
@@ -39,10 +38,10 @@ test "a split moves each thread with its unread marks, and retires the old chann
 test "someone who is dropped still receives the threads that they wrote in or follow" {
   with_server(() => {
     Billing { boss, ann, fraud, .. } = billing()
-    path = proposed(boss)
+    proposal = reviewed(boss)
     write_in(ann, fraud[0])
     expect ann.put("/threads/{fraud[1]}/follow", "").status() == 204
-    (for_fraud, _) = halves(boss.post("{path}/accept", `{}`))
+    (for_fraud, _) = halves(accept_proposal(boss, proposal))
 
     for thread in fraud { write_in(boss, thread) }
     expect fraud.map(thread => unread_in(ann, thread)) == [2, 2, 1, 1, 1]
@@ -55,10 +54,10 @@ test "a split moves the watches that are held when it's accepted to every part" 
     Billing { boss, channel, fraud, .. } = billing()
     cy = joined(boss, "cy")
     watch(cy, channel, ["vat", "fraud"])
-    path = proposed(boss)
+    proposal = reviewed(boss)
     unwatch(cy, channel, "vat")
     watch(cy, channel, ["tax"])
-    (for_fraud, for_tax) = halves(boss.post("{path}/accept", `{}`))
+    (for_fraud, for_tax) = halves(accept_proposal(boss, proposal))
 
     expect watching_in(cy, channel) == "[]"
     for part in [for_fraud, for_tax] {
@@ -81,8 +80,8 @@ test "a merger keeps the watches of all its channels, even beyond 20" {
       for number in 0..20 { watch(boss, channel, ["label-{number + 19 * at}"]) }
     }
 
-    path = drafted(boss, :merge(Merger { channels, name: "both" }))
-    merged = boss.post("{path}/accept", `{}`).text_at("parts.0.channel")
+    proposal = propose(boss, merger_of(channels))
+    merged = accept_proposal(boss, proposal).text_at("parts.0.channel")
     expect boss.get("/channels/{merged}").int_at("watching.size") == 39
     expect channels.all(channel => watching_in(boss, channel) == "[]")
 
@@ -95,12 +94,12 @@ test "a merger keeps the watches of all its channels, even beyond 20" {
 test "a split goes by the members and subscribers at the time that it's accepted" {
   with_server(() => {
     Billing { boss, bo, channel, fraud, .. } = billing(is_private: true)
-    path = proposed(boss)
+    proposal = reviewed(boss)
     _ = joined(boss, "cy")
     expect boss.put("/channels/{channel}/members/cy", "").status() == 204
     expect boss.delete("/channels/{channel}/members/bo").status() == 204
     expect boss.delete("/channels/{channel}/subscription").status() == 204
-    (for_fraud, for_tax) = halves(boss.post("{path}/accept", `{}`))
+    (for_fraud, for_tax) = halves(accept_proposal(boss, proposal))
 
     expect boss.get("/channels/{for_fraud}").json_at("members") == `["ann","boss","cy"]`
     expect boss.get("/channels/{for_fraud}").json_at("subscribers") == `["cy"]`
@@ -118,12 +117,12 @@ test "a merger is refused while one private channel has a member that the other 
       for _ in 0..5 { read_thread(ann, new_thread(boss, channel, "rates")) }
     }
 
-    path = proposed(boss)
+    proposal = reviewed(boss)
 
     expect boss.put("/channels/{pair[1]}/members/bo", "").status() == 204
-    expect boss.post("{path}/accept", `{}`).text_at("error") == "different_access"
+    expect accept_proposal(boss, proposal).text_at("error") == "different_access"
     expect boss.put("/channels/{pair[0]}/members/bo", "").status() == 204
-    merged = boss.post("{path}/accept", `{}`).text_at("parts.0.channel")
+    merged = accept_proposal(boss, proposal).text_at("parts.0.channel")
     expect thread_count(ann, merged) == 10
     expect ann.get("/channels/{merged}").json_at("members") == `["ann","bo","boss"]`
   })
@@ -132,14 +131,15 @@ test "a merger is refused while one private channel has a member that the other 
 test "if a new channel's name is taken, nothing changes until other names are given" {
   with_server(() => {
     Billing { boss, channel, .. } = billing()
-    path = proposed(boss)
+    proposal = reviewed(boss)
     _ = new_channel(boss, "billing-tax", [])
-    expect boss.post("{path}/accept", `{}`).text_at("error") == "name_taken"
-    expect boss.post("{path}/accept", `{"names":["same","same"]}`).text_at("error") == "name_taken"
-    expect boss.post("{path}/accept", `{"names":["one"]}`).status() == 400
+    expect accept_proposal(boss, proposal).text_at("error") == "name_taken"
+    expect accept_proposal(boss, proposal, `{"names":["same","same"]}`).text_at("error")
+      == "name_taken"
+    expect accept_proposal(boss, proposal, `{"names":["one"]}`).status() == 400
     expect thread_count(boss, channel) == 10
 
-    (_, for_tax) = halves(boss.post("{path}/accept", `{"names":["fraud","billing"]}`))
+    (_, for_tax) = halves(accept_proposal(boss, proposal, `{"names":["fraud","billing"]}`))
     expect boss.get("/channels/{for_tax}").text_at("name") == "billing"
   })
 }
@@ -150,11 +150,11 @@ test "of two proposals that are accepted together one wins, and a racing thread 
     boss = signed_in("boss")
     channel = new_channel(boss, "billing", [])
     _ = new_thread(boss, channel, "tax")
-    paths = List.filled_by(2, _ => drafted(boss, fraud_and_tax(channel)))
+    proposals = List.filled_by(2, _ => propose(boss, halving_of(channel)))
     (decisions, posted) = simulate(
       only: [],
       () => tasks.all(
-        () => tasks.map_index(2, at => boss.post("{paths[at]}/accept", `{}`)),
+        () => tasks.map_index(2, at => accept_proposal(boss, proposals[at])),
         () => boss.post("/channels/{channel}/threads", `{"title":"t","topics":["tax"],"text":"t"}`),
       ),
     )
@@ -173,14 +173,15 @@ test "of an acceptance and a rejection that are sent together, only one counts" 
     boss = signed_in("boss")
     channel = new_channel(boss, "billing", [])
     thread = new_thread(boss, channel, "tax")
-    path = drafted(boss, fraud_and_tax(channel))
+    proposal = propose(boss, halving_of(channel))
     (accepted, rejected) = simulate(only: [], () => {
-      tasks.all(() => boss.post("{path}/accept", `{}`), () => boss.post("{path}/reject", ""))
+      tasks.all(() => accept_proposal(boss, proposal), () => reject_proposal(boss, proposal))
     })
 
     is_split = accepted.status() == 200
     expect (if is_split { rejected } else { accepted }).text_at("error") == "decided"
-    expect boss.get(path).text_at("status") == if is_split { "accepted" } else { "rejected" }
+    expect boss.get(path_of(proposal)).text_at("status")
+      == if is_split { "accepted" } else { "rejected" }
     expect channel_of(boss, thread) == if is_split { halves(accepted).1 } else { channel }
   })
 }
@@ -190,11 +191,11 @@ test "taking someone off a channel as it's split either shuts them out, or is re
     boss = signed_in("boss")
     channel = new_channel(boss, "billing", ["boss"], is_private: true)
     thread = new_thread(boss, channel, "tax")
-    path = drafted(boss, fraud_and_tax(channel))
+    proposal = propose(boss, halving_of(channel))
     (accepted, removed) = simulate(
       only: [],
       () => tasks.all(
-        () => boss.post("{path}/accept", `{}`),
+        () => accept_proposal(boss, proposal),
         () => boss.delete("/channels/{channel}/members/boss"),
       ),
     )
@@ -209,10 +210,10 @@ test "a watch that races with a split either moves with it, or is refused" {
   with_server(() => {
     boss = signed_in("boss")
     channel = new_channel(boss, "billing", [])
-    path = drafted(boss, fraud_and_tax(channel))
+    proposal = propose(boss, halving_of(channel))
     (accepted, started) = simulate(only: [], () => {
       tasks.all(
-        () => boss.post("{path}/accept", `{}`),
+        () => accept_proposal(boss, proposal),
         () => boss.put("/channels/{channel}/watches/tax", ""),
       )
     })
@@ -230,11 +231,11 @@ test "a reply and an opening that race with a split both keep their unread marks
     ann = joined(boss, "ann")
     channel = new_channel(boss, "billing", ["ann"])
     thread = new_thread(boss, channel, "tax")
-    path = drafted(boss, fraud_and_tax(channel))
+    proposal = propose(boss, halving_of(channel))
     (accepted, (opened, _)) = simulate(
       only: [],
       () => tasks.all(
-        () => boss.post("{path}/accept", `{}`),
+        () => accept_proposal(boss, proposal),
         () => tasks.all(() => ann.post("/threads/{thread}/open", ""), () => write_in(boss, thread)),
       ),
     )
@@ -248,15 +249,15 @@ test "whatever fails, a split is made whole or not at all, and a retry completes
   set_time_limit(5m)
   with_server(() => {
     Billing { boss, ann, channel, .. } = billing()
-    path = proposed(boss)
+    proposal = reviewed(boss)
     retrying = boss.with_header("idempotency-key", "split")
-    first = simulate(() => retrying.post("{path}/accept", `{}`))
+    first = simulate(() => accept_proposal(retrying, proposal))
 
-    is_accepted = boss.get(path).text_at("status") == "accepted"
+    is_accepted = boss.get(path_of(proposal)).text_at("status") == "accepted"
     if first.end is :status(200) { expect is_accepted }
     expect thread_count(ann, channel) == if is_accepted { 0 } else { 10 }
 
-    (for_fraud, for_tax) = halves(retrying.post("{path}/accept", `{}`))
+    (for_fraud, for_tax) = halves(accept_proposal(retrying, proposal))
     expect [channel, for_fraud, for_tax].map(id => thread_count(ann, id)) == [0, 5, 5]
     expect ann.get("/inbox").int_at("threads.size") == 5
   })

@@ -1,10 +1,10 @@
 // What a review advises, on the whole server. Counts are given as messages, deliveries, useful,
 // saved, lost and added.
 import server/scenarios { Reply, TestClient }
-import ./drafts { Merger }
 import ./scenes {
-  channel_of, counts_in, fraud_and_tax, halves, invited, joined, measured_now, new_channel,
-  new_thread, proposed, read_thread, signed_in, unread_in, with_server, write_in,
+  accept_proposal, channel_of, counts_in, halves, halving_of, invited, joined, merger_of,
+  new_channel, new_thread, propose, read_thread, reviewed, signed_in, unread_in, with_server,
+  write_in,
 }
 
 with scenarios
@@ -30,17 +30,16 @@ test "a review doesn't merge the parts of its own split again, but a plan by han
     add_threads(boss, channel, "fraud", 5, [bo, di, eve])
     add_threads(boss, channel, "refunds", 4, [bo, cy, di, eve])
 
-    path = proposed(boss)
-    shown = boss.get(path)
-    expect counts_in(shown) == [18, 180, 62, 18, 0, 0]
-    expect shown.json_at("parts.0")
+    proposal = reviewed(boss)
+    expect counts_in(proposal) == [18, 180, 62, 18, 0, 0]
+    expect proposal.json_at("parts.0")
       == `{"name":"billing-fraud","topics":["fraud","refunds"],"dropped":["ann"]}`
-    expect shown.json_at("parts.1")
+    expect proposal.json_at("parts.1")
       == `{"name":"billing-tax","topics":["tax","vat"],"dropped":["bo"]}`
 
-    (fraud, tax) = halves(boss.post("{path}/accept", `{}`))
+    (fraud, tax) = halves(accept_proposal(boss, proposal))
     expect boss.post("/reviews", `{}`).json_at("proposals") == "[]"
-    by_hand = measured_now(boss, :merge(Merger { channels: [fraud, tax], name: "billing" }))
+    by_hand = propose(boss, merger_of([fraud, tax], "billing"))
     expect by_hand.status() == 201 and counts_in(by_hand) == [18, 180, 62, 0, 0, 18]
   })
 }
@@ -53,7 +52,7 @@ test "a merger that a review wouldn't split is proposed, and then nothing is" {
       add_threads(boss, new_channel(boss, name, ["ann"]), name, 5, [ann])
     }
 
-    merged = boss.post("{proposed(boss)}/accept", `{}`)
+    merged = accept_proposal(boss, reviewed(boss))
     expect merged.int_at("sources.size") == 2 and counts_in(merged) == [10, 10, 10, 0, 0, 0]
     expect boss.post("/reviews", `{}`).json_at("proposals") == "[]"
   })
@@ -76,14 +75,14 @@ test "someone who opened nothing keeps every part, though they started a thread"
     add_threads(boss, channel, "fraud", 5, [bo])
     _ = new_thread(cy, channel, "tax")
 
-    away = boss.get(proposed(boss))
+    away = reviewed(boss)
     expect drops_in(away) == [`billing-tax ["bo"]`, `billing-fraud ["ann"]`]
     expect counts_in(away) == [11, 32, 10, 11, 0, 0]
     expect away.json_at("watches")
       == `[{"name":"ann","topics":["tax"]},{"name":"bo","topics":["fraud"]}]`
 
     read_thread(cy, tax[0])
-    back = boss.get(proposed(boss))
+    back = reviewed(boss)
     expect drops_in(back) == [`billing-tax ["bo"]`, `billing-fraud ["ann","cy"]`]
     expect counts_in(back) == [11, 32, 11, 16, 0, 0]
   })
@@ -98,7 +97,7 @@ test "someone who got four of a part's messages keeps it, though they wrote a fi
     add_threads(boss, channel, "fraud", 4, [bo])
     read_thread(bo, new_thread(ann, channel, "fraud"))
 
-    (advised, by_hand) = (boss.get(proposed(boss)), measured_now(boss, fraud_and_tax(channel)))
+    (advised, by_hand) = (reviewed(boss), propose(boss, halving_of(channel)))
     expect drops_in(advised) == [`billing-fraud []`, `billing-tax ["bo"]`]
     expect drops_in(by_hand) == [`fraud []`, `tax ["bo"]`]
     for proposal in [advised, by_hand] {
@@ -115,11 +114,11 @@ test "a thread on a new topic goes to the part that drops nobody" {
     channel = new_channel(boss, "billing", ["ann", "bo"])
     add_threads(boss, channel, "alerts", 6, [])
     add_threads(boss, channel, "tax", 5, [ann, bo])
-    path = proposed(boss)
+    proposal = reviewed(boss)
 
     payroll = new_thread(boss, channel, "payroll")
     for reader in [ann, bo] { read_thread(reader, payroll) }
-    accepted = boss.post("{path}/accept", `{}`)
+    accepted = accept_proposal(boss, proposal)
     write_in(boss, payroll)
     expect unread_in(ann, payroll) == 1 and unread_in(bo, payroll) == 1
 

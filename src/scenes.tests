@@ -1,7 +1,6 @@
 // Helpers for the tests that run the real server on a simulated network, disk and clock.
-import json
+import json { Json, RawJson }
 import server/scenarios { Reply, TestClient, anonymous, as_user, kill, start, wait }
-import ./drafts { Draft, DraftPart, Split }
 import ./main
 
 // Runs a scene on a new server whose administrator is "boss".
@@ -108,38 +107,58 @@ pub fn billing(is_private: Bool = false) -> Billing {
   Billing { boss, ann, bo, channel, tax, fraud }
 }
 
-// Runs a review, and returns the path of the one proposal that it makes.
-pub fn proposed(boss: TestClient) -> Text {
+// Runs a review, and returns the one proposal that it makes, as it was saved.
+pub fn reviewed(boss: TestClient) -> Reply {
   reply = boss.post("/reviews", `{}`)
   expect reply.int_at("proposals.size") == 1
-  "/proposals/{reply.text_at("proposals.0.id")}"
+  boss.get("/proposals/{reply.text_at("proposals.0.id")}")
 }
 
-// Proposes a plan, and returns the proposal's path.
-pub fn drafted(boss: TestClient, plan: Draft) -> Text {
-  body = json.object().put("plan", plan).put("weeks", 2).put("until", "2027-03-01T09:00:00Z")
-  "/proposals/{boss.post("/proposals", body.finish()).text_at("id")}"
+// Plans are written without the server's own types, so that they can be invalid.
+pub data PartBody { name: Text, topics: List<Text> }
+pub PartBody is Json
+
+pub fn split_of(channel: Str, parts: [PartBody]) -> RawJson {
+  json.object().put("kind", "split").put("channel", channel).put("parts", parts).finish_raw()
 }
 
-// A plan with a part for fraud, and then one for tax.
-pub fn fraud_and_tax(channel: Str) -> Draft {
-  parts = ["fraud", "tax"].map(topic => DraftPart { name: topic, topics: [topic] })
-  :split(Split { channel, parts })
+// A split with a part for fraud, and then one for tax.
+pub fn halving_of(channel: Str) -> RawJson {
+  split_of(channel, ["fraud", "tax"].map(topic => PartBody { name: topic, topics: [topic] }))
 }
 
-// Proposes a plan, measured over the four weeks up to now.
-pub fn measured_now(boss: TestClient, plan: Draft) -> Reply {
+pub fn merger_of(channels: [Text], name: Str = "both") -> RawJson {
+  json.object().put("kind", "merge").put("channels", channels).put("name", name).finish_raw()
+}
+
+// Posts a plan made by hand. `span` may have `weeks` and `until`.
+pub fn propose(admin: TestClient, plan: RawJson, take span: json.Writer = json.object()) -> Reply {
   wait(1s)  // A period ends before the current millisecond.
-  boss.post("/proposals", json.object().put("plan", plan).finish())
+  admin.post("/proposals", span.put("plan", plan).finish())
 }
 
-pub fn counts_in(proposal: Reply) -> List<Int> {
-  ["messages", "deliveries", "useful", "saved", "lost", "added"].map(
-    name => proposal.int_at("counts.{name}")
-  )
+pub fn path_of(proposal: Reply) -> Text { "/proposals/{proposal.text_at("id")}" }
+
+pub fn accept_proposal(admin: TestClient, proposal: Reply, body: Str = `{}`) -> Reply {
+  admin.post("{path_of(proposal)}/accept", body)
 }
 
-// Returns the ids of the new channels for fraud and for tax.
+pub fn reject_proposal(admin: TestClient, proposal: Reply) -> Reply {
+  admin.post("{path_of(proposal)}/reject", "")
+}
+
+// Returns the ids of the two channels that a split made. For `billing`, they're fraud and then tax.
 pub fn halves(accepted: Reply) -> (Text, Text) {
   (accepted.text_at("parts.0.channel"), accepted.text_at("parts.1.channel"))
+}
+
+// Returns a proposal's messages, deliveries, useful, saved, lost and added, and checks that it
+// shows just those, in that order.
+pub fn counts_in(proposal: Reply, at: Str = "counts") -> List<Int> {
+  names = ["messages", "deliveries", "useful", "saved", "lost", "added"]
+  counts = names.map(name => proposal.int_at("{at}.{name}"))
+  var written = json.object()
+  for position, name in names { written = written.put(name, counts[position]) }
+  expect proposal.json_at(at) == written.finish()
+  counts
 }

@@ -1,14 +1,16 @@
 import server/scenarios
-import ./scenes { Billing, billing, joined, new_thread, proposed, unread_in, watch, with_server }
+import ./scenes {
+  Billing, accept_proposal, billing, joined, new_thread, reviewed, unread_in, watch, with_server,
+}
 
 with scenarios
 
 test "each subscriber is told of the new channels, and can overrule a suggestion" {
   with_server(() => {
     Billing { boss, ann, bo, .. } = billing()
-    path = proposed(boss)
+    proposal = reviewed(boss)
     expect ann.get("/suggestions").int_at("suggestions.size") == 0
-    for_fraud = boss.post("{path}/accept", `{}`).text_at("parts.0.channel")
+    for_fraud = accept_proposal(boss, proposal).text_at("parts.0.channel")
 
     shown = ann.get("/suggestions")
     expect shown.text_at("suggestions.0.id") == for_fraud
@@ -32,7 +34,7 @@ test "each subscriber is told of the new channels, and can overrule a suggestion
 test "a suggestion doesn't show a private channel to someone who was taken off it" {
   with_server(() => {
     Billing { boss, ann, .. } = billing(is_private: true)
-    for_fraud = boss.post("{proposed(boss)}/accept", `{}`).text_at("parts.0.channel")
+    for_fraud = accept_proposal(boss, reviewed(boss)).text_at("parts.0.channel")
     expect boss.delete("/channels/{for_fraud}/members/ann").status() == 204
     expect not ann.get("/suggestions").contains("fraud")
   })

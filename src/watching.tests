@@ -1,8 +1,8 @@
 import tasks
 import server/scenarios { TestClient, anonymous, power_loss }
 import ./scenes {
-  drafted, fraud_and_tax, joined, labelled_thread, new_channel, new_thread, signed_in, unread_in,
-  unwatch, watch, watching_in, with_server, write_in,
+  accept_proposal, halving_of, joined, labelled_thread, new_channel, new_thread, propose, signed_in,
+  unread_in, unwatch, watch, watching_in, with_server, write_in,
 }
 
 with scenarios
@@ -53,7 +53,7 @@ test "watching is refused as subscribing is, and takes a well-formed label" {
       expect status_of(bo, channel, topic) == 400
     }
 
-    expect boss.post("{drafted(boss, fraud_and_tax(channel))}/accept", `{}`).status() == 200
+    expect accept_proposal(boss, propose(boss, halving_of(channel))).status() == 200
     expect status_of(bo, channel, "tax") == 409
   })
 }
