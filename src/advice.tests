@@ -2,25 +2,16 @@ import ./history { max_replay }
 import ./messaging
 import ./reorganize
 import ./samples {
-  add_message, add_open_channel, add_traffic, add_watch, all_time, history_of, open_thread, people,
-  set_subscribers, start_thread,
+  add_message, add_open_channel, add_traffic, add_watch, advice_for, history_of, one_channel,
+  open_thread, people, persons, set_subscribers, start_thread, two_channels,
 }
 import ./state { Access }
 
-fn advice_for(state: State) -> List<Advice> { review(state, all_time, max_replay).advice }
-
-fn billing(traffic: [(Str, Int, List<Int>)]) -> State {
-  var state = State {}
-  add_open_channel(edit state, "billing", [1, 2, 3, 4, 5, 6])
-  for (topic, count, readers) in traffic {
-    add_traffic(edit state, "billing", topic, count, readers)
-  }
-
-  state
-}
+const team: List<Int> = [1, 2, 3, 4, 5, 6]
 
 test "a channel with two audiences is split" {
-  state = billing([("tax", 10, [1, 2, 3]), ("fraud", 8, [4, 5, 6]), ("fraud", 1, [1, 4, 5, 6])])
+  state =
+    one_channel(team, [("tax", 10, [1, 2, 3]), ("fraud", 8, [4, 5, 6]), ("fraud", 1, [1, 4, 5, 6])])
   [advice] = advice_for(state) else panic("there's one piece of advice")
   expect advice.plan == Plan {
     sources: ["billing"],
@@ -37,17 +28,18 @@ test "a channel with two audiences is split" {
 }
 
 test "a topic that nobody reads is split off" {
-  [advice] = advice_for(billing([("tax", 10, [1, 2, 3, 4, 5, 6]), ("alerts", 9, [])]))
+  [advice] = advice_for(one_channel(team, [("tax", 10, [1, 2, 3, 4, 5, 6]), ("alerts", 9, [])]))
     else panic("there's one piece of advice")
   expect advice.counts.saved == 54 and advice.counts.lost == 0
 }
 
 test "a channel is left alone if it's quiet, unread, has one audience or would gain little" {
-  expect advice_for(billing([])).is_empty()
-  expect advice_for(billing([("tax", 2, [1]), ("fraud", 2, [2])])).is_empty()
-  expect advice_for(billing([("tax", 9, []), ("fraud", 9, [])])).is_empty()
-  expect advice_for(billing([("tax", 9, [1, 2]), ("fraud", 9, [1, 2])])).is_empty()
-  expect advice_for(billing([("tax", 90, [1, 2, 3, 4, 5, 6]), ("fraud", 5, [1])])).is_empty()
+  expect advice_for(one_channel(team)).is_empty()
+  expect advice_for(one_channel(team, [("tax", 2, [1]), ("fraud", 2, [2])])).is_empty()
+  expect advice_for(one_channel(team, [("tax", 9, []), ("fraud", 9, [])])).is_empty()
+  expect advice_for(one_channel(team, [("tax", 9, [1, 2]), ("fraud", 9, [1, 2])])).is_empty()
+  expect advice_for(one_channel(team, [("tax", 90, [1, 2, 3, 4, 5, 6]), ("fraud", 5, [1])]))
+    .is_empty()
 }
 
 test "a split has to save enough, and lose little" {
@@ -59,17 +51,14 @@ test "a split has to save enough, and lose little" {
 }
 
 test "subscribers who open nothing don't hide a split" {
-  var state = State {}
-  add_open_channel(edit state, "billing", List.filled_by(40, person => person))
-  add_traffic(edit state, "billing", "tax", 5, [1, 2])
-  add_traffic(edit state, "billing", "fraud", 5, [3, 4])
+  state = one_channel(persons(0, 39), [("tax", 5, [1, 2]), ("fraud", 5, [3, 4])])
   expect advice_for(state).size == 1
 }
 
 // Returns the names of the parts, for a channel whose topics each have their own reader.
 fn part_names(channel: Str, topics: [Text]) -> List<ChannelName> {
   var state = State {}
-  add_open_channel(edit state, channel, List.filled_by(topics.size, at => at + 1))
+  add_open_channel(edit state, channel, persons(1, topics.size))
   for at, topic in topics { add_traffic(edit state, channel, topic, 5, [at + 1]) }
   advice_for(state)[0].plan.parts.map(part => part.name)
 }
@@ -96,9 +85,9 @@ expect part_name("c".repeat(80), "t".repeat(32)) == "c".repeat(47) + "-" + "t".r
 test "a review moves just the earliest part that drops fewest to the front, and a plan by hand none" (
   audiences: [[Bool; 6]; 4],
 ) {
-  var state = billing([])
+  var state = one_channel(team)
   for at, reads in audiences {
-    readers = [1, 2, 3, 4, 5, 6].filter(person => reads[person - 1])
+    readers = team.filter(person => reads[person - 1])
     add_traffic(edit state, "billing", "t{at}", 9 - at, readers)
   }
 
@@ -140,14 +129,14 @@ test "channels with the same readers are merged, unless that adds too many deliv
 }
 
 test "a private channel is only merged with one that has the same members" {
-  team = Access.private(people([0, 1, 2, 3]))
-  expect twins(team, :private(people([3, 2, 1, 0]))).size == 1
-  expect twins(team, :open).is_empty() and twins(:open, team).is_empty()
-  expect twins(team, :private(people([0, 1, 2, 3, 4]))).is_empty()
+  private = Access.private(people([0, 1, 2, 3]))
+  expect twins(private, :private(people([3, 2, 1, 0]))).size == 1
+  expect twins(private, :open).is_empty() and twins(:open, private).is_empty()
+  expect twins(private, :private(people([0, 1, 2, 3, 4]))).is_empty()
 }
 
 test "channels with different readers aren't merged" {
-  var state = billing([("tax", 9, [1, 2, 3])])
+  var state = one_channel(team, [("tax", 9, [1, 2, 3])])
   add_open_channel(edit state, "fraud", [1, 2, 3, 4, 5, 6])
   add_traffic(edit state, "fraud", "fraud", 9, [3, 4, 5])
   expect advice_for(state).is_empty()
@@ -170,18 +159,8 @@ test "channels aren't merged if one couldn't hold their threads" {
     and likeness(half, Undivided { ..half, thread_count: 25_001 }, max_replay) == 0
 }
 
-// Two open channels that persons 1 to `size` all subscribe to.
-fn tax_and_fraud(size: Int) -> State {
-  var state = State {}
-  for name in ["tax", "fraud"] {
-    add_open_channel(edit state, name, List.filled_by(size, at => at + 1))
-  }
-
-  state
-}
-
 test "channels that have no readers aren't merged" {
-  var state = tax_and_fraud(10)
+  var state = two_channels(persons(1, 10), persons(1, 10))
   for author in 1..=5 {
     _ = start_thread(edit state, "tax", "tax", author)
     _ = start_thread(edit state, "fraud", "fraud", author + 5)
@@ -191,7 +170,7 @@ test "channels that have no readers aren't merged" {
 }
 
 test "channels aren't merged just because their busiest topics share readers" {
-  var state = tax_and_fraud(6)
+  var state = two_channels(team, team)
   for name in ["tax", "fraud"] {
     add_traffic(edit state, name, "notices", 4, [1, 2, 3, 4, 5, 6])
   }
@@ -207,9 +186,9 @@ test "channels aren't merged just because their busiest topics share readers" {
 test "a merger takes two thirds of the readers, and 33 of 50 are too few" {
   for (shared, size, mergers_found) in [(33, 50, 0), (34, 51, 1)] {
     // The author is a reader of both.
-    var state = tax_and_fraud(size - 1)
-    add_traffic(edit state, "tax", "tax", 5, List.filled_by(size - 1, at => at + 1))
-    add_traffic(edit state, "fraud", "fraud", 5, List.filled_by(shared - 1, at => at + 1))
+    var state = two_channels(persons(1, size - 1), persons(1, size - 1))
+    add_traffic(edit state, "tax", "tax", 5, persons(1, size - 1))
+    add_traffic(edit state, "fraud", "fraud", 5, persons(1, shared - 1))
     expect advice_for(state).size == mergers_found
   }
 }
@@ -218,11 +197,7 @@ test "a crowded channel with the same readers doesn't hide a merger of two other
   crowded = each("a", "b", "c")
   var state = State {}
   for name in ["a", "b", "c"] {
-    add_open_channel(
-      edit state,
-      name,
-      List.filled_by(if name == crowded { 9 } else { 4 }, at => at),
-    )
+    add_open_channel(edit state, name, persons(0, if name == crowded { 8 } else { 3 }))
     add_traffic(edit state, name, "tax", 5, [1, 2, 3])
   }
 
@@ -233,7 +208,7 @@ test "a crowded channel with the same readers doesn't hide a merger of two other
 // Person 3 has left "tax", but went on getting its first thread, which has `replies`, as a
 // follower.
 fn mergers_with_follower(replies: Int) -> Int {
-  var state = tax_and_fraud(3)
+  var state = two_channels([1, 2, 3], [1, 2, 3])
   followed = start_thread(edit state, "tax", "tax", 0)
   messaging.set_following(edit state, followed, PersonId(3), true)
   set_subscribers(edit state, "tax", [1, 2])
@@ -250,8 +225,7 @@ test "what someone got as a follower doesn't count against a merger" {
 }
 
 test "what a watch brings someone already doesn't count against a merger" {
-  var state = tax_and_fraud(3)
-  set_subscribers(edit state, "tax", [1, 2])
+  var state = two_channels([1, 2], [1, 2, 3])
   for name in ["tax", "fraud"] { add_traffic(edit state, name, name, 5, [1, 2]) }
   expect advice_for(state).is_empty()
 
@@ -278,7 +252,7 @@ fn mergers_after_watched(watched: Int, reader_counts: [Int]) -> List<List<Text>>
   var state = State {}
   for at, count in List.filled(watched, 4) + reader_counts {
     add_open_channel(edit state, "c{at}", [1, 2, 3, 4])
-    add_traffic(edit state, "c{at}", "tax", 5, List.filled_by(count, reader => reader + 1))
+    add_traffic(edit state, "c{at}", "tax", 5, persons(1, count))
     if at < watched { add_watch(edit state, "c{at}", "tax", 10 + at) }
   }
 

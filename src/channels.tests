@@ -40,10 +40,10 @@ test "a private channel is hidden from all but its members and administrators" {
 test "a new channel needs an administrator, a free name, known members and a choice of privacy" {
   with_server(() => {
     boss = signed_in("boss")
-    billing = `{"name":"billing","is_private":false}`
-    expect joined(boss, "ann").post("/channels", billing).status() == 403
-    expect boss.post("/channels", billing).status() == 201
-    expect boss.post("/channels", billing).text_at("error") == "name_taken"
+    body = `{"name":"billing","is_private":false}`
+    expect joined(boss, "ann").post("/channels", body).status() == 403
+    expect boss.post("/channels", body).status() == 201
+    expect boss.post("/channels", body).text_at("error") == "name_taken"
     expect boss.post("/channels", `{"name":"a","is_private":true,"members":["x"]}`).status() == 400
     expect boss.post("/channels", `{"name":"a"}`).status() == 400
   })

@@ -1,5 +1,6 @@
 import ./samples {
-  add_message, add_open_channel, add_watch, all_time, history_of, open_thread, start_thread,
+  add_message, add_open_channel, add_watch, all_time, history_of, one_channel, open_thread,
+  start_thread,
 }
 
 fn hour(number: Int) -> Moment { Moment.epoch() + 1h * number }
@@ -26,8 +27,7 @@ test "a period has the messages from its start to just before its end, in its ch
 }
 
 test "a delivery is useful if it's opened or answered, even after the period" {
-  var state = State {}
-  add_open_channel(edit state, "billing", [1, 2, 3, 4])
+  var state = one_channel([1, 2, 3, 4])
   thread = start_thread(edit state, "billing", "tax", 0)
   add_message(edit state, thread, 1)
   open_thread(edit state, thread, 2)
@@ -39,8 +39,7 @@ test "a delivery is useful if it's opened or answered, even after the period" {
 }
 
 test "a delivery that only a watch brought counts toward the limit on a replay" {
-  var state = State {}
-  add_open_channel(edit state, "billing", [])
+  var state = one_channel([])
   add_watch(edit state, "billing", "tax", 1)
   _ = start_thread(edit state, "billing", "tax", 0)
   for limit in [20, 21] {

@@ -2,7 +2,7 @@
 import json
 import server/access_test { Customer }
 import server/request_search
-import server/scenarios { TestClient, anonymous }
+import server/scenarios { anonymous }
 import server/two_worlds
 import ./scenes {
   PartBody, accept_proposal, joined, merger_of, move, new_channel, path_of, propose, read_thread,

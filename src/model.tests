@@ -1,10 +1,10 @@
 // Runs generated steps on the server and on a plain model, and compares them after each. This
 // covers what the proofs leave to the handlers, and that every valid request is accepted.
 import json
-import server/scenarios { Reply, TestClient, kill, start }
+import server/scenarios { Reply, TestClient }
 import ./scenes {
-  PartBody, accept_proposal, joined, merger_of, move, new_channel, propose, signed_in, split_of,
-  unwatch, watch, watching_in, with_server,
+  PartBody, accept_proposal, joined, merger_of, move, new_channel, propose, restart, signed_in,
+  split_of, unwatch, watch, watching_in, with_server,
 }
 
 with scenarios
@@ -305,10 +305,7 @@ fn Model.take_step(edit self, step: Step) {
       @clients[Int(who)] = signed_in(who.name)
       for edit channel in @channels { channel.take_off(who) }
     }
-    :restart => {
-      kill()
-      start([])
-    }
+    :restart => restart()
   }
 }
 

@@ -1,11 +1,11 @@
 import tasks
 import server/saved_state
-import server/scenarios { TestClient, kill, start }
+import server/scenarios { TestClient }
 import ./samples { add_open_channel, people, start_thread }
 import ./scenes {
   Billing, accept_proposal, billing, channel_of, counts_in, halves, halving_of, joined, move,
-  new_channel, new_thread, path_of, propose, reviewed, signed_in, thread_count, unread_in, watch,
-  watching_in, with_server, write_in,
+  new_channel, new_thread, path_of, propose, restart, reviewed, signed_in, thread_count, unread_in,
+  watch, watching_in, with_server, write_in,
 }
 import ./state { Channel, Placement }
 
@@ -97,8 +97,7 @@ test "a moved thread is listed by when it was started, even after a restart" {
     moved = new_thread(ann, fraud, "tax")
     newest = new_thread(cy, tax, "tax")
     expect move(ann, moved, tax).status() == 200
-    kill()
-    start([])
+    restart()
     expect ids_in(ann, tax) == [newest, moved, oldest]
   })
 }

@@ -1,8 +1,8 @@
 import json
-import server/scenarios { TestClient, checkpoint, day, kill, move_clock, wait }
+import server/scenarios { TestClient, checkpoint, day, move_clock, wait }
 import ./scenes {
-  Billing, PartBody, billing, counts_in, halving_of, limit_replays_to, merger_of, new_channel,
-  new_thread, propose, read_thread, reject_proposal, signed_in, split_of, with_server,
+  Billing, PartBody, add_threads, billing, counts_in, halving_of, limit_replays_to, merger_of,
+  new_channel, propose, reject_proposal, restart, signed_in, split_of, with_server,
 }
 
 with scenarios
@@ -35,10 +35,8 @@ test "a rejected split isn't proposed again for four weeks" {
     expect boss.post("{path}/reject", "").status() == 200
 
     expect after_days(5) == 1
-    for _ in 0..5 {
-      read_thread(ann, new_thread(boss, channel, "tax"))
-      read_thread(bo, new_thread(boss, channel, "fraud"))
-    }
+    _ = add_threads(boss, channel, "tax", 5, [ann])
+    _ = add_threads(boss, channel, "fraud", 5, [bo])
 
     expect after_days(22) == 1
     expect after_days(1) == 2
@@ -50,7 +48,7 @@ test "a channel that's too large to replay is logged, and the others get their p
     limit_replays_to(220)
     Billing { boss, channel, .. } = billing()
     all = new_channel(boss, "all", ["ann", "bo"])
-    for _ in 0..11 { _ = new_thread(boss, all, "news") }
+    _ = add_threads(boss, all, "news", 11, [])
 
     since = checkpoint()
     expect after_days(2) == 1
@@ -123,17 +121,12 @@ test "just a review's proposals hold back the nightly one, for four weeks" (step
             chosen = Made { ..chosen, day: today, is_rejected: true }
           }
         }
-        :restart => {
-          kill()
-          scenarios.start([])
-        }
+        :restart => restart()
         :pass(days) => {
           // There's always recent reading that calls for both.
           (ann, bo) = (signed_in("ann"), signed_in("bo"))
-          for _ in 0..5 {
-            for id in twins + [channel] { read_thread(ann, new_thread(boss, id, "tax")) }
-            read_thread(bo, new_thread(boss, channel, "fraud"))
-          }
+          for id in twins + [channel] { _ = add_threads(boss, id, "tax", 5, [ann]) }
+          _ = add_threads(boss, channel, "fraud", 5, [bo])
 
           _ = after_days(days)
           today += days

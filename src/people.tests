@@ -1,17 +1,16 @@
 import json
 import tasks
-import server/scenarios { Reply, TestClient, anonymous, day, kill, move_clock, start }
+import server/scenarios { Reply, TestClient, anonymous, day, move_clock }
 import ./scenes {
-  accept_proposal, halving_of, invited, joined, new_channel, new_thread, propose, signed_in,
-  with_server, write_in,
+  accept_proposal, halving_of, invited, joined, new_channel, new_thread, propose, restart,
+  signed_in, with_server, write_in,
 }
 
 with scenarios
 
 test "the administrator is added once, and only staff see who is here" {
   with_server(() => {
-    kill()
-    start([])
+    restart()
     expect signed_in("boss").get("/people").json_at("people") == `["boss"]`
     expect anonymous().get("/people").status() == 401
   })
@@ -106,8 +105,7 @@ fn log_in_status(name: Str) -> Int {
 test "someone who is let back has their password and their replies, but no session or channel" {
   with_server(() => {
     Leaver { boss, ann, cy: old_session, ids } = shut_out_cy()
-    kill()
-    start([])
+    restart()
     expect ann.put("/people/cy", "").status() == 403 and log_in_status("cy") == 403
     expect boss.put("/people/nobody", "").status() == 404
     expect boss.put("/people/cy", "").status() == 204
@@ -180,8 +178,7 @@ test "there's room for 2,000 people who aren't shut out" {
 }
 
 fn restart_with_admin(name: Str) {
-  kill()
-  start(["ADMIN_NAME={name}", "ADMIN_PASSWORD={name} password"])
+  restart(["ADMIN_NAME={name}", "ADMIN_PASSWORD={name} password"])
 }
 
 test "an administrator who has left is shut out, and so is whoever holds their unused codes" {

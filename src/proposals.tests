@@ -1,10 +1,10 @@
 import json
-import server/scenarios { TestClient, day, kill, move_clock, start }
+import server/scenarios { day, move_clock }
 import ./scenes {
-  Billing, PartBody, accept_proposal, billing, counts_in, halves, halving_of, joined,
+  Billing, PartBody, accept_proposal, add_threads, billing, counts_in, halves, halving_of, joined,
   labelled_thread, limit_replays_to, merger_of, new_channel, new_thread, path_of, propose,
-  read_thread, reject_proposal, reviewed, signed_in, split_of, unread_in, watch, watching_in,
-  with_server, write_in,
+  read_thread, reject_proposal, restart, reviewed, signed_in, split_of, unread_in, watch,
+  watching_in, with_server, write_in,
 }
 
 with scenarios
@@ -16,8 +16,7 @@ test "a review proposes a split, with its counts, and only administrators see it
     expect ann.put("/threads/{fraud[1]}/follow", "").status() == 204
     write_in(boss, fraud[1])
     proposal = reviewed(boss)
-    kill()
-    start([])
+    restart()
 
     shown = boss.get(path_of(proposal))
     expect shown.text_at("status") == "pending" and shown.text_at("sources.0.name") == "billing"
@@ -104,12 +103,8 @@ test "a watcher who opens everything is counted, but doesn't change the split" {
     (bo, ann, cy) = (joined(boss, "bo"), joined(boss, "ann"), joined(boss, "cy"))
     channel = new_channel(boss, "billing", ["bo", "ann"])
     watch(cy, channel, ["tax", "fraud"])
-    for _ in 0..5 {
-      for (topic, reader) in [("tax", ann), ("fraud", bo)] {
-        thread = new_thread(boss, channel, topic)
-        for opener in [reader, cy] { read_thread(opener, thread) }
-      }
-    }
+    _ = add_threads(boss, channel, "tax", 5, [ann, cy])
+    _ = add_threads(boss, channel, "fraud", 5, [bo, cy])
 
     shown = reviewed(boss)
     expect counts_in(shown) == [10, 30, 20, 10, 0, 0]
@@ -131,7 +126,7 @@ test "ten watches are suggested at most, and only someone who still subscribes g
     channel = new_channel(boss, "billing", ["ann", "bo"])
     topics = List<Text>.filled_by(12, at => "t{(at + 1).zero_pad(2)}")
     for topic in topics + ["t12", "t12"] { read_thread(ann, new_thread(boss, channel, topic)) }
-    for _ in 0..5 { read_thread(bo, new_thread(boss, channel, "fraud")) }
+    _ = add_threads(boss, channel, "fraud", 5, [bo])
 
     parts = [PartBody { name: "most", topics }, PartBody { name: "fraud", topics: ["fraud"] }]
     made = propose(boss, split_of(channel, parts))
@@ -141,8 +136,7 @@ test "ten watches are suggested at most, and only someone who still subscribes g
 
     expect ann.delete("/channels/{channel}/subscription").status() == 204
     accepted = accept_proposal(boss, made)
-    kill()
-    start([])
+    restart()
     ids = [0, 1].map(at => accepted.text_at("parts.{at}.channel"))
     expect ids.map(id => watching_in(ann, id)) == ["[]", "[]"]
     expect ids.map(id => watching_in(bo, id)) == [`["fraud"]`, "[]"]
@@ -163,7 +157,7 @@ test "a merger that would put someone back on what a split took them off isn't p
     Billing { boss, ann, .. } = billing()
     (_, tax) = halves(accept_proposal(boss, reviewed(boss)))
     vat = new_channel(boss, "vat", ["ann", "bo"])
-    for _ in 0..5 { read_thread(ann, new_thread(boss, vat, "vat")) }
+    _ = add_threads(boss, vat, "vat", 5, [ann])
 
     expect counts_in(propose(boss, merger_of([tax, vat]))) == [10, 20, 10, 0, 0, 5]
     review = boss.post("/reviews", `{}`)
@@ -208,7 +202,7 @@ test "a review skips a channel that's too large to replay, and a plan for it is 
     limit_replays_to(220)
     boss = billing().boss
     all = new_channel(boss, "all", ["ann", "bo"])
-    for _ in 0..11 { _ = new_thread(boss, all, "news") }
+    _ = add_threads(boss, all, "news", 11, [])
 
     review = boss.post("/reviews", `{}`)
     expect review.status() == 200 and review.int_at("proposals.size") == 1
@@ -254,8 +248,8 @@ test "whatever fits the limit is replayed whole, and nothing else is" (
     var made = Map<Text, Traffic>()
     for at, traffic in channels {
       id = new_channel(boss, "c{9 - at}", ["ann", "bo"])
-      for _ in 0..traffic.tax { read_thread(ann, new_thread(boss, id, "tax")) }
-      for _ in 0..(traffic.fraud else 0) { read_thread(bo, new_thread(boss, id, "fraud")) }
+      _ = add_threads(boss, id, "tax", traffic.tax, [ann])
+      _ = add_threads(boss, id, "fraud", traffic.fraud else 0, [bo])
       made[id] = traffic
     }
 

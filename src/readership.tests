@@ -1,12 +1,8 @@
 import random
-import ./samples { add_open_channel, add_traffic, add_watch, history_of, open_thread, start_thread }
-import ./state { State }
-
-fn billing(size: Int) -> State {
-  var state = State {}
-  add_open_channel(edit state, "billing", List.filled_by(size, person => person))
-  state
+import ./samples {
+  add_traffic, add_watch, history_of, one_channel, open_thread, persons, start_thread,
 }
+import ./state { State }
 
 fn groups_in(state: State) -> List<Text> {
   group(topics_in(history_of(state, "billing").messages))
@@ -14,7 +10,7 @@ fn groups_in(state: State) -> List<Text> {
 }
 
 test "topics with the same readers go together, and the busiest group comes first" {
-  var state = billing(8)
+  var state = one_channel(persons(0, 7))
   add_traffic(edit state, "billing", "fraud", 6, [4, 5, 6])
   add_traffic(edit state, "billing", "tax", 9, [1, 2, 3])
   add_traffic(edit state, "billing", "vat", 5, [1, 2])
@@ -23,7 +19,7 @@ test "topics with the same readers go together, and the busiest group comes firs
 }
 
 test "a quiet topic joins the nearest group, and doesn't start its own" {
-  var state = billing(8)
+  var state = one_channel(persons(0, 7))
   add_traffic(edit state, "billing", "tax", 9, [1, 2, 3])
   add_traffic(edit state, "billing", "fraud", 5, [4, 5, 6])
   add_traffic(edit state, "billing", "theft", 4, [6, 7])
@@ -32,7 +28,7 @@ test "a quiet topic joins the nearest group, and doesn't start its own" {
 }
 
 test "watchers who open everything don't join two audiences" {
-  var state = billing(3)
+  var state = one_channel(persons(0, 2))
   for watcher in 3..9 {
     for topic in ["tax", "fraud"] { add_watch(edit state, "billing", topic, watcher) }
   }
@@ -43,17 +39,19 @@ test "watchers who open everything don't join two audiences" {
 }
 
 test "what a subscriber opens still counts if they watch it too" {
-  var state = billing(2)
+  var state = one_channel(persons(0, 1))
   add_watch(edit state, "billing", "tax", 1)
   add_traffic(edit state, "billing", "tax", 5, [1])
   expect readers_among(total_interest(topics_in(history_of(state, "billing").messages)))
     .has(PersonId(1))
 }
 
-test "a channel without messages has no groups" { expect groups_in(billing(3)).is_empty() }
+test "a channel without messages has no groups" {
+  expect groups_in(one_channel(persons(0, 2))).is_empty()
+}
 
 test "every topic is in a group, even when there are too many audiences" {
-  var state = billing(20)
+  var state = one_channel(persons(0, 19))
   for reader in 1..20 {
     add_traffic(edit state, "billing", "topic-{reader}", 5, [reader])
   }
@@ -63,7 +61,7 @@ test "every topic is in a group, even when there are too many audiences" {
 }
 
 test "three teams are found, though they skip some of their own threads and stray into others" {
-  var state = billing(31), rng = random.new(each(1, 2, 3))
+  var state = one_channel(persons(0, 30)), rng = random.new(each(1, 2, 3))
   for round in 0..20 {
     for team in 0..3 {
       for topic in ["a{team}", "b{team}"] {

@@ -1,8 +1,8 @@
 import tasks
-import server/scenarios { Reply, TestClient }
+import server/scenarios
 import ./scenes {
-  Billing, accept_proposal, billing, channel_of, halves, halving_of, joined, labelled_thread,
-  merger_of, new_channel, new_thread, path_of, propose, read_thread, reject_proposal, reviewed,
+  Billing, accept_proposal, add_threads, billing, channel_of, halves, halving_of, joined,
+  labelled_thread, merger_of, new_channel, new_thread, path_of, propose, reject_proposal, reviewed,
   signed_in, thread_count, unread_in, unwatch, watch, watching_in, with_server, write_in,
 }
 
@@ -113,9 +113,7 @@ test "a merger is refused while one private channel has a member that the other 
     boss = signed_in("boss")
     (ann, _) = (joined(boss, "ann"), joined(boss, "bo"))
     pair = ["tax", "vat"].map(name => new_channel(boss, name, ["ann", "boss"], is_private: true))
-    for channel in pair {
-      for _ in 0..5 { read_thread(ann, new_thread(boss, channel, "rates")) }
-    }
+    for channel in pair { _ = add_threads(boss, channel, "rates", 5, [ann]) }
 
     proposal = reviewed(boss)
 

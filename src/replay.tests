@@ -1,8 +1,8 @@
 import ./messaging
 import ./plan { Part }
 import ./samples {
-  add_message, add_open_channel, add_watch, history_of, open_thread, people, set_subscribers,
-  start_labelled, start_thread,
+  add_message, add_open_channel, add_watch, history_of, one_channel, open_thread, people,
+  set_subscribers, start_labelled, start_thread, two_channels,
 }
 import ./state { State, Topics }
 import ./watching
@@ -125,9 +125,8 @@ test "a split's counts match a service that was split all along" (
 }
 
 test "a merger's counts match a service that was merged all along" (steps: List<Step>) {
-  as_it_was = tax_and_fraud([0, 1], [1, 2], steps)
-  var merged = State {}
-  add_open_channel(edit merged, "billing", [0, 1, 2])
+  as_it_was = lived_apart([0, 1], [1, 2], steps)
+  var merged = one_channel([0, 1, 2])
   live_through(edit merged, steps, _ => "billing")
 
   sources = [history_of(as_it_was, "tax"), history_of(as_it_was, "fraud")]
@@ -143,10 +142,9 @@ fn Watchers.add_to(self, edit state: State) {
   add_watches(edit state, "fraud", @fraud)
 }
 
-fn tax_and_fraud(tax: [Int], fraud: [Int], steps: [Step], watches: Watchers = unwatched) -> State {
-  var state = State {}
-  add_open_channel(edit state, "tax", tax)
-  add_open_channel(edit state, "fraud", fraud)
+// Takes the steps with a channel for fraud, and one for the rest.
+fn lived_apart(tax: [Int], fraud: [Int], steps: [Step], watches: Watchers = unwatched) -> State {
+  var state = two_channels(tax, fraud)
   watches.add_to(edit state)
   live_through(edit state, steps, topic => if topic is :fraud { "fraud" } else { "tax" })
   state
@@ -162,12 +160,12 @@ test "a merger adds to what today's subscribers would have got, whoever subscrib
   today: Subscribers,
 ) {
   (tax, fraud) = (chosen(today.tax), chosen(today.fraud))
-  var state = tax_and_fraud(chosen(before.tax), chosen(before.fraud), steps)
+  var state = lived_apart(chosen(before.tax), chosen(before.fraud), steps)
   set_subscribers(edit state, "tax", tax)
   set_subscribers(edit state, "fraud", fraud)
 
-  apart = deliveries_in(tax_and_fraud(tax, fraud, steps))
-  together = deliveries_in(tax_and_fraud(tax + fraud, tax + fraud, steps))
+  apart = deliveries_in(lived_apart(tax, fraud, steps))
+  together = deliveries_in(lived_apart(tax + fraud, tax + fraud, steps))
   sources = [history_of(state, "tax"), history_of(state, "fraud")]
   expect measure(sources, [Part { name: "billing", topics: Set() }]).added
     == together.size - apart.size
@@ -180,23 +178,21 @@ test "a merger adds to what today's watchers would have got, whoever watched bef
   today: Watchers,
 ) {
   (tax, fraud) = (chosen(subscribers.tax), chosen(subscribers.fraud))
-  var state = tax_and_fraud(tax, fraud, steps, before)
+  var state = lived_apart(tax, fraud, steps, before)
   state.watches.clear()
   today.add_to(edit state)
 
-  var merged = State {}
-  add_open_channel(edit merged, "billing", tax + fraud)
+  var merged = one_channel(tax + fraud)
   add_watches(edit merged, "billing", today.tax + today.fraud)
   live_through(edit merged, steps, _ => "billing")
 
   sources = [history_of(state, "tax"), history_of(state, "fraud")]
   expect measure(sources, [Part { name: "billing", topics: Set() }]).added
-    == deliveries_in(merged).size - deliveries_in(tax_and_fraud(tax, fraud, steps, today)).size
+    == deliveries_in(merged).size - deliveries_in(lived_apart(tax, fraud, steps, today)).size
 }
 
 test "a reply's author loses the message that they answered, but not those after it" {
-  var state = State {}
-  add_open_channel(edit state, "billing", [1, 2])
+  var state = one_channel([1, 2])
   thread = start_thread(edit state, "billing", "fraud", 0)
   add_message(edit state, thread, 1)
   add_message(edit state, thread, 0)
@@ -210,8 +206,7 @@ test "a reply's author loses the message that they answered, but not those after
 }
 
 test "the counts go by the watches at the time of measuring, and not by those of the period" {
-  var state = State {}
-  add_open_channel(edit state, "billing", [1])
+  var state = one_channel([1])
   add_watch(edit state, "billing", "vat", 2)
   open_thread(edit state, start_labelled(edit state, "billing", ["fraud", "vat"], 0), 2)
   set_subscribers(edit state, "billing", [1, 2])

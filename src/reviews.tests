@@ -1,21 +1,13 @@
 // What a review advises, on the whole server. Counts are given as messages, deliveries, useful,
 // saved, lost and added.
-import server/scenarios { Reply, TestClient }
+import server/scenarios { Reply }
 import ./scenes {
-  accept_proposal, channel_of, counts_in, halves, halving_of, invited, joined, merger_of,
-  new_channel, new_thread, propose, read_thread, reviewed, signed_in, unread_in, with_server,
-  write_in,
+  accept_proposal, add_threads, channel_of, counts_in, halves, halving_of, invited, joined,
+  merger_of, new_channel, new_thread, propose, read_thread, reviewed, signed_in, unread_in,
+  with_server, write_in,
 }
 
 with scenarios
-
-// The boss starts `count` threads, and each of `readers` opens them all.
-fn add_threads(boss: TestClient, channel: Str, topic: Str, count: Int, readers: [TestClient]) {
-  for _ in 0..count {
-    thread = new_thread(boss, channel, topic)
-    for reader in readers { read_thread(reader, thread) }
-  }
-}
 
 test "a review doesn't merge the parts of its own split again, but a plan by hand can" {
   with_server(() => {
@@ -25,10 +17,10 @@ test "a review doesn't merge the parts of its own split again, but a plan by han
     absent = ["fay", "gus", "hal", "ida", "jo"]
     for name in absent { _ = invited(boss, name) }
     channel = new_channel(boss, "billing", ["ann", "bo", "cy", "di", "eve"] + absent)
-    add_threads(boss, channel, "tax", 5, [ann, cy, eve])
-    add_threads(boss, channel, "vat", 4, [ann, cy, di, eve])
-    add_threads(boss, channel, "fraud", 5, [bo, di, eve])
-    add_threads(boss, channel, "refunds", 4, [bo, cy, di, eve])
+    _ = add_threads(boss, channel, "tax", 5, [ann, cy, eve])
+    _ = add_threads(boss, channel, "vat", 4, [ann, cy, di, eve])
+    _ = add_threads(boss, channel, "fraud", 5, [bo, di, eve])
+    _ = add_threads(boss, channel, "refunds", 4, [bo, cy, di, eve])
 
     proposal = reviewed(boss)
     expect counts_in(proposal) == [18, 180, 62, 18, 0, 0]
@@ -49,7 +41,7 @@ test "a merger that a review wouldn't split is proposed, and then nothing is" {
     boss = signed_in("boss")
     ann = joined(boss, "ann")
     for name in ["x", "y"] {
-      add_threads(boss, new_channel(boss, name, ["ann"]), name, 5, [ann])
+      _ = add_threads(boss, new_channel(boss, name, ["ann"]), name, 5, [ann])
     }
 
     merged = accept_proposal(boss, reviewed(boss))
@@ -70,9 +62,8 @@ test "someone who opened nothing keeps every part, though they started a thread"
     boss = signed_in("boss")
     (ann, bo, cy) = (joined(boss, "ann"), joined(boss, "bo"), joined(boss, "cy"))
     channel = new_channel(boss, "billing", ["ann", "bo", "cy"])
-    tax = List.filled_by(5, _ => new_thread(boss, channel, "tax"))
-    for thread in tax { read_thread(ann, thread) }
-    add_threads(boss, channel, "fraud", 5, [bo])
+    tax = add_threads(boss, channel, "tax", 5, [ann])
+    _ = add_threads(boss, channel, "fraud", 5, [bo])
     _ = new_thread(cy, channel, "tax")
 
     away = reviewed(boss)
@@ -93,8 +84,8 @@ test "someone who got four of a part's messages keeps it, though they wrote a fi
     boss = signed_in("boss")
     (ann, bo) = (joined(boss, "ann"), joined(boss, "bo"))
     channel = new_channel(boss, "billing", ["ann", "bo"])
-    add_threads(boss, channel, "tax", 5, [ann])
-    add_threads(boss, channel, "fraud", 4, [bo])
+    _ = add_threads(boss, channel, "tax", 5, [ann])
+    _ = add_threads(boss, channel, "fraud", 4, [bo])
     read_thread(bo, new_thread(ann, channel, "fraud"))
 
     (advised, by_hand) = (reviewed(boss), propose(boss, halving_of(channel)))
@@ -112,8 +103,8 @@ test "a thread on a new topic goes to the part that drops nobody" {
     boss = signed_in("boss")
     (ann, bo) = (joined(boss, "ann"), joined(boss, "bo"))
     channel = new_channel(boss, "billing", ["ann", "bo"])
-    add_threads(boss, channel, "alerts", 6, [])
-    add_threads(boss, channel, "tax", 5, [ann, bo])
+    _ = add_threads(boss, channel, "alerts", 6, [])
+    _ = add_threads(boss, channel, "tax", 5, [ann, bo])
     proposal = reviewed(boss)
 
     payroll = new_thread(boss, channel, "payroll")

@@ -1,4 +1,5 @@
 // Helpers for the tests that work on a State, with no server. People are given by their numbers.
+import ./advice { Advice }
 import ./history { History, Period, max_replay }
 import ./messaging
 import ./state { Channel, PersonId, State, Topics }
@@ -7,6 +8,11 @@ import ./watching
 pub const all_time = Period { from: Moment.epoch(), until: Moment.epoch() + 10_000h }
 
 pub fn people(numbers: [Int]) -> Set<PersonId> { Set.of(numbers.map(number => PersonId(number))) }
+
+// The numbers from `first` to `last`, with both included.
+pub fn persons(first: Int, last: Int) -> List<Int> {
+  List.filled_by(last - first + 1, at => first + at)
+}
 
 // The channel's name is also its id.
 pub fn add_open_channel(edit state: State, name: Str, subscribers: [Int]) {
@@ -65,4 +71,30 @@ pub fn add_traffic(edit state: State, channel: Str, topic: Str, count: Int, read
     thread = start_thread(edit state, channel, topic, 0)
     for reader in readers { open_thread(edit state, thread, reader) }
   }
+}
+
+// A topic, how many threads it has, and who opens them.
+pub type Traffic = (Text, Int, List<Int>)
+
+// A state whose only channel is the open "billing".
+pub fn one_channel(subscribers: [Int], traffic: [Traffic] = []) -> State {
+  var state = State {}
+  add_open_channel(edit state, "billing", subscribers)
+  for (topic, count, readers) in traffic {
+    add_traffic(edit state, "billing", topic, count, readers)
+  }
+
+  state
+}
+
+// A state with the open channels "tax" and "fraud", which have these subscribers.
+pub fn two_channels(tax: [Int], fraud: [Int]) -> State {
+  var state = State {}
+  add_open_channel(edit state, "tax", tax)
+  add_open_channel(edit state, "fraud", fraud)
+  state
+}
+
+pub fn advice_for(state: State) -> List<Advice> {
+  advice.review(state, all_time, max_replay).advice
 }

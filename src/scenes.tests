@@ -8,11 +8,14 @@ pub fn with_server(scene: fn()) {
   scenarios.run(main.main, settings: ["ADMIN_NAME=boss", "ADMIN_PASSWORD=boss password"], scene)
 }
 
-// Restarts the server with a lower limit on a replay. `billing` below has the size 220.
-pub fn limit_replays_to(size: Int) {
+// Kills the server, and starts it again. Any `settings` also apply to later starts.
+pub fn restart(settings: [Text] = []) {
   kill()
-  start(["MAX_REPLAY={size}"])
+  start(settings)
 }
+
+// Restarts the server with a lower limit on a replay. `billing` below has the size 220.
+pub fn limit_replays_to(size: Int) { restart(["MAX_REPLAY={size}"]) }
 
 pub fn signed_in(name: Str) -> TestClient {
   as_user(name)
@@ -58,6 +61,22 @@ pub fn read_thread(reader: TestClient, thread: Str) {
   expect reader.post("/threads/{thread}/open", "").status() == 200
 }
 
+// Starts `count` threads, has each of `readers` open them all, and returns their ids.
+pub fn add_threads(
+  author: TestClient,
+  channel: Str,
+  topic: Str,
+  count: Int,
+  readers: [TestClient],
+) -> List<Text> {
+  threads = List.filled_by(count, _ => new_thread(author, channel, topic))
+  for thread in threads {
+    for reader in readers { read_thread(reader, thread) }
+  }
+
+  threads
+}
+
 pub fn channel_of(reader: TestClient, thread: Str) -> Text {
   reader.get("/threads/{thread}").text_at("channel")
 }
@@ -85,8 +104,8 @@ pub fn watching_in(watcher: TestClient, channel: Str) -> Text {
   watcher.get("/channels/{channel}").json_at("watching")
 }
 
-// A channel in which the boss has started five threads on tax, which Ann read, and five on fraud,
-// which Bo read.
+// README.md's example: a channel in which the boss has started five threads on tax, which Ann read,
+// and five on fraud, which Bo read.
 pub data Billing {
   boss: TestClient,
   ann: TestClient,
@@ -100,10 +119,8 @@ pub fn billing(is_private: Bool = false) -> Billing {
   boss = signed_in("boss")
   (ann, bo) = (joined(boss, "ann"), joined(boss, "bo"))
   channel = new_channel(boss, "billing", ["ann", "bo", "boss"], is_private)
-  fraud = List.filled_by(5, _ => new_thread(boss, channel, "fraud"))
-  tax = List.filled_by(5, _ => new_thread(boss, channel, "tax"))
-  for thread in tax { read_thread(ann, thread) }
-  for thread in fraud { read_thread(bo, thread) }
+  fraud = add_threads(boss, channel, "fraud", 5, [bo])
+  tax = add_threads(boss, channel, "tax", 5, [ann])
   Billing { boss, ann, bo, channel, tax, fraud }
 }
 

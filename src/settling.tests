@@ -2,11 +2,10 @@
 // channel would be like is found by really merging it.
 import random
 import ./advice { Advice }
-import ./history { max_replay }
 import ./readership
 import ./reorganize
 import ./samples {
-  add_open_channel, add_watch, all_time, history_of, open_thread, set_subscribers, start_labelled,
+  add_open_channel, add_watch, advice_for, history_of, open_thread, set_subscribers, start_labelled,
 }
 import ./state { ChannelName, PersonId, State, Topics }
 
@@ -39,8 +38,6 @@ fn department(edit rng: random.Rng, names: [Text]) -> State {
 
   state
 }
-
-fn advice_for(state: State) -> List<Advice> { advice.review(state, all_time, max_replay).advice }
 
 // Returns the new channels' ids, which are also their names.
 fn accept(edit state: State, accepted: Advice) -> List<Text> {

@@ -1,22 +1,16 @@
 import ./advice
-import ./history { PastMessage, max_replay }
+import ./history { PastMessage }
 import ./plan { Part }
 import ./readership
 import ./samples {
-  add_message, add_open_channel, add_traffic, add_watch, all_time, history_of, open_thread, people,
-  set_subscribers, start_labelled, start_thread,
+  Traffic, add_message, add_open_channel, add_traffic, add_watch, advice_for, history_of,
+  one_channel, open_thread, people, set_subscribers, start_labelled, start_thread,
 }
 import ./state { State }
 
 // Splits tax and vat from fraud, and returns who is dropped from each half.
-fn dropped_after(traffic: [(Str, Int, List<Int>)]) -> List<Set<PersonId>> {
-  var state = State {}
-  add_open_channel(edit state, "billing", [1, 2, 3])
-  for (topic, count, readers) in traffic {
-    add_traffic(edit state, "billing", topic, count, readers)
-  }
-
-  dropped_in(state)
+fn dropped_after(traffic: [Traffic]) -> List<Set<PersonId>> {
+  dropped_in(one_channel([1, 2, 3], traffic))
 }
 
 fn dropped_in(state: State) -> List<Set<PersonId>> {
@@ -42,38 +36,23 @@ test "four ignored messages aren't enough to drop someone" {
 }
 
 test "a reader of one small topic keeps the busy part that it's in" {
-  traffic: List<(Str, Int, List<Int>)> = [
-    ("tax", 50, [1]),
-    ("vat", 5, [1, 2]),
-    ("fraud", 5, [2, 3]),
-  ]
+  traffic: List<Traffic> = [("tax", 50, [1]), ("vat", 5, [1, 2]), ("fraud", 5, [2, 3])]
   expect dropped_after(traffic) == [people([3]), people([1])]
 }
 
 test "someone who skims both halves alike keeps both" {
-  traffic: List<(Str, Int, List<Int>)> = [
-    ("tax", 2, [1]),
-    ("tax", 8, []),
-    ("fraud", 1, [1]),
-    ("fraud", 9, []),
-  ]
+  traffic: List<Traffic> = [("tax", 2, [1]), ("tax", 8, []), ("fraud", 1, [1]), ("fraud", 9, [])]
   expect dropped_after(traffic) == [people([]), people([])]
 }
 
 test "someone who uses a part just half as much as their favorite keeps it" {
-  traffic: List<(Str, Int, List<Int>)> = [
-    ("tax", 2, [1]),
-    ("tax", 4, []),
-    ("fraud", 1, [1]),
-    ("fraud", 5, []),
-  ]
+  traffic: List<Traffic> = [("tax", 2, [1]), ("tax", 4, []), ("fraud", 1, [1]), ("fraud", 5, [])]
   expect dropped_after(traffic) == [people([]), people([])]
   expect dropped_after(traffic + [("fraud", 1, [])]) == [people([]), people([1])]
 }
 
 test "nobody is dropped for what only a watch brought them" {
-  var state = State {}
-  add_open_channel(edit state, "billing", [])
+  var state = one_channel([])
   for topic in ["tax", "fraud"] { add_watch(edit state, "billing", topic, 1) }
   add_traffic(edit state, "billing", "fraud", 5, [])
   set_subscribers(edit state, "billing", [1])
@@ -90,10 +69,9 @@ type Habit = ignores | opens | opens_first | answers_first
 // meanwhile gets them by a watch.
 data Burst { label: Label, count: Repeats, author: Who, habits: [Habit; 4], away: Who? }
 
-fn billing_after(bursts: [Burst]) -> State {
+fn state_after(bursts: [Burst]) -> State {
   everyone: List<Int> = [0, 1, 2, 3]
-  var state = State {}
-  add_open_channel(edit state, "billing", everyone)
+  var state = one_channel(everyone)
   for burst in bursts {
     if burst.away is some(person) { add_watch(edit state, "billing", burst.label.name, person) }
     set_subscribers(
@@ -143,14 +121,14 @@ fn Tally.is_under_half_of(self, other: Tally) -> Bool {
 test "people are dropped just from what they got five of and ignored, if they had a use for anything" (
   bursts: [Burst; 4],
 ) {
-  state = billing_after(bursts)
+  state = state_after(bursts)
   past = history_of(state, "billing")
   by_hand = advice.split(past, [
     Part { name: "tax", topics: Set.of(["tax", "vat"]) },
     Part { name: "fraud", topics: Set.of(["fraud"]) },
   ])
 
-  for split in advice.review(state, all_time, max_replay).advice + [by_hand] {
+  for split in advice_for(state) + [by_hand] {
     for person in past.channel.subscribers {
       tallies = split.plan.parts.map(part => tally(past.messages, person, part.topics))
       for at, part in split.plan.parts {
@@ -186,8 +164,7 @@ fn watches_for(state: State, person: Int) -> List<Slug> {
 }
 
 test "the watches that are suggested are main topics that someone used, in the parts that they keep" {
-  var state = State {}
-  add_open_channel(edit state, "billing", [1, 2, 3])
+  var state = one_channel([1, 2, 3])
   add_traffic(edit state, "billing", "tax", 1, [1, 2, 3])
   add_traffic(edit state, "billing", "fraud", 1, [1, 3])
   add_traffic(edit state, "billing", "ignored", 9, [])
