@@ -1,7 +1,8 @@
+// Plans made by hand: which are refused, and how they're measured.
 import server/scenarios
 import ./scenes {
-  Billing, PartBody, accept_proposal, billing, merger_of, new_channel, propose, signed_in, split_of,
-  with_server,
+  Billing, PartBody, accept_proposal, billing, counts_in, halves, joined, merger_of, new_channel,
+  propose, reviewed, signed_in, split_of, watch, watching_in, with_server, write_in,
 }
 
 with scenarios
@@ -64,5 +65,37 @@ test "a split or a merger takes up to twelve channels" {
       expect propose(boss, split_of(channels[0], parts)).status() == status
       expect propose(boss, merger_of(channels[..size])).status() == status
     }
+  })
+}
+
+test "undoing a split adds back what it saved, but not what a follower got anyway" {
+  with_server(() => {
+    Billing { boss, bo, tax: threads, .. } = billing()
+    (fraud, tax) = halves(accept_proposal(boss, reviewed(boss)))
+    expect counts_in(propose(boss, merger_of([tax, fraud]))) == [10, 20, 10, 0, 0, 10]
+
+    expect bo.put("/threads/{threads[0]}/follow", "").status() == 204
+    write_in(boss, threads[0])
+    expect counts_in(propose(boss, merger_of([tax, fraud]))) == [11, 22, 10, 0, 0, 10]
+  })
+}
+
+test "a merger adds what today's watches don't bring already, and what they'd bring besides" {
+  with_server(() => {
+    Billing { boss, ann, bo, .. } = billing()
+    cy = joined(boss, "cy")
+    (fraud, tax) = halves(accept_proposal(boss, reviewed(boss)))
+    plan = merger_of([fraud, tax])
+    expect propose(boss, plan).int_at("counts.added") == 10
+    watch(bo, tax, ["tax"])
+    expect propose(boss, plan).int_at("counts.added") == 5
+    watch(cy, fraud, ["tax"])
+    made = propose(boss, plan)
+    expect made.int_at("counts.added") == 10 and made.json_at("watches") == "[]"
+
+    merged = accept_proposal(boss, made).text_at("parts.0.channel")
+    expect [ann, bo, cy].map(person => watching_in(person, merged))
+      == [`["tax"]`, `["fraud","tax"]`, `["tax"]`]
+    expect cy.get("/channels/{merged}").json_at("is_subscribed") == "false"
   })
 }

@@ -1,13 +1,27 @@
-// What a review advises, on the whole server. Counts are given as messages, deliveries, useful,
-// saved, lost and added.
-import server/scenarios { Reply }
+// What a review advises, on the whole server. proposals.tests has what becomes of a proposal once
+// it's saved.
+import server/scenarios { Reply, day, move_clock }
 import ./scenes {
-  accept_proposal, add_threads, channel_of, counts_in, halves, halving_of, invited, joined,
-  merger_of, new_channel, new_thread, propose, read_thread, reviewed, signed_in, unread_in,
-  with_server, write_in,
+  Billing, accept_proposal, add_threads, billing, channel_of, counts_in, halves, halving_of,
+  invited, joined, merger_of, new_channel, new_thread, propose, read_thread, reviewed, signed_in,
+  unread_in, with_server, write_in,
 }
 
 with scenarios
+
+test "a review replays just the weeks that are asked for" {
+  with_server(() => {
+    boss = billing().boss
+    move_clock(day * 8)
+    expect boss.post("/reviews", `{"weeks":1}`).int_at("proposals.size") == 0
+    expect boss.post("/reviews", `{"weeks":2}`).int_at("proposals.size") == 1
+
+    earlier = boss.post("/reviews", `{"weeks":1,"until":"2027-03-02T00:00:00Z"}`)
+    expect earlier.text_at("proposals.0.period.from").starts_with("2027-02-23T00:00:00")
+    expect boss.post("/reviews", `{"until":"2030-01-01T00:00:00Z"}`).status() == 400
+    expect boss.post("/reviews", `{"weeks":0}`).status() == 400
+  })
+}
 
 test "a review doesn't merge the parts of its own split again, but a plan by hand can" {
   with_server(() => {
@@ -47,6 +61,19 @@ test "a merger that a review wouldn't split is proposed, and then nothing is" {
     merged = accept_proposal(boss, reviewed(boss))
     expect merged.int_at("sources.size") == 2 and counts_in(merged) == [10, 10, 10, 0, 0, 0]
     expect boss.post("/reviews", `{}`).json_at("proposals") == "[]"
+  })
+}
+
+test "a merger that would put someone back on what a split took them off isn't proposed" {
+  with_server(() => {
+    Billing { boss, ann, .. } = billing()
+    (_, tax) = halves(accept_proposal(boss, reviewed(boss)))
+    vat = new_channel(boss, "vat", ["ann", "bo"])
+    _ = add_threads(boss, vat, "vat", 5, [ann])
+
+    expect counts_in(propose(boss, merger_of([tax, vat]))) == [10, 20, 10, 0, 0, 5]
+    review = boss.post("/reviews", `{}`)
+    expect review.json_at("proposals") == "[]" and review.json_at("skipped") == "[]"
   })
 }
 
