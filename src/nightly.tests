@@ -1,8 +1,9 @@
 import json
-import server/scenarios { TestClient, checkpoint, day, move_clock, wait }
+import server/scenarios { Reply, TestClient, checkpoint, day, move_clock, wait }
 import ./scenes {
-  Billing, PartBody, add_threads, billing, counts_in, halving_of, limit_replays_to, merger_of,
-  new_channel, propose, reject_proposal, restart, signed_in, split_of, with_server,
+  Billing, PartBody, add_threads, billing, counts_in, halving_of, joined, limit_replays_to,
+  merger_of, new_channel, propose, reject_proposal, restart, reviewed, signed_in, sources_in,
+  split_of, with_server,
 }
 
 with scenarios
@@ -12,6 +13,10 @@ fn after_days(days: Int) -> Int {
   move_clock(day * days)
   wait(10s)
   signed_in("boss").get("/proposals").int_at("proposals.size")
+}
+
+fn newest_proposal(boss: TestClient) -> Reply {
+  boss.get("/proposals/{boss.get("/proposals").text_at("proposals.0.id")}")
 }
 
 test "a split is proposed unasked, once its messages are a day old, and only once" {
@@ -31,8 +36,7 @@ test "a rejected split isn't proposed again for four weeks" {
     Billing { boss, ann, bo, channel, .. } = billing()
     expect after_days(2) == 1
     expect after_days(20) == 1
-    path = "/proposals/{boss.get("/proposals").text_at("proposals.0.id")}"
-    expect boss.post("{path}/reject", "").status() == 200
+    expect reject_proposal(boss, newest_proposal(boss)).status() == 200
 
     expect after_days(5) == 1
     _ = add_threads(boss, channel, "tax", 5, [ann])
@@ -40,6 +44,23 @@ test "a rejected split isn't proposed again for four weeks" {
 
     expect after_days(22) == 1
     expect after_days(1) == 2
+  })
+}
+
+test "a rejected merger's channels get no other partner at night, but can be reviewed by day" {
+  with_server(() => {
+    boss = signed_in("boss")
+    ann = joined(boss, "ann")
+    for name in ["x", "y", "z"] {
+      _ = add_threads(boss, new_channel(boss, name, ["ann"]), "tax", 5, [ann])
+    }
+
+    expect after_days(2) == 1
+    merger = newest_proposal(boss)
+    expect sources_in(merger) == ["x", "z"] and counts_in(merger) == [10, 10, 10, 0, 0, 0]
+    expect reject_proposal(boss, merger).status() == 200
+    expect after_days(1) == 1
+    expect sources_in(reviewed(boss)) == ["x", "z"]
   })
 }
 
@@ -71,8 +92,7 @@ test "a plan made by hand doesn't hold back the nightly review, pending or rejec
     move_clock(15h)
     expect after_days(0) == 1
     expect after_days(1) == 2
-    newest = boss.get("/proposals").text_at("proposals.0.id")
-    expect counts_in(boss.get("/proposals/{newest}")) == [10, 20, 10, 10, 0, 0]
+    expect counts_in(newest_proposal(boss)) == [10, 20, 10, 10, 0, 0]
     expect after_days(1) == 2
   })
 }

@@ -44,6 +44,17 @@ test "someone whose code has expired can be invited again" {
   })
 }
 
+test "logging out ends just that session, even after a restart" {
+  with_server(() => {
+    first = joined(signed_in("boss"), "ann")
+    second = signed_in("ann")
+    expect first.post("/logout", "").status() == 204
+    expect [first, second].map(session => session.get("/inbox").status()) == [401, 200]
+    restart()
+    expect [first, second].map(session => session.get("/inbox").status()) == [401, 200]
+  })
+}
+
 test "someone who has left is shut out" {
   with_server(() => {
     boss = signed_in("boss")

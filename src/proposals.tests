@@ -2,8 +2,8 @@
 // what a review advises, and reorganize.tests what an acceptance does.
 import server/scenarios { day, move_clock }
 import ./scenes {
-  Billing, billing, counts_in, path_of, read_thread, reject_proposal, restart, reviewed,
-  with_server, write_in,
+  Billing, accept_proposal, billing, counts_in, halving_of, path_of, propose, read_thread,
+  reject_proposal, restart, reviewed, with_server, write_in,
 }
 
 with scenarios
@@ -39,5 +39,36 @@ test "a proposal is decided once, within four weeks" {
     expect reject_proposal(boss, second).text_at("error") == "outdated"
     expect boss.get("/proposals").text_at("proposals.0.status") == "outdated"
     expect boss.get("/proposals").text_at("proposals.1.status") == "rejected"
+  })
+}
+
+test "proposals are listed newest first, up to 200 at a time" {
+  with_server(() => {
+    boss = billing().boss
+    ids = List.filled_by(3, _ => reviewed(boss).text_at("id"))
+    page = boss.get("/proposals?limit=2")
+    expect page.int_at("proposals.size") == 2
+    expect [0, 1].map(at => page.text_at("proposals.{at}.id")) == [ids[2], ids[1]]
+
+    last = boss.get("/proposals?limit=2&from={page.text_at("next")}")
+    expect last.int_at("proposals.size") == 1 and last.text_at("proposals.0.id") == ids[0]
+    expect last.json_at("next") == "null"
+    expect [200, 0, 201].map(limit => boss.get("/proposals?limit={limit}").status())
+      == [200, 400, 400]
+  })
+}
+
+test "a plan that's repeated with its key is saved once, and refused once its channel is replaced" {
+  with_server(() => {
+    Billing { boss, channel, .. } = billing()
+    retrying = boss.with_header("idempotency-key", "plan")
+    (first, second) =
+      (propose(retrying, halving_of(channel)), propose(retrying, halving_of(channel)))
+    expect first.status() == 201 and second.status() == 201 and second.body == first.body
+    expect boss.get("/proposals").int_at("proposals.size") == 1
+
+    expect accept_proposal(boss, first).status() == 200
+    third = propose(retrying, halving_of(channel))
+    expect third.status() == 409 and third.text_at("error") == "replaced"
   })
 }

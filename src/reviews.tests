@@ -4,7 +4,7 @@ import server/scenarios { Reply, day, move_clock }
 import ./scenes {
   Billing, accept_proposal, add_threads, billing, channel_of, counts_in, halves, halving_of,
   invited, joined, merger_of, new_channel, new_thread, propose, read_thread, reviewed, signed_in,
-  unread_in, with_server, write_in,
+  sources_in, unread_in, with_server, write_in,
 }
 
 with scenarios
@@ -61,6 +61,22 @@ test "a merger that a review wouldn't split is proposed, and then nothing is" {
     merged = accept_proposal(boss, reviewed(boss))
     expect merged.int_at("sources.size") == 2 and counts_in(merged) == [10, 10, 10, 0, 0, 0]
     expect boss.post("/reviews", `{}`).json_at("proposals") == "[]"
+  })
+}
+
+test "a channel takes five messages to be merged" {
+  with_server(() => {
+    boss = signed_in("boss")
+    ann = joined(boss, "ann")
+    (x, y) = (new_channel(boss, "x", ["ann"]), new_channel(boss, "y", ["ann"]))
+    _ = add_threads(boss, x, "tax", 5, [ann])
+    _ = add_threads(boss, y, "tax", 4, [ann])
+    expect boss.post("/reviews", `{}`).json_at("proposals") == "[]"
+
+    _ = add_threads(boss, y, "tax", 1, [ann])
+    merger = reviewed(boss)
+    expect sources_in(merger) == ["x", "y"] and merger.text_at("parts.0.name") == "x"
+    expect counts_in(merger) == [10, 10, 10, 0, 0, 0]
   })
 }
 
@@ -143,5 +159,19 @@ test "a thread on a new topic goes to the part that drops nobody" {
     expect drops_in(accepted) == [`billing-tax []`, `billing-alerts ["ann","bo"]`]
     expect counts_in(accepted) == [11, 22, 10, 12, 0, 0]
     expect channel_of(ann, payroll) == accepted.text_at("parts.0.channel")
+  })
+}
+
+test "a reply to someone who is shut out still counts as a delivery" {
+  with_server(() => {
+    Billing { boss, channel, .. } = billing()
+    expect boss.delete("/channels/{channel}/subscription").status() == 204
+    thread = new_thread(joined(boss, "cy"), channel, "tax")
+    expect boss.delete("/people/cy").status() == 204
+    write_in(boss, thread)
+
+    proposal = reviewed(boss)
+    expect drops_in(proposal) == [`billing-tax ["bo"]`, `billing-fraud ["ann"]`]
+    expect counts_in(proposal) == [12, 25, 10, 12, 0, 0]
   })
 }

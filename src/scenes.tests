@@ -105,7 +105,7 @@ pub fn watching_in(watcher: TestClient, channel: Str) -> Text {
 }
 
 // README.md's example: a channel in which the boss has started five threads on tax, which Ann read,
-// and five on fraud, which Bo read.
+// and five on fraud, which Bo read. Here the boss is a member too, so that it can be private.
 pub data Billing {
   boss: TestClient,
   ann: TestClient,
@@ -162,6 +162,11 @@ pub fn accept_proposal(admin: TestClient, proposal: Reply, body: Str = `{}`) -> 
 
 pub fn reject_proposal(admin: TestClient, proposal: Reply) -> Reply {
   admin.post("{path_of(proposal)}/reject", "")
+}
+
+// Returns the names of the channels that a proposal would replace.
+pub fn sources_in(proposal: Reply) -> List<Text> {
+  List.filled_by(proposal.int_at("sources.size"), at => proposal.text_at("sources.{at}.name"))
 }
 
 // Returns the ids of the two channels that a split made. For `billing`, they're fraud and then tax.

@@ -1,6 +1,7 @@
 import server/scenarios
 import ./scenes {
-  Billing, accept_proposal, billing, joined, new_thread, reviewed, unread_in, watch, with_server,
+  Billing, accept_proposal, billing, halves, joined, merger_of, new_thread, propose, reviewed,
+  unread_in, watch, watching_in, with_server,
 }
 
 with scenarios
@@ -37,5 +38,23 @@ test "a suggestion doesn't show a private channel to someone who was taken off i
     for_fraud = accept_proposal(boss, reviewed(boss)).text_at("parts.0.channel")
     expect boss.delete("/channels/{for_fraud}/members/ann").status() == 204
     expect not ann.get("/suggestions").contains("fraud")
+  })
+}
+
+test "a merger's notice takes the place of its channels', and a mere watcher gets none" {
+  with_server(() => {
+    Billing { boss, ann, channel, .. } = billing()
+    cy = joined(boss, "cy")
+    watch(cy, channel, ["tax"])
+    (fraud, tax) = halves(accept_proposal(boss, reviewed(boss)))
+    expect [fraud, tax].map(part => watching_in(cy, part)) == [`["tax"]`, `["tax"]`]
+    expect [ann, cy].map(member => member.get("/suggestions").int_at("suggestions.size")) == [2, 0]
+
+    expect accept_proposal(boss, propose(boss, merger_of([fraud, tax], "billing"))).status() == 200
+    expect [ann, cy].map(member => member.get("/suggestions").int_at("suggestions.size")) == [1, 0]
+    shown = ann.get("/suggestions")
+    expect shown.text_at("suggestions.0.name") == "billing"
+    expect shown.json_at("suggestions.0.is_suggested") == "true"
+    expect shown.json_at("suggestions.0.watching") == `["tax"]`
   })
 }

@@ -1,6 +1,9 @@
 import tasks
 import server/scenarios { power_loss, start }
-import ./scenes { joined, new_channel, new_thread, signed_in, unread_in, with_server, write_in }
+import ./scenes {
+  Billing, billing, joined, new_channel, new_thread, read_thread, signed_in, unread_in, with_server,
+  write_in,
+}
 
 with scenarios
 
@@ -82,6 +85,16 @@ test "subscribers get unread marks, and opening clears just the messages that we
 
     expect ann.post("/threads/{older}/open", "").status() == 200
     expect unread_in(ann, older) == 0 and ann.get("/inbox").int_at("threads.size") == 1
+  })
+}
+
+test "an opening that's repeated with its key isn't shown again" {
+  with_server(() => {
+    Billing { bo, tax, .. } = billing()
+    retrying = bo.with_header("idempotency-key", "open")
+    read_thread(retrying, tax[0])
+    again = retrying.post("/threads/{tax[0]}/open", "")
+    expect again.status() == 409 and again.text_at("error") == "already_done"
   })
 }
 
