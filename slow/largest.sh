@@ -3,9 +3,6 @@
 # receiving every message. It takes about four minutes. Set PROGRAM to the built server's whole
 # path, and PORT to a free port.
 set -e
-department="$(cd "$(dirname "$0")/../test" && pwd)/department.py"
 for run in "0 50000 30 1957" "1 50000 30 1957" "0 2000 1987 0"; do
-  folder=$(mktemp -d)
-  (cd "$folder" && PRIVATE=${run%% *} "$department" ${run#* })
-  rm -r "$folder"
+  PRIVATE=${run%% *} "$(dirname "$0")/../test/department.py" ${run#* }
 done

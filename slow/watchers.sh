@@ -2,7 +2,4 @@
 # Runs test/watchers.py with a full channel and 2,000 people. It takes about a minute. Set
 # PROGRAM and PORT as for largest.sh.
 set -e
-watchers="$(cd "$(dirname "$0")/../test" && pwd)/watchers.py"
-folder=$(mktemp -d)
-(cd "$folder" && "$watchers" 50000 2000)
-rm -r "$folder"
+"$(dirname "$0")/../test/watchers.py" 50000 2000

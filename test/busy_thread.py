@@ -7,25 +7,13 @@ whether somebody opens them. A short run goes by the server's CPU time alone, si
 share the disk with it.
 """
 import random, sys, time
-from client import call, cpu_time, join, log_in, start
+from client import add_absent, call, cpu_time, join, new_channel, new_thread, reply, running_server
 
 REPLIES, SEED = map(int, sys.argv[1:] or [1400, 0])
 rng = random.Random(SEED)
 THREADS = rng.choice([1, 1, 2, 30]) if SEED else 1
 OLDER_SHARE = rng.choice([0, 0.01, 0.5]) if SEED else 0
 IS_OPENED = rng.choice([False, True]) if SEED else False
-
-
-def new_channel(name, members):
-    return call(boss, "POST", "/channels", {"name": name, "is_private": False, "members": members})["id"]
-
-
-def new_thread(channel):
-    return call(boss, "POST", f"/channels/{channel}/threads", {"title": "t", "topics": ["t"], "text": "t"})["id"]
-
-
-def reply(thread):
-    call(boss, "POST", f"/threads/{thread}/replies", {"text": "Noted"}, expect=[201])
 
 
 def open_all(reader, thread):
@@ -36,7 +24,7 @@ def open_all(reader, thread):
 
 def take_turn():
     thread = rng.choice(list(unread))
-    reply(thread)
+    reply(boss, thread)
     unread[thread] = unread.pop(thread) + 1
 
 
@@ -54,18 +42,15 @@ def time_200_turns():
     return cpu_time() - cpu, time.monotonic() - began
 
 
-server = start()
-try:
-    boss = log_in("boss")
+with running_server() as boss:
     ann, bo = join(boss, "ann"), join(boss, "bo")
-    absent = [f"absent-{number}" for number in range(1997)]
-    for name in absent:
-        call(boss, "POST", "/people", {"name": name})
-    new_thread(new_channel("older", [name for name in absent if rng.random() < OLDER_SHARE]))
-    channel = new_channel("all", ["ann", "bo"] + absent)
+    absent = add_absent(boss, 1997)
+    older = new_channel(boss, "older", [name for name in absent if rng.random() < OLDER_SHARE])
+    new_thread(boss, older, ["t"])
+    channel = new_channel(boss, "all", ["ann", "bo"] + absent)
 
     # Ann's count for each thread, with the latest delivery last.
-    unread = {new_thread(channel): 1 for _ in range(THREADS)}
+    unread = {new_thread(boss, channel, ["t"]): 1 for _ in range(THREADS)}
     cpu, passed = zip(*[time_200_turns() for _ in range(REPLIES // 200)])
     print(f"threads {THREADS}, older marks {OLDER_SHARE}, opened {IS_OPENED}")
     print("ms for each reply:", *(round(seconds * 5) for seconds in passed), flush=True)
@@ -74,9 +59,7 @@ try:
 
     (busy, count), *others = reversed(unread.items())
     assert inbox() == [(busy, count)] + others
-    newer = new_thread(channel)
+    newer = new_thread(boss, channel, ["t"])
     assert inbox() == [(newer, 1), (busy, count)] + others
-    reply(busy)
+    reply(boss, busy)
     assert inbox() == [(busy, count + 1), (newer, 1)] + others
-finally:
-    server.kill()
