@@ -3,7 +3,7 @@ import server/store
 import ./audience
 import ./history { History, Period, stored_messages }
 import ./plan { Part, Parts, Plan }
-import ./readership { Group, Topic, min_evidence }
+import ./readership { Topic, min_evidence }
 import ./replay { Counts, withheld }
 import ./slug { Slug }
 import ./state { Channel, ChannelName, PersonId, State, max_threads_per_channel }
@@ -101,24 +101,29 @@ pub fn review(state: State, period: Period, limit: Int) -> Review {
 
     if past.messages.size < min_evidence { continue }
     topics = readership.topics_in(past.messages)
-    groups = readership.group(topics)
-    if groups.size == 1 {
-      undivided.push(Undivided {
-        id,
-        channel,
-        readers: readership.readers_among(readership.total_interest(topics)),
-        reached_anyway: reached_anyway_in(past),
-        thread_count: state.thread_count(id),
-        message_count: past.messages.size,
-        delivery_count: past.messages.sum(message => message.deliveries.size),
-        replay_size: past.size(),
-      })
-    } else if split_to_propose(past, topics, groups) is some(advice) {
-      found.push(advice)
+    if by_readership(channel.name, channel.subscribers, topics) is some(division) {
+      advice = division.measured_on(past)
+      if is_worth_splitting(advice.counts) { found.push(advice) }
+    } else {
+      undivided.push(Undivided(past, topics, state.thread_count(id)))
     }
   }
 
   Review { advice: found + mergers(state, undivided, period, limit), skipped }
+}
+
+// `topics` are those of its messages.
+fn Undivided.new(past: History, topics: [Topic], thread_count: Int) -> Undivided {
+  Undivided {
+    id: past.id,
+    channel: past.channel,
+    readers: readership.readers_among(readership.total_interest(topics)),
+    reached_anyway: reached_anyway_in(past),
+    thread_count,
+    message_count: past.messages.size,
+    delivery_count: past.messages.sum(message => message.deliveries.size),
+    replay_size: past.size(),
+  }
 }
 
 fn reached_anyway_in(past: History) -> Map<PersonId, Int> {
@@ -131,28 +136,40 @@ fn reached_anyway_in(past: History) -> Map<PersonId, Int> {
   counts
 }
 
-// Returns the split that has a part for each group, if it's worth making.
-fn split_to_propose(past: History, topics: [Topic], groups: [Group]) -> Advice? {
-  claim if result is some(advice) {
-    advice.period == past.period
-      and advice.plan.sources.size == 1
-      and advice.plan.first_drops_fewest()
-  }
+// A split that hasn't been measured: its parts, whom each drops, and the watches to suggest.
+data Division { parts: Parts, watches: WatchLists }
 
+fn divide(take parts: Parts, subscribers: Set<PersonId>, topics: [Topic]) -> Division {
+  subscriptions.suggest(edit parts, subscribers, topics)
+  Division { watches: subscriptions.suggest_watches(parts, topics), parts }
+}
+
+fn Division.measured_on(take self, past: History) -> Advice {
+  claim result.period == past.period and result.plan.sources.size == 1
+  claim identical(result.plan.parts, (old self).parts)
   claim every state: State {
-    if past.is_from(state) and result is some(advice) { advice.is_exact(state) }
+    if past.is_from(state) { result.is_exact(state) }
   }
 
+  measured([past], take @parts, take @watches)
+}
+
+// Gives each of a channel's audiences a part, or returns none if it has only one.
+fn by_readership(name: ChannelName, subscribers: Set<PersonId>, topics: [Topic]) -> Division? {
+  claim if result is some(found) {
+    every part in found.parts { found.parts[0].dropped.size <= part.dropped.size }
+  }
+
+  groups = readership.group(topics)
   if groups.size < 2 { return none }
-  var parts: Parts = groups.map(group => Part {
-    name: part_name(past.channel.name, group.topics[0]),
+  parts: Parts = groups.map(group => Part {
+    name: part_name(name, group.topics[0]),
     topics: Set.of(group.topics),
   })
 
-  subscriptions.suggest(edit parts, past.channel.subscribers, topics)
-  parts = fewest_dropped_first(parts)
-  advice = measured([past], parts, subscriptions.suggest_watches(parts, topics))
-  if is_worth_splitting(advice.counts) { advice } else { none }
+  var division = divide(parts, subscribers, topics)
+  division.parts = fewest_dropped_first(division.parts)
+  division
 }
 
 // A tie goes to the earlier part, and the rest keep their order.
@@ -175,10 +192,7 @@ pub fn split(past: History, take parts: Parts) -> Advice {
     if past.is_from(state) { result.is_exact(state) }
   }
 
-  topics = readership.topics_in(past.messages)
-  subscriptions.suggest(edit parts, past.channel.subscribers, topics)
-  watches = subscriptions.suggest_watches(parts, topics)
-  measured([past], parts, watches)
+  divide(parts, past.channel.subscribers, readership.topics_in(past.messages)).measured_on(past)
 }
 
 // The saving is set against the useful deliveries and not against them all, or a crowd of
@@ -201,9 +215,13 @@ fn mergers(
   }
 
   claim every advice in result { advice.counts.added * 10 <= advice.counts.deliveries }
+
+  // A review claims that every plan's first part drops the fewest, which a sole part plainly does.
   claim every advice in result { advice.plan.parts.size == 1 }
 
   // Replays take nearly all of the time, so they grow with the channels and not with their pairs.
+  // The 6 is two histories for each of three tries. It's written out so that raising `max_partners`
+  // can't loosen it.
   claim history.of_channel.calls.size <= 6 * (old unpaired).size
 
   var found = List<Advice>()
@@ -213,13 +231,15 @@ fn mergers(
         <= 6 * ((old unpaired).size - unpaired.size - 1) + 2 * tries
 
       pair: List<History> = [
-        unpaired[nearest].replay(state, period, limit),
-        one.replay(state, period, limit),
+        unpaired[nearest].load_history(state, period, limit),
+        one.load_history(state, period, limit),
       ]
 
       // `likeness` left out what watches would add, so the replay has the last word.
-      advice = merge(pair, pair[0].channel.name)
-      if adds_little(advice.counts.added, advice.counts.deliveries) and not would_be_split(pair) {
+      name = unpaired[nearest].channel.name
+      advice = merge(pair, name)
+      if adds_little(advice.counts.added, advice.counts.deliveries)
+          and not would_be_split(pair, name) {
         found.push(advice)
         _ = unpaired.remove(nearest)
         break
@@ -246,13 +266,14 @@ fn best_partners(one: Undivided, others: [Undivided], limit: Int) -> List<Int> {
 
 // Whether a review would split these channels once they were merged. Ruling that out makes its
 // advice come to an end, since it then splits only channels that it has never merged.
-fn would_be_split(take sources: List<History>) -> Bool {
-  past = history.merged(sources)
-  topics = readership.topics_in(past.messages)
-  split_to_propose(past, topics, readership.group(topics)) is not none
+fn would_be_split(take sources: List<History>, name: ChannelName) -> Bool {
+  (subscribers, held) = (audience.subscribers_of(sources), audience.watches_of(sources))
+  messages = history.all_messages(sources)
+  division = by_readership(name, subscribers, readership.topics_in(messages)) else return false
+  is_worth_splitting(replay.measure_messages(messages, held, division.parts, division.watches))
 }
 
-fn Undivided.replay(self, state: State, period: Period, limit: Int) -> History {
+fn Undivided.load_history(self, state: State, period: Period, limit: Int) -> History {
   claim result.period == period
   claim if state.is_consistent() { result.is_from(state) }
 

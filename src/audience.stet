@@ -1,7 +1,9 @@
-// Who would get a past message by today's subscriptions and watches.
+// Who would get a past message by today's subscriptions and watches, in its own channel or once
+// several are merged.
 import ./history { History, PastMessage }
 import ./slug { Slug }
 import ./state { PersonId }
+import ./watching { WatchLists }
 
 // `watchers` are by label, and leave out the subscribers.
 pub data Audience { subscribers: Set<PersonId> = Set(), watchers: Map<Slug, Set<PersonId>> = Map() }
@@ -13,10 +15,26 @@ pub fn of(source: History) -> Audience {
 }
 
 pub fn merged(sources: [History]) -> Audience {
-  var audience = Audience {}
-  for source in sources { audience.subscribers.add_all(source.channel.subscribers) }
+  var audience = Audience { subscribers: subscribers_of(sources) }
   for source in sources { audience.add_watchers(source) }
   audience
+}
+
+pub fn subscribers_of(sources: [History]) -> Set<PersonId> {
+  var subscribers = Set<PersonId>()
+  for source in sources { subscribers.add_all(source.channel.subscribers) }
+  subscribers
+}
+
+// What each person would hold. Unlike `watchers`, this has the subscribers' watches, which matter
+// only if a split drops them.
+pub fn watches_of(sources: [History]) -> WatchLists {
+  var held = WatchLists()
+  for source in sources {
+    for person, labels in source.watches { held.get_or_insert(person, Set()).add_all(labels) }
+  }
+
+  held
 }
 
 fn Audience.add_watchers(edit self, source: History) {

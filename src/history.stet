@@ -121,21 +121,11 @@ pub fn of_channel(
   History { id, channel, watches: watching.in_channel(state.watches, id), period, messages }
 }
 
-// The history that the first channel would have with the others' threads, subscribers and watches.
-pub fn merged(take sources: List<History>) -> History {
-  require not sources.is_empty()
-
-  var all = sources.remove(0)
-  for source in take sources {
-    all.channel.subscribers.add_all(source.channel.subscribers)
-    for person, labels in source.watches {
-      all.watches.get_or_insert(person, Set()).add_all(labels)
-    }
-
-    all.messages.append(take source.messages)
-  }
-
-  all
+// The messages of several channels together. It takes the histories, so as not to copy them.
+pub fn all_messages(take sources: List<History>) -> List<PastMessage> {
+  var messages = List<PastMessage>()
+  for source in take sources { messages.append(take source.messages) }
+  messages
 }
 
 fn placed_in(state: State, channel_id: Str) -> List<(Text, Placement)> {

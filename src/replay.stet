@@ -82,31 +82,48 @@ pub fn measure(sources: [History], parts: Parts, suggested: WatchLists = Map()) 
       }
     }
 
-    counts.add_channel(source, parts, suggested)
+    counts.add_messages(source.messages, source.watches, parts, suggested)
     counts.added += added(source, merged)
   }
 
   counts
 }
 
-fn Counts.add_channel(edit self, source: History, parts: Parts, suggested: WatchLists) {
-  claim every watches: Watches {
-    if are_stored(source.watches, watches, source.id) {
-      @saved == old @saved + withheld(source.messages, watches, source.id, parts, suggested, false)
-        and @lost
-          == old @lost + withheld(source.messages, watches, source.id, parts, suggested, true)
+// Measures a split of a channel that doesn't exist yet, where people would hold the watches `held`.
+pub fn measure_messages(
+  messages: [PastMessage],
+  held: WatchLists,
+  parts: Parts,
+  suggested: WatchLists,
+) -> Counts {
+  var counts = Counts {}
+  counts.add_messages(messages, held, parts, suggested)
+  counts
+}
+
+fn Counts.add_messages(
+  edit self,
+  messages: [PastMessage],
+  held: WatchLists,
+  parts: Parts,
+  suggested: WatchLists,
+) {
+  claim every watches: Watches, id: Text {
+    if are_stored(held, watches, id) {
+      @saved == old @saved + withheld(messages, watches, id, parts, suggested, false)
+        and @lost == old @lost + withheld(messages, watches, id, parts, suggested, true)
     }
   }
 
-  claim @messages == old @messages + source.messages.size
+  claim @messages == old @messages + messages.size
   claim if (old self).is_possible() { @is_possible() }
 
-  for message in source.messages {
+  for message in messages {
     @messages += 1
     @deliveries += message.deliveries.size
     @useful += message.deliveries.count(sent => sent.was_useful)
-    @saved += count_withheld(message, source.watches, parts, suggested, false)
-    @lost += count_withheld(message, source.watches, parts, suggested, true)
+    @saved += count_withheld(message, held, parts, suggested, false)
+    @lost += count_withheld(message, held, parts, suggested, true)
   }
 }
 
