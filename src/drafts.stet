@@ -3,10 +3,12 @@ import error
 import json { Json }
 import ./advice { Advice }
 import ./history { History, Period }
+import ./merging
 import ./plan { Part, Parts }
 import ./readership { max_groups }
 import ./reorganize
 import ./slug { Slug }
+import ./splitting
 import ./state { Channel, ChannelName, State }
 
 pub data DraftPart { name: ChannelName, topics: List<Slug> }
@@ -25,7 +27,7 @@ pub fn measure(state: State, draft: Draft, period: Period, limit: Int) -> Advice
   match draft {
     :split(split) => {
       (channel, parts) = (in_use(state, split.channel), parts_of(split))
-      advice.split(history_of(state, split.channel, channel, period, limit), parts)
+      splitting.split(history_of(state, split.channel, channel, period, limit), parts)
     }
     :merge(merger) => {
       error.check(is_distinct(merger.channels), "a channel can be listed only once")
@@ -37,7 +39,7 @@ pub fn measure(state: State, draft: Draft, period: Period, limit: Int) -> Advice
         sources.push(history_of(state, id, channels[at], period, room))
       }
 
-      advice.merge(sources, merger.name)
+      merging.merge(sources, merger.name)
     }
   }
 }

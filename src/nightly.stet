@@ -8,6 +8,7 @@ import server/store
 import ./advice { Advice }
 import ./history { Period, ReplayLimit }
 import ./proposal { Proposal, shelf_life, week }
+import ./reviewing
 import ./state { State, database }
 
 // A review is too long for a change, which other writers would wait for. So the timer only adds a
@@ -32,7 +33,7 @@ fn review(_job: jobs.Job<Text>) -> List<Advice> {
   until = Clock.now() - 24h
   period = Period { from: until - week * 4, until }
   limit = settings.Given<ReplayLimit>.get().size
-  found = store.read_state(database.state(), state => advice.review(state, period, limit))
+  found = store.read_state(database.state(), state => reviewing.review(state, period, limit))
   for channel in found.skipped {
     Log.line("the nightly review skipped channel {channel.id}, which is too large to replay")
   }

@@ -7,13 +7,14 @@ import server/http { Created, Reply, Request, Response, Staff }
 import server/saved_state { Tx }
 import server/verbs { Verbs }
 import ./access
-import ./advice { Advice, Skipped }
+import ./advice { Advice }
 import ./drafts { Draft }
 import ./history { Period, ReplayLimit }
 import ./paging { Wanted }
 import ./proposal { Decision, Origin, Proposal, Status, week }
 import ./reorganize
 import ./replay { Counts }
+import ./reviewing { Skipped }
 import ./slug { Slug }
 import ./state { ChannelName, State, database }
 
@@ -116,7 +117,7 @@ Reviewed is Json { writes_null = true }
 fn review(admin: Staff<Text>, request: Request, span: Span) -> Response {
   period = period_of(span, admin)
   limit = settings.Given<ReplayLimit>.get().size
-  found = database.read(request, state => advice.review(state, period, limit))
+  found = database.read(request, state => reviewing.review(state, period, limit))
   database.write(request, admin, (state, tx) => {
     proposals = found.advice.map(made => save(edit state, edit tx, made, :review))
     http.json_of(200, Reviewed { proposals, skipped: found.skipped })

@@ -1,5 +1,5 @@
-// What becomes of a proposal once it's saved: how it's shown, listed and decided. reviews.tests has
-// what a review advises, and reorganize.tests what an acceptance does.
+// What becomes of a proposal once it's saved: how it's shown, listed and decided. reviewing.tests
+// has what a review advises, and reorganize.tests what an acceptance does.
 import server/scenarios { day, move_clock }
 import ./scenes {
   Billing, accept_proposal, billing, counts_in, halving_of, path_of, propose, read_thread,

@@ -2,6 +2,7 @@
 import ./advice { Advice }
 import ./history { History, Period, max_replay }
 import ./messaging
+import ./reviewing
 import ./state { Channel, PersonId, State, Topics }
 import ./watching
 
@@ -96,5 +97,5 @@ pub fn two_channels(tax: [Int], fraud: [Int]) -> State {
 }
 
 pub fn advice_for(state: State) -> List<Advice> {
-  advice.review(state, all_time, max_replay).advice
+  reviewing.review(state, all_time, max_replay).advice
 }

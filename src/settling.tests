@@ -2,6 +2,7 @@
 // channel would be like is found by really merging it.
 import random
 import ./advice { Advice }
+import ./merging
 import ./readership
 import ./reorganize
 import ./samples {
@@ -81,7 +82,7 @@ test "a likely merger is proposed just if a review would leave the merged channe
     var state = department(edit rng, ["a", "b"])
     (one, other) =
       (sole_audience(state, "a") else continue, sole_audience(state, "b") else continue)
-    merger = advice.merge([history_of(state, "a"), history_of(state, "b")], "a")
+    merger = merging.merge([history_of(state, "a"), history_of(state, "b")], "a")
     if not readership.are_mostly_shared(one, other) { continue }
     if merger.counts.added * 10 > merger.counts.deliveries { continue }
 

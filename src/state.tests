@@ -1,6 +1,5 @@
 // These tests break each rule in `State.rules` on purpose. The routes never do, so nothing else
 // would notice if a rule were weakened.
-import ./advice
 import ./history { Period }
 import ./messaging
 import ./plan { Part, Parts }
@@ -10,6 +9,7 @@ import ./samples {
   add_message, add_open_channel, add_traffic, add_watch, history_of, open_thread, people,
   set_subscribers, start_thread,
 }
+import ./splitting
 
 // Ann is person 0, Bo is 1 and Cy is 2.
 // - In "billing", Ann has started t0 to t4 on tax, and t5 on fraud. Bo subscribes, follows t0 and
@@ -41,7 +41,7 @@ fn sample() -> State {
   _ = state.channels.update("audit", channel => channel.remove_member(PersonId(1)))
 
   parts: Parts = ["tax", "fraud"].map(topic => Part { name: "on-{topic}", topics: Set.of([topic]) })
-  split = advice.split(history_of(state, "billing"), parts)
+  split = splitting.split(history_of(state, "billing"), parts)
   state.proposals.insert("p", Proposal { advice: split, made_at: Moment.epoch() })
   state
 }
@@ -397,7 +397,7 @@ test "the record of a message stands, and only its recipient opens a delivery" {
 test "a proposal's counts can't be edited" {
   broken = broken_by("ann", 1, state => {
     plan = state.proposals.get("p")?.advice.plan else panic("the sample has it")
-    recounted = advice.split(
+    recounted = splitting.split(
       history_of(state, "billing", Period { from: Moment.epoch(), until: Moment.epoch() }),
       plan.parts,
     )

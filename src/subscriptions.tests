@@ -1,4 +1,3 @@
-import ./advice
 import ./history { PastMessage }
 import ./plan { Part }
 import ./readership
@@ -6,6 +5,7 @@ import ./samples {
   Traffic, add_message, add_open_channel, add_traffic, add_watch, advice_for, history_of,
   one_channel, open_thread, people, set_subscribers, start_labelled, start_thread,
 }
+import ./splitting
 import ./state { State }
 
 // Splits tax and vat from fraud, and returns who is dropped from each half.
@@ -123,7 +123,7 @@ test "people are dropped just from what they got five of and ignored, if they ha
 ) {
   state = state_after(bursts)
   past = history_of(state, "billing")
-  by_hand = advice.split(past, [
+  by_hand = splitting.split(past, [
     Part { name: "tax", topics: Set.of(["tax", "vat"]) },
     Part { name: "fraud", topics: Set.of(["fraud"]) },
   ])

@@ -1,5 +1,5 @@
-// What a review advises, on the whole server. proposals.tests has what becomes of a proposal once
-// it's saved.
+// What a review advises, on the whole server. splitting.tests and merging.tests have the finer
+// points, and proposals.tests what becomes of a proposal once it's saved.
 import server/scenarios { Reply, day, move_clock }
 import ./scenes {
   Billing, accept_proposal, add_threads, billing, channel_of, counts_in, halves, halving_of,
@@ -88,8 +88,8 @@ test "a merger that would put someone back on what a split took them off isn't p
     _ = add_threads(boss, vat, "vat", 5, [ann])
 
     expect counts_in(propose(boss, merger_of([tax, vat]))) == [10, 20, 10, 0, 0, 5]
-    review = boss.post("/reviews", `{}`)
-    expect review.json_at("proposals") == "[]" and review.json_at("skipped") == "[]"
+    found = boss.post("/reviews", `{}`)
+    expect found.json_at("proposals") == "[]" and found.json_at("skipped") == "[]"
   })
 }
 
