@@ -4,17 +4,18 @@ import json { Json }
 import ./advice { Advice }
 import ./history { History, Period }
 import ./merging
-import ./plan { Part, Parts }
-import ./readership { max_groups }
+import ./plan { Part, Parts, max_parts }
 import ./reorganize
 import ./slug { Slug }
 import ./splitting
 import ./state { Channel, ChannelName, State }
 
+const max_merged_channels = 12
+
 pub data DraftPart { name: ChannelName, topics: List<Slug> }
 
-pub type DraftParts = List<DraftPart> where 2 <= it.size <= max_groups
-pub type ChannelIds = List<Text> where 2 <= it.size <= max_groups
+pub type DraftParts = List<DraftPart> where 2 <= it.size <= max_parts
+pub type ChannelIds = List<Text> where 2 <= it.size <= max_merged_channels
 
 pub data Split { channel: Text, parts: DraftParts }
 pub data Merger { channels: ChannelIds, name: ChannelName }

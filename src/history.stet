@@ -9,6 +9,8 @@ pub const max_replay = 40_000_000
 // The limit that a server runs with, which its operator may set below `max_replay`.
 pub data ReplayLimit { size: Int }
 
+pub const week = 24h * 7
+
 // It includes `from`, but not `until`.
 pub data Period { from: Moment, until: Moment }
 

@@ -13,11 +13,11 @@ import server/saved_state_disk
 import ./channels
 import ./history { ReplayLimit, max_replay }
 import ./nightly
+import ./notices
 import ./people
 import ./privacy
 import ./proposals
 import ./state { admin_role, database }
-import ./suggestions
 import ./threads
 
 // A message has up to 8,000 characters, and JSON may escape each as twelve bytes.
@@ -32,9 +32,13 @@ fn add_routes(edit router: http.Router<Text>) {
   channels.add_routes(edit router)
   threads.add_routes(edit router)
   proposals.add_routes(edit router)
-  suggestions.add_routes(edit router)
-  nightly.start(edit router)
+  notices.add_routes(edit router)
   router.health("/healthz", () => true)
+}
+
+fn add_routes_and_jobs(edit router: http.Router<Text>) {
+  add_routes(edit router)
+  nightly.start(edit router)
 }
 
 fn sign_in(request: http.SignInRequest) -> auth.SignIn<Text> {
@@ -72,7 +76,7 @@ fn main() {
           http_config,
           sign_in,
           http.coded_errors,
-          add_routes,
+          add_routes_and_jobs,
           store: database.upkeep(),
         )
       }

@@ -6,10 +6,10 @@ import server/jobs
 import server/saved_state { Tx }
 import server/store
 import ./advice { Advice }
-import ./history { Period, ReplayLimit }
-import ./proposal { Proposal, shelf_life, week }
+import ./history { Period, ReplayLimit, week }
+import ./proposals { shelf_life }
 import ./reviewing
-import ./state { State, database }
+import ./state { Proposal, State, database }
 
 // A review is too long for a change, which other writers would wait for. So the timer only adds a
 // job.

@@ -3,6 +3,9 @@ import ./slug { Slug }
 import ./state { ChannelName, PersonId }
 import ./watching { WatchLists }
 
+// Of a split, whether a review or an administrator draws it up.
+pub const max_parts = 12
+
 // One of the new channels. Everyone who subscribes to a channel that's replaced is subscribed to
 // it, apart from those who are `dropped`.
 pub data Part { name: ChannelName, topics: Set<Slug>, dropped: Set<PersonId> = Set() }

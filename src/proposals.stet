@@ -9,14 +9,16 @@ import server/verbs { Verbs }
 import ./access
 import ./advice { Advice }
 import ./drafts { Draft }
-import ./history { Period, ReplayLimit }
+import ./history { Period, ReplayLimit, week }
 import ./paging { Wanted }
-import ./proposal { Decision, Origin, Proposal, Status, week }
 import ./reorganize
 import ./replay { Counts }
 import ./reviewing { Skipped }
 import ./slug { Slug }
-import ./state { ChannelName, State, database }
+import ./state { ChannelName, Decision, Origin, Proposal, State, database }
+
+// Habits change, so old counts aren't acted on.
+pub const shelf_life = week * 4
 
 pub fn add_routes(edit router: http.Router<Text>) {
   router.read("GET /proposals", list)
@@ -31,6 +33,28 @@ pub fn add_routes(edit router: http.Router<Text>) {
     group.write("POST /reviews", review)
     group.write("POST /proposals", create)
   })
+}
+
+type Status = pending | accepted | rejected | outdated
+
+fn status_of(state: State, saved: Proposal, now: Moment) -> Status {
+  if saved.decision is some(decision) {
+    return if decision.is_accepted { :accepted } else { :rejected }
+  }
+
+  is_current =
+    now < saved.made_at + shelf_life and saved.advice.plan.sources.all(id => state.is_in_use(id))
+  if is_current { :pending } else { :outdated }
+}
+
+// Returns a proposal that can still be decided on.
+fn pending_proposal(state: State, id: Str, now: Moment) -> Proposal {
+  saved = error.found(state.proposals.get(id))
+  match status_of(state, saved, now) {
+    :pending => saved
+    :accepted | :rejected => fail error.conflict("it's already decided", code: "decided")
+    :outdated => fail error.conflict("it's out of date", code: "outdated")
+  }
 }
 
 data SourceView { id: Text, name: Text }
@@ -54,7 +78,7 @@ fn view(state: State, id: Str, saved: Proposal, now: Moment) -> ProposalView {
   plan = saved.advice.plan
   ProposalView {
     id,
-    status: saved.status(state, now),
+    status: status_of(state, saved, now),
     made_at: saved.made_at,
     period: saved.advice.period,
     counts: saved.advice.counts,
@@ -145,7 +169,7 @@ fn save(edit state: State, edit tx: Tx, advice: Advice, origin: Origin) -> Propo
 
 fn reject(admin: Staff<Text>, request: Request, id: Str) -> Response {
   database.write(request, admin, (state, tx) => {
-    var saved = proposal.pending(state, id, tx.now)
+    var saved = pending_proposal(state, id, tx.now)
     saved.decision = Decision {
       is_accepted: false,
       by: access.writer_for(state, tx).id,
@@ -162,7 +186,7 @@ data Acceptance is Json { names: List<ChannelName>? = none }
 
 fn accept(admin: Staff<Text>, request: Request, id: Str, acceptance: Acceptance) -> Response {
   database.write(request, admin, (state, tx) => {
-    var saved = proposal.pending(state, id, tx.now)
+    var saved = pending_proposal(state, id, tx.now)
     plan = saved.advice.plan
     names = acceptance.names else plan.parts.map(part => part.name)
     error.check(names.size == plan.parts.size, "names must have one name for each part")

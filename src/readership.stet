@@ -1,12 +1,11 @@
 // Who reads which topics, and which topics share their readers.
 import ./history { PastMessage }
+import ./plan { max_parts }
 import ./slug { Slug }
 import ./state { PersonId }
 
 // Fewer messages than this say too little about a topic, or about one person's interest in it.
 pub const min_evidence = 5
-
-pub const max_groups = 12
 
 // How many messages someone received or wrote, and how many of those were useful to them. The ones
 // that they wrote count in both.
@@ -105,7 +104,7 @@ pub fn group(topics: [Topic]) -> List<Group> {
   var groups = List<Group>()
   for topic in topics {
     readers = readers_among(topic.interest())
-    may_start_group = topic.messages.size >= min_evidence and groups.size < max_groups
+    may_start_group = topic.messages.size >= min_evidence and groups.size < max_parts
     if groups.find_min_by(other => -overlap(other.readers, readers)) is some(nearest)
         and (overlap(groups[nearest].readers, readers) >= 50 or not may_start_group) {
       groups[nearest].topics.push(topic.name)

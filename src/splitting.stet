@@ -1,20 +1,20 @@
 // Draws up the split of a channel, and says whether it's worth making.
 import ./advice { Advice }
+import ./dropping
 import ./history { History }
 import ./plan { Part, Parts }
 import ./readership { Topic }
 import ./replay { Counts }
 import ./slug { Slug }
 import ./state { ChannelName, PersonId, State }
-import ./subscriptions
 import ./watching { WatchLists }
 
 // A split that hasn't been measured: its parts, whom each drops, and the watches to suggest.
 pub data Division { parts: Parts, watches: WatchLists }
 
 fn divide(take parts: Parts, subscribers: Set<PersonId>, topics: [Topic]) -> Division {
-  subscriptions.suggest(edit parts, subscribers, topics)
-  Division { watches: subscriptions.suggest_watches(parts, topics), parts }
+  dropping.fill_in_dropped(edit parts, subscribers, topics)
+  Division { watches: dropping.suggest_watches(parts, topics), parts }
 }
 
 pub fn Division.measured_on(take self, past: History) -> Advice {

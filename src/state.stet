@@ -4,8 +4,8 @@ part rules, consistency
 import error
 import server/saved_state { Tx }
 import server/store
+import ./advice { Advice }
 import ./plan { Plan, part_for }
-import ./proposal { Proposal }
 import ./slug { Slug }
 import ./watching { is_watching }
 
@@ -128,6 +128,21 @@ pub data UnreadIndexes { inbox: store.Index<(Int, Moment)> }
 
 pub UnreadIndexes is store.Indexes<(Int, Text), Unread> {
   fn add_keys(edit self, key: (Int, Text), unread: Unread) { @inbox.add((key.0, unread.latest_at)) }
+}
+
+// `channels` are the ids that the parts of an accepted plan were given.
+pub data Decision { is_accepted: Bool, by: PersonId, at: Moment, channels: List<Text> = [] }
+
+// `review` covers the nightly one and those that are asked for.
+pub type Origin = review | by_hand
+
+// Advice that's saved for an administrator to decide on. One that was saved before origins were
+// recorded counts as a review's.
+pub data Proposal {
+  advice: Advice,
+  made_at: Moment,
+  decision: Decision? = none,
+  origin: Origin = :review,
 }
 
 // What a split or a merger did for one person in one new channel. It's kept until they dismiss it.

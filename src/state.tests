@@ -3,7 +3,6 @@
 import ./history { Period }
 import ./messaging
 import ./plan { Part, Parts }
-import ./proposal { Decision }
 import ./reorganize
 import ./samples {
   add_message, add_open_channel, add_traffic, add_watch, history_of, open_thread, people,

@@ -19,7 +19,7 @@ fn dropped_in(state: State) -> List<Set<PersonId>> {
     Part { name: "fraud", topics: Set.of(["fraud"]) },
   ]
 
-  suggest(
+  fill_in_dropped(
     edit parts,
     people([1, 2, 3]),
     readership.topics_in(history_of(state, "billing").messages),

@@ -1,5 +1,5 @@
-// Suggests who should subscribe to each part of a split channel, and what those who are dropped
-// should watch. In doubt, people stay.
+// Decides whom each part of a split drops, and which watches to suggest to them. In doubt, people
+// stay.
 import ./plan { Parts, part_for }
 import ./readership { Interest, Topic, min_evidence }
 import ./slug { Slug }
@@ -11,8 +11,7 @@ const max_suggested_watches = 10
 // One person's use of one part. `reads_a_topic` protects a small topic in a busy part.
 data Usage { interest: Interest = Interest {}, reads_a_topic: Bool = false }
 
-// Fills in each part's `dropped`.
-pub fn suggest(edit parts: Parts, subscribers: Set<PersonId>, topics: [Topic]) {
+pub fn fill_in_dropped(edit parts: Parts, subscribers: Set<PersonId>, topics: [Topic]) {
   var usages = Map.of(subscribers.keys(), person => (person, List.filled(parts.size, Usage {})))
   for topic in topics {
     at = part_for(parts, topic.name)

@@ -1,4 +1,5 @@
-// The routes that tell members which subscriptions a split or a merger has given them.
+// The routes under /suggestions, whose notices tell members which subscriptions a split or a merger
+// has given them.
 import error
 import json { Json }
 import server/http { Request, Response, SignedIn }
