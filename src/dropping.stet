@@ -1,10 +1,16 @@
 // Decides whom each part of a split drops, and which watches to suggest to them. In doubt, people
 // stay.
 import ./plan { Parts, part_for }
-import ./readership { Interest, Topic, min_evidence }
+import ./readership { Interest, Topic }
 import ./slug { Slug }
 import ./state { PersonId }
 import ./watching { WatchLists }
+
+// Someone is dropped from a part only if this many of its messages were delivered to them.
+const min_deliveries_to_drop = 5
+
+// Reading one topic keeps someone in its part only if they got or wrote this many of its messages.
+const min_messages_to_read_topic = 5
 
 const max_suggested_watches = 10
 
@@ -18,7 +24,7 @@ pub fn fill_in_dropped(edit parts: Parts, subscribers: Set<PersonId>, topics: [T
     for person, interest in topic.interest() {
       edit usage = usages.get(person) else continue
       usage[at].interest.add(interest)
-      if interest.offered >= min_evidence and interest.is_reader() {
+      if interest.messages() >= min_messages_to_read_topic and interest.is_reader() {
         usage[at].reads_a_topic = true
       }
     }
@@ -48,19 +54,18 @@ fn parts_to_keep(usages: [Usage]) -> List<Bool> {
   // Nobody is dropped from a part unless they use another more than twice as much.
   claim every at, usage in usages {
     result[at] or any other in usages {
-      other.interest.used * usage.interest.offered
-        > 2 * usage.interest.used * other.interest.offered
+      other.interest.used() * usage.interest.messages()
+        > 2 * usage.interest.used() * other.interest.messages()
     }
   }
 
   // Nobody is dropped from a part that they hardly got, or without a useful delivery of any.
   claim every at, usage in usages {
     result[at]
-      or (usage.interest.deliveries() >= 5
-        and any other in usages { other.interest.useful_deliveries() > 0 })
+      or (usage.interest.delivered >= 5 and any other in usages { other.interest.useful > 0 })
   }
 
-  was_away = not usages.any(usage => usage.interest.useful_deliveries() > 0)
+  was_away = not usages.any(usage => usage.interest.useful > 0)
   favorite = usages.find_max_by(usage => share_used(usage.interest)) else return []
   List.filled_by(
     usages.size,
@@ -72,17 +77,17 @@ fn parts_to_keep(usages: [Usage]) -> List<Bool> {
 }
 
 fn is_ignored(usage: Usage) -> Bool {
-  usage.interest.deliveries() >= min_evidence
+  usage.interest.delivered >= min_deliveries_to_drop
     and not usage.interest.is_reader()
     and not usage.reads_a_topic
 }
 
 fn share_used(interest: Interest) -> F64 {
-  if interest.offered == 0 { 0.0 } else { F64(interest.used) / F64(interest.offered) }
+  if interest.messages() == 0 { 0.0 } else { F64(interest.used()) / F64(interest.messages()) }
 }
 
 fn is_under_half(interest: Interest, favorite: Interest) -> Bool {
-  2 * interest.used * favorite.offered < favorite.used * interest.offered
+  2 * interest.used() * favorite.messages() < favorite.used() * interest.messages()
 }
 
 // Returns the topics that each dropped person uses most, among those of the parts that they keep.
@@ -96,9 +101,9 @@ pub fn suggest_watches(parts: Parts, topics: [Topic]) -> WatchLists {
   for topic in topics {
     part = parts[part_for(parts, topic.name)]
     for person, interest in topic.interest() {
-      if interest.used == 0 or not dropped.has(person) or part.dropped.has(person) { continue }
+      if interest.used() == 0 or not dropped.has(person) or part.dropped.has(person) { continue }
       edit ranking = rankings.get_or_insert(person, [])
-      ranking.push((-interest.used, topic.name))
+      ranking.push((-interest.used(), topic.name))
       ranking.sort()
       ranking.truncate(max_suggested_watches)
     }

@@ -4,29 +4,27 @@ import ./plan { max_parts }
 import ./slug { Slug }
 import ./state { PersonId }
 
-// Fewer messages than this say too little about a topic, or about one person's interest in it.
-pub const min_evidence = 5
+// A topic with fewer messages says too little about its readers to start a group.
+const min_messages_to_start_group = 5
 
-// How many messages someone received or wrote, and how many of those were useful to them. The ones
-// that they wrote count in both.
-pub data Interest { offered: Size = 0, used: Size = 0, written: Size = 0 }
+// How many messages were delivered to someone, how many of those were useful to them, and how many
+// others they wrote.
+pub data Interest { delivered: Size = 0, useful: Size = 0, written: Size = 0 }
 
-pub fn Interest.deliveries(self) -> Int { @offered - @written }
+// The messages that they got or wrote.
+pub fn Interest.messages(self) -> Int { @delivered + @written }
 
-pub fn Interest.useful_deliveries(self) -> Int { @used - @written }
+// Those of them that they opened, answered or wrote.
+pub fn Interest.used(self) -> Int { @useful + @written }
 
 pub fn Interest.add(edit self, other: Interest) {
-  @offered += other.offered
-  @used += other.used
+  @delivered += other.delivered
+  @useful += other.useful
   @written += other.written
 }
 
-fn Interest.count(edit self, was_useful: Bool) {
-  @add(Interest { offered: 1, used: if was_useful { 1 } else { 0 } })
-}
-
 // A reader has a use for at least a third of the messages.
-pub fn Interest.is_reader(self) -> Bool { @used > 0 and @used * 3 >= @offered }
+pub fn Interest.is_reader(self) -> Bool { @used() > 0 and @used() * 3 >= @messages() }
 
 pub data Topic { name: Slug, messages: List<read PastMessage> = [] }
 
@@ -34,12 +32,13 @@ pub data Topic { name: Slug, messages: List<read PastMessage> = [] }
 pub fn Topic.interest(self) -> Map<PersonId, Interest> {
   var interests = Map<PersonId, Interest>()
   for message in @messages {
-    interests.get_or_insert(message.author, Interest {})
-      .add(Interest { offered: 1, used: 1, written: 1 })
+    interests.get_or_insert(message.author, Interest {}).written += 1
     for sent in message.deliveries {
       // Or else watchers would make every topic's audience look alike.
       if sent.reason is :watching { continue }
-      interests.get_or_insert(sent.person, Interest {}).count(sent.was_useful)
+      edit interest = interests.get_or_insert(sent.person, Interest {})
+      interest.delivered += 1
+      interest.useful += Int(sent.was_useful)
     }
   }
 
@@ -104,7 +103,7 @@ pub fn group(topics: [Topic]) -> List<Group> {
   var groups = List<Group>()
   for topic in topics {
     readers = readers_among(topic.interest())
-    may_start_group = topic.messages.size >= min_evidence and groups.size < max_parts
+    may_start_group = topic.messages.size >= min_messages_to_start_group and groups.size < max_parts
     if groups.find_min_by(other => -overlap(other.readers, readers)) is some(nearest)
         and (overlap(groups[nearest].readers, readers) >= 50 or not may_start_group) {
       groups[nearest].topics.push(topic.name)

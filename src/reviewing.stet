@@ -2,9 +2,12 @@
 import ./advice { Advice }
 import ./history { Period }
 import ./merging { Undivided }
-import ./readership { min_evidence }
+import ./readership
 import ./splitting
 import ./state { State }
+
+// A channel with fewer messages in the period is neither split nor merged.
+const min_messages_to_review = 5
 
 // A channel that's too large to replay.
 pub data Skipped { id: Text, name: Text }
@@ -34,7 +37,7 @@ pub fn review(state: State, period: Period, limit: Int) -> Review {
       continue
     }
 
-    if past.messages.size < min_evidence { continue }
+    if past.messages.size < min_messages_to_review { continue }
     topics = readership.topics_in(past.messages)
     if splitting.by_readership(channel.name, channel.subscribers, topics) is some(division) {
       split = division.measured_on(past)
