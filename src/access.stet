@@ -1,4 +1,5 @@
-// Who may see what. Handlers find a channel or a thread only through these functions.
+// Who may see what. A channel or a thread that a request names is found only through these
+// functions.
 import error
 import server/http
 import server/saved_state { Tx }
@@ -38,6 +39,30 @@ pub fn readable_channel(state: State, viewer: Viewer, id: Str) -> Channel {
 
   channel = known_channel(state, viewer, id)
   if not channel.access.admits(viewer.id) { fail error.forbidden(code: "not_a_member") }
+  channel
+}
+
+// A channel in which the viewer may start a thread, subscribe or watch.
+pub fn writable_channel(state: State, viewer: Viewer, id: Str) -> Channel {
+  claim if succeeds {
+    state.channels.row(id) is some(stored) and identical(result, stored)
+  }
+
+  claim if succeeds { result.is_in_use() and result.access.admits(viewer.id) }
+
+  channel = readable_channel(state, viewer, id)
+  channel.check_in_use()
+  channel
+}
+
+// An administrator may manage any channel that's in use, even a private one that they aren't in.
+pub fn managed_channel(state: State, _admin: http.Staff<Text>, id: Str) -> Channel {
+  claim if succeeds {
+    state.channels.row(id) is some(stored) and identical(result, stored)
+  }
+
+  channel = error.found(state.channels.get(id))
+  channel.check_in_use()
   channel
 }
 

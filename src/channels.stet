@@ -99,8 +99,7 @@ fn create(admin: Staff<Text>, request: Request, new: NewChannel) -> Response {
 
 fn add_member(admin: Staff<Text>, request: Request, id: Str, name: Str) -> Response {
   database.write(request, admin, (state, tx) => {
-    var channel = error.found(state.channels.get(id))
-    channel.check_in_use()
+    var channel = access.managed_channel(state, admin, id)
     channel.add_member(error.found(people.find_present(state, tx, name)))
     state.channels.put(id, channel)
     http.empty(204)
@@ -109,12 +108,11 @@ fn add_member(admin: Staff<Text>, request: Request, id: Str, name: Str) -> Respo
 
 fn remove_member(admin: Staff<Text>, request: Request, id: Str, name: Str) -> Response {
   database.write(request, admin, (state, _) => {
-    var channel = error.found(state.channels.get(id))
-    channel.check_in_use()
-    person = error.found(state.person_named(name))
-    channel.remove_member(person)
+    var channel = access.managed_channel(state, admin, id)
+    (_, person) = error.found(state.person_named(name))
+    channel.remove_member(person.id)
     state.channels.put(id, channel)
-    watching.end_all(edit state.watches, [id], person)
+    watching.end_all(edit state.watches, [id], person.id)
     http.empty(204)
   })
 }
@@ -135,8 +133,7 @@ fn set_subscription(
 ) -> Response {
   database.write(request, caller, (state, tx) => {
     viewer = access.writer_for(state, tx)
-    var channel = access.readable_channel(state, viewer, id)
-    channel.check_in_use()
+    var channel = access.writable_channel(state, viewer, id)
     if is_wanted {
       channel.subscribers.add(viewer.id)
     } else {
@@ -165,7 +162,7 @@ fn set_watch(
 ) -> Response {
   database.write(request, caller, (state, tx) => {
     viewer = access.writer_for(state, tx)
-    access.readable_channel(state, viewer, id).check_in_use()
+    _ = access.writable_channel(state, viewer, id)
     label = error.check_field(
       "topic",
       Slug.of(topic),
@@ -176,11 +173,7 @@ fn set_watch(
     } else if not watching.start(edit state.watches, id, viewer.id, label) {
       // A 5xx failure would get an `x-request-id`, which counts everyone's requests, even those in
       // private channels. So this is a reply.
-      full = error.new(507, code: "full")
-      return http.coded_errors(
-        request,
-        error.with_client_message(full, "there's room for 20 watches in a channel"),
-      )
+      return http.coded_errors(request, watching.no_room())
     }
 
     http.empty(204)

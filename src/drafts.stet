@@ -1,6 +1,8 @@
 // Measures a split or a merger that an administrator has drawn up by hand.
 import error
 import json { Json }
+import server/http { Staff }
+import ./access
 import ./advice { Advice }
 import ./history { History, Period }
 import ./merging
@@ -22,17 +24,24 @@ pub data Merger { channels: ChannelIds, name: ChannelName }
 pub type Draft = split(Split) | merge(Merger)
 pub Draft is Json { tag = :member("kind") }
 
-pub fn measure(state: State, draft: Draft, period: Period, limit: Int) -> Advice {
+pub fn measure(
+  state: State,
+  admin: Staff<Text>,
+  draft: Draft,
+  period: Period,
+  limit: Int,
+) -> Advice {
   claim if succeeds and state.is_consistent() { result.period == period and result.is_exact(state) }
 
   match draft {
     :split(split) => {
-      (channel, parts) = (in_use(state, split.channel), parts_of(split))
+      channel = access.managed_channel(state, admin, split.channel)
+      parts = parts_of(split)
       splitting.split(history_of(state, split.channel, channel, period, limit), parts)
     }
     :merge(merger) => {
       error.check(is_distinct(merger.channels), "a channel can be listed only once")
-      channels = merger.channels.map(id => in_use(state, id))
+      channels = merger.channels.map(id => access.managed_channel(state, admin, id))
       _ = reorganize.shared_access(channels)
       var sources = List<History>()
       for at, id in merger.channels {
@@ -52,12 +61,6 @@ fn parts_of(split: Split) -> Parts {
     "a topic can be listed only once",
   )
   split.parts.map(part => Part { name: part.name, topics: Set.of(part.topics) })
-}
-
-fn in_use(state: State, id: Str) -> Channel {
-  channel = error.found(state.channels.get(id))
-  channel.check_in_use()
-  channel
 }
 
 fn history_of(state: State, id: Str, channel: Channel, period: Period, limit: Int) -> History {

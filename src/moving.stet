@@ -1,7 +1,7 @@
 // Moves one thread by hand. reorganize.stet moves those of a split or a merger.
 import error
 import ./access { Viewer }
-import ./state { State, max_threads_per_channel }
+import ./state { State, channel_is_full, max_threads_per_channel }
 
 pub fn move_thread(edit state: State, viewer: Viewer, id: Str, channel_id: Str) {
   // It lands in the channel that was named, and no other thread moves. rules.stet has the rest.
@@ -14,12 +14,11 @@ pub fn move_thread(edit state: State, viewer: Viewer, id: Str, channel_id: Str) 
 
   found = access.movable_thread(state, viewer, id)
   if found.channel_id == channel_id { return }
-  channel = access.readable_channel(state, viewer, channel_id)
-  channel.check_in_use()
+  channel = access.writable_channel(state, viewer, channel_id)
 
   // The store would refuse this too, but it has to come before the refusal below.
   if state.thread_count(channel_id) >= max_threads_per_channel {
-    fail error.conflict("A channel holds at most 50,000 threads.")
+    fail error.conflict("{channel_is_full}")
   }
 
   // A wider channel would show it to outsiders, and a narrower one would cut its readers off.

@@ -33,7 +33,7 @@ pub fn add_routes(edit router: http.Router<Text>) {
 fn is_present(accounts: Members, id: Str) -> Bool { accounts.get(id)?.disabled == false }
 
 pub fn find_present(state: State, tx: Tx, name: Str) -> PersonId? {
-  (account_id, person) = try state.people.find(it => it.name, name.lower_ascii())
+  (account_id, person) = try state.person_named(name)
   if is_present(tx.members, account_id) { person.id } else { none }
 }
 
@@ -77,7 +77,7 @@ fn invite(admin: Staff<Text>, request: Request, invitee: Invitee) -> Response {
 // Shuts out someone who has left. What they wrote stays.
 fn disable(admin: Staff<Text>, request: Request, name: Str) -> Response {
   database.write(request, admin, (state, tx) => {
-    (account_id, person) = error.found(state.people.find(it => it.name, name.lower_ascii()))
+    (account_id, person) = error.found(state.person_named(name))
 
     // `as_staff` wouldn't cover another administrator. The caller stays, so one is always left.
     if account_id == admin.id { fail error.forbidden("you can't shut yourself out") }
@@ -92,30 +92,36 @@ fn disable(admin: Staff<Text>, request: Request, name: Str) -> Response {
 // They get back their password and their role, and nothing else.
 fn let_back(admin: Staff<Text>, request: Request, name: Str) -> Response {
   database.write(request, admin, (state, tx) => {
-    (account_id, person) = error.found(state.people.find(it => it.name, name.lower_ascii()))
+    (account_id, person) = error.found(state.person_named(name))
     if is_present(tx.members, account_id) { return http.empty(204) }
     members.enable(edit tx, account_id, members.allowed_by_app(), database)
     check_room(tx)
-
-    // `join` has been refusing the codes that they made. Ending an invitee's sessions ends theirs.
-    for (invitee, inviter) in state.inviters.all().to_list() {
-      if inviter != account_id { continue }
-      members.end_sessions(edit tx, invitee, members.allowed_by_app(), database)
-      state.inviters.remove(invitee)
-    }
-
-    // Replaced channels still have them, and so may any that an older version added them to.
-    var holding = List<Text>()
-    for row in state.channels.all() {
-      if row.value().has_member(person.id) { holding.push(row.key()) }
-    }
-
-    take_off(edit state.channels, holding, person.id)
-
-    // A split of such a channel may have given them watches.
-    watching.end_all(edit state.watches, state.channels.all_by(it => it.name).keys(), person.id)
+    end_invitations_by(edit state, edit tx, account_id)
+    clear_leftovers(edit state, person.id)
     http.empty(204)
   })
+}
+
+// `join` refuses these codes only while their maker is shut out. Ending an invitee's sessions ends
+// their code for good.
+fn end_invitations_by(edit state: State, edit tx: Tx, account_id: Str) {
+  for (invitee, inviter) in state.inviters.all().to_list() {
+    if inviter != account_id { continue }
+    members.end_sessions(edit tx, invitee, members.allowed_by_app(), database)
+    state.inviters.remove(invitee)
+  }
+}
+
+// Someone who was shut out is still in channels that had been replaced by then, and in any that an
+// older version added them to. A split of one of those may also have given them watches.
+fn clear_leftovers(edit state: State, person: PersonId) {
+  var holding = List<Text>()
+  for row in state.channels.all() {
+    if row.value().has_member(person) { holding.push(row.key()) }
+  }
+
+  take_off(edit state.channels, holding, person)
+  watching.end_all(edit state.watches, state.channels.all_by(it => it.name).keys(), person)
 }
 
 fn take_off(edit channels: Channels, ids: [Text], person: PersonId) {

@@ -153,7 +153,7 @@ data NewProposal is Json { plan: Draft, span: format.Flat<Span> }
 fn create(admin: Staff<Text>, request: Request, new: NewProposal) -> Response {
   period = period_of(new.span.value, admin)
   limit = settings.Given<ReplayLimit>.get().size
-  measured = database.read(request, state => drafts.measure(state, new.plan, period, limit))
+  measured = database.read(request, state => drafts.measure(state, admin, new.plan, period, limit))
   database.write(
     request,
     admin,

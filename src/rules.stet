@@ -248,11 +248,7 @@ pub State is saved_state.Stored {
       place => place.channel,
       id => after.thread_count(id) <= max_threads_per_channel,
     )
-    tx.guard_rule(
-      "a channel has room for its threads",
-      has_room,
-      message: "A channel holds at most 50,000 threads.",
-    )
+    tx.guard_rule("a channel has room for its threads", has_room, message: channel_is_full)
 
     // Only the tests that break a rule on purpose skip these, and package.stet lets nothing else.
     if not tx.skips_proof {

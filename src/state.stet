@@ -13,6 +13,8 @@ pub const admin_role = 1
 
 // A split moves all of a channel's threads in one change, which gets about a second.
 pub const max_threads_per_channel = 50_000
+pub const channel_is_full: Literal = "A channel holds at most 50,000 threads."
+expect channel_is_full.contains(max_threads_per_channel.with_commas())
 
 // People are numbered in the order that they were added. Each message records everyone who received
 // it, and a number takes far less room there than an account's id.
@@ -194,9 +196,9 @@ pub fn State.person_of(self, account: Str) -> PersonId {
   @people.get(account)?.id else panic("a person is added along with each account")
 }
 
-pub fn State.person_named(self, name: Str) -> PersonId? {
-  (_, person) = try @people.find(it => it.name, name.lower_ascii())
-  person.id
+// Returns their account's id too. They may be shut out.
+pub fn State.person_named(self, name: Str) -> (Text, Person)? {
+  @people.find(it => it.name, name.lower_ascii())
 }
 
 pub fn State.name_of(self, id: PersonId) -> Text {

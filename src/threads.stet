@@ -41,7 +41,7 @@ data NewThread is Json { title: Title, topics: Topics, text: MessageText }
 fn create(caller: SignedIn<Text>, request: Request, id: Str, new: NewThread) -> Response {
   database.write(request, caller, (state, tx) => {
     viewer = access.writer_for(state, tx)
-    access.readable_channel(state, viewer, id).check_in_use()
+    _ = access.writable_channel(state, viewer, id)
     thread_id = tx.new_id()
     messaging.add_thread(edit state, thread_id, id, new.title, new.topics, tx.now)
     _ = messaging.post(edit state, thread_id, viewer.id, new.text, tx.now)

@@ -1,9 +1,16 @@
 // Who watches which labels. Callers have checked that the person may read the channel.
+import error
 import ./slug { Slug }
 import ./state { PersonId, Watches }
 
 // In one channel. A split or a merger may leave someone with more.
 const max_watches = 20
+
+// A 5xx's message for the client has to be a literal, so this repeats the number.
+pub fn no_room() -> error.Error {
+  full = error.new(507, code: "full")
+  error.with_client_message(full, "there's room for 20 watches in a channel")
+}
 
 pub spec fn is_watching(watches: Watches, channel_id: Text, person: PersonId, label: Slug) -> Bool {
   watches.row((channel_id, Int(person))) is some(labels) and labels.value.has(label)

@@ -71,6 +71,7 @@ test "each person has room for 20 watches in each channel" {
     watch_many(ann, channel, 19)
     refusal = ann.put("/channels/{channel}/watches/vat", "")
     expect refusal.status() == 507 and refusal.text_at("error") == "full"
+    expect refusal.text_at("message") == "there's room for {max_watches} watches in a channel"
     watch(ann, channel, ["tax"])
     watch(boss, channel, ["vat"])
     watch(ann, new_channel(boss, "other", []), ["vat"])
