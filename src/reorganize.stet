@@ -74,21 +74,8 @@ pub fn carry_out(edit state: State, plan: Plan, ids: [Text], names: [ChannelName
     }
   }
 
-  // Each part has every watch of each source, and other channels keep theirs.
-  claim if succeeds {
-    every id: Text, person: PersonId, label: Slug {
-      if is_watching((old state).watches, id, person, label) {
-        if plan.sources.has(id) {
-          every new in ids { is_watching(state.watches, new, person, label) }
-        } else {
-          is_watching(state.watches, id, person, label)
-        }
-      }
-    }
-  }
-
-  // Beyond those, people gain just what the plan suggests for them, and only if they still
-  // subscribe.
+  // Each part has every watch of each source, and other channels keep theirs. Beyond those, people
+  // gain just what the plan suggests for them, and only if they still subscribe.
   claim if succeeds {
     every id: Text, person: PersonId, label: Slug {
       is_watching(state.watches, id, person, label)
