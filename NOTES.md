@@ -12,8 +12,8 @@ None.
 5. A private channel stays private, and no split, merger or move changes who may read a thread. Even
    a narrower channel is refused, since it would cut writers off from their threads.
 6. Channels are split or merged only when an administrator accepts a proposal, and just as it says.
-   Apart from that, a thread moves only when its starter or an administrator moves it. Either way, it
-   keeps its messages and everyone's unread marks.
+   Apart from that, a thread moves only when its starter or an administrator moves it. Either way,
+   it keeps its messages and everyone's unread marks.
 7. A message and the record of its deliveries never change, except that a recipient opens theirs.
 8. Someone's unread count for a thread is the number of its deliveries that they haven't opened.
 9. Until their watch ends, a watcher gets every later message by others under that label in that
@@ -54,7 +54,8 @@ None.
   if they're shut out, and they leave its list of members when they're let back.
 
 ### Threads and watches
-- Replying doesn't clear unread marks. Opening a message that wasn't delivered to you isn't recorded.
+- Replying doesn't clear unread marks. Opening a message that wasn't delivered to you isn't
+  recorded.
 - A thread that's moved by hand leaves its old channel's subscribers and watchers behind.
 - A watch lasts until its holder ends it, is taken off that channel or is shut out, whether or not
   they subscribe. Starting or ending one is refused as subscribing is, and only then for a malformed
@@ -72,11 +73,11 @@ None.
 - A plan gets `too_large` only if nothing else is wrong with it.
 
 ### Splits
-- Only main topics are grouped, from the busiest down, and a group's readers are those of its busiest
-  topic. A topic with five or more messages starts a new group if, for each group so far, under half
-  of those who read either read both. Other topics join the nearest.
-- A split is proposed if it saves at least one delivery for every four useful ones, and loses at most
-  a quarter of the useful ones and a quarter as many as it saves.
+- Only main topics are grouped, from the busiest down, and a group's readers are those of its
+  busiest topic. A topic with five or more messages starts a new group if, for each group so far,
+  under half of those who read either read both. Other topics join the nearest.
+- A split is proposed if it saves at least one delivery for every four useful ones, and loses at
+  most a quarter of the useful ones and a quarter as many as it saves.
 - A review's parts are in order of their busiest topics, and then by name, except that the earliest
   of those that drop the fewest people comes first. Each is named by the first 47 characters of the
   channel's name, and its busiest topic.
@@ -93,8 +94,8 @@ None.
   period, with the subscribers and watches of both. A plan made by hand can still merge them.
 - A review takes the channels from the last by name to the first, and looks for each one's partner
   among those before it that have none yet. If the best would take their merger over the limit on a
-  replay, add over a tenth or be split from it again, it goes on to the next best. Of two that are as
-  good, it first tries the one that it has ruled out less often.
+  replay, add over a tenth or be split from it again, it goes on to the next best. Of two that are
+  as good, it first tries the one that it has ruled out less often.
 
 ### The nightly review
 - It runs at midnight UTC, over the four weeks that ended a day before.

@@ -1,8 +1,8 @@
 # Channels due for a split
 
-This is an HTTP team messaging service that notices when one channel serves separate audiences. Staff
-post threads with topic labels, and the service records who opens and answers them. Each night it
-reviews the channels: it groups topics by shared readership, and proposes splits and mergers. It
+This is an HTTP team messaging service that notices when one channel serves separate audiences.
+Staff post threads with topic labels, and the service records who opens and answers them. Each night
+it reviews the channels: it groups topics by shared readership, and proposes splits and mergers. It
 measures each proposal by replaying past weeks. When an administrator accepts one, threads move with
 their unread marks, and members get suggested subscriptions. They can also watch a topic, so that a
 split doesn't cost them its threads.
@@ -40,8 +40,8 @@ In another shell, this makes a channel where Ann reads only tax and Bo only frau
     api "$boss" "/proposals/$proposal/accept"
 
 The reply shows two new channels, or *parts*: `billing-fraud`, which drops Ann, and `billing-tax`,
-which drops Bo. Ann gets a watch on `tax`, and Bo one on `fraud`. The counts say that the split would
-have saved ten unwanted deliveries, and lost no useful one:
+which drops Bo. Ann gets a watch on `tax`, and Bo one on `fraud`. The counts say that the split
+would have saved ten unwanted deliveries, and lost no useful one:
 
     {"messages":10,"deliveries":20,"useful":10,"saved":10,"lost":0,"added":0}
 
@@ -83,24 +83,25 @@ error is `{"error": code, "message": text}`. Routes marked *paged* take `?limit=
 | `POST /proposals/:id/reject` | | |
 
 **Watches.** A watch covers one label, in any position, in one channel's old and new threads.
-`GET /channels/:id` and each suggestion list your own there as `watching`. A proposal's `watches`, as
-`{"name","topics"}` in order of name, are those that a split gives people in the parts that drop them.
+`GET /channels/:id` and each suggestion list your own there as `watching`. A proposal's `watches`,
+as `{"name","topics"}` in order of name, are those that a split gives people in the parts that drop
+them.
 
 **Moves.** A move puts a thread in another channel, whatever its labels, and replies as
-`GET /threads/:id` does. The thread is listed there by when it was started. The channel is refused as
-starting a thread there would be, and then with 409 `different_access` unless both are open, or both
-are private with the same members. Naming the channel that it's in changes nothing.
+`GET /threads/:id` does. The thread is listed there by when it was started. The channel is refused
+as starting a thread there would be, and then with 409 `different_access` unless both are open, or
+both are private with the same members. Naming the channel that it's in changes nothing.
 
 **Plans.** A `plan` is `{"kind":"merge","channels":[ID, …],"name":"billing"}` or
 `{"kind":"split","channel":ID,"parts":[{"name":"tax","topics":["tax","vat"]}, …]}`.
 
 **Counts.** A proposal's `counts` cover the `messages` posted in its `period`. A delivery is one
-message to one person, and is `useful` if they opened it or wrote in the thread after it. `saved` and
-`lost` are the unwanted and the useful deliveries that the plan would have withheld from the people
-it lists as `dropped`. They leave out any that a watch would preserve, whether it's suggested or held
-at the time of measuring. `added` goes by the subscriptions and watches at that time too. For each
-message, it counts those who would get it in the merged channel but wouldn't in the one that now
-holds it, apart from its author and anyone who got it as a writer or follower.
+message to one person, and is `useful` if they opened it or wrote in the thread after it. `saved`
+and `lost` are the unwanted and the useful deliveries that the plan would have withheld from the
+people it lists as `dropped`. They leave out any that a watch would preserve, whether it's suggested
+or held at the time of measuring. `added` goes by the subscriptions and watches at that time too.
+For each message, it counts those who would get it in the merged channel but wouldn't in the one
+that now holds it, apart from its author and anyone who got it as a writer or follower.
 
 **Retries.** A write can be retried safely with an `idempotency-key` header. A repeated opening or
 invitation then gets 409 `already_done`, as does a review whose reply was over about a megabyte, so
@@ -111,35 +112,37 @@ its channels has been, though the first was saved.
 
 - **A password can't be changed or reset,** even by shutting someone out and letting them back.
   Someone who forgets theirs, or has it stolen, needs a new name.
-- **What's posted in an open channel stays readable by everyone.** It can't be deleted, or moved to a
-  private channel.
+- **What's posted in an open channel stays readable by everyone.** It can't be deleted, or moved to
+  a private channel.
 - **An administrator can learn about a private channel that they aren't in.** Its proposals show its
   main topics, its counts of messages and openings, who ignores which part and which topics those
-  people use most, but no title or text. They can also add themselves as a member, and nobody is told.
-- **People who are dropped from a split's first part may miss replies on unlisted topics.** That part
-  takes every thread whose main topic no part lists, such as a topic that's new since the review, or
-  was quiet in its period. A review puts the part that drops the fewest people first, and a plan of
-  your own keeps your order.
+  people use most, but no title or text. They can also add themselves as a member, and nobody is
+  told.
+- **People who are dropped from a split's first part may miss replies on unlisted topics.** That
+  part takes every thread whose main topic no part lists, such as a topic that's new since the
+  review, or was quiet in its period. A review puts the part that drops the fewest people first, and
+  a plan of your own keeps your order.
 - **A review can miss a merger** where many channels have the same readers. It tries at most three
-  partners for each channel, starting with the one whose readers are most like its own. You can still
-  measure that merger as a plan of your own.
+  partners for each channel, starting with the one whose readers are most like its own. You can
+  still measure that merger as a plan of your own.
 
 ## Limits
 
-- There can be 2,000 people who aren't shut out, and 10,000 in all. Going over either gets 507 `full`.
+- There can be 2,000 people who aren't shut out, and 10,000 in all. Going over either gets 507
+  `full`.
 - A channel holds 50,000 threads. A merger of your own that would have more is saved, but accepting
   it gets 409. A split has at most 12 parts, and a merger at most 12 channels.
-- A thread has up to five labels and a title of 200 characters. A message has up to 8,000 characters,
-  and a request's body 128 KiB.
+- A thread has up to five labels and a title of 200 characters. A message has up to 8,000
+  characters, and a request's body 128 KiB.
 - Starting a watch when you have 20 or more in that channel gets 507 `full`.
 - A replay takes up to 40 million deliveries, and each message of the period counts as 20 more.
   That's about 19,800 messages to 2,000 people. A review leaves out a channel that's over the limit,
   or a merger whose channels together are. Its reply's `skipped` lists each channel that is itself
-  over, as `{"id","name"}` in order of name, and the nightly review logs their ids. A plan of your own
-  that's over it gets 422 `too_large`.
-- A replay at that limit takes about 700 MB, so on a small machine set `MAX_REPLAY` to a lower number.
-  One that an administrator asks for gets a minute and 1 GiB, and fails if it needs more. A review's
-  channels share that minute, or five at night.
+  over, as `{"id","name"}` in order of name, and the nightly review logs their ids. A plan of your
+  own that's over it gets 422 `too_large`.
+- A replay at that limit takes about 700 MB, so on a small machine set `MAX_REPLAY` to a lower
+  number. One that an administrator asks for gets a minute and 1 GiB, and fails if it needs more. A
+  review's channels share that minute, or five at night.
 - Mergers can add up watches without limit, but an acceptance gets only about a second and 256 MiB.
   Past either limit the store refuses it, and a split with fewer parts takes less.
 - With about 4,000 channels of 2,000 people, shutting someone out fails with 413 `over_memory`.
@@ -150,20 +153,21 @@ These hold whatever route or job runs (src/rules.stet):
 
 - Every thread is in exactly one channel that's in use, and its main topic is its first label.
 - Channels are split or merged only when an administrator accepts a proposal, and only those that it
-  names. Their threads go to the part for their main topic, and their subscribers get every part that
-  doesn't list them as `dropped`. No message, unread mark, writer or follower changes.
-- Otherwise, a thread is moved only by its starter or an administrator, and only if they may read it.
-  That changes nothing in the thread, and no unread mark, subscription or watch.
+  names. Their threads go to the part for their main topic, and their subscribers get every part
+  that doesn't list them as `dropped`. No message, unread mark, writer or follower changes.
+- Otherwise, a thread is moved only by its starter or an administrator, and only if they may read
+  it. That changes nothing in the thread, and no unread mark, subscription or watch.
 - A private channel stays private, and no move, split or merger changes who may read a thread.
 - A message goes once to each of the channel's subscribers, the thread's writers and followers, and
   the watchers of its labels in that channel. It goes to nobody else, and never to its author or to
   someone who may not read it.
 - Whoever posts in a thread stays one of its writers, and a follower stays until they leave.
-- Only someone who may read a thread can write in it, follow it or mark their own deliveries of it as
-  opened. A message is never edited or removed.
+- Only someone who may read a thread can write in it, follow it or mark their own deliveries of it
+  as opened. A message is never edited or removed.
 - Everyone's unread count for a thread is the number of its deliveries that they haven't opened.
-- A split or a merger keeps every watch, in each new channel. Otherwise, people start only their own,
-  in channels that are in use and that they may read, and only they or an administrator ends one.
+- A split or a merger keeps every watch, in each new channel. Otherwise, people start only their
+  own, in channels that are in use and that they may read, and only they or an administrator ends
+  one.
 - A saved proposal's plan, period and counts never change, nor does whether it was made by hand, and
   it's decided once.
 
@@ -173,7 +177,8 @@ These hold of the functions that the routes call:
   stood when it was measured.
 - Given the tallies of what someone got and used, a split leaves them at least one part, each part
   that they count as reading, and each that they use at least half as much as their favorite. They
-  also keep a part of which they got under five messages, and every part if they had no useful delivery.
+  also keep a part of which they got under five messages, and every part if they had no useful
+  delivery.
 - An acceptance gives each person who still subscribes their suggested watches, in each part that
   drops them. Apart from those and the ones that it moves, it gives nobody any.
 - In a review's split, no part drops fewer people than the first.
@@ -185,21 +190,22 @@ These hold of the functions that the routes call:
   `GET /channels/:id/threads`, even as a refusal. The inbox lists a thread, and opening shows its
   texts, only to someone who may read it.
 
-The proofs take the store's word for how its tables work, and go by a channel's saved list of members.
-Those of unread counts and of a proposal's counts also rest on src/consistency.stet, which is proved
-of a new server and kept by every change. Nothing checks it of data that was saved some other way.
+The proofs take the store's word for how its tables work, and go by a channel's saved list of
+members. Those of unread counts and of a proposal's counts also rest on src/consistency.stet, which
+is proved of a new server and kept by every change. Nothing checks it of data that was saved some
+other way.
 
 ## What's only tested
 
 Everything else is only tested, including:
 
-- **The routes:** that each accepts valid requests, gives the right refusals, passes the right caller,
-  plan and period to the functions above, and sends what they return.
+- **The routes:** that each accepts valid requests, gives the right refusals, passes the right
+  caller, plan and period to the functions above, and sends what they return.
 - **People:** signing in, shutting out and letting back, and that a private channel has just the
   members that an administrator chose.
-- **Messages:** that subscribing, following and watching take effect and end when they should, and who
-  may change a subscription or add a follower. So is that a post saves its text, that opening marks
-  just what it shows, and that the inbox and a channel's list have the right threads in order.
+- **Messages:** that subscribing, following and watching take effect and end when they should, and
+  who may change a subscription or add a follower. So is that a post saves its text, that opening
+  marks just what it shows, and that the inbox and a channel's list have the right threads in order.
 - **Proposals:** `deliveries`, `useful` and `added`, who may see, make or reject a proposal, when it
   expires, and the notices of suggested subscriptions.
 - **A review's choices:** grouping topics, tallying what people got and used, who counts as a reader
