@@ -162,8 +162,8 @@ These hold whatever route or job runs (src/rules.stet):
   the watchers of its labels in that channel. It goes to nobody else, and never to its author or to
   someone who may not read it.
 - Whoever posts in a thread stays one of its writers, and a follower stays until they leave.
-- Only someone who may read a thread can write in it, follow it or mark their own deliveries of it
-  as opened. A message is never edited or removed.
+- Only someone who may read a thread can write in it, follow it or mark its messages as opened, and
+  they mark only their own deliveries. A message is never edited or removed.
 - Everyone's unread count for a thread is the number of its deliveries that they haven't opened.
 - A split or a merger keeps every watch, in each new channel. Otherwise, people start only their
   own, in channels that are in use and that they may read, and only they or an administrator ends
@@ -203,14 +203,15 @@ Everything else is only tested, including:
   caller, plan and period to the functions above, and sends what they return.
 - **People:** signing in, shutting out and letting back, and that a private channel has just the
   members that an administrator chose.
-- **Messages:** that subscribing, following and watching take effect and end when they should, and
-  who may change a subscription or add a follower. So is that a post saves its text, that opening
-  marks just what it shows, and that the inbox and a channel's list have the right threads in order.
+- **Subscribing, following and watching:** that each takes effect and ends when it should, and who
+  may change a subscription or add a follower.
+- **Messages:** that a post saves its text, that opening marks just what it shows, and that the
+  inbox and a channel's list have the right threads in order.
 - **Proposals:** `deliveries`, `useful` and `added`, who may see, make or reject a proposal, when it
   expires, and the notices of suggested subscriptions.
 - **A review's choices:** grouping topics, tallying what people got and used, who counts as a reader
-  and is listed as `dropped`, which watches to suggest, the order of the other parts and what to
-  propose. So is that its advice comes to an end, and all of the nightly review.
+  and is listed as `dropped`, which watches to suggest, the order of the other parts, what to
+  propose, that its advice comes to an end, and the nightly review.
 - **Privacy:** other ways that an outsider might learn of a private channel or thread, such as the
   inbox's order. Nothing checks what a reply's timing gives away.
 - **The limits, races and recovery from crashes.**
