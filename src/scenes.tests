@@ -150,7 +150,7 @@ pub fn merger_of(channels: [Text], name: Str = "both") -> RawJson {
 
 // Posts a plan made by hand. `span` may have `weeks` and `until`.
 pub fn propose(admin: TestClient, plan: RawJson, take span: json.Writer = json.object()) -> Reply {
-  wait(1s)  // A period ends before the current millisecond.
+  wait(2ms)  // A period ends before the current millisecond.
   admin.post("/proposals", span.put("plan", plan).finish())
 }
 
